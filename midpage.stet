@@ -2,3 +2,10 @@
 // everything that comes before it.
 
 pub module
+
+import ./book
+
+pub type Book = book.Book
+pub type BookTooLong = book.BookTooLong
+pub type Place = book.Place
+pub type Span = book.Span

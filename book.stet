@@ -1,0 +1,104 @@
+// The outline of a book, which is all that's known about it before anything is measured.
+//
+// Inside the package, a place in a chapter is one number, its *position*. A block has a position
+// for each of its offsets and one more for its end, so that even an empty block is on exactly one
+// page.
+
+// A place in the text. Chapters, and each chapter's blocks, are numbered from 0. The offset is in
+// the same units as the block's length, and may equal it.
+pub data Place { chapter: Size, block: Size = 0, offset: Size = 0 }
+
+// The part of one block that's on a page, from the offset `start` up to but not including `end`.
+pub data Span { block: Size, start: Size, end: Size }
+
+// The lengths add up to more than 2^56.
+pub data BookTooLong {}
+
+BookTooLong is Shown {
+  fn text(self) -> Text { "the lengths of the book's blocks add up to more than 2^56" }
+}
+
+// `starts` has the first position of each block, and then the end of the chapter.
+pub type Chapter { pub readonly starts: List<Size> } where starts.size >= 1
+  claim @starts[0] == 0
+  claim every later in 0..@starts.size {
+    every earlier in 0..later { @starts[earlier] < @starts[later] }
+  }
+
+pub fn Chapter.new(lengths: [Size]) -> Chapter fails BookTooLong {
+  claim if succeeds {
+    result.block_count() == lengths.size
+      and every block, length in lengths { result.block_length(block) == length }
+  }
+
+  var starts: List<Size> = [0]
+  starts.reserve(lengths.size)
+  for block, length in lengths {
+    starts.push(Size.of(starts[block] + length + 1) else fail BookTooLong {})
+  }
+
+  Chapter { starts }
+}
+
+pub fn Chapter.block_count(self) -> Size { @starts.size - 1 }
+
+// The position just after the chapter's last one.
+pub fn Chapter.end(self) -> Size { @starts[@starts.size - 1] }
+
+pub fn Chapter.block_length(self, block: Size) -> Size {
+  require block < @block_count()
+
+  @starts[block + 1] - @starts[block] - 1
+}
+
+pub fn Chapter.block_at(self, position: Size) -> Size {
+  require position < @end()
+  claim result < @block_count() and @starts[result] <= position < @starts[result + 1]
+
+  @starts.partition_point(start => start <= position) - 1
+}
+
+// The text at the positions from `start` up to but not including `end`.
+pub fn Chapter.spans(self, start: Size, end: Size) -> List<Span> {
+  require start < end <= @end()
+
+  first = @block_at(start)
+  List.filled_by(@block_at(end - 1) - first + 1, index => @span(first + index, start, end))
+}
+
+fn Chapter.span(self, block: Size, start: Size, end: Size) -> Span {
+  origin = @starts[block]
+  Span { block, start: max(start - origin, 0), end: min(end - origin, @block_length(block)) }
+}
+
+// Copying a book, or one of its chapters, doesn't copy the lists of blocks.
+pub type Book { internal chapters: List<Frozen<Chapter>> }
+
+// Takes the length of each block of each chapter. A chapter may have no blocks, and then has no
+// pages.
+pub fn Book.new(block_lengths: [List<Size>]) -> Book fails BookTooLong {
+  var chapters = List<Frozen<Chapter>>(), total: Size = 0
+  for lengths in block_lengths {
+    chapter = Chapter.new(lengths)
+    total = Size.of(total + chapter.end()) else fail BookTooLong {}
+    chapters.push(Frozen.of(chapter))
+  }
+
+  Book { chapters }
+}
+
+// Returns none if the book has no such place.
+internal fn Book.position_of(self, place: Place) -> Size? {
+  chapter = try @chapters.get(place.chapter)
+  if place.block >= chapter.block_count() { return none }
+  if place.offset > chapter.block_length(place.block) { return none }
+  chapter.starts[place.block] + place.offset
+}
+
+internal fn Book.place_at(self, chapter: Size, position: Size) -> Place {
+  require chapter < @chapters.size and position < @chapters[chapter].end()
+  claim result.chapter == chapter and @position_of(result) == position
+
+  block = @chapters[chapter].block_at(position)
+  Place { chapter, block, offset: position - @chapters[chapter].starts[block] }
+}
