@@ -1,0 +1,101 @@
+// Measured lines, and the rule for how many of them go on a page.
+
+// In any unit that the caller likes, such as rows, pixels or 64ths of a point.
+pub type Height = Int where 0 <= it <= 0xffff_ffff
+
+// A part of a block that can't be split between pages, such as a line of text or a picture. It runs
+// from the offset `start` to the next line's start. Its height includes any space around it.
+pub data Line { start: Size, height: Height }
+
+// How a block's lines fail to cover it. Paging them would skip or repeat text.
+pub type Flaw = no_lines | first_is_not_at_zero | out_of_order(Size) | past_the_end(Size)
+
+Flaw is Shown {
+  fn text(self) -> Text {
+    match self {
+      :no_lines => "it has text but no lines"
+      :first_is_not_at_zero => "its first line doesn't start at 0"
+      :out_of_order(line) => "line {line} doesn't start after the line before it"
+      :past_the_end(line) => "line {line} starts past the end of the block"
+    }
+  }
+}
+
+// One or more lines in a row. Its length counts positions.
+pub data Strip { length: Size, height: Height } where length >= 1
+
+// Returns a strip for each line of a block. An empty block with no lines takes no room.
+pub fn strips_of(lines: [Line], block_length: Size) -> List<Strip> fails Flaw {
+  if lines.is_empty() {
+    if block_length > 0 { fail :no_lines }
+    return [Strip { length: 1, height: 0 }]
+  }
+
+  if lines[0].start != 0 { fail :first_is_not_at_zero }
+  var strips = List<Strip>()
+  for index in 1..lines.size {
+    line = lines[index]
+    previous = lines[index - 1]
+    if line.start <= previous.start { fail :out_of_order(index) }
+    if line.start > block_length { fail :past_the_end(index) }
+    strips.push(Strip { length: line.start - previous.start, height: previous.height })
+  }
+
+  last = lines[lines.size - 1]
+  strips.push(Strip { length: block_length + 1 - last.start, height: last.height })
+  strips
+}
+
+// Whether a line joins a page that's filled to the height `used`. A line that's too tall for any
+// page gets one to itself. Lines with no height always join, since alone they would make a blank
+// page.
+fn fits(used: Height, line: Height, limit: Height) -> Bool {
+  used == 0 or line == 0 or used + line <= limit
+}
+
+// Lines that are measured but not yet on a page, with the one that's nearest to the pages first. So
+// a queue serves either direction.
+pub type Queue { lines: Deque<Strip> = Deque(), pub readonly length: Size = 0 }
+
+pub fn Queue.size(self) -> Size { @lines.size }
+
+pub fn Queue.push_far(edit self, line: Strip) {
+  @lines.push_back(line)
+  @length += line.length
+}
+
+// Removes as many of the nearest lines as fit, and returns them as one strip.
+pub fn Queue.take_page(edit self, limit: Height) -> Strip {
+  require @lines.size > 0
+
+  var length: Size = 0, height: Height = 0
+  while @lines.first() is some(line) and fits(height, line.height, limit) {
+    length += line.length
+    height += line.height
+    @lines.pop_front()
+  }
+
+  @length -= length
+  Strip { length, height }
+}
+
+// Counts the pages that a queue's lines would fill. It can go on from where it stopped after more
+// lines are pushed.
+pub type Tally { limit: Height, pub readonly pages: Size = 0, lines: Size = 0, used: Height = 0 }
+
+pub fn Tally.new(limit: Height) -> Tally { Tally { limit } }
+
+// Stops as soon as there are more than `most` pages, so that a huge block isn't read for every
+// page.
+pub fn Tally.count(edit self, queue: Queue, most: Size) {
+  while @pages <= most and queue.lines.get(@lines) is some(line) {
+    if @pages > 0 and fits(@used, line.height, @limit) {
+      @used += line.height
+    } else {
+      @pages += 1
+      @used = line.height
+    }
+
+    @lines += 1
+  }
+}
