@@ -19,13 +19,14 @@ BookTooLong is Shown {
 }
 
 // `starts` has the first position of each block, and then the end of the chapter.
-pub type Chapter { pub readonly starts: List<Size> } where starts.size >= 1
+pub type Chapter { pub readonly number: Size, pub readonly starts: List<Size> }
+  where starts.size >= 1
   claim @starts[0] == 0
   claim every later in 0..@starts.size {
     every earlier in 0..later { @starts[earlier] < @starts[later] }
   }
 
-pub fn Chapter.new(lengths: [Size]) -> Chapter fails BookTooLong {
+pub fn Chapter.new(number: Size, lengths: [Size]) -> Chapter fails BookTooLong {
   claim if succeeds {
     result.block_count() == lengths.size
       and every block, length in lengths { result.block_length(block) == length }
@@ -37,7 +38,7 @@ pub fn Chapter.new(lengths: [Size]) -> Chapter fails BookTooLong {
     starts.push(Size.of(starts[block] + length + 1) else fail BookTooLong {})
   }
 
-  Chapter { starts }
+  Chapter { number, starts }
 }
 
 pub fn Chapter.block_count(self) -> Size { @starts.size - 1 }
@@ -78,8 +79,8 @@ pub type Book { internal chapters: List<Frozen<Chapter>> }
 // pages.
 pub fn Book.new(block_lengths: [List<Size>]) -> Book fails BookTooLong {
   var chapters = List<Frozen<Chapter>>(), total: Size = 0
-  for lengths in block_lengths {
-    chapter = Chapter.new(lengths)
+  for number, lengths in block_lengths {
+    chapter = Chapter.new(number, lengths)
     total = Size.of(total + chapter.end()) else fail BookTooLong {}
     chapters.push(Frozen.of(chapter))
   }

@@ -22,7 +22,7 @@ test "a position's place leads back to it" (lengths: List<u8>) {
 }
 
 test "spans cover parts of the outer blocks, and all of those between" {
-  chapter = Chapter.new([3, 0, 2])
+  chapter = Chapter.new(0, [3, 0, 2])
   expect chapter.spans(0, 4) == [Span { block: 0, start: 0, end: 3 }]
   expect chapter.spans(1, 6) == [
     Span { block: 0, start: 1, end: 3 },

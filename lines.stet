@@ -57,11 +57,23 @@ fn fits(used: Height, line: Height, limit: Height) -> Bool {
 // a queue serves either direction.
 pub type Queue { lines: Deque<Strip> = Deque(), pub readonly length: Size = 0 }
 
-pub fn Queue.size(self) -> Size { @lines.size }
+pub fn Queue.new() -> Queue { Queue {} }
 
 pub fn Queue.push_far(edit self, line: Strip) {
   @lines.push_back(line)
   @length += line.length
+}
+
+// Hands the nearest lines to the queue on the other side, as long as they add up to at most
+// `length`.
+pub fn Queue.pass_to(edit self, edit other: Queue, length: Size) {
+  keep = @length - length
+  while @lines.first() is some(line) and @length - line.length >= keep {
+    other.lines.push_front(line)
+    other.length += line.length
+    @length -= line.length
+    @lines.pop_front()
+  }
 }
 
 // Removes as many of the nearest lines as fit, and returns them as one strip.

@@ -1,7 +1,7 @@
 fn lines_at(starts: [Size]) -> List<Line> { starts.map(start => Line { start, height: 1 }) }
 
 fn queue_of(heights: [Height]) -> Queue {
-  var queue = Queue {}
+  var queue = Queue.new()
   for height in heights { queue.push_far(Strip { length: 1, height }) }
   queue
 }
@@ -9,7 +9,7 @@ fn queue_of(heights: [Height]) -> Queue {
 // How many lines each page takes.
 fn page_sizes(heights: [Height], limit: Height) -> List<Int> {
   var queue = queue_of(heights), sizes = List<Int>()
-  while queue.size() > 0 { sizes.push(queue.take_page(limit).length) }
+  while queue.length > 0 { sizes.push(queue.take_page(limit).length) }
   sizes
 }
 
@@ -46,7 +46,7 @@ test "a tally counts the pages that would be taken" (
   limit: Small,
   most: Small,
 ) {
-  var queue = Queue {}, tally = Tally.new(limit)
+  var queue = Queue.new(), tally = Tally.new(limit)
   for height in heights {
     queue.push_far(Strip { length: 1, height })
     tally.count(queue, most)

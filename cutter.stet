@@ -1,0 +1,126 @@
+// Cuts one chapter into pages, outward from a starting point, and measures blocks as it needs them.
+//
+//     not measured | before | pages that were cut | after | not measured
+//
+// A block is measured once, and its lines wait in a queue until a page takes them. So pages meet
+// exactly, even if the caller would measure the same block differently a second time.
+
+import ./book { Chapter }
+import ./lines { Flaw, Height, Line, Queue, Strip, Tally, strips_of }
+
+// The room that there is for text. The width is only passed on to the function that measures.
+pub data Screen { width: Size, height: Height }
+
+// Asks for the lines of one block, as it would be laid out on this screen.
+pub data Request { chapter: Size, block: Size, screen: Screen }
+
+// The lines that were returned for a block don't cover it.
+pub data BadLines { chapter: Size, block: Size, flaw: Flaw }
+
+BadLines is Shown {
+  fn text(self) -> Text {
+    "block {@block} of chapter {@chapter} was measured wrongly: {@flaw}"
+  }
+}
+
+// A page's positions, from `start` up to but not including `end`, and the height of its lines.
+pub data Cut { start: Size, end: Size, height: Height }
+
+// The blocks from `first_block` up to but not including `end_block` have been measured.
+pub type Cutter {
+  pub readonly chapter: Frozen<Chapter>,
+  pub readonly screen: Screen,
+  first_block: Size,
+  end_block: Size,
+  before: Queue = Queue.new(),
+  after: Queue = Queue.new(),
+}
+
+// Starts at the top of the line that has this position.
+pub fn Cutter.at<E>(
+  take chapter: Frozen<Chapter>,
+  screen: Screen,
+  position: Size,
+  measure: fn(Request) -> List<Line> fails E,
+) -> Cutter {
+  require position < chapter.end()
+
+  block = chapter.block_at(position)
+  var cutter = Cutter { chapter, screen, first_block: block, end_block: block }
+  cutter.measure_after(measure)
+  cutter.after.pass_to(edit cutter.before, position - cutter.end())
+  cutter
+}
+
+pub fn Cutter.at_end(take chapter: Frozen<Chapter>, screen: Screen) -> Cutter {
+  block = chapter.block_count()
+  Cutter { chapter, screen, first_block: block, end_block: block }
+}
+
+// Where the pages that were cut start and end.
+pub fn Cutter.start(self) -> Size { @chapter.starts[@first_block] + @before.length }
+pub fn Cutter.end(self) -> Size { @chapter.starts[@end_block] - @after.length }
+
+// Cuts the page that follows all the others.
+pub fn Cutter.cut_after<E>(edit self, measure: fn(Request) -> List<Line> fails E) -> Cut {
+  require @end() < @chapter.end()
+
+  // A page is only known to be full once there's a line that doesn't fit on it.
+  var tally = Tally.new(@screen.height)
+  loop {
+    tally.count(@after, 1)
+    if tally.pages > 1 or @end_block == @chapter.block_count() { break }
+    @measure_after(measure)
+  }
+
+  start = @end()
+  page = @after.take_page(@screen.height)
+  Cut { start, end: start + page.length, height: page.height }
+}
+
+// Cuts the page that comes before all the others.
+pub fn Cutter.cut_before<E>(edit self, measure: fn(Request) -> List<Line> fails E) -> Cut {
+  require @start() > 0
+
+  _ = @look_back(1, measure)
+  end = @start()
+  page = @before.take_page(@screen.height)
+  Cut { start: end - page.length, end, height: page.height }
+}
+
+// Returns how many pages it would take to reach the chapter's start, or none if that's over `most`.
+fn Cutter.look_back<E>(edit self, most: Size, measure: fn(Request) -> List<Line> fails E) -> Size? {
+  var tally = Tally.new(@screen.height)
+  loop {
+    tally.count(@before, most)
+    if tally.pages > most { return none }
+    if @first_block == 0 { return tally.pages }
+    @measure_before(measure)
+  }
+}
+
+fn Cutter.measure_after<E>(edit self, measure: fn(Request) -> List<Line> fails E) {
+  for line in measure_block(@chapter.value, @end_block, @screen, measure) { @after.push_far(line) }
+  @end_block += 1
+}
+
+fn Cutter.measure_before<E>(edit self, measure: fn(Request) -> List<Line> fails E) {
+  for line in reverse measure_block(@chapter.value, @first_block - 1, @screen, measure) {
+    @before.push_far(line)
+  }
+
+  @first_block -= 1
+}
+
+// Every call of the caller's function is made here.
+fn measure_block<E>(
+  chapter: Chapter,
+  block: Size,
+  screen: Screen,
+  measure: fn(Request) -> List<Line> fails E,
+) -> List<Strip> {
+  measured = measure(Request { chapter: chapter.number, block, screen })
+  strips_of(measured, chapter.block_length(block)) catch flaw {
+    fail BadLines { chapter: chapter.number, block, flaw }
+  }
+}

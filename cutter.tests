@@ -1,0 +1,52 @@
+import ./helpers { FontMissing, fixed_pitch, one_line, short_blocks }
+
+const screen = Screen { width: 10, height: 10 }
+
+fn chapter_of(lengths: [Size]) -> Frozen<Chapter> { Frozen.of(Chapter.new(0, lengths)) }
+
+fn long_block(request: Request) -> List<Line> { fixed_pitch([[2000]], request) }
+
+test "pages are cut both ways from the line that has the position" {
+  var cutter = Cutter.at(chapter_of([2000]), screen, 1234, long_block)
+  expect cutter.cut_after(long_block) == Cut { start: 1230, end: 1330, height: 10 }
+  expect cutter.cut_before(long_block) == Cut { start: 1130, end: 1230, height: 10 }
+  expect cutter.cut_after(long_block) == Cut { start: 1330, end: 1430, height: 10 }
+}
+
+test "a chapter's last page has whatever is left" {
+  var cutter = Cutter.at(chapter_of(short_blocks(100)), screen, 970, one_line)
+  expect cutter.cut_after(one_line) == Cut { start: 970, end: 1000, height: 3 }
+}
+
+test "a long chapter that's entered from its end gets a full last page" {
+  var cutter = Cutter.at_end(chapter_of(short_blocks(103)), screen)
+  expect cutter.cut_before(one_line) == Cut { start: 930, end: 1030, height: 10 }
+}
+
+test "a page forward measures its own blocks and the one that doesn't fit" {
+  var cutter = Cutter.at(chapter_of(short_blocks(1000)), screen, 5000, one_line)
+  _ = cutter.cut_after(one_line)
+  var blocks = List<Size>()
+  _ = cutter.cut_after(request => {
+    blocks.push(request.block)
+    one_line(request)
+  })
+
+  expect blocks == List.filled_by(10, index => Size(511 + index))
+}
+
+test "a cut that fails can be tried again" {
+  var cutter = Cutter.at(chapter_of(short_blocks(1000)), screen, 5000, one_line)
+  expect cutter.cut_after(request => {
+    if request.block == 505 { fail FontMissing {} }
+    one_line(request)
+  }) fails FontMissing {}
+
+  expect cutter.cut_after(one_line) == Cut { start: 5000, end: 5100, height: 10 }
+}
+
+test "bad lines are reported with their block" {
+  problem = BadLines { chapter: 0, block: 2, flaw: :no_lines }
+  expect Cutter.at(chapter_of(short_blocks(3)), screen, 25, _ => List<Line>()) fails problem
+  expect "{problem}" == "block 2 of chapter 0 was measured wrongly: it has text but no lines"
+}
