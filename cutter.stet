@@ -8,6 +8,11 @@
 import ./book { Chapter }
 import ./lines { Flaw, Height, Line, Queue, Strip, Tally, strips_of }
 
+// Paging backward seldom lands exactly on a chapter's start. This many pages share what's left
+// over, which keeps each about two thirds full or more. A larger number would measure further
+// ahead.
+const sharing_pages = 3
+
 // The room that there is for text. The width is only passed on to the function that measures.
 pub data Screen { width: Size, height: Height }
 
@@ -36,7 +41,7 @@ pub type Cutter {
   after: Queue = Queue.new(),
 }
 
-// Starts at the top of the line that has this position.
+// Starts at the top of the line that has this position, or at the chapter's start if that's near.
 pub fn Cutter.at<E>(
   take chapter: Frozen<Chapter>,
   screen: Screen,
@@ -49,12 +54,28 @@ pub fn Cutter.at<E>(
   var cutter = Cutter { chapter, screen, first_block: block, end_block: block }
   cutter.measure_after(measure)
   cutter.after.pass_to(edit cutter.before, position - cutter.end())
+  cutter.rewind_if_near_start(measure)
   cutter
 }
 
-pub fn Cutter.at_end(take chapter: Frozen<Chapter>, screen: Screen) -> Cutter {
+// Starts at the chapter's end, or at its start if that's near.
+pub fn Cutter.at_end<E>(
+  take chapter: Frozen<Chapter>,
+  screen: Screen,
+  measure: fn(Request) -> List<Line> fails E,
+) -> Cutter {
   block = chapter.block_count()
-  Cutter { chapter, screen, first_block: block, end_block: block }
+  var cutter = Cutter { chapter, screen, first_block: block, end_block: block }
+  cutter.rewind_if_near_start(measure)
+  cutter
+}
+
+// With too few pages above it to share the leftover space, a starting point could strand a single
+// line on the chapter's first page. No page has been cut yet, so they can all be cut forward
+// instead.
+fn Cutter.rewind_if_near_start<E>(edit self, measure: fn(Request) -> List<Line> fails E) {
+  if @look_back(sharing_pages - 1, measure) is none { return }
+  @before.pass_to(edit @after, @before.length)
 }
 
 // Where the pages that were cut start and end.
@@ -82,9 +103,13 @@ pub fn Cutter.cut_after<E>(edit self, measure: fn(Request) -> List<Line> fails E
 pub fn Cutter.cut_before<E>(edit self, measure: fn(Request) -> List<Line> fails E) -> Cut {
   require @start() > 0
 
-  _ = @look_back(1, measure)
+  limit = match @look_back(sharing_pages, measure) {
+    some(pages) => @before.even_height(pages, @screen.height)
+    none => @screen.height
+  }
+
   end = @start()
-  page = @before.take_page(@screen.height)
+  page = @before.take_page(limit)
   Cut { start: end - page.length, end, height: page.height }
 }
 

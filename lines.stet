@@ -91,6 +91,20 @@ pub fn Queue.take_page(edit self, limit: Height) -> Strip {
   Strip { length, height }
 }
 
+// The lowest page height that still fits all the lines on this many pages, as `limit` does. Filling
+// pages only to that height spreads their spare room among them.
+pub fn Queue.even_height(self, pages: Size, limit: Height) -> Height {
+  var low: Height = 0, high = limit
+  while low < high {
+    middle = low + (high - low) / 2
+    var tally = Tally.new(middle)
+    tally.count(self, pages)
+    if tally.pages <= pages { high = middle } else { low = middle + 1 }
+  }
+
+  high
+}
+
 // Counts the pages that a queue's lines would fill. It can go on from where it stopped after more
 // lines are pushed.
 pub type Tally { limit: Height, pub readonly pages: Size = 0, lines: Size = 0, used: Height = 0 }
