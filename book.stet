@@ -103,3 +103,20 @@ internal fn Book.place_at(self, chapter: Size, position: Size) -> Place {
   block = @chapters[chapter].block_at(position)
   Place { chapter, block, offset: position - @chapters[chapter].starts[block] }
 }
+
+// The nearest chapter on each side that has any blocks.
+internal fn Book.chapter_after(self, chapter: Size) -> Size? {
+  for later in chapter + 1..@chapters.size {
+    if @chapters[later].end() > 0 { return later }
+  }
+
+  none
+}
+
+internal fn Book.chapter_before(self, chapter: Size) -> Size? {
+  for earlier in reverse 0..chapter {
+    if @chapters[earlier].end() > 0 { return earlier }
+  }
+
+  none
+}
