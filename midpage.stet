@@ -39,8 +39,14 @@ NoSuchPlace is Shown {
   }
 }
 
-// A book that's open at a page. `runs` has the pages of each chapter that's been visited.
-pub type Pager { outline: Book, pub readonly screen: Screen, runs: Map<Size, Run>, chapter: Size }
+// A book that's open at a page.
+pub type Pager {
+  outline: Book,
+  pub readonly screen: Screen,
+  runs: Map<Size, Run>,  // The pages of each chapter that's been visited at this size.
+  chapter: Size,  // The one on screen.
+  bookmark: Place,  // The last anchor that a page was built around. Turning a page leaves it alone.
+}
 
 // Opens a book at a page that shows the anchor. Only the blocks around it are measured.
 pub fn Pager.open<E>(
@@ -52,7 +58,7 @@ pub fn Pager.open<E>(
   position = outline.position_of(anchor) else fail NoSuchPlace { place: anchor }
   var runs = Map<Size, Run>()
   runs[anchor.chapter] = Run.around(outline.chapters[anchor.chapter], screen, position, measure)
-  Pager { outline, screen, runs, chapter: anchor.chapter }
+  Pager { outline, screen, runs, chapter: anchor.chapter, bookmark: anchor }
 }
 
 // The page that's on screen.
@@ -73,6 +79,12 @@ pub fn Pager.shows(self, place: Place) -> Bool {
   place.chapter == @chapter
     and @outline.position_of(place) is some(position)
     and @cut().start <= position < @cut().end
+}
+
+// The reader's place, which is the one to save and open the book at again. It's the original anchor
+// whenever that's on screen, and otherwise the start of the page.
+pub fn Pager.anchor(self) -> Place {
+  if @shows(@bookmark) { @bookmark } else { @outline.place_at(@chapter, @cut().start) }
 }
 
 // Turns to the next page. On the book's last page, it returns false and stays there.
@@ -101,6 +113,29 @@ pub fn Pager.previous<E>(edit self, measure: fn(Request) -> List<Line> fails E) 
   }
 
   true
+}
+
+// Jumps to a page that shows the anchor, as for a link or a search result.
+pub fn Pager.go_to<E>(edit self, anchor: Place, measure: fn(Request) -> List<Line> fails E)
+    fails E | NoSuchPlace | BadLines {
+  position = @outline.position_of(anchor) else fail NoSuchPlace { place: anchor }
+  @turn_to(anchor.chapter, position, measure)
+  @bookmark = anchor
+}
+
+// Forgets every page, and makes a new one around the reader's place. Call it when the screen
+// changes, and also when `measure` would give new answers, as it does for another type size or
+// font.
+pub fn Pager.resize<E>(edit self, screen: Screen, measure: fn(Request) -> List<Line> fails E)
+    fails E | BadLines {
+  // The anchor isn't moved to the top of its new page, or it would drift with each change.
+  anchor = @anchor()
+  position = @outline.position_of(anchor) else panic("the anchor is in the book")
+  run = Run.around(@outline.chapters[@chapter], screen, position, measure)
+  @runs.clear()
+  @runs[@chapter] = run
+  @screen = screen
+  @bookmark = anchor
 }
 
 fn Pager.cut(self) -> cutter.Cut { @runs[@chapter].page() }

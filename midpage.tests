@@ -86,3 +86,67 @@ test "if measuring fails, the page stays, and the turn can be tried again" {
   expect pager.page() == page
   expect pager.previous(one_line) and pager.next(no_font) and pager.page() == page
 }
+
+fn long_blocks(request: Request) -> List<Line> { fixed_pitch([[5000, 5000]], request) }
+
+fn open_long_blocks(anchor: Place) -> Pager {
+  Pager.open(Book.new([[5000, 5000]]), anchor, screen, long_blocks)
+}
+
+test "the anchor stays on screen through many size changes, and its page comes back" {
+  anchor = Place { chapter: 0, block: each(0, 1), offset: each(0, 155, 2345, 5000) }
+  var pager = open_long_blocks(anchor)
+  first = pager.page()
+  for change in 0..200 {
+    pager.resize(Screen { width: 1 + change * 7 % 61, height: change * 5 % 23 }, long_blocks)
+    expect pager.shows(anchor) and pager.anchor() == anchor
+  }
+
+  pager.resize(screen, long_blocks)
+  expect pager.page() == first
+}
+
+test "after a turn, a size change keeps the top of the new page" {
+  var pager = open_long_blocks(Place { chapter: 0, offset: 2345 })
+  pager.next(long_blocks)
+  pager.resize(Screen { width: 7, height: 1 }, long_blocks)
+  expect pager.anchor() == Place { chapter: 0, offset: 2440 }
+  expect pager.page().spans == [Span { block: 0, start: 2436, end: 2443 }]
+}
+
+test "turning away and back restores the original anchor" {
+  anchor = Place { chapter: 0, offset: 155 }
+  var pager = open_long_blocks(anchor)
+  pager.next(long_blocks)
+  pager.previous(long_blocks)
+  expect pager.anchor() == anchor
+}
+
+test "a jump to another chapter and back shows the same page, without measuring it again" {
+  var pager = open_at([100, 100, 100], 0, 55)
+  pager.previous(one_line)
+  (page, place) = (pager.page(), pager.anchor())
+  pager.go_to(Place { chapter: 2, block: 42 }, one_line)
+  expect blocks_shown(pager) == (2, 42, 51)
+  pager.go_to(place, no_font)
+  expect pager.page() == page
+}
+
+test "a far jump within a chapter doesn't measure what it passes over" {
+  var pager = open_at([1000], 0, 0)
+  pager.go_to(Place { chapter: 0, block: 900 }, request => {
+    expect request.block >= 879
+    one_line(request)
+  })
+
+  expect blocks_shown(pager) == (0, 900, 909)
+}
+
+test "a size change or a jump that fails changes nothing" {
+  var pager = open_at([100, 100], 0, 55)
+  (page, place) = (pager.page(), pager.anchor())
+  expect pager.resize(Screen { width: 20, height: 3 }, no_font) fails FontMissing {}
+  expect pager.go_to(Place { chapter: each(0, 1) }, no_font) fails FontMissing {}
+  expect pager.go_to(Place { chapter: 2 }, one_line) fails NoSuchPlace { .. }
+  expect pager.page() == page and pager.anchor() == place and pager.screen == screen
+}
