@@ -16,6 +16,15 @@ const sharing_pages = 3
 // The room that there is for text. The width is only passed on to the function that measures.
 pub data Screen { width: Size, height: Height }
 
+// The room that a full page takes. Even a screen with no height shows one line.
+internal fn Screen.page_room(self) -> Height { max(@height, 1) }
+
+// A full page uses up the gap below its last line. A page that's short because it's at one end of
+// its chapter doesn't, or a few short chapters would make the rest of the book seem far longer.
+fn Screen.room_for(self, height: Height, is_full: Bool) -> Height {
+  if is_full { @page_room() } else { min(height, @page_room()) }
+}
+
 // Asks for the lines of one block, as it would be laid out on this screen.
 pub data Request { chapter: Size, block: Size, screen: Screen }
 
@@ -39,6 +48,8 @@ pub type Cutter {
   end_block: Size,
   before: Queue = Queue.new(),
   after: Queue = Queue.new(),
+  // How much height the pages that were cut would take in running text.
+  pub readonly room: Int = 0,
 }
 
 // Starts at the top of the line that has this position, or at the chapter's start if that's near.
@@ -96,6 +107,7 @@ pub fn Cutter.cut_after<E>(edit self, measure: fn(Request) -> List<Line> fails E
 
   start = @end()
   page = @after.take_page(@screen.height)
+  @room += @screen.room_for(page.height, is_full: tally.pages > 1)
   Cut { start, end: start + page.length, height: page.height }
 }
 
@@ -103,13 +115,15 @@ pub fn Cutter.cut_after<E>(edit self, measure: fn(Request) -> List<Line> fails E
 pub fn Cutter.cut_before<E>(edit self, measure: fn(Request) -> List<Line> fails E) -> Cut {
   require @start() > 0
 
-  limit = match @look_back(sharing_pages, measure) {
+  pages_left = @look_back(sharing_pages, measure)
+  limit = match pages_left {
     some(pages) => @before.even_height(pages, @screen.height)
     none => @screen.height
   }
 
   end = @start()
   page = @before.take_page(limit)
+  @room += @screen.room_for(page.height, is_full: pages_left is none)
   Cut { start: end - page.length, end, height: page.height }
 }
 

@@ -8,6 +8,7 @@ pub module
 
 import ./book
 import ./cutter
+import ./estimate
 import ./lines
 import ./run { Run }
 
@@ -18,6 +19,7 @@ pub type Span = book.Span
 pub type BadLines = cutter.BadLines
 pub type Request = cutter.Request
 pub type Screen = cutter.Screen
+pub type Estimate = estimate.Estimate
 pub type Flaw = lines.Flaw
 pub type Height = lines.Height
 pub type Line = lines.Line
@@ -86,6 +88,10 @@ pub fn Pager.shows(self, place: Place) -> Bool {
 pub fn Pager.anchor(self) -> Place {
   if @shows(@bookmark) { @bookmark } else { @outline.place_at(@chapter, @cut().start) }
 }
+
+// Which page is on screen, and how many the book has. It measures nothing, and takes time in
+// proportion to the number of chapters.
+pub fn Pager.estimate(self) -> Estimate { estimate.of(@outline, @runs, @chapter, @screen) }
 
 // Turns to the next page. On the book's last page, it returns false and stays there.
 pub fn Pager.next<E>(edit self, measure: fn(Request) -> List<Line> fails E) -> ignorable Bool

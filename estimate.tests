@@ -1,0 +1,70 @@
+import random
+import ./helpers { fixed_pitch, one_line, short_blocks }
+import ./midpage { Line, Pager, Place }
+
+const screen = Screen { width: 10, height: 10 }
+
+fn open_at(block_counts: [Size], chapter: Size, block: Size) -> Pager {
+  Pager.open(Book.new(block_counts.map(short_blocks)), Place { chapter, block }, screen, one_line)
+}
+
+test "even text is estimated rightly from one page" {
+  expect open_at([95, 0, 200, 1], 2, 50).estimate()
+    == Estimate { page_number: 16, page_count: 31, is_exact: false }
+}
+
+test "short pages at either end of a chapter don't inflate the estimate" {
+  expect open_at([1, 1000], 0, 0).estimate().page_count == 101
+  var pager = open_at([31, 1000], 0, 21)
+  while pager.previous(one_line) {}
+  expect pager.estimate() == Estimate { page_number: 1, page_count: 104, is_exact: false }
+}
+
+test "a page with nothing visible on it still gives an estimate" {
+  pager = Pager.open(Book.new([[0], [99]]), Place { chapter: 0 }, screen, _ => [])
+  expect pager.estimate() == Estimate { page_number: 1, page_count: 2, is_exact: false }
+}
+
+test "the longest book can be estimated on the tallest screen" {
+  tallest = Screen { width: 1, height: 0xffff_ffff }
+  outline = Book.new([[0], [(1 << 56) - 2]])
+  pager = Pager.open(outline, Place { chapter: 0 }, tallest, _ => [
+    Line { start: 0, height: tallest.height },
+  ])
+  expect pager.estimate().page_count == 1 << 56
+}
+
+// Some chapters have short paragraphs, which take more lines for their length, and some have long
+// ones.
+fn uneven_book(seed: u64) -> List<List<Size>> {
+  var rng = random.new(seed)
+  List.filled_by(20, _ => {
+    longest = 10 + rng.below(300)
+    List.filled_by(50 + rng.below(100), _ => Size(1 + rng.below(longest)))
+  })
+}
+
+test "the estimate improves as more is read, and ends exact" {
+  var errors = [0; 5]
+  for seed in 0..20 {
+    lengths = uneven_book(u64(seed))
+    wide = Screen { width: 60, height: 20 }
+    var pager = Pager.open(
+      Book.new(lengths),
+      Place { chapter: 0 },
+      wide,
+      request => fixed_pitch(lengths, request),
+    )
+    var guesses: List<Estimate> = [pager.estimate()]
+    while pager.next(request => fixed_pitch(lengths, request)) { guesses.push(pager.estimate()) }
+    for index, guess in guesses {
+      expect guess.page_number == index + 1 and guess.is_exact == (index == guesses.size - 1)
+    }
+
+    for quarter in 0..=4 {
+      errors[quarter] += (guesses[(guesses.size - 1) * quarter / 4].page_count - guesses.size).abs()
+    }
+  }
+
+  expect errors[0] > errors[1] > errors[2] > errors[3] > errors[4] and errors[4] == 0
+}
