@@ -52,7 +52,8 @@ pub type Cutter {
   pub readonly room: Int = 0,
 }
 
-// Starts at the top of the line that has this position, or at the chapter's start if that's near.
+// Starts at the top of the line that has this position, unless one end of the chapter gives better
+// pages.
 pub fn Cutter.at<E>(
   take chapter: Frozen<Chapter>,
   screen: Screen,
@@ -65,28 +66,22 @@ pub fn Cutter.at<E>(
   var cutter = Cutter { chapter, screen, first_block: block, end_block: block }
   cutter.measure_after(measure)
   cutter.after.pass_to(edit cutter.before, position - cutter.end())
-  cutter.rewind_if_near_start(measure)
-  cutter
-}
 
-// Starts at the chapter's end, or at its start if that's near.
-pub fn Cutter.at_end<E>(
-  take chapter: Frozen<Chapter>,
-  screen: Screen,
-  measure: fn(Request) -> List<Line> fails E,
-) -> Cutter {
-  block = chapter.block_count()
-  var cutter = Cutter { chapter, screen, first_block: block, end_block: block }
-  cutter.rewind_if_near_start(measure)
-  cutter
-}
+  // A reader who turns back into a chapter should get a full page, and not just its last line. So
+  // should one who would otherwise get a blank page.
+  ahead = cutter.look_ahead(measure)
+  if position == chapter.end() - 1 or ahead.is_blank() {
+    cutter.after.pass_to(edit cutter.before, cutter.after.length)
+  }
 
-// With too few pages above it to share the leftover space, a starting point could strand a single
-// line on the chapter's first page. No page has been cut yet, so they can all be cut forward
-// instead.
-fn Cutter.rewind_if_near_start<E>(edit self, measure: fn(Request) -> List<Line> fails E) {
-  if @look_back(sharing_pages - 1, measure) is none { return }
-  @before.pass_to(edit @after, @before.length)
+  // With too few pages above it to share the leftover space, the starting point could strand a
+  // single line on the chapter's first page. No page has been cut yet, so they can all be cut
+  // forward instead.
+  if cutter.look_back(sharing_pages - 1, measure) is not none {
+    cutter.before.pass_to(edit cutter.after, cutter.before.length)
+  }
+
+  cutter
 }
 
 // Where the pages that were cut start and end.
@@ -97,17 +92,10 @@ pub fn Cutter.end(self) -> Size { @chapter.starts[@end_block] - @after.length }
 pub fn Cutter.cut_after<E>(edit self, measure: fn(Request) -> List<Line> fails E) -> Cut {
   require @end() < @chapter.end()
 
-  // A page is only known to be full once there's a line that doesn't fit on it.
-  var tally = Tally.new(@screen.height)
-  loop {
-    tally.count(@after, 1)
-    if tally.pages > 1 or @end_block == @chapter.block_count() { break }
-    @measure_after(measure)
-  }
-
+  ahead = @look_ahead(measure)
   start = @end()
   page = @after.take_page(@screen.height)
-  @room += @screen.room_for(page.height, is_full: tally.pages > 1)
+  @room += @screen.room_for(page.height, is_full: ahead.pages > 1)
   Cut { start, end: start + page.length, height: page.height }
 }
 
@@ -125,6 +113,16 @@ pub fn Cutter.cut_before<E>(edit self, measure: fn(Request) -> List<Line> fails 
   page = @before.take_page(limit)
   @room += @screen.room_for(page.height, is_full: pages_left is none)
   Cut { start: end - page.length, end, height: page.height }
+}
+
+// Measures the next page. It's only known to be full once there's a line that doesn't fit on it.
+fn Cutter.look_ahead<E>(edit self, measure: fn(Request) -> List<Line> fails E) -> Tally {
+  var tally = Tally.new(@screen.height)
+  loop {
+    tally.count(@after, 1)
+    if tally.pages > 1 or @end_block == @chapter.block_count() { return tally }
+    @measure_after(measure)
+  }
 }
 
 // Returns how many pages it would take to reach the chapter's start, or none if that's over `most`.

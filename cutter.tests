@@ -19,7 +19,7 @@ test "a chapter's last page has whatever is left" {
 }
 
 test "a long chapter that's entered from its end gets a full last page" {
-  var cutter = Cutter.at_end(chapter_of(short_blocks(103)), screen, one_line)
+  var cutter = Cutter.at(chapter_of(short_blocks(103)), screen, 1029, one_line)
   expect cutter.cut_before(one_line) == Cut { start: 930, end: 1030, height: 10 }
 }
 
@@ -37,12 +37,13 @@ test "a page forward measures its own blocks and the one that doesn't fit" {
 
 test "a cut that fails can be tried again" {
   var cutter = Cutter.at(chapter_of(short_blocks(1000)), screen, 5000, one_line)
+  _ = cutter.cut_after(one_line)
   expect cutter.cut_after(request => {
-    if request.block == 505 { fail FontMissing {} }
+    if request.block == 515 { fail FontMissing {} }
     one_line(request)
   }) fails FontMissing {}
 
-  expect cutter.cut_after(one_line) == Cut { start: 5000, end: 5100, height: 10 }
+  expect cutter.cut_after(one_line) == Cut { start: 5100, end: 5200, height: 10 }
 }
 
 test "bad lines are reported with their block" {
@@ -76,7 +77,7 @@ test "within two pages of a chapter's start, cutting begins at that start" {
   chapter = chapter_of(short_blocks(200))
   expect Cutter.at(chapter, screen, each(0..=20) * 10, one_line).end() == 0
   expect Cutter.at(chapter, screen, 210, one_line).end() == 210
-  expect Cutter.at_end(chapter_of(short_blocks(20)), screen, one_line).end() == 0
+  expect Cutter.at(chapter_of(short_blocks(20)), screen, 199, one_line).end() == 0
 }
 
 // The chapter opens with an invisible block and a picture that's taller than the screen.
@@ -98,4 +99,13 @@ test "the text after a chapter's opening picture shares the space, and no page i
   expect cutter.cut_before(with_frontispiece) == Cut { start: 80, end: 140, height: 6 }
   expect cutter.cut_before(with_frontispiece) == Cut { start: 20, end: 80, height: 6 }
   expect cutter.cut_before(with_frontispiece) == Cut { start: 0, end: 20, height: 99 }
+}
+
+fn with_hidden_ending(request: Request) -> List<Line> {
+  [Line { start: 0, height: if request.block < 50 { 1 } else { 0 } }]
+}
+
+test "a start among invisible lines at a chapter's end doesn't give a blank page" {
+  var cutter = Cutter.at(chapter_of(short_blocks(53)), screen, 510, with_hidden_ending)
+  expect cutter.cut_before(with_hidden_ending) == Cut { start: 400, end: 530, height: 10 }
 }

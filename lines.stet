@@ -111,6 +111,9 @@ pub type Tally { limit: Height, pub readonly pages: Size = 0, lines: Size = 0, u
 
 pub fn Tally.new(limit: Height) -> Tally { Tally { limit } }
 
+// Whether the lines so far have no height at all.
+pub fn Tally.is_blank(self) -> Bool { @used == 0 }
+
 // Stops as soon as there are more than `most` pages, so that a huge block isn't read for every
 // page.
 pub fn Tally.count(edit self, queue: Queue, most: Size) {

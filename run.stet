@@ -20,19 +20,10 @@ pub fn Run.around<E>(
 ) -> Run {
   require position < chapter.end()
 
-  // A reader who turns back into a chapter should get a full page, and not just its last line.
-  var cutter = if position == chapter.end() - 1 {
-    Cutter.at_end(chapter, screen, measure)
-  } else {
-    Cutter.at(chapter, screen, position, measure)
-  }
-
-  var pages = Deque<Cut>()
-  pages.push_back(
-    if position < cutter.start() { cutter.cut_before(measure) } else { cutter.cut_after(measure) }
-  )
-  while cutter.end() <= position { pages.push_back(cutter.cut_after(measure)) }
-  Run { cutter, current: pages.size - 1, pages }
+  var cutter = Cutter.at(chapter, screen, position, measure), pages = Deque<Cut>()
+  while position < cutter.start() { pages.push_front(cutter.cut_before(measure)) }
+  while position >= cutter.end() { pages.push_back(cutter.cut_after(measure)) }
+  Run { cutter, current: if position < pages[0].end { 0 } else { pages.size - 1 }, pages }
 }
 
 pub fn Run.page(self) -> Cut { @pages[@current] }
