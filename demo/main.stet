@@ -1,0 +1,95 @@
+// A program that uses the package. It opens a book of 100,000 paragraphs in the middle, changes the
+// screen's size, and turns back to the start of the chapter.
+
+import midpage { Book, Line, Pager, Place, Request, Screen }
+import unicode
+
+const sentences: List<Text> = [
+  "The ferry left before the fog had lifted.",
+  "Nobody on the quay could say when it would be back.",
+  "Marta counted the crates again, and again came up one short.",
+  "A gull stood on the scales as if it had been asked to.",
+  "By noon the café had run out of everything but tea.",
+]
+
+// A real app would read its chapters from a file. Here, each block is a heading or a paragraph.
+fn write_chapter(number: Int) -> List<Text> {
+  List.filled_by(100, block => {
+    if block == 0 {
+      "CHAPTER {number + 1}"
+    } else {
+      "({block}) {sentences[(number + block) % sentences.size]}"
+    }
+  })
+}
+
+// Wraps a block at its spaces. An app with real fonts would ask its text engine for the lines.
+fn wrap(text: Str, width: Size) -> List<Line> {
+  var lines: List<Line> = [Line { start: 0, height: 1 }]
+  var offset = 0, column = 0
+  for word in text.split(' ') {
+    word_width = unicode.display_width(word)
+    if column > 0 and column + word_width > width and not word.is_empty() {
+      lines.push(Line { start: offset, height: 1 })
+      column = 0
+    }
+
+    column += word_width + 1
+    offset += word.size + 1
+  }
+
+  lines
+}
+
+fn measure(chapters: [List<Text>], request: Request) -> List<Line> {
+  wrap(chapters[request.chapter][request.block], request.screen.width)
+}
+
+fn draw(caption: Str, pager: Pager, chapters: [List<Text>]) {
+  page = pager.page()
+  var rows = List<Str>()
+  for span in page.spans {
+    text = chapters[page.chapter][span.block]
+    lines = wrap(text, pager.screen.width)
+    for index, line in lines {
+      end = lines.get(index + 1)?.start else text.size
+      if span.start <= line.start < span.end { rows.push(text[line.start..end].trim_end()) }
+    }
+  }
+
+  estimate = pager.estimate()
+  border = "+{"-".repeat(pager.screen.width + 2)}+"
+  Console.print(
+    "{caption}: page {estimate.page_number} of {if estimate.is_exact { "" } else { "about " }}{estimate.page_count}"
+  )
+  Console.print(border)
+  for index in 0..pager.screen.height {
+    row = rows.get(index) else ""
+    Console.print("| {row}{" ".repeat(pager.screen.width - unicode.display_width(row))} |")
+  }
+
+  Console.print("{border}\n")
+}
+
+fn main() {
+  chapters = List.filled_by(1000, write_chapter)
+  book = Book.new(chapters.map(blocks => blocks.map(text => Size(text.size))))
+  saved = Place { chapter: 499, block: 10 }
+
+  var pager =
+    Pager.open(book, saved, Screen { width: 64, height: 4 }, request => measure(chapters, request))
+  draw("Opened", pager, chapters)
+
+  pager.resize(Screen { width: 32, height: 6 }, request => measure(chapters, request))
+  draw("Resized", pager, chapters)
+
+  while not pager.page().starts_chapter {
+    pager.previous(request => measure(chapters, request))
+    draw("Turned back", pager, chapters)
+  }
+
+  place = pager.anchor()
+  Console.print(
+    "Next time, open chapter {place.chapter}, block {place.block}, offset {place.offset}."
+  )
+}
