@@ -51,6 +51,19 @@ pub type Cutter {
   // How much height the pages that were cut would take in running text.
   pub readonly room: Int = 0,
 }
+  claim @first_block <= @end_block <= @chapter.block_count()
+  claim @chapter.starts[@first_block] + @before.length + @after.length
+    <= @chapter.starts[@end_block]
+
+// Whether two cutters are for the same chapter and screen.
+pub spec fn Cutter.has_job_of(self, other: Cutter) -> Bool {
+  identical(@chapter, other.chapter) and @screen == other.screen
+}
+
+// Whether no page was cut between one state and the other.
+pub spec fn Cutter.has_pages_of(self, other: Cutter) -> Bool {
+  @has_job_of(other) and @start() == other.start() and @end() == other.end()
+}
 
 // Starts at the top of the line that has this position, unless one end of the chapter gives better
 // pages.
@@ -61,6 +74,11 @@ pub fn Cutter.at<E>(
   measure: fn(Request) -> List<Line> fails E,
 ) -> Cutter {
   require position < chapter.end()
+  claim if succeeds {
+    identical(result.chapter, old chapter) and result.screen == screen
+  }
+
+  claim if succeeds { result.start() == result.end() }
 
   block = chapter.block_at(position)
   var cutter = Cutter { chapter, screen, first_block: block, end_block: block }
@@ -91,6 +109,10 @@ pub fn Cutter.end(self) -> Size { @chapter.starts[@end_block] - @after.length }
 // Cuts the page that follows all the others.
 pub fn Cutter.cut_after<E>(edit self, measure: fn(Request) -> List<Line> fails E) -> Cut {
   require @end() < @chapter.end()
+  claim if fails { @has_pages_of(old self) } else { @has_job_of(old self) }
+  claim if succeeds {
+    @start() == old @start() and old @end() == result.start < result.end == @end()
+  }
 
   ahead = @look_ahead(measure)
   start = @end()
@@ -102,6 +124,10 @@ pub fn Cutter.cut_after<E>(edit self, measure: fn(Request) -> List<Line> fails E
 // Cuts the page that comes before all the others.
 pub fn Cutter.cut_before<E>(edit self, measure: fn(Request) -> List<Line> fails E) -> Cut {
   require @start() > 0
+  claim if fails { @has_pages_of(old self) } else { @has_job_of(old self) }
+  claim if succeeds {
+    @start() == result.start < result.end == old @start() and @end() == old @end()
+  }
 
   pages_left = @look_back(sharing_pages, measure)
   limit = match pages_left {
@@ -117,6 +143,8 @@ pub fn Cutter.cut_before<E>(edit self, measure: fn(Request) -> List<Line> fails 
 
 // Measures the next page. It's only known to be full once there's a line that doesn't fit on it.
 fn Cutter.look_ahead<E>(edit self, measure: fn(Request) -> List<Line> fails E) -> Tally {
+  claim @has_pages_of(old self)
+
   var tally = Tally.new(@screen.height)
   loop {
     tally.count(@after, 1)
@@ -127,6 +155,8 @@ fn Cutter.look_ahead<E>(edit self, measure: fn(Request) -> List<Line> fails E) -
 
 // Returns how many pages it would take to reach the chapter's start, or none if that's over `most`.
 fn Cutter.look_back<E>(edit self, most: Size, measure: fn(Request) -> List<Line> fails E) -> Size? {
+  claim @has_pages_of(old self)
+
   var tally = Tally.new(@screen.height)
   loop {
     tally.count(@before, most)
@@ -137,15 +167,18 @@ fn Cutter.look_back<E>(edit self, most: Size, measure: fn(Request) -> List<Line>
 }
 
 fn Cutter.measure_after<E>(edit self, measure: fn(Request) -> List<Line> fails E) {
-  for line in measure_block(@chapter.value, @end_block, @screen, measure) { @after.push_far(line) }
+  require @end_block < @chapter.block_count()
+  claim @has_pages_of(old self)
+
+  @after.push_far(measure_block(@chapter.value, @end_block, @screen, measure))
   @end_block += 1
 }
 
 fn Cutter.measure_before<E>(edit self, measure: fn(Request) -> List<Line> fails E) {
-  for line in reverse measure_block(@chapter.value, @first_block - 1, @screen, measure) {
-    @before.push_far(line)
-  }
+  require @first_block > 0
+  claim @has_pages_of(old self)
 
+  @before.push_far(measure_block(@chapter.value, @first_block - 1, @screen, measure).reversed())
   @first_block -= 1
 }
 
@@ -156,6 +189,10 @@ fn measure_block<E>(
   screen: Screen,
   measure: fn(Request) -> List<Line> fails E,
 ) -> List<Strip> {
+  claim if succeeds {
+    result.sum(strip => strip.length) == chapter.block_length(block) + 1
+  }
+
   measured = measure(Request { chapter: chapter.number, block, screen })
   strips_of(measured, chapter.block_length(block)) catch flaw {
     fail BadLines { chapter: chapter.number, block, flaw }

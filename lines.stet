@@ -26,6 +26,8 @@ pub data Strip { length: Size, height: Height } where length >= 1
 
 // Returns a strip for each line of a block. An empty block with no lines takes no room.
 pub fn strips_of(lines: [Line], block_length: Size) -> List<Strip> fails Flaw {
+  claim if succeeds { result.sum(strip => strip.length) == block_length + 1 }
+
   if lines.is_empty() {
     if block_length > 0 { fail :no_lines }
     return [Strip { length: 1, height: 0 }]
@@ -34,6 +36,8 @@ pub fn strips_of(lines: [Line], block_length: Size) -> List<Strip> fails Flaw {
   if lines[0].start != 0 { fail :first_is_not_at_zero }
   var strips = List<Strip>()
   for index in 1..lines.size {
+    invariant strips.sum(strip => strip.length) == lines[index - 1].start <= block_length
+
     line = lines[index]
     previous = lines[index - 1]
     if line.start <= previous.start { fail :out_of_order(index) }
@@ -56,17 +60,24 @@ fn fits(used: Height, line: Height, limit: Height) -> Bool {
 // Lines that are measured but not yet on a page, with the one that's nearest to the pages first. So
 // a queue serves either direction.
 pub type Queue { lines: Deque<Strip> = Deque(), pub readonly length: Size = 0 }
+  claim @length == @lines.items().sum(line => line.length)
 
 pub fn Queue.new() -> Queue { Queue {} }
 
-pub fn Queue.push_far(edit self, line: Strip) {
-  @lines.push_back(line)
-  @length += line.length
+pub fn Queue.push_far(edit self, lines: [Strip]) {
+  claim @length == old @length + lines.sum(line => line.length)
+
+  for line in lines {
+    @lines.push_back(line)
+    @length += line.length
+  }
 }
 
 // Hands the nearest lines to the queue on the other side, as long as they add up to at most
 // `length`.
 pub fn Queue.pass_to(edit self, edit other: Queue, length: Size) {
+  claim @length + other.length == old @length + old other.length
+
   keep = @length - length
   while @lines.first() is some(line) and @length - line.length >= keep {
     other.lines.push_front(line)
@@ -78,10 +89,26 @@ pub fn Queue.pass_to(edit self, edit other: Queue, length: Size) {
 
 // Removes as many of the nearest lines as fit, and returns them as one strip.
 pub fn Queue.take_page(edit self, limit: Height) -> Strip {
-  require @lines.size > 0
+  require @length > 0
+
+  // The page is exactly the lines that left the queue.
+  spec waiting = (old @lines).items()
+  claim @lines.size < waiting.size and @lines.items() == waiting[waiting.size - @lines.size..]
+  claim result.length == old @length - @length
+  claim result.height == waiting[..waiting.size - @lines.size].sum(line => line.height)
+
+  // It fits, unless a single line is too tall, and there's no room for the next line.
+  claim result.height <= limit or any line in waiting { line.height == result.height }
+  claim if @lines.first() is some(next) { result.height + next.height > limit }
 
   var length: Size = 0, height: Height = 0
   while @lines.first() is some(line) and fits(height, line.height, limit) {
+    invariant @lines.size <= waiting.size
+      and @lines.items() == waiting[waiting.size - @lines.size..]
+    invariant length + @lines.items().sum(rest => rest.length) == @length
+    invariant height == waiting[..waiting.size - @lines.size].sum(each => each.height)
+    invariant height <= limit or any tall in waiting { tall.height == height }
+
     length += line.length
     height += line.height
     @lines.pop_front()
@@ -94,6 +121,8 @@ pub fn Queue.take_page(edit self, limit: Height) -> Strip {
 // The lowest page height that still fits all the lines on this many pages, as `limit` does. Filling
 // pages only to that height spreads their spare room among them.
 pub fn Queue.even_height(self, pages: Size, limit: Height) -> Height {
+  claim result <= limit
+
   var low: Height = 0, high = limit
   while low < high {
     middle = low + (high - low) / 2

@@ -2,7 +2,7 @@ fn lines_at(starts: [Size]) -> List<Line> { starts.map(start => Line { start, he
 
 fn queue_of(heights: [Height]) -> Queue {
   var queue = Queue.new()
-  for height in heights { queue.push_far(Strip { length: 1, height }) }
+  for height in heights { queue.push_far([Strip { length: 1, height }]) }
   queue
 }
 
@@ -48,7 +48,7 @@ test "a tally counts the pages that would be taken" (
 ) {
   var queue = Queue.new(), tally = Tally.new(limit)
   for height in heights {
-    queue.push_far(Strip { length: 1, height })
+    queue.push_far([Strip { length: 1, height }])
     tally.count(queue, most)
   }
 
