@@ -10,6 +10,22 @@ pub type Run {
   pub readonly pages: Deque<Cut>,
   pub readonly current: Size,
 }
+  claim @current < @pages.size
+  claim tile(@pages.items(), @cutter.start(), @cutter.end())
+
+// Whether the pages have each position from `start` up to `end` exactly once, in order.
+spec fn tile(pages: [Cut], start: Int, end: Int) -> Bool {
+  (if pages.size == 0 {
+    start == end
+  } else {
+    pages[0].start == start and pages[pages.size - 1].end == end
+  })
+    and (every page in pages { start <= page.start < page.end <= end })
+    and (every index in 1..pages.size { pages[index - 1].end == pages[index].start })
+    and every later in 0..pages.size {
+      every earlier in 0..later { pages[earlier].end <= pages[later].start }
+    }
+}
 
 // Starts a run, and turns to the page that has this position.
 pub fn Run.around<E>(
@@ -19,11 +35,34 @@ pub fn Run.around<E>(
   measure: fn(Request) -> List<Line> fails E,
 ) -> Run {
   require position < chapter.end()
+  claim if succeeds {
+    identical(result.cutter.chapter, old chapter) and result.cutter.screen == screen
+  }
+
+  claim if succeeds { result.page().start <= position < result.page().end }
 
   var cutter = Cutter.at(chapter, screen, position, measure), pages = Deque<Cut>()
-  while position < cutter.start() { pages.push_front(cutter.cut_before(measure)) }
-  while position >= cutter.end() { pages.push_back(cutter.cut_after(measure)) }
-  Run { cutter, current: if position < pages[0].end { 0 } else { pages.size - 1 }, pages }
+  if position < cutter.start() {
+    while position < cutter.start() {
+      invariant identical(cutter.chapter, old chapter) and cutter.screen == screen
+      invariant tile(pages.items(), cutter.start(), cutter.end())
+      invariant position < if pages.size == 0 { cutter.start() } else { pages[0].end }
+
+      pages.push_front(cutter.cut_before(measure))
+    }
+
+    Run { cutter, pages, current: 0 }
+  } else {
+    while position >= cutter.end() {
+      invariant identical(cutter.chapter, old chapter) and cutter.screen == screen
+      invariant tile(pages.items(), cutter.start(), cutter.end())
+      invariant position >= if pages.size == 0 { cutter.end() } else { pages[pages.size - 1].start }
+
+      pages.push_back(cutter.cut_after(measure))
+    }
+
+    Run { cutter, current: pages.size - 1, pages }
+  }
 }
 
 pub fn Run.page(self) -> Cut { @pages[@current] }
@@ -36,6 +75,18 @@ pub fn Run.reaches(self, position: Size) -> Bool {
 // Turns to the page that has this position, and cuts it if it's new.
 pub fn Run.turn_to<E>(edit self, position: Size, measure: fn(Request) -> List<Line> fails E) {
   require @reaches(position)
+  claim @cutter.has_job_of(old @cutter)
+  claim if succeeds { @page().start <= position < @page().end } else { @page() == old @page() }
+
+  // No page is forgotten, and one that has the position is shown again as it was.
+  claim every page in old @pages { @pages.items().has(page) }
+  claim every page in old @pages {
+    if page.start <= position < page.end { succeeds and @page() == page }
+  }
+
+  // A page that's next to the one on screen meets it exactly.
+  claim if succeeds and position == old @page().end { @page().start == position }
+  claim if succeeds and position == old @page().start - 1 { @page().end == position + 1 }
 
   if position < @cutter.start() {
     @pages.push_front(@cutter.cut_before(measure))
