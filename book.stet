@@ -27,10 +27,7 @@ pub type Chapter { pub readonly number: Size, pub readonly starts: List<Size> }
   }
 
 pub fn Chapter.new(number: Size, lengths: [Size]) -> Chapter fails BookTooLong {
-  claim if succeeds {
-    result.block_count() == lengths.size
-      and every block, length in lengths { result.block_length(block) == length }
-  }
+  claim if succeeds { result.number == number and result.has_lengths(lengths) }
 
   var starts: List<Size> = [0]
   starts.reserve(lengths.size)
@@ -39,6 +36,11 @@ pub fn Chapter.new(number: Size, lengths: [Size]) -> Chapter fails BookTooLong {
   }
 
   Chapter { number, starts }
+}
+
+pub spec fn Chapter.has_lengths(self, lengths: [Size]) -> Bool {
+  @starts.size == lengths.size + 1
+    and every block, length in lengths { @starts[block + 1] == @starts[block] + length + 1 }
 }
 
 pub fn Chapter.block_count(self) -> Size { @starts.size - 1 }
@@ -73,11 +75,17 @@ fn Chapter.span(self, block: Size, start: Size, end: Size) -> Span {
 }
 
 // Copying a book, or one of its chapters, doesn't copy the lists of blocks.
-pub type Book { internal chapters: List<Frozen<Chapter>> }
+pub type Book { internal readonly chapters: List<Frozen<Chapter>> }
+  claim every number, chapter in @chapters { chapter.number == number }
 
 // Takes the length of each block of each chapter. A chapter may have no blocks, and then has no
 // pages.
 pub fn Book.new(block_lengths: [List<Size>]) -> Book fails BookTooLong {
+  claim if succeeds {
+    result.chapters.size == block_lengths.size
+      and every number, lengths in block_lengths { result.chapters[number].has_lengths(lengths) }
+  }
+
   var chapters = List<Frozen<Chapter>>(), total: Size = 0
   for number, lengths in block_lengths {
     chapter = Chapter.new(number, lengths)
@@ -106,6 +114,12 @@ internal fn Book.place_at(self, chapter: Size, position: Size) -> Place {
 
 // The nearest chapter on each side that has any blocks.
 internal fn Book.chapter_after(self, chapter: Size) -> Size? {
+  claim if result is some(found) {
+    chapter < found < @chapters.size and @chapters[found].end() > 0
+  }
+
+  claim @is_empty_between(chapter, result else @chapters.size)
+
   for later in chapter + 1..@chapters.size {
     if @chapters[later].end() > 0 { return later }
   }
@@ -114,9 +128,20 @@ internal fn Book.chapter_after(self, chapter: Size) -> Size? {
 }
 
 internal fn Book.chapter_before(self, chapter: Size) -> Size? {
+  require chapter < @chapters.size
+  claim if result is some(found) { found < chapter and @chapters[found].end() > 0 }
+  claim @is_empty_between(if result is some(found) { found } else { -1 }, chapter)
+
   for earlier in reverse 0..chapter {
     if @chapters[earlier].end() > 0 { return earlier }
   }
 
   none
+}
+
+// Whether the chapters between these two have no blocks.
+internal spec fn Book.is_empty_between(self, earlier: Int, later: Int) -> Bool {
+  every number, chapter in @chapters {
+    if earlier < number < later { chapter.starts.size == 1 }
+  }
 }

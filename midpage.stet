@@ -49,6 +49,12 @@ pub type Pager {
   chapter: Size,  // The one on screen.
   bookmark: Place,  // The last anchor that a page was built around. Turning a page leaves it alone.
 }
+  claim @runs.has(@chapter)
+  claim every number, run in @runs {
+    number < @outline.chapters.size
+      and identical(run.cutter.chapter, @outline.chapters[number])
+      and run.cutter.screen == @screen
+  }
 
 // Opens a book at a page that shows the anchor. Only the blocks around it are measured.
 pub fn Pager.open<E>(
@@ -57,6 +63,12 @@ pub fn Pager.open<E>(
   screen: Screen,
   measure: fn(Request) -> List<Line> fails E,
 ) -> Pager fails E | NoSuchPlace | BadLines {
+  claim if succeeds {
+    identical(result.outline, old outline) and result.screen == screen
+  }
+
+  claim if succeeds { result.shows(anchor) and result.anchor() == anchor }
+
   position = outline.position_of(anchor) else fail NoSuchPlace { place: anchor }
   var runs = Map<Size, Run>()
   runs[anchor.chapter] = Run.around(outline.chapters[anchor.chapter], screen, position, measure)
@@ -86,6 +98,8 @@ pub fn Pager.shows(self, place: Place) -> Bool {
 // The reader's place, which is the one to save and open the book at again. It's the original anchor
 // whenever that's on screen, and otherwise the start of the page.
 pub fn Pager.anchor(self) -> Place {
+  claim @shows(result)
+
   if @shows(@bookmark) { @bookmark } else { @outline.place_at(@chapter, @cut().start) }
 }
 
@@ -96,6 +110,9 @@ pub fn Pager.estimate(self) -> Estimate { estimate.of(@outline, @runs, @chapter,
 // Turns to the next page. On the book's last page, it returns false and stays there.
 pub fn Pager.next<E>(edit self, measure: fn(Request) -> List<Line> fails E) -> ignorable Bool
     fails E | BadLines {
+  claim if succeeds { result == not (old self).is_on_last_page() }
+  claim if succeeds and result { @follows(old self) } else { @has_page_of(old self) }
+
   end = @cut().end
   if end < @outline.chapters[@chapter].end() {
     @turn_to(@chapter, end, measure)
@@ -110,6 +127,9 @@ pub fn Pager.next<E>(edit self, measure: fn(Request) -> List<Line> fails E) -> i
 // Turns to the previous page. On the book's first page, it returns false and stays there.
 pub fn Pager.previous<E>(edit self, measure: fn(Request) -> List<Line> fails E) -> ignorable Bool
     fails E | BadLines {
+  claim if succeeds { result == not (old self).is_on_first_page() }
+  claim if succeeds and result { (old self).follows(self) } else { @has_page_of(old self) }
+
   start = @cut().start
   if start > 0 {
     @turn_to(@chapter, start - 1, measure)
@@ -124,6 +144,8 @@ pub fn Pager.previous<E>(edit self, measure: fn(Request) -> List<Line> fails E) 
 // Jumps to a page that shows the anchor, as for a link or a search result.
 pub fn Pager.go_to<E>(edit self, anchor: Place, measure: fn(Request) -> List<Line> fails E)
     fails E | NoSuchPlace | BadLines {
+  claim if succeeds { @shows(anchor) and @anchor() == anchor } else { @has_page_of(old self) }
+
   position = @outline.position_of(anchor) else fail NoSuchPlace { place: anchor }
   @turn_to(anchor.chapter, position, measure)
   @bookmark = anchor
@@ -134,6 +156,9 @@ pub fn Pager.go_to<E>(edit self, anchor: Place, measure: fn(Request) -> List<Lin
 // font.
 pub fn Pager.resize<E>(edit self, screen: Screen, measure: fn(Request) -> List<Line> fails E)
     fails E | BadLines {
+  claim @anchor() == (old self).anchor()
+  claim if succeeds { @screen == screen } else { identical(self, old self) }
+
   // The anchor isn't moved to the top of its new page, or it would drift with each change.
   anchor = @anchor()
   position = @outline.position_of(anchor) else panic("the anchor is in the book")
@@ -153,6 +178,18 @@ fn Pager.turn_to<E>(
   position: Size,
   measure: fn(Request) -> List<Line> fails E,
 ) {
+  require chapter < @outline.chapters.size and position < @outline.chapters[chapter].end()
+  claim @has_settings_of(old self)
+  claim if fails { @has_page_of(old self) }
+  claim if succeeds {
+    @chapter == chapter and @cut().start <= position < @cut().end
+  }
+
+  claim if succeeds and chapter == old @chapter {
+    (if position == (old self).cut().end { @cut().start == position })
+      and if position == (old self).cut().start - 1 { @cut().end == position + 1 }
+  }
+
   if edit @runs.get(chapter) is some(run) and run.reaches(position) {
     run.turn_to(position, measure)
   } else {
@@ -160,4 +197,38 @@ fn Pager.turn_to<E>(
   }
 
   @chapter = chapter
+}
+
+// The claims above are written in terms of these definitions, which are never compiled.
+
+spec fn Pager.has_settings_of(self, other: Pager) -> Bool {
+  identical(@outline, other.outline) and @screen == other.screen and @bookmark == other.bookmark
+}
+
+// Whether the two show the same page, and have the same anchor.
+spec fn Pager.has_page_of(self, other: Pager) -> Bool {
+  @has_settings_of(other) and @chapter == other.chapter and @cut() == other.cut()
+}
+
+// Whether this one's page begins exactly where the other's ends.
+spec fn Pager.follows(self, earlier: Pager) -> Bool {
+  @has_settings_of(earlier)
+    and if @chapter == earlier.chapter {
+      @cut().start == earlier.cut().end
+    } else {
+      earlier.chapter < @chapter
+        and earlier.is_at_chapter_end()
+        and @outline.is_empty_between(earlier.chapter, @chapter)
+        and @cut().start == 0
+    }
+}
+
+spec fn Pager.is_at_chapter_end(self) -> Bool { @cut().end == @outline.chapters[@chapter].end() }
+
+spec fn Pager.is_on_first_page(self) -> Bool {
+  @cut().start == 0 and @outline.is_empty_between(-1, @chapter)
+}
+
+spec fn Pager.is_on_last_page(self) -> Bool {
+  @is_at_chapter_end() and @outline.is_empty_between(@chapter, @outline.chapters.size)
 }
