@@ -190,6 +190,19 @@ fn Pager.turn_to<E>(
       and if position == (old self).cut().start - 1 { @cut().end == position + 1 }
   }
 
+  // A page that has the position is shown again as it was. A step to a neighbor forgets no page
+  // that's needed to come back.
+  claim if (old @runs).get(chapter) is some(run) {
+    every page in run.pages {
+      if page.start <= position < page.end { succeeds and @cut() == page }
+    }
+  }
+
+  claim if chapter != old @chapter
+      or (old self).cut().start - 1 <= position <= (old self).cut().end {
+    @runs.has(old @chapter) and @runs[old @chapter].pages.items().has((old self).cut())
+  }
+
   if edit @runs.get(chapter) is some(run) and run.reaches(position) {
     run.turn_to(position, measure)
   } else {
@@ -206,7 +219,7 @@ spec fn Pager.has_settings_of(self, other: Pager) -> Bool {
 }
 
 // Whether the two show the same page, and have the same anchor.
-spec fn Pager.has_page_of(self, other: Pager) -> Bool {
+internal spec fn Pager.has_page_of(self, other: Pager) -> Bool {
   @has_settings_of(other) and @chapter == other.chapter and @cut() == other.cut()
 }
 
@@ -231,4 +244,20 @@ spec fn Pager.is_on_first_page(self) -> Bool {
 
 spec fn Pager.is_on_last_page(self) -> Bool {
   @is_at_chapter_end() and @outline.is_empty_between(@chapter, @outline.chapters.size)
+}
+
+internal spec fn Pager.has_next_page_in(self, chapter: Int) -> Bool {
+  if @is_at_chapter_end() {
+    @chapter < chapter and @outline.is_empty_between(@chapter, chapter)
+  } else {
+    chapter == @chapter
+  }
+}
+
+internal spec fn Pager.has_previous_page_in(self, chapter: Int) -> Bool {
+  if @cut().start == 0 {
+    chapter < @chapter and @outline.is_empty_between(chapter, @chapter)
+  } else {
+    chapter == @chapter
+  }
 }
