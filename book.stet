@@ -64,9 +64,27 @@ pub fn Chapter.block_at(self, position: Size) -> Size {
 // The text at the positions from `start` up to but not including `end`.
 pub fn Chapter.spans(self, start: Size, end: Size) -> List<Span> {
   require start < end <= @end()
+  claim every index, span in result { span.block == result[0].block + index }
+  claim every span in result {
+    span.block < @block_count() and span.start <= span.end <= @block_length(span.block)
+  }
+
+  claim every block in 0..@block_count() {
+    every offset in 0..@block_length(block) {
+      (start <= @starts[block] + offset < end) == includes(result, block, offset)
+    }
+  }
 
   first = @block_at(start)
   List.filled_by(@block_at(end - 1) - first + 1, index => @span(first + index, start, end))
+}
+
+// Whether one of the spans has the character at this offset of this block.
+pub spec fn includes(spans: [Span], block: Int, offset: Int) -> Bool {
+  spans.size > 0
+    and spans.get(block - spans[0].block) is some(span)
+    and span.block == block
+    and span.start <= offset < span.end
 }
 
 fn Chapter.span(self, block: Size, start: Size, end: Size) -> Span {
@@ -144,4 +162,10 @@ internal spec fn Book.is_empty_between(self, earlier: Int, later: Int) -> Bool {
   every number, chapter in @chapters {
     if earlier < number < later { chapter.starts.size == 1 }
   }
+}
+
+internal spec fn Book.has_character_at(self, place: Place) -> Bool {
+  @chapters.get(place.chapter) is some(chapter)
+    and place.block < chapter.block_count()
+    and place.offset < chapter.block_length(place.block)
 }

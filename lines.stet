@@ -26,6 +26,15 @@ pub data Strip { length: Size, height: Height } where length >= 1
 
 // Returns a strip for each line of a block. An empty block with no lines takes no room.
 pub fn strips_of(lines: [Line], block_length: Size) -> List<Strip> fails Flaw {
+  claim succeeds
+    == if lines.is_empty() {
+      block_length == 0
+    } else {
+      lines[0].start == 0 and every index in 1..lines.size {
+        lines[index - 1].start < lines[index].start <= block_length
+      }
+    }
+
   claim if succeeds { result.sum(strip => strip.length) == block_length + 1 }
 
   if lines.is_empty() {

@@ -77,6 +77,15 @@ pub fn Pager.open<E>(
 
 // The page that's on screen.
 pub fn Pager.page(self) -> Page {
+  // It has just the characters that `shows` says are on screen, with each block's in one span.
+  claim result.chapter == @chapter
+  claim every index, span in result.spans { span.block == result.spans[0].block + index }
+  claim every place: Place {
+    if place.chapter == @chapter and @outline.has_character_at(place) {
+      @shows(place) == book.includes(result.spans, place.block, place.offset)
+    }
+  }
+
   chapter = @outline.chapters[@chapter]
   cut = @cut()
   Page {
