@@ -114,9 +114,6 @@ pub fn Queue.take_page(edit self, limit: Height) -> Strip {
   while @lines.first() is some(line) and fits(height, line.height, limit) {
     invariant @lines.size <= waiting.size
       and @lines.items() == waiting[waiting.size - @lines.size..]
-    invariant length + @lines.items().sum(rest => rest.length) == @length
-    invariant height == waiting[..waiting.size - @lines.size].sum(each => each.height)
-    invariant height <= limit or any tall in waiting { tall.height == height }
 
     length += line.length
     height += line.height

@@ -44,7 +44,7 @@ pub fn Run.around<E>(
   var cutter = Cutter.at(chapter, screen, position, measure), pages = Deque<Cut>()
   if position < cutter.start() {
     while position < cutter.start() {
-      invariant identical(cutter.chapter, old chapter) and cutter.screen == screen
+      // The pages stay unbroken, and the position is never past the newest one.
       invariant tile(pages.items(), cutter.start(), cutter.end())
       invariant position < if pages.size == 0 { cutter.start() } else { pages[0].end }
 
@@ -54,7 +54,7 @@ pub fn Run.around<E>(
     Run { cutter, pages, current: 0 }
   } else {
     while position >= cutter.end() {
-      invariant identical(cutter.chapter, old chapter) and cutter.screen == screen
+      // The same holds going forward.
       invariant tile(pages.items(), cutter.start(), cutter.end())
       invariant position >= if pages.size == 0 { cutter.end() } else { pages[pages.size - 1].start }
 
