@@ -11,6 +11,21 @@
 2. Each page begins where the one before it ends. No text is skipped, and none is repeated.
 3. However often I change the size, the place where I opened the book is still on screen.
 4. Only the chapter that I'm looking at, or turning into, is measured, and only near my page.
-5. A page fits the screen, unless one line is too tall for any screen of that size.
+5. A page fits the screen, unless it has just one line and that is too tall.
 6. If measuring fails, I stay on the page that I was on.
 7. Once I've seen every page, the page count is exact.
+
+## Other rules
+- An offset may equal its block's length. That place is on the block's last line.
+- An empty block may be measured as no lines, and then takes no room. A block with text needs a line,
+  which may have a height of 0.
+- A chapter with no blocks has no pages, and no anchor can be in it. A page is blank only if its whole
+  chapter has no height.
+- Turning back into a long chapter that has no pages at its end yet gives a full last page. So does an
+  anchor at the very end of one, or among invisible lines there.
+- Pages are remembered for each chapter until the size changes. Entering a chapter away from its
+  remembered pages, by a jump or by a turn after a jump, replaces that chapter's pages. That can make
+  the estimate inexact again.
+- `resize` always makes new pages, even for the same screen, since the font may have changed.
+- A screen with no height shows one line on each page.
+- Heights go up to 2^32 - 1. A book's lengths, with one more for each block, may add up to 2^56.

@@ -1,4 +1,95 @@
 # midpage
 
 Makes screen-sized pages forward and backward from any place in a long text, without laying out
-everything that comes before it.
+everything that comes before it. A reading app can reopen a huge book at once, at any type size.
+
+You supply the length of each block (a paragraph, a heading or a picture), an anchor, the screen's
+size and a function that measures one block. You get back the ranges of text to draw. The package
+never sees the text, and uses no files, clock or network.
+
+To add it to a program, run `stet add PATH/TO/THIS/FOLDER books/midpage`.
+
+```stet
+import books/midpage { Book, Line, Pager, Place, Request, Screen }
+
+// Returns where each line of a block starts, and how tall it is. Ask your text engine here.
+fn measure(lengths: [List<Size>], request: Request) -> List<Line> {
+  width = request.screen.width
+  rows = lengths[request.chapter][request.block].ceil_div(width)
+  List.filled_by(rows, row => Line { start: row * width, height: 1 })
+}
+
+fn main() {
+  // 500 chapters, each with 200 paragraphs of 600 characters.
+  lengths = List.filled(500, List.filled(200, Size(600)))
+  saved = Place { chapter: 250, block: 100, offset: 130 }
+
+  screen = Screen { width: 60, height: 20 }
+  var pager = Pager.open(Book.new(lengths), saved, screen, request => measure(lengths, request))
+  pager.next(request => measure(lengths, request))
+  pager.previous(request => measure(lengths, request))
+  pager.resize(Screen { width: 40, height: 12 }, request => measure(lengths, request))
+
+  for span in pager.page().spans { Console.print("block {span.block}: {span.start}..{span.end}") }
+  Console.print("about {pager.estimate().page_count} pages")
+}
+```
+
+It prints `block 100: 120..600` and `about 125001 pages`. demo/main.stet goes further, and wraps and
+draws real text.
+
+## The calls
+
+| Call | What it does |
+|-|-|
+| `Book.new(block_lengths)` | Makes the outline, from a list of block lengths for each chapter. |
+| `Pager.open(book, anchor, screen, measure)` | Opens the book at a page that shows the anchor. |
+| `page()` | Returns the page on screen: its chapter, its height and a range of each block on it. |
+| `next(measure)`, `previous(measure)` | Turns the page. Returns false at that end of the book. |
+| `resize(screen, measure)` | Makes new pages around the reader's place. **Call it when the type size or font changes too.** |
+| `go_to(anchor, measure)` | Jumps, as for a link or a search result. |
+| `anchor()` | Returns the place to save, and to open the book at next time. |
+| `shows(place)` | Says whether a place is on screen. |
+| `estimate()` | Returns the page number, the page count and whether they're exact yet. |
+
+Lengths and offsets can be in any unit, such as bytes, and so can heights. `measure` returns a
+block's lines in order, with the first at offset 0. A line is anything that mustn't be split, so
+return a picture as one line, or a paragraph's first two lines as one to keep them together. Count
+any space between paragraphs in a line's height.
+
+`measure` may fail, and the call then fails with the same value. A call also fails with `BadLines`
+if the lines don't cover their block, and with `NoSuchPlace` if an anchor isn't in the book. The
+page and its size then stay as they were, so after a failed `resize`, keep drawing with the old type.
+
+## How pages are made
+
+- Each chapter starts on a new page.
+- The anchor's line goes at the top of its page. But within two pages of a chapter's start, the
+  pages are laid out from that start, and the anchor is wherever it falls.
+- Paging backward seldom lands exactly on a chapter's start, so its first three pages share the
+  leftover space. With lines of one height, each is about two thirds full or more.
+- Opening or resizing measures about three screens of text, in whole blocks. On a book of two million
+  paragraphs, `Book.new` took 20 ms, and opening took under 0.1 ms with a trivial `measure`.
+- The estimate counts the pages that were made, and takes the rest of the text to be as dense. It's
+  rough at first, most of all on a title page or a picture, and exact once every page has been seen.
+
+## What's proved
+
+These hold for every book and screen, whatever lines `measure` returns and whenever it fails. They're
+about calls that return. That no call panics or runs forever is only tested.
+
+- Turning forward and then back, or back and then forward, shows the same page, and the second turn
+  needs no measuring.
+- A turn shows the page that begins exactly where the old one ends, or ends where it begins. It
+  passes over only chapters that have no blocks, and returns false only at that end of the book.
+- A page's spans have exactly that page's characters, in order and once each.
+- After opening a book and any number of size changes, the original anchor is on screen.
+- Opening, resizing and jumping measure only the anchor's chapter. A turn measures only the chapter
+  of the page that it's turning to.
+- A call that fails leaves the page and the anchor as they were.
+- The step that fills a page takes the lines that fit the height it's given and no more, apart from a
+  single line that's too tall. That whole pages fit the screen and break at your lines is only tested.
+
+The estimate, the sharing of leftover space, how little of a chapter is measured, and that no block
+is measured twice for the same pages are only tested. tests/sessions.tests checks generated reading
+sessions against a plain layout of the whole book, and test/large.stet reads books of 440,000 pages.
