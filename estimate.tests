@@ -20,6 +20,42 @@ test "short pages at either end of a chapter don't inflate the estimate" {
   expect pager.estimate() == Estimate { page_number: 1, page_count: 104, is_exact: false }
 }
 
+test "the count isn't exact while pages are missing from either end of a chapter" {
+  var pager = open_at([100], 0, 50)
+  is_forward_first = each(false, true)
+  while if is_forward_first { pager.next(one_line) } else { pager.previous(one_line) } {}
+  expect not pager.estimate().is_exact
+  while if is_forward_first { pager.previous(one_line) } else { pager.next(one_line) } {}
+  expect pager.estimate().is_exact and pager.estimate().page_count == 10
+}
+
+test "the unmade pages of a chapter that was left still count" {
+  var pager = open_at([100, 100, 100], 0, 50)
+  pager.go_to(Place { chapter: 2, block: 70 }, one_line)
+  pager.go_to(Place { chapter: 1, block: 30 }, one_line)
+  expect pager.estimate() == Estimate { page_number: 14, page_count: 30, is_exact: false }
+}
+
+// The reader jumps to this block of the chapter, if there is one.
+data Visit { block_count: u8, block: u8? }
+
+test "even text is counted rightly wherever its chapters were entered" (visits: List<Visit>) {
+  var pager = open_at([Size(1)] + visits.map(visit => Size(visit.block_count)), 0, 0)
+  var page_count = 1, page_number = 1
+  for index, visit in visits {
+    var break_at = 0
+    if visit.block is some(block) and block < visit.block_count {
+      pager.go_to(Place { chapter: index + 1, block }, one_line)
+      if block > 20 { break_at = block }
+      page_number = page_count + break_at.ceil_div(10) + (block - break_at) / 10 + 1
+    }
+
+    page_count += break_at.ceil_div(10) + (visit.block_count - break_at).ceil_div(10)
+  }
+
+  expect pager.estimate().page_count == page_count and pager.estimate().page_number == page_number
+}
+
 test "a page with nothing visible on it still gives an estimate" {
   pager = Pager.open(Book.new([[0], [99]]), Place { chapter: 0 }, screen, _ => [])
   expect pager.estimate() == Estimate { page_number: 1, page_count: 2, is_exact: false }

@@ -119,6 +119,20 @@ fn rows_shown(pager: Pager, rows: [Row]) -> (Int, Int) {
   (first, end)
 }
 
+fn refuse(_request: Request) -> List<Line> { fail Unavailable {} }
+
+// A count that's called exact has to be what a reader would get by turning every page.
+fn check_estimate(pager: Pager) {
+  estimate = pager.estimate()
+  expect 1 <= estimate.page_number <= estimate.page_count
+  if not estimate.is_exact { return }
+
+  var backward = copy pager, forward = copy pager, before = 0, after = 0
+  while backward.previous(refuse) { before += 1 }
+  while forward.next(refuse) { after += 1 }
+  expect estimate.page_number == before + 1 and estimate.page_count == before + 1 + after
+}
+
 type Extent = Int where 0 <= it <= 12
 type Action = next | previous | resize(Extent, Extent) | go_to(u16)
 
@@ -207,6 +221,7 @@ test "every rule holds after each step of a session" (seed: u64, pick: u16, step
       expect seen.all(other => other == shown or other.1 <= shown.0 or shown.1 <= other.0)
       expect asked.is_empty() or not seen.has(shown)
       seen.push_unique(shown)
+      check_estimate(pager)
     }
   }
 }
