@@ -96,3 +96,59 @@ test "however far one reads, only blocks near the page are measured" (
   pager.go_to(Place { ..anchor, chapter: 2 }, request => layout.measure_noting(request, edit asked))
   layout.check_near(pager, edit asked)
 }
+
+// Opens the chapter at a block, and returns the range of lines on each of its pages.
+fn Layout.pages_around(self, block: Size, screen: Screen) -> List<(Int, Int)> {
+  var pager = Pager.open(@book(), Place { chapter: 1, block }, screen, request => @measure(request))
+  while not pager.page().starts_chapter { pager.previous(request => @measure(request)) }
+  var pages: List<(Int, Int)> = [@lines_shown(pager)]
+  while not pager.page().ends_chapter {
+    pager.next(request => @measure(request))
+    pages.push(@lines_shown(pager))
+  }
+
+  pages
+}
+
+// The least height that holds the lines before `end` on this many pages, found by trying every way
+// to split them.
+fn Layout.best_height(self, end: Int, pages: Int) -> Int {
+  var best = @height_of(0, end)
+  if pages == 1 { return best }
+  for last in 1..end {
+    best = min(best, max(@height_of(last, end), @best_height(last, pages - 1)))
+  }
+
+  best
+}
+
+test "pages are full in both directions, but for the first three, which are as even as can be" (
+  seed: u64,
+  height: Pixels,
+  pick: u16,
+) {
+  layout = layout_for(seed, height)
+  block = pick % layout.block_count()
+  anchor_line = layout.firsts[block]
+  pages = layout.pages_around(block, Screen { width: 600, height })
+
+  // An anchor in the first two pages has no pages made backward from it.
+  is_near_start = anchor_line <= pages[1].1
+  for index, (first, end) in pages {
+    expect layout.height_of(first, end) <= height
+    if is_near_start or first >= anchor_line {
+      expect end == layout.heights.size or layout.height_of(first, end + 1) > height
+    } else if index >= 3 {
+      expect layout.height_of(first - 1, end) > height
+    } else {
+      tallest = pages[..=index].map(page => layout.height_of(page.0, page.1)).max()
+      expect tallest == layout.best_height(end, index + 1)
+    }
+  }
+}
+
+test "on a phone's screen, a chapter's first three pages share the leftover space" {
+  layout = Layout { heights: List.filled(400, 24), firsts: List.filled_by(401, block => block) }
+  pages = layout.pages_around(166, Screen { width: 390, height: 800 })
+  expect pages.map(page => page.1 - page.0).first_items(7) == [22, 22, 23, 33, 33, 33, 33]
+}
