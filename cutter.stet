@@ -6,7 +6,9 @@
 // exactly, even if the caller would measure the same block differently a second time.
 
 import ./book { Chapter }
-import ./lines { Flaw, Height, Line, Queue, Strip, Tally, strips_of }
+import ./lines {
+  Flaw, Height, Line, Queue, Strip, Tally, fit_in, height_of, length_of, stand_for, strips_of,
+}
 
 // Paging backward seldom lands exactly on a chapter's start. This many pages share what's left
 // over, which keeps each about two thirds full or more. A larger number would measure further
@@ -40,6 +42,11 @@ BadLines is Shown {
 // A page's positions, from `start` up to but not including `end`, and the height of its lines.
 pub data Cut { start: Size, end: Size, height: Height }
 
+// Whether a page has the length and the height of these lines, and they fit on the screen.
+pub spec fn Cut.holds(self, lines: [Strip], screen: Screen) -> Bool {
+  @end - @start == length_of(lines) and @height == height_of(lines) and fit_in(lines, screen.height)
+}
+
 // The blocks from `first_block` up to but not including `end_block` have been measured.
 pub type Cutter {
   pub readonly chapter: Frozen<Chapter>,
@@ -50,10 +57,21 @@ pub type Cutter {
   after: Queue = Queue.new(),
   // How much height the pages that were cut would take in running text.
   pub readonly room: Int = 0,
+  // Every line that was measured, and those on each page that was cut, in reading order.
+  measured: ProofOnly<List<Strip>> = proof_only([]),
+  pub readonly page_lines: ProofOnly<List<List<Strip>>> = proof_only([]),
 }
+  claim are_in_order(@measured, @before, @page_lines, @after)
   claim @first_block <= @end_block <= @chapter.block_count()
   claim @chapter.starts[@first_block] + @before.length + @after.length
     <= @chapter.starts[@end_block]
+
+// Whether each line that was measured is in one of the queues or on one page, and in its place.
+spec fn are_in_order(measured: [Strip], before: Queue, pages: [List<Strip>], after: Queue) -> Bool {
+  opaque
+
+  measured == before.waiting().reversed() + pages.flat_map(lines => lines) + after.waiting()
+}
 
 // Whether two cutters are for the same chapter and screen.
 pub spec fn Cutter.has_job_of(self, other: Cutter) -> Bool {
@@ -62,7 +80,31 @@ pub spec fn Cutter.has_job_of(self, other: Cutter) -> Bool {
 
 // Whether no page was cut between one state and the other.
 pub spec fn Cutter.has_pages_of(self, other: Cutter) -> Bool {
-  @has_job_of(other) and @start() == other.start() and @end() == other.end()
+  @has_job_of(other)
+    and @start() == other.start()
+    and @end() == other.end()
+    and @page_lines == other.page_lines
+}
+
+pub spec fn Cutter.is_uncut(self) -> Bool { @start() == @end() and @page_lines.is_empty() }
+
+// Whether this page, and no other, was cut after the pages that there were `earlier`.
+pub spec fn Cutter.adds_after(self, earlier: Cutter, page: Cut) -> Bool {
+  @has_job_of(earlier)
+    and @start() == earlier.start()
+    and earlier.end() == page.start < page.end == @end()
+    and @page_lines.last() is some(lines)
+    and @page_lines == earlier.page_lines + [lines]
+    and page.holds(lines, @screen)
+}
+
+pub spec fn Cutter.adds_before(self, earlier: Cutter, page: Cut) -> Bool {
+  @has_job_of(earlier)
+    and @start() == page.start < page.end == earlier.start()
+    and @end() == earlier.end()
+    and @page_lines.first() is some(lines)
+    and @page_lines == [lines] + earlier.page_lines
+    and page.holds(lines, @screen)
 }
 
 // Starts at the top of the line that has this position, unless one end of the chapter gives better
@@ -78,28 +120,39 @@ pub fn Cutter.at<E>(
     identical(result.chapter, old chapter) and result.screen == screen
   }
 
-  claim if succeeds { result.start() == result.end() }
+  claim if succeeds { result.is_uncut() }
 
   block = chapter.block_at(position)
   var cutter = Cutter { chapter, screen, first_block: block, end_block: block }
-  cutter.measure_after(measure)
-  cutter.after.pass_to(edit cutter.before, position - cutter.end())
+  cutter.add_after(measure(cutter.request(block)))
+  cutter.start_later(position - cutter.end())
 
   // A reader who turns back into a chapter should get a full page, and not just its last line. So
   // should one who would otherwise get a blank page.
   ahead = cutter.look_ahead(measure)
-  if position == chapter.end() - 1 or ahead.is_blank() {
-    cutter.after.pass_to(edit cutter.before, cutter.after.length)
-  }
+  if position == chapter.end() - 1 or ahead.is_blank() { cutter.start_later(cutter.after.length) }
 
   // With too few pages above it to share the leftover space, the starting point could strand a
   // single line on the chapter's first page. No page has been cut yet, so they can all be cut
   // forward instead.
-  if cutter.look_back(sharing_pages - 1, measure) is not none {
-    cutter.before.pass_to(edit cutter.after, cutter.before.length)
-  }
+  if cutter.look_back(sharing_pages - 1, measure) is not none { cutter.start_at_first_block() }
 
   cutter
+}
+
+// Moves the starting point over whole lines, by at most `length`.
+fn Cutter.start_later(edit self, length: Size) {
+  proved require @is_uncut()
+  claim @has_job_of(old self) and @is_uncut()
+
+  @after.pass_to(edit @before, length)
+}
+
+fn Cutter.start_at_first_block(edit self) {
+  proved require @is_uncut()
+  claim @has_job_of(old self) and @is_uncut()
+
+  @before.pass_to(edit @after, @before.length)
 }
 
 // Where the pages that were cut start and end.
@@ -109,34 +162,46 @@ pub fn Cutter.end(self) -> Size { @chapter.starts[@end_block] - @after.length }
 // Cuts the page that follows all the others.
 pub fn Cutter.cut_after<E>(edit self, measure: fn(Request) -> List<Line> fails E) -> Cut {
   require @end() < @chapter.end()
-  claim if fails { @has_pages_of(old self) } else { @has_job_of(old self) }
-  claim if succeeds {
-    @start() == old @start() and old @end() == result.start < result.end == @end()
-  }
+  claim if succeeds { @adds_after(old self, result) } else { @has_pages_of(old self) }
 
   ahead = @look_ahead(measure)
+  @take_after(is_full: ahead.pages > 1)
+}
+
+fn Cutter.take_after(edit self, is_full: Bool) -> Cut {
+  require @after.length > 0
+  claim @adds_after(old self, result)
+
   start = @end()
+  spec queue = @after
   page = @after.take_page(@screen.height)
-  @room += @screen.room_for(page.height, is_full: ahead.pages > 1)
+  @page_lines = proof_only(@page_lines + [@after.taken_from(queue)])
+  @room += @screen.room_for(page.height, is_full)
   Cut { start, end: start + page.length, height: page.height }
 }
 
 // Cuts the page that comes before all the others.
 pub fn Cutter.cut_before<E>(edit self, measure: fn(Request) -> List<Line> fails E) -> Cut {
   require @start() > 0
-  claim if fails { @has_pages_of(old self) } else { @has_job_of(old self) }
-  claim if succeeds {
-    @start() == result.start < result.end == old @start() and @end() == old @end()
-  }
+  claim if succeeds { @adds_before(old self, result) } else { @has_pages_of(old self) }
 
   pages_left = @look_back(sharing_pages, measure)
+  @take_before(pages_left)
+}
+
+fn Cutter.take_before(edit self, pages_left: Size?) -> Cut {
+  require @before.length > 0
+  claim @adds_before(old self, result)
+
   limit = match pages_left {
     some(pages) => @before.even_height(pages, @screen.height)
     none => @screen.height
   }
 
   end = @start()
+  spec queue = @before
   page = @before.take_page(limit)
+  @page_lines = proof_only([@before.taken_from(queue).reversed()] + @page_lines)
   @room += @screen.room_for(page.height, is_full: pages_left is none)
   Cut { start: end - page.length, end, height: page.height }
 }
@@ -149,7 +214,7 @@ fn Cutter.look_ahead<E>(edit self, measure: fn(Request) -> List<Line> fails E) -
   loop {
     tally.count(@after, 1)
     if tally.pages > 1 or @end_block == @chapter.block_count() { return tally }
-    @measure_after(measure)
+    @add_after(measure(@request(@end_block)))
   }
 }
 
@@ -162,39 +227,44 @@ fn Cutter.look_back<E>(edit self, most: Size, measure: fn(Request) -> List<Line>
     tally.count(@before, most)
     if tally.pages > most { return none }
     if @first_block == 0 { return tally.pages }
-    @measure_before(measure)
+    @add_before(measure(@request(@first_block - 1)))
   }
 }
 
-fn Cutter.measure_after<E>(edit self, measure: fn(Request) -> List<Line> fails E) {
+// The functions that take `measure` leave all changes to ones that don't, such as these two. Those
+// are proved once, and not again for each caller's function and each law about what's measured.
+fn Cutter.add_after(edit self, lines: [Line]) {
   require @end_block < @chapter.block_count()
   claim @has_pages_of(old self)
 
-  @after.push_far(measure_block(@chapter.value, @end_block, @screen, measure))
+  strips = checked_strips(@chapter.value, @end_block, lines)
+  @measured = proof_only(@measured + strips)
+  @after.push_far(strips)
   @end_block += 1
 }
 
-fn Cutter.measure_before<E>(edit self, measure: fn(Request) -> List<Line> fails E) {
+fn Cutter.add_before(edit self, lines: [Line]) {
   require @first_block > 0
   claim @has_pages_of(old self)
 
-  @before.push_far(measure_block(@chapter.value, @first_block - 1, @screen, measure).reversed())
+  strips = checked_strips(@chapter.value, @first_block - 1, lines)
+  @measured = proof_only(strips + @measured)
+  @before.push_far(strips.reversed())
   @first_block -= 1
 }
 
-// Every call of the caller's function is made here.
-fn measure_block<E>(
-  chapter: Chapter,
-  block: Size,
-  screen: Screen,
-  measure: fn(Request) -> List<Line> fails E,
-) -> List<Strip> {
+fn Cutter.request(self, block: Size) -> Request {
+  Request { chapter: @chapter.number, block, screen: @screen }
+}
+
+fn checked_strips(chapter: Chapter, block: Size, lines: [Line]) -> List<Strip> {
+  require block < chapter.block_count()
   claim if succeeds {
     result.sum(strip => strip.length) == chapter.block_length(block) + 1
+      and stand_for(result, lines, chapter.block_length(block))
   }
 
-  measured = measure(Request { chapter: chapter.number, block, screen })
-  strips_of(measured, chapter.block_length(block)) catch flaw {
+  strips_of(lines, chapter.block_length(block)) catch flaw {
     fail BadLines { chapter: chapter.number, block, flaw }
   }
 }

@@ -24,6 +24,24 @@ Flaw is Shown {
 // One or more lines in a row. Its length counts positions.
 pub data Strip { length: Size, height: Height } where length >= 1
 
+pub spec fn length_of(lines: [Strip]) -> Int { lines.sum(line => line.length) }
+pub spec fn height_of(lines: [Strip]) -> Int { lines.sum(line => line.height) }
+
+// Whether these lines may share a page. Only a line that's alone, apart from any with no height,
+// may be over the limit.
+pub spec fn fit_in(lines: [Strip], limit: Int) -> Bool {
+  height_of(lines) <= limit or lines.count(line => line.height > 0) == 1
+}
+
+// Whether each strip has its line's height, and runs to the next line or through the block's end.
+pub spec fn stand_for(strips: [Strip], lines: [Line], block_length: Int) -> Bool {
+  if lines.is_empty() { return strips == [Strip { length: 1, height: 0 }] }
+  strips.size == lines.size and every index, line in lines {
+    strips[index].height == line.height
+      and line.start + strips[index].length == (lines.get(index + 1)?.start else (block_length + 1))
+  }
+}
+
 // Returns a strip for each line of a block. An empty block with no lines takes no room.
 pub fn strips_of(lines: [Line], block_length: Size) -> List<Strip> fails Flaw {
   claim succeeds
@@ -36,6 +54,7 @@ pub fn strips_of(lines: [Line], block_length: Size) -> List<Strip> fails Flaw {
     }
 
   claim if succeeds { result.sum(strip => strip.length) == block_length + 1 }
+  claim if succeeds { stand_for(result, lines, block_length) }
 
   if lines.is_empty() {
     if block_length > 0 { fail :no_lines }
@@ -73,8 +92,21 @@ pub type Queue { lines: Deque<Strip> = Deque(), pub readonly length: Size = 0 }
 
 pub fn Queue.new() -> Queue { Queue {} }
 
+pub spec fn Queue.waiting(self) -> [Strip] { @lines.items() }
+
+// The lines of two queues whose near ends meet.
+pub spec fn Queue.followed_by(self, other: Queue) -> [Strip] {
+  @waiting().reversed() + other.waiting()
+}
+
+// The lines that have left the near end of the queue since it was `earlier`.
+pub spec fn Queue.taken_from(self, earlier: Queue) -> [Strip] {
+  earlier.waiting()[..max(earlier.lines.size - @lines.size, 0)]
+}
+
 pub fn Queue.push_far(edit self, lines: [Strip]) {
   claim @length == old @length + lines.sum(line => line.length)
+  claim @waiting() == (old self).waiting() + lines
 
   for line in lines {
     @lines.push_back(line)
@@ -86,6 +118,8 @@ pub fn Queue.push_far(edit self, lines: [Strip]) {
 // `length`.
 pub fn Queue.pass_to(edit self, edit other: Queue, length: Size) {
   claim @length + other.length == old @length + old other.length
+  claim other.followed_by(self) == (old other).followed_by(old self)
+  claim @followed_by(other) == (old self).followed_by(old other)
 
   keep = @length - length
   while @lines.first() is some(line) and @length - line.length >= keep {
@@ -104,16 +138,23 @@ pub fn Queue.take_page(edit self, limit: Height) -> Strip {
   spec waiting = (old @lines).items()
   claim @lines.size < waiting.size and @lines.items() == waiting[waiting.size - @lines.size..]
   claim result.length == old @length - @length
-  claim result.height == waiting[..waiting.size - @lines.size].sum(line => line.height)
+  claim result.length == length_of(@taken_from(old self))
+  claim result.height == height_of(@taken_from(old self))
 
   // It fits, unless a single line is too tall, and there's no room for the next line.
-  claim result.height <= limit or any line in waiting { line.height == result.height }
+  claim fit_in(@taken_from(old self), limit)
   claim if @lines.first() is some(next) { result.height + next.height > limit }
 
   var length: Size = 0, height: Height = 0
   while @lines.first() is some(line) and fits(height, line.height, limit) {
     invariant @lines.size <= waiting.size
       and @lines.items() == waiting[waiting.size - @lines.size..]
+
+    spec so_far = waiting[..waiting.size - @lines.size]
+
+    invariant length == length_of(so_far) and height == height_of(so_far)
+    invariant (height == 0) == (so_far.count(each => each.height > 0) == 0)
+    invariant fit_in(so_far, limit)
 
     length += line.length
     height += line.height

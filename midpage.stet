@@ -86,6 +86,10 @@ pub fn Pager.page(self) -> Page {
     }
   }
 
+  // Its height is that of its lines. They fit the screen, unless only one of them has any height.
+  claim result.height == @lines_shown().sum(line => line.height)
+  claim result.height <= @screen.height or @lines_shown().count(line => line.height > 0) == 1
+
   chapter = @outline.chapters[@chapter]
   cut = @cut()
   Page {
@@ -222,6 +226,8 @@ fn Pager.turn_to<E>(
 }
 
 // The claims above are written in terms of these definitions, which are never compiled.
+
+spec fn Pager.lines_shown(self) -> [lines.Strip] { @runs[@chapter].lines() }
 
 spec fn Pager.has_settings_of(self, other: Pager) -> Bool {
   identical(@outline, other.outline) and @screen == other.screen and @bookmark == other.bookmark

@@ -3,7 +3,7 @@
 
 import ./book { Chapter }
 import ./cutter { Cut, Cutter, Request, Screen }
-import ./lines { Line }
+import ./lines { Line, Strip }
 
 pub type Run {
   pub readonly cutter: Cutter,
@@ -12,6 +12,13 @@ pub type Run {
 }
   claim @current < @pages.size
   claim tile(@pages.items(), @cutter.start(), @cutter.end())
+  claim all_fit(@pages.items(), @cutter)
+
+// Whether each page is made of the lines that the cutter put on it, and they fit on the screen.
+spec fn all_fit(pages: [Cut], cutter: Cutter) -> Bool {
+  pages.size == cutter.page_lines.size
+    and every index, page in pages { page.holds(cutter.page_lines[index], cutter.screen) }
+}
 
 // Whether the pages have each position from `start` up to `end` exactly once, in order.
 spec fn tile(pages: [Cut], start: Int, end: Int) -> Bool {
@@ -46,6 +53,7 @@ pub fn Run.around<E>(
     while position < cutter.start() {
       // The pages stay unbroken, and the position is never past the newest one.
       invariant tile(pages.items(), cutter.start(), cutter.end())
+      invariant all_fit(pages.items(), cutter)
       invariant position < if pages.size == 0 { cutter.start() } else { pages[0].end }
 
       pages.push_front(cutter.cut_before(measure))
@@ -56,6 +64,7 @@ pub fn Run.around<E>(
     while position >= cutter.end() {
       // The same holds going forward.
       invariant tile(pages.items(), cutter.start(), cutter.end())
+      invariant all_fit(pages.items(), cutter)
       invariant position >= if pages.size == 0 { cutter.end() } else { pages[pages.size - 1].start }
 
       pages.push_back(cutter.cut_after(measure))
@@ -66,6 +75,8 @@ pub fn Run.around<E>(
 }
 
 pub fn Run.page(self) -> Cut { @pages[@current] }
+
+pub spec fn Run.lines(self) -> [Strip] { @cutter.page_lines[@current] }
 
 // Whether a position is on one of the pages, or would be on the next one to be cut at either end.
 pub fn Run.reaches(self, position: Size) -> Bool {
