@@ -126,6 +126,14 @@ pub fn Pager.next<E>(edit self, measure: fn(Request) -> List<Line> fails E) -> i
   claim if succeeds { result == not (old self).is_on_last_page() }
   claim if succeeds and result { @follows(old self) } else { @has_page_of(old self) }
 
+  // If the next page was made before, it's shown again, whatever `measure` would do.
+  claim @keeps_pages_of(old self)
+  claim every page: PageId {
+    if (old self).remembers(page) and (old self).are_neighbors((old self).page_id(), page) {
+      succeeds and result and @page_id() == page
+    }
+  }
+
   end = @cut().end
   if end < @outline.chapters[@chapter].end() {
     @turn_to(@chapter, end, measure)
@@ -142,6 +150,14 @@ pub fn Pager.previous<E>(edit self, measure: fn(Request) -> List<Line> fails E) 
     fails E | BadLines {
   claim if succeeds { result == not (old self).is_on_first_page() }
   claim if succeeds and result { (old self).follows(self) } else { @has_page_of(old self) }
+
+  // If the previous page was made before, it's shown again, whatever `measure` would do.
+  claim @keeps_pages_of(old self)
+  claim every page: PageId {
+    if (old self).remembers(page) and (old self).are_neighbors(page, (old self).page_id()) {
+      succeeds and result and @page_id() == page
+    }
+  }
 
   start = @cut().start
   if start > 0 {
@@ -205,15 +221,17 @@ fn Pager.turn_to<E>(
 
   // A page that has the position is shown again as it was. A step to a neighbor forgets no page
   // that's needed to come back.
-  claim if (old @runs).get(chapter) is some(run) {
-    every page in run.pages {
-      if page.start <= position < page.end { succeeds and @cut() == page }
+  claim every page: PageId {
+    if (old self).remembers(page)
+        and page.chapter == chapter
+        and page.cut.start <= position < page.cut.end {
+      succeeds and @page_id() == page
     }
   }
 
   claim if chapter != old @chapter
       or (old self).cut().start - 1 <= position <= (old self).cut().end {
-    @runs.has(old @chapter) and @runs[old @chapter].pages.items().has((old self).cut())
+    @remembers((old self).page_id()) and @keeps_pages_of(old self)
   }
 
   if edit @runs.get(chapter) is some(run) and run.reaches(position) {
@@ -229,7 +247,7 @@ fn Pager.turn_to<E>(
 
 spec fn Pager.lines_shown(self) -> [lines.Strip] { @runs[@chapter].lines() }
 
-spec fn Pager.has_settings_of(self, other: Pager) -> Bool {
+internal spec fn Pager.has_settings_of(self, other: Pager) -> Bool {
   identical(@outline, other.outline) and @screen == other.screen and @bookmark == other.bookmark
 }
 
@@ -238,17 +256,42 @@ internal spec fn Pager.has_page_of(self, other: Pager) -> Bool {
   @has_settings_of(other) and @chapter == other.chapter and @cut() == other.cut()
 }
 
-// Whether this one's page begins exactly where the other's ends.
-spec fn Pager.follows(self, earlier: Pager) -> Bool {
-  @has_settings_of(earlier)
-    and if @chapter == earlier.chapter {
-      @cut().start == earlier.cut().end
-    } else {
-      earlier.chapter < @chapter
-        and earlier.is_at_chapter_end()
-        and @outline.is_empty_between(earlier.chapter, @chapter)
-        and @cut().start == 0
+internal spec data PageId { chapter: Size, cut: cutter.Cut }
+
+internal spec fn Pager.page_id(self) -> PageId { PageId { chapter: @chapter, cut: @cut() } }
+
+internal spec fn Pager.remembers(self, page: PageId) -> Bool {
+  claim if result {
+    page.chapter < @outline.chapters.size
+      and page.cut.start < page.cut.end <= @outline.chapters[page.chapter].end()
+  }
+
+  @runs.get(page.chapter) is some(run) and run.pages.items().has(page.cut)
+}
+
+// Whether no page was forgotten, except by entering its chapter at a new page.
+spec fn Pager.keeps_pages_of(self, earlier: Pager) -> Bool {
+  every page: PageId {
+    if earlier.remembers(page) and not @remembers(page) {
+      page.chapter == @chapter and @chapter != earlier.chapter and not earlier.remembers(@page_id())
     }
+  }
+}
+
+// Whether the later page begins exactly where the earlier one ends.
+internal spec fn Pager.are_neighbors(self, earlier: PageId, later: PageId) -> Bool {
+  if later.chapter == earlier.chapter {
+    later.cut.start == earlier.cut.end
+  } else {
+    earlier.chapter < later.chapter < @outline.chapters.size
+      and earlier.cut.end == @outline.chapters[earlier.chapter].end()
+      and @outline.is_empty_between(earlier.chapter, later.chapter)
+      and later.cut.start == 0
+  }
+}
+
+spec fn Pager.follows(self, earlier: Pager) -> Bool {
+  @has_settings_of(earlier) and @are_neighbors(earlier.page_id(), @page_id())
 }
 
 spec fn Pager.is_at_chapter_end(self) -> Bool { @cut().end == @outline.chapters[@chapter].end() }

@@ -1,7 +1,7 @@
 // Laws about several calls, and about what's measured. This file is only here for its proofs, and
 // the package's users can't import it.
 
-import ./midpage { Book, Line, Pager, Place, Request, Screen }
+import ./midpage { Book, Line, PageId, Pager, Place, Request, Screen }
 
 // Stands for any caller's function. It may fail, or return any lines, and needn't repeat itself.
 pub port Typesetter {
@@ -27,6 +27,61 @@ pub fn back_then_forward(edit pager: Pager) {
 
   has_turned = pager.previous(measure) catch _ { false }
   if has_turned { pager.next(refuse) }
+}
+
+pub type Turn = forward | back
+
+// A turn to a page that was seen before returned false.
+pub data Stuck {}
+
+// Makes any turns in any order, and returns how many more of those that were made went forward than
+// back. A turn to a new page may fail, but one to a page that was seen can't, and measures nothing.
+pub fn wander(edit pager: Pager, turns: [Turn]) -> Int {
+  claim succeeds and if result == 0 { pager.has_page_of(old pager) }
+
+  // The pages from `first` to `last` have been seen, counting from the one that was on screen.
+  var at = 0, first = 0, last = 0
+  spec var seen: List<PageId> = [pager.page_id()]
+  for turn in turns {
+    invariant first <= 0 <= last and first <= at <= last and seen.size == last - first + 1
+    invariant seen[at - first] == pager.page_id() and seen[-first] == (old pager).page_id()
+    invariant pager.has_settings_of(old pager)
+    invariant every page in seen { pager.remembers(page) }
+    invariant every page in seen {
+      seen[0].chapter <= page.chapter <= seen[seen.size - 1].chapter
+    }
+
+    invariant every index in 1..seen.size {
+      (old pager).are_neighbors(seen[index - 1], seen[index])
+    }
+
+    match turn {
+      :forward if at < last => {
+        prove pager.remembers(seen[at - first + 1])
+          and pager.are_neighbors(pager.page_id(), seen[at - first + 1])
+        if not pager.next(refuse) { fail Stuck {} }
+        at += 1
+      }
+      :back if at > first => {
+        prove pager.remembers(seen[at - first - 1])
+          and pager.are_neighbors(seen[at - first - 1], pager.page_id())
+        if not pager.previous(refuse) { fail Stuck {} }
+        at -= 1
+      }
+      :forward => if pager.next(measure) catch _ { false } {
+        at += 1
+        last = at
+        spec seen = seen + [pager.page_id()]
+      }
+      :back => if pager.previous(measure) catch _ { false } {
+        at -= 1
+        first = at
+        spec seen = [pager.page_id()] + seen
+      }
+    }
+  }
+
+  at
 }
 
 // Any of the size changes may fail.
