@@ -95,6 +95,7 @@ fn Chapter.span(self, block: Size, start: Size, end: Size) -> Span {
 // Copying a book, or one of its chapters, doesn't copy the lists of blocks.
 pub type Book { internal readonly chapters: List<Frozen<Chapter>> }
   claim every number, chapter in @chapters { chapter.number == number }
+  claim @chapters.sum(chapter => chapter.end()) <= 1 << 56
 
 // Takes the length of each block of each chapter. A chapter may have no blocks, and then has no
 // pages.

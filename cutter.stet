@@ -56,7 +56,7 @@ pub type Cutter {
   before: Queue = Queue.new(),
   after: Queue = Queue.new(),
   // How much height the pages that were cut would take in running text.
-  pub readonly room: Int = 0,
+  pub readonly room: i128 = 0,
   // Every line that was measured, and those on each page that was cut, in reading order.
   measured: ProofOnly<List<Strip>> = proof_only([]),
   pub readonly page_lines: ProofOnly<List<List<Strip>>> = proof_only([]),
@@ -65,6 +65,11 @@ pub type Cutter {
   claim @first_block <= @end_block <= @chapter.block_count()
   claim @chapter.starts[@first_block] + @before.length + @after.length
     <= @chapter.starts[@end_block]
+  claim 0
+    <= @room
+    <= (
+      @chapter.starts[@end_block] - @after.length - @chapter.starts[@first_block] - @before.length
+    ) * @screen.page_room()
 
 // Whether each line that was measured is in one of the queues or on one page, and in its place.
 spec fn are_in_order(measured: [Strip], before: Queue, pages: [List<Strip>], after: Queue) -> Bool {

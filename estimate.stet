@@ -1,8 +1,9 @@
 // Estimates a book's page count. Pages that were made are counted, and the rest of the text is
 // taken to be as dense as they are on average.
 
-import ./book { Book }
+import ./book { Book, Chapter }
 import ./cutter { Screen }
+import ./lines { Height }
 import ./run { Run }
 
 pub data Estimate {
@@ -12,12 +13,22 @@ pub data Estimate {
 }
 
 // The pages that were made have `length` positions, and take `room` of height.
-type Density { length: Int, room: Int, page_room: Int }
+type Density { length: Size, room: i128, page_room: Height }
+  where length >= 1 and page_room >= 1 and 0 <= room <= i128(length) * i128(page_room)
 
 fn Density.of(runs: Map<Size, Run>, screen: Screen) -> Density {
-  var length = 0, room = 0
+  proved require runs.size > 0 and every _, run in runs { run.cutter.screen == screen }
+  proved require runs.entry_list().sum(entry => entry.value.length()) <= 1 << 56
+  claim never panics
+
+  var length = 0, room: i128 = 0
   for _, run in runs {
-    length += run.cutter.end() - run.cutter.start()
+    invariant length + _rest.entry_list().sum(entry => entry.value.length())
+      == runs.entry_list().sum(entry => entry.value.length())
+    invariant length >= runs.size - _rest.size()
+    invariant 0 <= room <= length * screen.page_room()
+
+    length += run.length()
     room += run.cutter.room
   }
 
@@ -26,17 +37,37 @@ fn Density.of(runs: Map<Size, Run>, screen: Screen) -> Density {
 
 // It rounds up, since this text won't share a page with any other.
 fn Density.pages_for(self, length: Size) -> Int {
+  claim never panics
+  claim min(length, 1) <= result <= length
+  claim length * @room <= result * @length * @page_room
+  claim result <= 1 or (result - 1) * @length * @page_room < length * @room
+
   if length == 0 { return 0 }
-  needed = i128(length) * i128(@room)
-  per_page = i128(@length) * i128(@page_room)
-  max(Int((needed + per_page - 1) / per_page), 1)
+
+  // `length * @room` could overflow even an i128, so whole screens are taken out of the room first.
+  (text, page_room) = (i128(length), i128(@page_room))
+  (screens, rest) = (@room / page_room, @room % page_room)
+  needed = text * screens + divide_up(text * rest, page_room)
+  max(Int(divide_up(needed, i128(@length))), 1)
 }
 
-// `runs` has to have the chapter that's on screen.
+fn divide_up(amount: i128, divisor: i128) -> i128 {
+  require 0 <= amount and 1 <= divisor
+  claim (result - 1) * divisor < amount <= result * divisor and 0 <= result <= amount
+
+  if amount == 0 { 0 } else { (amount - 1) / divisor + 1 }
+}
+
 pub fn of(outline: Book, runs: Map<Size, Run>, on_screen: Size, screen: Screen) -> Estimate {
+  proved require runs.has(on_screen) and are_runs_of(runs, outline, screen)
+  claim never panics
+
+  proof runs_are_no_longer(runs.entry_list(), outline.chapters.map(chapter => Int(chapter.end())))
   density = Density.of(runs, screen)
   var page_number = 0, page_count = 0, is_exact = true
   for number, chapter in outline.chapters {
+    invariant 0 <= page_count <= outline.chapters[..number].sum(each => each.end())
+
     if runs.get(number) is some(run) {
       (before, after) = (run.cutter.start(), chapter.end() - run.cutter.end())
       page_count += density.pages_for(before)
@@ -50,4 +81,31 @@ pub fn of(outline: Book, runs: Map<Size, Run>, on_screen: Size, screen: Screen) 
   }
 
   Estimate { page_number, page_count, is_exact }
+}
+
+// Whether each run is of the chapter that has its number, and was cut for this screen.
+pub spec fn are_runs_of(runs: Map<Size, Run>, outline: Book, screen: Screen) -> Bool {
+  every number, run in runs {
+    number < outline.chapters.size
+      and identical(run.cutter.chapter, outline.chapters[number])
+      and run.cutter.screen == screen
+  }
+}
+
+// Runs of different chapters are together no longer than all the chapters.
+proof fn runs_are_no_longer(runs: [MapEntry<Size, Run>], lengths: [Int]) {
+  require every length in lengths { length >= 0 }
+  require every run in runs {
+    run.key < lengths.size and run.value.length() <= lengths[run.key]
+  }
+
+  require every later in 0..runs.size {
+    every earlier in 0..later { runs[earlier].key != runs[later].key }
+  }
+
+  claim runs.sum(run => run.value.length()) <= lengths.sum()
+
+  if runs.last() is some(last) {
+    runs_are_no_longer(runs[..runs.size - 1], lengths.with_item_at(last.key, 0))
+  }
 }

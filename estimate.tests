@@ -70,6 +70,14 @@ test "the longest book can be estimated on the tallest screen" {
   expect pager.estimate().page_count == 1 << 56
 }
 
+// No test could make this many pages, so it starts from their totals.
+test "billions of pages on the tallest screen don't overflow the estimate" {
+  (length, page_room) = (each(1 << 32, 1 << 55), 0xffff_ffff)
+  room = i128(length) * i128(page_room)
+  expect Density { length, room, page_room }.pages_for(1 << 55) == 1 << 55
+  expect Density { length, room: room / 4 + 1, page_room }.pages_for(1 << 20) == (1 << 18) + 1
+}
+
 // Some chapters have short paragraphs, which take more lines for their length, and some have long
 // ones.
 fn uneven_book(seed: u64) -> List<List<Size>> {

@@ -118,7 +118,12 @@ pub fn Pager.anchor(self) -> Place {
 
 // Which page is on screen, and how many the book has. It measures nothing, and takes time in
 // proportion to the number of chapters.
-pub fn Pager.estimate(self) -> Estimate { estimate.of(@outline, @runs, @chapter, @screen) }
+pub fn Pager.estimate(self) -> Estimate {
+  claim never panics
+  claim terminates
+
+  estimate.of(@outline, @runs, @chapter, @screen)
+}
 
 // Turns to the next page. On the book's last page, it returns false and stays there.
 pub fn Pager.next<E>(edit self, measure: fn(Request) -> List<Line> fails E) -> ignorable Bool

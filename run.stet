@@ -12,6 +12,7 @@ pub type Run {
 }
   claim @current < @pages.size
   claim tile(@pages.items(), @cutter.start(), @cutter.end())
+  claim @pages.size <= @cutter.end() - @cutter.start()
   claim all_fit(@pages.items(), @cutter)
 
 // Whether each page is made of the lines that the cutter put on it, and they fit on the screen.
@@ -54,6 +55,7 @@ pub fn Run.around<E>(
       // The pages stay unbroken, and the position is never past the newest one.
       invariant tile(pages.items(), cutter.start(), cutter.end())
       invariant all_fit(pages.items(), cutter)
+      invariant pages.size <= cutter.end() - cutter.start()
       invariant position < if pages.size == 0 { cutter.start() } else { pages[0].end }
 
       pages.push_front(cutter.cut_before(measure))
@@ -65,6 +67,7 @@ pub fn Run.around<E>(
       // The same holds going forward.
       invariant tile(pages.items(), cutter.start(), cutter.end())
       invariant all_fit(pages.items(), cutter)
+      invariant pages.size <= cutter.end() - cutter.start()
       invariant position >= if pages.size == 0 { cutter.end() } else { pages[pages.size - 1].start }
 
       pages.push_back(cutter.cut_after(measure))
@@ -75,6 +78,9 @@ pub fn Run.around<E>(
 }
 
 pub fn Run.page(self) -> Cut { @pages[@current] }
+
+// How many positions its pages have.
+pub fn Run.length(self) -> Size { @cutter.end() - @cutter.start() }
 
 pub spec fn Run.lines(self) -> [Strip] { @cutter.page_lines[@current] }
 
