@@ -62,11 +62,28 @@ pub fn of(outline: Book, runs: Map<Size, Run>, on_screen: Size, screen: Screen) 
   proved require runs.has(on_screen) and are_runs_of(runs, outline, screen)
   claim never panics
 
+  // Each page that was made counts, and so does each stretch of text that has no pages yet.
+  spec chapter_count = outline.chapters.size
+  claim result.is_exact == is_made_before(outline, runs, chapter_count)
+  claim result.page_count >= least_before(outline, runs, chapter_count)
+  claim 1 <= result.page_number <= result.page_count
+  claim if result.is_exact { result.page_count == made_before(runs, chapter_count) }
+  claim if result.is_exact {
+    result.page_number == made_before(runs, on_screen) + runs[on_screen].current + 1
+  }
+
   proof runs_are_no_longer(runs.entry_list(), outline.chapters.map(chapter => Int(chapter.end())))
   density = Density.of(runs, screen)
   var page_number = 0, page_count = 0, is_exact = true
   for number, chapter in outline.chapters {
     invariant 0 <= page_count <= outline.chapters[..number].sum(each => each.end())
+    invariant page_count >= least_before(outline, runs, number)
+    invariant is_exact == is_made_before(outline, runs, number)
+    invariant if is_exact { page_count == made_before(runs, number) }
+    invariant if on_screen < number { 1 <= page_number <= page_count }
+    invariant if on_screen < number and is_exact {
+      page_number == made_before(runs, on_screen) + runs[on_screen].current + 1
+    }
 
     if runs.get(number) is some(run) {
       (before, after) = (run.cutter.start(), chapter.end() - run.cutter.end())
@@ -81,6 +98,32 @@ pub fn of(outline: Book, runs: Map<Size, Run>, on_screen: Size, screen: Screen) 
   }
 
   Estimate { page_number, page_count, is_exact }
+}
+
+spec fn made_in(runs: Map<Size, Run>, chapter: Size) -> Int {
+  if runs.get(chapter) is some(run) { run.pages.size } else { 0 }
+}
+
+// How many stretches of a chapter have no pages yet.
+pub spec fn gaps_in(runs: Map<Size, Run>, chapter: Chapter) -> Int {
+  run = runs.get(chapter.number) else return min(chapter.end(), 1)
+  min(run.pages[0].start, 1) + if run.pages[run.pages.size - 1].end < chapter.end() { 1 } else { 0 }
+}
+
+// These three are about the chapters before `end`.
+pub spec fn is_made_before(outline: Book, runs: Map<Size, Run>, end: Int) -> Bool {
+  every chapter in outline.chapters { chapter.number >= end or gaps_in(runs, chapter.value) == 0 }
+}
+
+pub spec fn made_before(runs: Map<Size, Run>, end: Size) -> Int {
+  if end == 0 { 0 } else { made_before(runs, end - 1) + made_in(runs, end - 1) }
+}
+
+pub spec fn least_before(outline: Book, runs: Map<Size, Run>, end: Size) -> Int {
+  if end == 0 or end > outline.chapters.size { return 0 }
+  least_before(outline, runs, end - 1)
+    + made_in(runs, end - 1)
+    + gaps_in(runs, outline.chapters[end - 1].value)
 }
 
 // Whether each run is of the chapter that has its number, and was cut for this screen.

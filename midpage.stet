@@ -6,6 +6,8 @@
 
 pub module
 
+part proofs/counting
+
 import ./book
 import ./cutter
 import ./estimate
@@ -121,6 +123,18 @@ pub fn Pager.anchor(self) -> Place {
 pub fn Pager.estimate(self) -> Estimate {
   claim never panics
   claim terminates
+  spec chapter_count = @outline.chapters.size
+
+  // It's exact just when all the text is on pages, and then counts those. Until then, it also
+  // counts at least a page for each stretch of text that has none.
+  claim result.is_exact == estimate.is_made_before(@outline, @runs, chapter_count)
+  claim if result.is_exact {
+    result.page_count == estimate.made_before(@runs, chapter_count)
+      and result.page_number == @pages_so_far()
+  }
+
+  claim result.page_count >= estimate.least_before(@outline, @runs, chapter_count)
+  claim 1 <= result.page_number <= result.page_count
 
   estimate.of(@outline, @runs, @chapter, @screen)
 }
@@ -137,6 +151,10 @@ pub fn Pager.next<E>(edit self, measure: fn(Request) -> List<Line> fails E) -> i
     if (old self).remembers(page) and (old self).are_neighbors((old self).page_id(), page) {
       succeeds and result and @page_id() == page
     }
+  }
+
+  claim if succeeds {
+    if result { @is_one_step_from(old self) } else { identical(self, old self) }
   }
 
   end = @cut().end
@@ -239,10 +257,25 @@ fn Pager.turn_to<E>(
     @remembers((old self).page_id()) and @keeps_pages_of(old self)
   }
 
+  claim if succeeds and (chapter != old @chapter or position == (old self).cut().end) {
+    @is_one_step_from(old self)
+  }
+
+  // Any page that has the position is in a run that reaches it.
+  prove every page: PageId {
+    if @remembers(page) and page.chapter == chapter and page.cut.start <= position < page.cut.end {
+      @runs[chapter].reaches(position)
+    }
+  }
+
   if edit @runs.get(chapter) is some(run) and run.reaches(position) {
     run.turn_to(position, measure)
   } else {
     @runs[chapter] = Run.around(@outline.chapters[chapter], @screen, position, measure)
+  }
+
+  prove every other: Size {
+    other == chapter or identical(@runs.get(other), (old @runs).get(other))
   }
 
   @chapter = chapter
@@ -259,6 +292,23 @@ internal spec fn Pager.has_settings_of(self, other: Pager) -> Bool {
 // Whether the two show the same page, and have the same anchor.
 internal spec fn Pager.has_page_of(self, other: Pager) -> Bool {
   @has_settings_of(other) and @chapter == other.chapter and @cut() == other.cut()
+}
+
+// How many pages were made, from the start of the book through the one on screen.
+internal spec fn Pager.pages_so_far(self) -> Int {
+  estimate.made_before(@runs, @chapter) + @runs[@chapter].current + 1
+}
+
+// Whether no other chapter's pages changed, and a turn within this one counted one page and added
+// none before it.
+internal spec fn Pager.is_one_step_from(self, earlier: Pager) -> Bool {
+  (every other: Size {
+    other == @chapter or identical(@runs.get(other), earlier.runs.get(other))
+  })
+    and if @chapter == earlier.chapter {
+      @runs[@chapter].current == earlier.runs[@chapter].current + 1
+        and @runs[@chapter].cutter.start() == earlier.runs[@chapter].cutter.start()
+    }
 }
 
 internal spec data PageId { chapter: Size, cut: cutter.Cut }
@@ -295,7 +345,7 @@ internal spec fn Pager.are_neighbors(self, earlier: PageId, later: PageId) -> Bo
   }
 }
 
-spec fn Pager.follows(self, earlier: Pager) -> Bool {
+internal spec fn Pager.follows(self, earlier: Pager) -> Bool {
   @has_settings_of(earlier) and @are_neighbors(earlier.page_id(), @page_id())
 }
 

@@ -1,7 +1,7 @@
 // Laws about several calls, and about what's measured. This file is only here for its proofs, and
 // the package's users can't import it.
 
-import ./midpage { Book, Line, PageId, Pager, Place, Request, Screen }
+import ./midpage { Book, Estimate, Line, PageId, Pager, Place, Request, Screen }
 
 // Stands for any caller's function. It may fail, or return any lines, and needn't repeat itself.
 pub port Typesetter {
@@ -82,6 +82,29 @@ pub fn wander(edit pager: Pager, turns: [Turn]) -> Int {
   }
 
   at
+}
+
+// Turns back to the book's first page and on to its last, and counts the pages on the way.
+pub fn count_pages(edit pager: Pager) -> (Int, Estimate) {
+  claim if succeeds {
+    result.1.is_exact and result.1.page_count == result.0 and result.1.page_number == result.0
+  }
+
+  while pager.previous(measure) {}
+  proof midpage.first_page_is_one(pager)
+
+  var count = 1
+  loop {
+    invariant pager.has_all_pages_so_far() and pager.pages_so_far() == count
+
+    spec earlier = pager
+    if not pager.next(measure) { break }
+    proof midpage.turn_counts_one(earlier, pager)
+    count += 1
+  }
+
+  proof midpage.last_page_ends_the_count(pager)
+  (count, pager.estimate())
 }
 
 // Any of the size changes may fail.

@@ -105,6 +105,11 @@ pub fn Run.turn_to<E>(edit self, position: Size, measure: fn(Request) -> List<Li
   claim if succeeds and position == old @page().end { @page().start == position }
   claim if succeeds and position == old @page().start - 1 { @page().end == position + 1 }
 
+  // A step forward counts one page, and adds none before it.
+  claim if succeeds and position == old @page().end {
+    @current == old @current + 1 and @cutter.start() == old @cutter.start()
+  }
+
   if position < @cutter.start() {
     @pages.push_front(@cutter.cut_before(measure))
     @current = 0
