@@ -88,6 +88,8 @@ pub spec fn includes(spans: [Span], block: Int, offset: Int) -> Bool {
 }
 
 fn Chapter.span(self, block: Size, start: Size, end: Size) -> Span {
+  require block < @block_count() and @starts[block] < end
+
   origin = @starts[block]
   Span { block, start: max(start - origin, 0), end: min(end - origin, @block_length(block)) }
 }

@@ -148,6 +148,7 @@ pub fn Cutter.at<E>(
 // Moves the starting point over whole lines, by at most `length`.
 fn Cutter.start_later(edit self, length: Size) {
   proved require @is_uncut()
+  claim never panics
   claim @has_job_of(old self) and @is_uncut()
 
   @after.pass_to(edit @before, length)
@@ -155,6 +156,7 @@ fn Cutter.start_later(edit self, length: Size) {
 
 fn Cutter.start_at_first_block(edit self) {
   proved require @is_uncut()
+  claim never panics
   claim @has_job_of(old self) and @is_uncut()
 
   @before.pass_to(edit @after, @before.length)
@@ -175,6 +177,7 @@ pub fn Cutter.cut_after<E>(edit self, measure: fn(Request) -> List<Line> fails E
 
 fn Cutter.take_after(edit self, is_full: Bool) -> Cut {
   require @after.length > 0
+  claim never panics
   claim @adds_after(old self, result)
 
   start = @end()
@@ -196,6 +199,7 @@ pub fn Cutter.cut_before<E>(edit self, measure: fn(Request) -> List<Line> fails 
 
 fn Cutter.take_before(edit self, pages_left: Size?) -> Cut {
   require @before.length > 0
+  claim never panics
   claim @adds_before(old self, result)
 
   limit = match pages_left {
@@ -214,9 +218,13 @@ fn Cutter.take_before(edit self, pages_left: Size?) -> Cut {
 // Measures the next page. It's only known to be full once there's a line that doesn't fit on it.
 fn Cutter.look_ahead<E>(edit self, measure: fn(Request) -> List<Line> fails E) -> Tally {
   claim @has_pages_of(old self)
+  claim if succeeds and @end() < @chapter.end() { @after.length > 0 }
 
   var tally = Tally.new(@screen.height)
   loop {
+    invariant tally.is_of(@after)
+    decreases @chapter.block_count() - @end_block
+
     tally.count(@after, 1)
     if tally.pages > 1 or @end_block == @chapter.block_count() { return tally }
     @add_after(measure(@request(@end_block)))
@@ -226,9 +234,13 @@ fn Cutter.look_ahead<E>(edit self, measure: fn(Request) -> List<Line> fails E) -
 // Returns how many pages it would take to reach the chapter's start, or none if that's over `most`.
 fn Cutter.look_back<E>(edit self, most: Size, measure: fn(Request) -> List<Line> fails E) -> Size? {
   claim @has_pages_of(old self)
+  claim if succeeds and @start() > 0 { @before.length > 0 }
 
   var tally = Tally.new(@screen.height)
   loop {
+    invariant tally.is_of(@before)
+    decreases @first_block
+
     tally.count(@before, most)
     if tally.pages > most { return none }
     if @first_block == 0 { return tally.pages }
@@ -240,6 +252,11 @@ fn Cutter.look_back<E>(edit self, most: Size, measure: fn(Request) -> List<Line>
 // are proved once, and not again for each caller's function and each law about what's measured.
 fn Cutter.add_after(edit self, lines: [Line]) {
   require @end_block < @chapter.block_count()
+  claim never panics
+  claim if succeeds {
+    @end_block == old @end_block + 1 and (old @after).waiting().is_prefix_of(@after.waiting())
+  }
+
   claim @has_pages_of(old self)
 
   strips = checked_strips(@chapter.value, @end_block, lines)
@@ -250,6 +267,11 @@ fn Cutter.add_after(edit self, lines: [Line]) {
 
 fn Cutter.add_before(edit self, lines: [Line]) {
   require @first_block > 0
+  claim never panics
+  claim if succeeds {
+    @first_block == old @first_block - 1 and (old @before).waiting().is_prefix_of(@before.waiting())
+  }
+
   claim @has_pages_of(old self)
 
   strips = checked_strips(@chapter.value, @first_block - 1, lines)

@@ -44,6 +44,8 @@ pub spec fn stand_for(strips: [Strip], lines: [Line], block_length: Int) -> Bool
 
 // Returns a strip for each line of a block. An empty block with no lines takes no room.
 pub fn strips_of(lines: [Line], block_length: Size) -> List<Strip> fails Flaw {
+  require block_length < 1 << 56
+  claim never panics
   claim succeeds
     == if lines.is_empty() {
       block_length == 0
@@ -105,6 +107,8 @@ pub spec fn Queue.taken_from(self, earlier: Queue) -> [Strip] {
 }
 
 pub fn Queue.push_far(edit self, lines: [Strip]) {
+  proved require @length + length_of(lines) <= 1 << 56
+  claim never panics
   claim @length == old @length + lines.sum(line => line.length)
   claim @waiting() == (old self).waiting() + lines
 
@@ -117,12 +121,17 @@ pub fn Queue.push_far(edit self, lines: [Strip]) {
 // Hands the nearest lines to the queue on the other side, as long as they add up to at most
 // `length`.
 pub fn Queue.pass_to(edit self, edit other: Queue, length: Size) {
+  require @length + other.length <= 1 << 56
+  claim never panics
   claim @length + other.length == old @length + old other.length
   claim other.followed_by(self) == (old other).followed_by(old self)
   claim @followed_by(other) == (old self).followed_by(old other)
 
   keep = @length - length
   while @lines.first() is some(line) and @length - line.length >= keep {
+    invariant @length + other.length == old @length + old other.length
+    invariant @length == length_of(@waiting())
+
     other.lines.push_front(line)
     other.length += line.length
     @length -= line.length
@@ -133,6 +142,7 @@ pub fn Queue.pass_to(edit self, edit other: Queue, length: Size) {
 // Removes as many of the nearest lines as fit, and returns them as one strip.
 pub fn Queue.take_page(edit self, limit: Height) -> Strip {
   require @length > 0
+  claim never panics
 
   // The page is exactly the lines that left the queue.
   spec waiting = (old @lines).items()
@@ -168,6 +178,7 @@ pub fn Queue.take_page(edit self, limit: Height) -> Strip {
 // The lowest page height that still fits all the lines on this many pages, as `limit` does. Filling
 // pages only to that height spreads their spare room among them.
 pub fn Queue.even_height(self, pages: Size, limit: Height) -> Height {
+  claim never panics
   claim result <= limit
 
   var low: Height = 0, high = limit
@@ -184,6 +195,10 @@ pub fn Queue.even_height(self, pages: Size, limit: Height) -> Height {
 // Counts the pages that a queue's lines would fill. It can go on from where it stopped after more
 // lines are pushed.
 pub type Tally { limit: Height, pub readonly pages: Size = 0, lines: Size = 0, used: Height = 0 }
+  where min(lines, 1) <= pages <= lines
+
+// Whether it has counted only lines that are in this queue.
+pub spec fn Tally.is_of(self, queue: Queue) -> Bool { @lines <= queue.lines.size }
 
 pub fn Tally.new(limit: Height) -> Tally { Tally { limit } }
 
@@ -193,6 +208,9 @@ pub fn Tally.is_blank(self) -> Bool { @used == 0 }
 // Stops as soon as there are more than `most` pages, so that a huge block isn't read for every
 // page.
 pub fn Tally.count(edit self, queue: Queue, most: Size) {
+  claim never panics
+  claim if (old self).is_of(queue) { @is_of(queue) and (@pages > 0) == (queue.length > 0) }
+
   while @pages <= most and queue.lines.get(@lines) is some(line) {
     if @pages > 0 and fits(@used, line.height, @limit) {
       @used += line.height

@@ -145,3 +145,40 @@ pub fn turn_back(edit pager: Pager) {
 
   pager.previous(measure)
 }
+
+// No call panics or runs forever, as long as the caller's function doesn't.
+
+pub fn outline(block_lengths: [List<Size>]) -> Book {
+  claim never panics
+  claim terminates
+
+  Book.new(block_lengths)
+}
+
+pub fn open(take book: Book, anchor: Place, screen: Screen) -> Pager {
+  claim never panics
+  claim terminates
+
+  Pager.open(book, anchor, screen, measure)
+}
+
+pub type Move = next | previous | go_to(Place) | resize(Screen)
+
+pub fn move(edit pager: Pager, how: Move) {
+  claim never panics
+  claim terminates
+
+  match how {
+    :next => _ = pager.next(measure)
+    :previous => _ = pager.previous(measure)
+    :go_to(anchor) => pager.go_to(anchor, measure)
+    :resize(screen) => pager.resize(screen, measure)
+  }
+}
+
+pub fn look(pager: Pager, place: Place) -> (midpage.Page, Place, Bool, Estimate) {
+  claim never panics
+  claim terminates
+
+  (pager.page(), pager.anchor(), pager.shows(place), pager.estimate())
+}

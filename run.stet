@@ -57,6 +57,7 @@ pub fn Run.around<E>(
       invariant all_fit(pages.items(), cutter)
       invariant pages.size <= cutter.end() - cutter.start()
       invariant position < if pages.size == 0 { cutter.start() } else { pages[0].end }
+      decreases cutter.start()
 
       pages.push_front(cutter.cut_before(measure))
     }
@@ -69,6 +70,7 @@ pub fn Run.around<E>(
       invariant all_fit(pages.items(), cutter)
       invariant pages.size <= cutter.end() - cutter.start()
       invariant position >= if pages.size == 0 { cutter.end() } else { pages[pages.size - 1].start }
+      decreases cutter.chapter.end() - cutter.end()
 
       pages.push_back(cutter.cut_after(measure))
     }
