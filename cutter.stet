@@ -60,16 +60,25 @@ pub type Cutter {
   // Every line that was measured, and those on each page that was cut, in reading order.
   measured: ProofOnly<List<Strip>> = proof_only([]),
   pub readonly page_lines: ProofOnly<List<List<Strip>>> = proof_only([]),
-}
+} where first_block <= end_block < chapter.starts.size
   claim are_in_order(@measured, @before, @page_lines, @after)
-  claim @first_block <= @end_block <= @chapter.block_count()
   claim @chapter.starts[@first_block] + @before.length + @after.length
     <= @chapter.starts[@end_block]
+  claim @page_lines.size <= cut_length(@chapter.value, @first_block, @end_block, @before, @after)
   claim 0
     <= @room
-    <= (
-      @chapter.starts[@end_block] - @after.length - @chapter.starts[@first_block] - @before.length
-    ) * @screen.page_room()
+    <= cut_length(@chapter.value, @first_block, @end_block, @before, @after) * @screen.page_room()
+
+// How many positions are on pages.
+spec fn cut_length(
+  chapter: Chapter,
+  first_block: Size,
+  end_block: Size,
+  before: Queue,
+  after: Queue,
+) -> Int {
+  chapter.starts[end_block] - chapter.starts[first_block] - before.length - after.length
+}
 
 // Whether each line that was measured is in one of the queues or on one page, and in its place.
 spec fn are_in_order(measured: [Strip], before: Queue, pages: [List<Strip>], after: Queue) -> Bool {
@@ -147,7 +156,7 @@ pub fn Cutter.at<E>(
 
 // Moves the starting point over whole lines, by at most `length`.
 fn Cutter.start_later(edit self, length: Size) {
-  proved require @is_uncut()
+  require @start() == @end()
   claim never panics
   claim @has_job_of(old self) and @is_uncut()
 
@@ -155,7 +164,7 @@ fn Cutter.start_later(edit self, length: Size) {
 }
 
 fn Cutter.start_at_first_block(edit self) {
-  proved require @is_uncut()
+  require @start() == @end()
   claim never panics
   claim @has_job_of(old self) and @is_uncut()
 
@@ -250,7 +259,8 @@ fn Cutter.look_back<E>(edit self, most: Size, measure: fn(Request) -> List<Line>
 
 // The functions that take `measure` leave all changes to ones that don't, such as these two. Those
 // are proved once, and not again for each caller's function and each law about what's measured.
-fn Cutter.add_after(edit self, lines: [Line]) {
+// They're inline so that a package's user is shown that the loops above end, without any proof.
+inline fn Cutter.add_after(edit self, lines: [Line]) {
   require @end_block < @chapter.block_count()
   claim never panics
   claim if succeeds {
@@ -265,7 +275,7 @@ fn Cutter.add_after(edit self, lines: [Line]) {
   @end_block += 1
 }
 
-fn Cutter.add_before(edit self, lines: [Line]) {
+inline fn Cutter.add_before(edit self, lines: [Line]) {
   require @first_block > 0
   claim never panics
   claim if succeeds {

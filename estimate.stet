@@ -17,17 +17,17 @@ type Density { length: Size, room: i128, page_room: Height }
   where length >= 1 and page_room >= 1 and 0 <= room <= i128(length) * i128(page_room)
 
 fn Density.of(runs: Map<Size, Run>, screen: Screen) -> Density {
-  proved require runs.size > 0 and every _, run in runs { run.cutter.screen == screen }
-  proved require runs.entry_list().sum(entry => entry.value.length()) <= 1 << 56
-  claim never panics
+  spec total = runs.entry_list().sum(entry => entry.value.length())
+  spec have_this_screen = every _, run in runs { run.cutter.screen == screen }
 
   var length = 0, room: i128 = 0
   for _, run in runs {
-    invariant length + _rest.entry_list().sum(entry => entry.value.length())
-      == runs.entry_list().sum(entry => entry.value.length())
+    invariant length + _rest.entry_list().sum(entry => entry.value.length()) == total
     invariant length >= runs.size - _rest.size()
-    invariant 0 <= room <= length * screen.page_room()
+    invariant if have_this_screen { 0 <= room <= length * screen.page_room() }
 
+    // The runs that are left can't bring the total down.
+    prove 0 <= length and length + run.length() <= total
     length += run.length()
     room += run.cutter.room
   }
@@ -58,30 +58,27 @@ fn divide_up(amount: i128, divisor: i128) -> i128 {
   if amount == 0 { 0 } else { (amount - 1) / divisor + 1 }
 }
 
+// `runs` has to have the chapter that's on screen. Pager.estimate has the claims about this.
 pub fn of(outline: Book, runs: Map<Size, Run>, on_screen: Size, screen: Screen) -> Estimate {
-  proved require runs.has(on_screen) and are_runs_of(runs, outline, screen)
-  claim never panics
-
-  // Each page that was made counts, and so does each stretch of text that has no pages yet.
-  spec chapter_count = outline.chapters.size
-  claim result.is_exact == is_made_before(outline, runs, chapter_count)
-  claim result.page_count >= least_before(outline, runs, chapter_count)
-  claim 1 <= result.page_number <= result.page_count
-  claim if result.is_exact { result.page_count == made_before(runs, chapter_count) }
-  claim if result.is_exact {
-    result.page_number == made_before(runs, on_screen) + runs[on_screen].current + 1
+  spec is_valid = runs.has(on_screen) and are_runs_of(runs, outline, screen)
+  prove if is_valid {
+    runs.entry_list().sum(entry => entry.value.length()) <= 1 << 56
+  } by {
+    runs_are_no_longer(runs.entry_list(), outline.chapters.map(chapter => Int(chapter.end())))
   }
 
-  proof runs_are_no_longer(runs.entry_list(), outline.chapters.map(chapter => Int(chapter.end())))
   density = Density.of(runs, screen)
   var page_number = 0, page_count = 0, is_exact = true
   for number, chapter in outline.chapters {
-    invariant 0 <= page_count <= outline.chapters[..number].sum(each => each.end())
-    invariant page_count >= least_before(outline, runs, number)
-    invariant is_exact == is_made_before(outline, runs, number)
-    invariant if is_exact { page_count == made_before(runs, number) }
-    invariant if on_screen < number { 1 <= page_number <= page_count }
-    invariant if on_screen < number and is_exact {
+    invariant if is_valid {
+      0 <= page_count <= outline.chapters[..number].sum(each => each.end())
+    }
+
+    invariant if is_valid { page_count >= least_before(outline, runs, number) }
+    invariant if is_valid { is_exact == is_made_before(outline, runs, number) }
+    invariant if is_valid and is_exact { page_count == made_before(runs, number) }
+    invariant if is_valid and on_screen < number { 1 <= page_number <= page_count }
+    invariant if is_valid and on_screen < number and is_exact {
       page_number == made_before(runs, on_screen) + runs[on_screen].current + 1
     }
 

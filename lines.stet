@@ -107,12 +107,13 @@ pub spec fn Queue.taken_from(self, earlier: Queue) -> [Strip] {
 }
 
 pub fn Queue.push_far(edit self, lines: [Strip]) {
-  proved require @length + length_of(lines) <= 1 << 56
-  claim never panics
   claim @length == old @length + lines.sum(line => line.length)
   claim @waiting() == (old self).waiting() + lines
 
-  for line in lines {
+  for index, line in lines {
+    invariant @length == old @length + length_of(lines[..index]) <= old @length + length_of(lines)
+
+    prove @length + line.length <= old @length + length_of(lines)
     @lines.push_back(line)
     @length += line.length
   }

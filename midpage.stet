@@ -6,7 +6,7 @@
 
 pub module
 
-part proofs/counting
+part proofs/counting, proofs/keeping
 
 import ./book
 import ./cutter
@@ -50,7 +50,7 @@ pub type Pager {
   runs: Map<Size, Run>,  // The pages of each chapter that's been visited at this size.
   chapter: Size,  // The one on screen.
   bookmark: Place,  // The last anchor that a page was built around. Turning a page leaves it alone.
-}
+} where chapter < outline.chapters.size
   claim @runs.has(@chapter)
   claim every number, run in @runs {
     number < @outline.chapters.size
@@ -255,6 +255,8 @@ fn Pager.turn_to<E>(
   claim if chapter != old @chapter
       or (old self).cut().start - 1 <= position <= (old self).cut().end {
     @remembers((old self).page_id()) and @keeps_pages_of(old self)
+  } by {
+    turn_keeps_pages(old self, self, chapter, position)
   }
 
   claim if succeeds and (chapter != old @chapter or position == (old self).cut().end) {

@@ -9,14 +9,13 @@ pub type Run {
   pub readonly cutter: Cutter,
   pub readonly pages: Deque<Cut>,
   pub readonly current: Size,
-}
-  claim @current < @pages.size
+} where current < pages.size
   claim tile(@pages.items(), @cutter.start(), @cutter.end())
-  claim @pages.size <= @cutter.end() - @cutter.start()
   claim all_fit(@pages.items(), @cutter)
 
 // Whether each page is made of the lines that the cutter put on it, and they fit on the screen.
 spec fn all_fit(pages: [Cut], cutter: Cutter) -> Bool {
+  opaque
   pages.size == cutter.page_lines.size
     and every index, page in pages { page.holds(cutter.page_lines[index], cutter.screen) }
 }
@@ -55,7 +54,6 @@ pub fn Run.around<E>(
       // The pages stay unbroken, and the position is never past the newest one.
       invariant tile(pages.items(), cutter.start(), cutter.end())
       invariant all_fit(pages.items(), cutter)
-      invariant pages.size <= cutter.end() - cutter.start()
       invariant position < if pages.size == 0 { cutter.start() } else { pages[0].end }
       decreases cutter.start()
 
@@ -68,7 +66,6 @@ pub fn Run.around<E>(
       // The same holds going forward.
       invariant tile(pages.items(), cutter.start(), cutter.end())
       invariant all_fit(pages.items(), cutter)
-      invariant pages.size <= cutter.end() - cutter.start()
       invariant position >= if pages.size == 0 { cutter.end() } else { pages[pages.size - 1].start }
       decreases cutter.chapter.end() - cutter.end()
 
@@ -86,6 +83,11 @@ pub fn Run.length(self) -> Size { @cutter.end() - @cutter.start() }
 
 pub spec fn Run.lines(self) -> [Strip] { @cutter.page_lines[@current] }
 
+pub spec fn Run.has_every_page_of(self, earlier: Run) -> Bool {
+  opaque
+  every page in earlier.pages { @pages.items().has(page) }
+}
+
 // Whether a position is on one of the pages, or would be on the next one to be cut at either end.
 pub fn Run.reaches(self, position: Size) -> Bool {
   @cutter.start() - 1 <= position <= @cutter.end() and position < @cutter.chapter.end()
@@ -98,7 +100,7 @@ pub fn Run.turn_to<E>(edit self, position: Size, measure: fn(Request) -> List<Li
   claim if succeeds { @page().start <= position < @page().end } else { @page() == old @page() }
 
   // No page is forgotten, and one that has the position is shown again as it was.
-  claim every page in old @pages { @pages.items().has(page) }
+  claim @has_every_page_of(old self)
   claim every page in old @pages {
     if page.start <= position < page.end { succeeds and @page() == page }
   }
