@@ -7,7 +7,8 @@
 
 import ./book { Chapter }
 import ./lines {
-  Flaw, Height, Line, Queue, Strip, Tally, fit_in, height_of, length_of, stand_for, strips_of,
+  Flaw, Height, Line, Queue, Strip, Tally, fill_of, fit_in, height_of, length_of, stand_for,
+  strips_of,
 }
 
 // Paging backward seldom lands exactly on a chapter's start. This many pages share what's left
@@ -121,6 +122,21 @@ pub spec fn Cutter.adds_before(self, earlier: Cutter, page: Cut) -> Bool {
     and page.holds(lines, @screen)
 }
 
+// A block is measured only if the lines between it and the pages fill at most one screen going
+// forward, or three going back.
+spec fn Cutter.needs_more_after(self) -> Bool {
+  fill_of(@after.waiting(), @screen.height) <= @screen.page_room()
+}
+
+spec fn Cutter.needs_more_before(self) -> Bool {
+  fill_of(@before.waiting(), @screen.height) <= 3 * @screen.page_room()
+}
+
+// Whether the page has no room for the nearest line that's waiting.
+spec fn Cutter.is_full(self, page: Cut, queue: Queue) -> Bool {
+  queue.waiting().first() is some(next) and page.height + next.height > @screen.height
+}
+
 // Starts at the top of the line that has this position, unless one end of the chapter gives better
 // pages.
 pub fn Cutter.at<E>(
@@ -130,6 +146,8 @@ pub fn Cutter.at<E>(
   measure: fn(Request) -> List<Line> fails E,
 ) -> Cutter {
   require position < chapter.end()
+  claim before Cutter.add_after(cutter, _) { cutter.needs_more_after() }
+  claim before Cutter.add_before(cutter, _) { cutter.needs_more_before() }
   claim if succeeds {
     identical(result.chapter, old chapter) and result.screen == screen
   }
@@ -179,6 +197,11 @@ pub fn Cutter.end(self) -> Size { @chapter.starts[@end_block] - @after.length }
 pub fn Cutter.cut_after<E>(edit self, measure: fn(Request) -> List<Line> fails E) -> Cut {
   require @end() < @chapter.end()
   claim if succeeds { @adds_after(old self, result) } else { @has_pages_of(old self) }
+  claim before Cutter.add_after(cutter, _) { cutter.needs_more_after() }
+  claim Cutter.add_before never called
+
+  // Only a chapter's last page may have room to spare.
+  claim if succeeds { @is_full(result, @after) or result.end == @chapter.end() }
 
   ahead = @look_ahead(measure)
   @take_after(is_full: ahead.pages > 1)
@@ -188,6 +211,8 @@ fn Cutter.take_after(edit self, is_full: Bool) -> Cut {
   require @after.length > 0
   claim never panics
   claim @adds_after(old self, result)
+  claim @is_full(result, @after)
+    or (@after.length == 0 and fit_in((old @after).waiting(), @screen.height))
 
   start = @end()
   spec queue = @after
@@ -201,6 +226,13 @@ fn Cutter.take_after(edit self, is_full: Bool) -> Cut {
 pub fn Cutter.cut_before<E>(edit self, measure: fn(Request) -> List<Line> fails E) -> Cut {
   require @start() > 0
   claim if succeeds { @adds_before(old self, result) } else { @has_pages_of(old self) }
+  claim before Cutter.add_before(cutter, _) { cutter.needs_more_before() }
+  claim Cutter.add_after never called
+
+  // Only a page within three screens of the chapter's start may have room to spare.
+  claim if succeeds {
+    @is_full(result, @before) or (@first_block == 0 and @needs_more_before())
+  }
 
   pages_left = @look_back(sharing_pages, measure)
   @take_before(pages_left)
@@ -210,6 +242,11 @@ fn Cutter.take_before(edit self, pages_left: Size?) -> Cut {
   require @before.length > 0
   claim never panics
   claim @adds_before(old self, result)
+  claim if pages_left is none and not fit_in((old @before).waiting(), @screen.height) {
+    @is_full(result, @before)
+  }
+
+  claim if (old self).needs_more_before() { @needs_more_before() }
 
   limit = match pages_left {
     some(pages) => @before.even_height(pages, @screen.height)
@@ -228,10 +265,15 @@ fn Cutter.take_before(edit self, pages_left: Size?) -> Cut {
 fn Cutter.look_ahead<E>(edit self, measure: fn(Request) -> List<Line> fails E) -> Tally {
   claim @has_pages_of(old self)
   claim if succeeds and @end() < @chapter.end() { @after.length > 0 }
+  claim if succeeds {
+    @end_block == @chapter.block_count() or not fit_in(@after.waiting(), @screen.height)
+  }
+
+  claim before Cutter.add_after(cutter, _) { cutter.needs_more_after() }
 
   var tally = Tally.new(@screen.height)
   loop {
-    invariant tally.is_of(@after)
+    invariant tally.is_of(@after) and tally.limit == @screen.height
     decreases @chapter.block_count() - @end_block
 
     tally.count(@after, 1)
@@ -242,12 +284,16 @@ fn Cutter.look_ahead<E>(edit self, measure: fn(Request) -> List<Line> fails E) -
 
 // Returns how many pages it would take to reach the chapter's start, or none if that's over `most`.
 fn Cutter.look_back<E>(edit self, most: Size, measure: fn(Request) -> List<Line> fails E) -> Size? {
+  require 1 <= most <= sharing_pages
   claim @has_pages_of(old self)
   claim if succeeds and @start() > 0 { @before.length > 0 }
+  claim if succeeds and result is none { not fit_in(@before.waiting(), @screen.height) }
+  claim if succeeds and result is not none { @first_block == 0 and @needs_more_before() }
+  claim before Cutter.add_before(cutter, _) { cutter.needs_more_before() }
 
   var tally = Tally.new(@screen.height)
   loop {
-    invariant tally.is_of(@before)
+    invariant tally.is_of(@before) and tally.limit == @screen.height
     decreases @first_block
 
     tally.count(@before, most)

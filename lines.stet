@@ -33,6 +33,11 @@ pub spec fn fit_in(lines: [Strip], limit: Int) -> Bool {
   height_of(lines) <= limit or lines.count(line => line.height > 0) == 1
 }
 
+// The room that these lines fill. One that's too tall fills just a page.
+pub spec fn fill_of(lines: [Strip], limit: Int) -> Int {
+  lines.sum(line => min(line.height, max(limit, 1)))
+}
+
 // Whether each strip has its line's height, and runs to the next line or through the block's end.
 pub spec fn stand_for(strips: [Strip], lines: [Line], block_length: Int) -> Bool {
   if lines.is_empty() { return strips == [Strip { length: 1, height: 0 }] }
@@ -195,11 +200,21 @@ pub fn Queue.even_height(self, pages: Size, limit: Height) -> Height {
 
 // Counts the pages that a queue's lines would fill. It can go on from where it stopped after more
 // lines are pushed.
-pub type Tally { limit: Height, pub readonly pages: Size = 0, lines: Size = 0, used: Height = 0 }
-  where min(lines, 1) <= pages <= lines
+pub type Tally {
+  pub readonly limit: Height,
+  pub readonly pages: Size = 0,
+  lines: Size = 0,
+  used: Height = 0,
+} where min(lines, 1) <= pages <= lines
 
-// Whether it has counted only lines that are in this queue.
-pub spec fn Tally.is_of(self, queue: Queue) -> Bool { @lines <= queue.lines.size }
+// Whether it has counted the nearest lines of this queue, which fill at most its pages, and take
+// just one if they fit on one.
+pub spec fn Tally.is_of(self, queue: Queue) -> Bool {
+  if @lines > queue.lines.size { return false }
+  (counted, room) = (queue.waiting()[..@lines], max(@limit, 1))
+  fill_of(counted, @limit) <= max(@pages - 1, 0) * room + min(@used, room)
+    and if @pages <= 1 { @used == height_of(counted) } else { not fit_in(counted, @limit) }
+}
 
 pub fn Tally.new(limit: Height) -> Tally { Tally { limit } }
 
@@ -211,8 +226,18 @@ pub fn Tally.is_blank(self) -> Bool { @used == 0 }
 pub fn Tally.count(edit self, queue: Queue, most: Size) {
   claim never panics
   claim if (old self).is_of(queue) { @is_of(queue) and (@pages > 0) == (queue.length > 0) }
+  claim if (old self).is_of(queue) and @pages <= most {
+    fill_of(queue.waiting(), @limit) <= most * max(@limit, 1)
+  }
+
+  claim if (old self).is_of(queue) and @pages > 1 { not fit_in(queue.waiting(), @limit) }
 
   while @pages <= most and queue.lines.get(@lines) is some(line) {
+    invariant if (old self).is_of(queue) { @is_of(queue) }
+
+    spec counted = queue.waiting()[..@lines]
+    prove queue.waiting()[..@lines + 1] == counted + [line]
+    prove (height_of(counted) == 0) == (counted.count(each => each.height > 0) == 0)
     if @pages > 0 and fits(@used, line.height, @limit) {
       @used += line.height
     } else {
