@@ -167,6 +167,12 @@ internal spec fn Book.is_empty_between(self, earlier: Int, later: Int) -> Bool {
   }
 }
 
+internal spec fn Book.has_place(self, place: Place) -> Bool {
+  @chapters.get(place.chapter) is some(chapter)
+    and place.block + 1 < chapter.starts.size
+    and chapter.starts[place.block] + place.offset < chapter.starts[place.block + 1]
+}
+
 internal spec fn Book.has_character_at(self, place: Place) -> Bool {
   @chapters.get(place.chapter) is some(chapter)
     and place.block < chapter.block_count()

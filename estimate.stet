@@ -19,6 +19,7 @@ type Density { length: Size, room: i128, page_room: Height }
 fn Density.of(runs: Map<Size, Run>, screen: Screen) -> Density {
   spec total = runs.entry_list().sum(entry => entry.value.length())
   spec have_this_screen = every _, run in runs { run.cutter.screen == screen }
+  claim result.length == total
 
   var length = 0, room: i128 = 0
   for _, run in runs {
@@ -58,9 +59,11 @@ fn divide_up(amount: i128, divisor: i128) -> i128 {
   if amount == 0 { 0 } else { (amount - 1) / divisor + 1 }
 }
 
-// `runs` has to have the chapter that's on screen. Pager.estimate has the claims about this.
+// `runs` has to have the chapter that's on screen. Pager.estimate claims more about this.
 pub fn of(outline: Book, runs: Map<Size, Run>, on_screen: Size, screen: Screen) -> Estimate {
   spec is_valid = runs.has(on_screen) and are_runs_of(runs, outline, screen)
+  claim if is_valid { 1 <= result.page_number <= result.page_count }
+
   prove if is_valid {
     runs.entry_list().sum(entry => entry.value.length()) <= 1 << 56
   } by {

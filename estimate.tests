@@ -1,6 +1,6 @@
 import random
 import ./helpers { fixed_pitch, one_line, short_blocks }
-import ./midpage { Line, Pager, Place }
+import ./midpage { Line, Pager, Place, Request }
 
 const screen = Screen { width: 10, height: 10 }
 
@@ -11,6 +11,17 @@ fn open_at(block_counts: [Size], chapter: Size, block: Size) -> Pager {
 test "even text is estimated rightly from one page" {
   expect open_at([95, 0, 200, 1], 2, 50).estimate()
     == Estimate { page_number: 16, page_count: 31, is_exact: false }
+}
+
+// Three of these fit on the screen, with a gap below them.
+fn tall_line(_request: Request) -> List<Line> { [Line { start: 0, height: 3 }] }
+
+test "the gap at the foot of a full page counts, whichever way the page was made" {
+  outline = Book.new([short_blocks(300)])
+  var pager = Pager.open(outline, Place { chapter: 0, block: 150 }, screen, tall_line)
+  expect pager.estimate() == Estimate { page_number: 51, page_count: 100, is_exact: false }
+  for _ in 0..10 { pager.previous(tall_line) }
+  expect pager.estimate() == Estimate { page_number: 41, page_count: 100, is_exact: false }
 }
 
 test "short pages at either end of a chapter don't inflate the estimate" {

@@ -70,6 +70,7 @@ pub fn Pager.open<E>(
   }
 
   claim if succeeds { result.shows(anchor) and result.anchor() == anchor }
+  claim (fails NoSuchPlace) == not (old outline).has_place(anchor)
 
   position = outline.position_of(anchor) else fail NoSuchPlace { place: anchor }
   var runs = Map<Size, Run>()
@@ -197,6 +198,7 @@ pub fn Pager.previous<E>(edit self, measure: fn(Request) -> List<Line> fails E) 
 pub fn Pager.go_to<E>(edit self, anchor: Place, measure: fn(Request) -> List<Line> fails E)
     fails E | NoSuchPlace | BadLines {
   claim if succeeds { @shows(anchor) and @anchor() == anchor } else { @has_page_of(old self) }
+  claim (fails NoSuchPlace) == not @outline.has_place(anchor)
 
   position = @outline.position_of(anchor) else fail NoSuchPlace { place: anchor }
   @turn_to(anchor.chapter, position, measure)
@@ -210,6 +212,9 @@ pub fn Pager.resize<E>(edit self, screen: Screen, measure: fn(Request) -> List<L
     fails E | BadLines {
   claim @anchor() == (old self).anchor()
   claim if succeeds { @screen == screen } else { identical(self, old self) }
+  claim if succeeds {
+    every number, _ in @runs { number == @chapter }
+  }
 
   // The anchor isn't moved to the top of its new page, or it would drift with each change.
   anchor = @anchor()

@@ -87,6 +87,21 @@ test "if measuring fails, the page stays, and the turn can be tried again" {
   expect pager.previous(one_line) and pager.next(no_font) and pager.page() == page
 }
 
+test "bad lines are reported with their chapter and block, and the page stays" {
+  var pager = open_at([5, 0, 100], 0, 0)
+  page = pager.page()
+  problem = BadLines { chapter: 2, block: 7, flaw: :past_the_end(1) }
+  expect pager.next(request => {
+    one_line(request)
+      + if request.block == 7 { [Line { start: 10, height: 1 }] } else { List<Line>() }
+  }) fails problem
+
+  expect "{problem}"
+    == "block 7 of chapter 2 was measured wrongly: line 1 starts past the end of the block"
+  expect pager.page() == page
+  expect pager.next(one_line) and blocks_shown(pager) == (2, 0, 9)
+}
+
 fn long_blocks(request: Request) -> List<Line> { fixed_pitch([[5000, 5000]], request) }
 
 fn open_long_blocks(anchor: Place) -> Pager {
@@ -104,6 +119,16 @@ test "the anchor stays on screen through many size changes, and its page comes b
 
   pager.resize(screen, long_blocks)
   expect pager.page() == first
+}
+
+fn large_type(_request: Request) -> List<Line> { [Line { start: 0, height: 2 }] }
+
+test "a new type size on the same screen makes new pages, in every chapter" {
+  var pager = open_at([10, 10], 0, 0)
+  pager.next(one_line)
+  pager.resize(screen, large_type)
+  expect blocks_shown(pager) == (1, 0, 4) and not pager.estimate().is_exact
+  expect pager.previous(large_type) and blocks_shown(pager) == (0, 5, 9)
 }
 
 test "after a turn, a size change keeps the top of the new page" {
