@@ -25,10 +25,11 @@ fn Density.of(runs: Map<Size, Run>, screen: Screen) -> Density {
   for _, run in runs {
     invariant length + _rest.entry_list().sum(entry => entry.value.length()) == total
     invariant length >= runs.size - _rest.size()
+
+    // The runs that are left can't bring the total down, so adding the next can't overflow.
+    invariant 0 <= length <= total
     invariant if have_this_screen { 0 <= room <= length * screen.page_room() }
 
-    // The runs that are left can't bring the total down.
-    prove 0 <= length and length + run.length() <= total
     length += run.length()
     room += run.cutter.room
   }

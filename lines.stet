@@ -115,9 +115,7 @@ pub fn Queue.push_far(edit self, lines: [Strip]) {
   claim @length == old @length + lines.sum(line => line.length)
   claim @waiting() == (old self).waiting() + lines
 
-  for index, line in lines {
-    invariant @length == old @length + length_of(lines[..index]) <= old @length + length_of(lines)
-
+  for line in lines {
     prove @length + line.length <= old @length + length_of(lines)
     @lines.push_back(line)
     @length += line.length

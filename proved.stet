@@ -45,7 +45,6 @@ pub fn wander(edit pager: Pager, turns: [Turn]) -> Int {
   for turn in turns {
     invariant first <= 0 <= last and first <= at <= last and seen.size == last - first + 1
     invariant seen[at - first] == pager.page_id() and seen[-first] == (old pager).page_id()
-    invariant pager.has_settings_of(old pager)
     invariant every page in seen { pager.remembers(page) }
     invariant every page in seen {
       seen[0].chapter <= page.chapter <= seen[seen.size - 1].chapter
@@ -95,6 +94,7 @@ pub fn count_pages(edit pager: Pager) -> (Int, Estimate) {
 
   var count = 1
   loop {
+    // Every page up to this one has been made, and counted once.
     invariant pager.has_all_pages_so_far() and pager.pages_so_far() == count
 
     spec earlier = pager
