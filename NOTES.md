@@ -19,6 +19,7 @@
 - An offset may equal its block's length. That place is on the block's last line.
 - An empty block may be measured as no lines, and then takes no room. A block with text needs a line,
   which may have a height of 0.
+- Lines with no height don't count in rule 5, so they may share a page with one that's too tall.
 - A chapter with no blocks has no pages, and no anchor can be in it. A page is blank only if its whole
   chapter has no height.
 - Turning back into a long chapter that has no pages at its end yet gives a full last page. So does an

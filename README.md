@@ -75,21 +75,41 @@ page and its size then stay as they were, so after a failed `resize`, keep drawi
 
 ## What's proved
 
-These hold for every book and screen, whatever lines `measure` returns and whenever it fails. They're
-about calls that return. That no call panics or runs forever is only tested.
+These hold for every book and screen, whatever lines `measure` returns and whenever it fails.
 
-- Turning forward and then back, or back and then forward, shows the same page, and the second turn
-  needs no measuring.
+- No call panics or runs forever, unless `measure` does or memory runs out. `stet add` still counts
+  some guards and two loops, since it doesn't run these proofs. They're at the end of proved.stet.
+- Any turns that cancel out, such as five forward and five back, end on the same page. A turn back to
+  a page that was passed on the way can't fail, and measures nothing.
 - A turn shows the page that begins exactly where the old one ends, or ends where it begins. It
   passes over only chapters that have no blocks, and returns false only at that end of the book.
 - A page's spans have exactly that page's characters, in order and once each.
-- After opening a book and any number of size changes, the original anchor is on screen.
+- Every page is made of whole measured lines, and its height is theirs. They fit the screen, unless
+  just one of them has any height. The proof starts from the lines as they're stored, so that
+  `measure` is asked about the right block and screen is only tested.
+- After opening a book and any number of size changes, the original anchor is on screen. A size
+  change keeps no pages of other chapters. An anchor is refused just when it isn't in the book.
 - Opening, resizing and jumping measure only the anchor's chapter. A turn measures only the chapter
   of the page that it's turning to.
+- The step that cuts a page takes in another block only while the lines in hand fill at most one
+  screen going forward, or three going back. It leaves room for another line only on a chapter's
+  last page, or within three screens of its start. That a call cuts no more pages than it needs, and
+  uses each block that it measures, is only tested.
 - A call that fails leaves the page and the anchor as they were.
-- The step that fills a page takes the lines that fit the height it's given and no more, apart from a
-  single line that's too tall. That whole pages fit the screen and break at your lines is only tested.
+- The count is called exact just when all the text is on pages, and is then the number of those
+  pages. Turning to the book's first page and then on to its last makes it exact, and equal to the
+  pages that were passed. Until then, it has each page that was made, and at least one for each
+  stretch of text that has none.
 
-The estimate, the sharing of leftover space, how little of a chapter is measured, and that no block
-is measured twice for the same pages are only tested. tests/sessions.tests checks generated reading
-sessions against a plain layout of the whole book, and test/large.stet reads books of 440,000 pages.
+## What's only tested
+
+- That a call succeeds whenever `measure` gives good lines, and what a `BadLines` says.
+- How close an inexact estimate is, and that it improves.
+- That a chapter's first three pages share the leftover space evenly.
+- Where the anchor falls on its page, that no page is blank, and a page's `starts_chapter` and
+  `ends_chapter`.
+- That no block is measured twice for the same pages.
+
+tests/sessions.tests checks generated reading sessions against a plain layout of the whole book.
+tests/long_chapters.tests reads long chapters on screens 300 to 3,000 pixels tall, and checks what's
+measured at each turn and how full each page is. test/large.stet reads books of 440,000 pages.
