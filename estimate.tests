@@ -123,3 +123,24 @@ test "the estimate improves as more is read, and ends exact" {
 
   expect errors[0] > errors[1] > errors[2] > errors[3] > errors[4] and errors[4] == 0
 }
+
+// An empty block is a picture that fills the screen.
+fn illustrated(lengths: [Size], request: Request) -> List<Line> {
+  [Line { start: 0, height: if lengths[request.block] == 0 { screen.height } else { 1 } }]
+}
+
+test "a jump to a picture doesn't undo what was learned from the pages before it" {
+  lengths = short_blocks(990) + [Size(0)]
+  var pager = Pager.open(
+    Book.new([lengths]),
+    Place { chapter: 0 },
+    screen,
+    request => illustrated(lengths, request),
+  )
+  for _ in 0..90 { pager.next(request => illustrated(lengths, request)) }
+  expect pager.estimate().page_count == 100
+  pager.go_to(Place { chapter: 0, block: 990 }, request => illustrated(lengths, request))
+
+  // The 92 pages that were seen have 9,101 positions, and there are 9,900 before the picture.
+  expect pager.estimate().page_count == (9900 * 92).ceil_div(9101) + 1
+}
