@@ -26,7 +26,7 @@
   anchor at the very end of one, or among invisible lines there.
 - Pages are remembered for each chapter until the size changes. Entering a chapter away from its
   remembered pages, by a jump or by a turn after a jump, replaces that chapter's pages. That can make
-  the estimate inexact again.
+  the estimate inexact again, but it keeps what it learned about how dense the text is.
 - `resize` always makes new pages, even for the same screen, since the font may have changed.
 - A screen with no height shows one line on each page.
 - Heights go up to 2^32 - 1. A book's lengths, with one more for each block, may add up to 2^56.

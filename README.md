@@ -70,8 +70,9 @@ page and its size then stay as they were, so after a failed `resize`, keep drawi
   leftover space. With lines of one height, each is about two thirds full or more.
 - Opening or resizing measures about three screens of text, in whole blocks. On a book of two million
   paragraphs, `Book.new` took 20 ms, and opening took under 0.1 ms with a trivial `measure`.
-- The estimate counts the pages that were made, and takes the rest of the text to be as dense. It's
-  rough at first, most of all on a title page or a picture, and exact once every page has been seen.
+- The estimate counts the pages that are remembered, and takes the rest of the text to be as dense as
+  all that's been visited at this size. It's rough at first, most of all on a title page or a picture,
+  and exact once every page has been seen.
 
 ## What's proved
 
@@ -104,7 +105,7 @@ These hold for every book and screen, whatever lines `measure` returns and whene
 ## What's only tested
 
 - That a call succeeds whenever `measure` gives good lines, and what a `BadLines` says.
-- How close an inexact estimate is, and that it improves.
+- How close an inexact estimate is, that it improves, and that it learns from each page just once.
 - That a chapter's first three pages share the leftover space evenly.
 - Where the anchor falls on its page, that no page is blank, and a page's `starts_chapter` and
   `ends_chapter`.

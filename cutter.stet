@@ -10,6 +10,7 @@ import ./lines {
   Flaw, Height, Line, Queue, Strip, Tally, fill_of, fit_in, height_of, length_of, stand_for,
   strips_of,
 }
+import ./sample { Sample }
 
 // Paging backward seldom lands exactly on a chapter's start. This many pages share what's left
 // over, which keeps each about two thirds full or more. A larger number would measure further
@@ -56,8 +57,8 @@ pub type Cutter {
   end_block: Size,
   before: Queue = Queue.new(),
   after: Queue = Queue.new(),
-  // How much height the pages that were cut would take in running text.
-  pub readonly room: i128 = 0,
+  // Of the pages that were cut, and of any that the chapter had before them at this size.
+  pub readonly sample: Sample,
   // Every line that was measured, and those on each page that was cut, in reading order.
   measured: ProofOnly<List<Strip>> = proof_only([]),
   pub readonly page_lines: ProofOnly<List<List<Strip>>> = proof_only([]),
@@ -66,9 +67,8 @@ pub type Cutter {
   claim @chapter.starts[@first_block] + @before.length + @after.length
     <= @chapter.starts[@end_block]
   claim @page_lines.size <= cut_length(@chapter.value, @first_block, @end_block, @before, @after)
-  claim 0
-    <= @room
-    <= cut_length(@chapter.value, @first_block, @end_block, @before, @after) * @screen.page_room()
+  claim @sample.is_within(@chapter.end(), @screen.page_room())
+  claim @page_lines.is_empty() or @sample.length > 0
 
 // How many positions are on pages.
 spec fn cut_length(
@@ -144,8 +144,10 @@ pub fn Cutter.at<E>(
   screen: Screen,
   position: Size,
   measure: fn(Request) -> List<Line> fails E,
+  take sample: Sample = Sample.new(),
 ) -> Cutter {
   require position < chapter.end()
+  require sample.is_within(chapter.end(), screen.page_room())
   claim before Cutter.add_after(cutter, _) { cutter.needs_more_after() }
   claim before Cutter.add_before(cutter, _) { cutter.needs_more_before() }
   claim if succeeds {
@@ -155,7 +157,7 @@ pub fn Cutter.at<E>(
   claim if succeeds { result.is_uncut() }
 
   block = chapter.block_at(position)
-  var cutter = Cutter { chapter, screen, first_block: block, end_block: block }
+  var cutter = Cutter { chapter, screen, first_block: block, end_block: block, sample }
   cutter.add_after(measure(cutter.request(block)))
   cutter.start_later(position - cutter.end())
 
@@ -218,7 +220,7 @@ fn Cutter.take_after(edit self, is_full: Bool) -> Cut {
   spec queue = @after
   page = @after.take_page(@screen.height)
   @page_lines = proof_only(@page_lines + [@after.taken_from(queue)])
-  @room += @screen.room_for(page.height, is_full)
+  @sample.add(start, start + page.length, @screen.room_for(page.height, is_full))
   Cut { start, end: start + page.length, height: page.height }
 }
 
@@ -257,7 +259,7 @@ fn Cutter.take_before(edit self, pages_left: Size?) -> Cut {
   spec queue = @before
   page = @before.take_page(limit)
   @page_lines = proof_only([@before.taken_from(queue).reversed()] + @page_lines)
-  @room += @screen.room_for(page.height, is_full: pages_left is none)
+  @sample.add(end - page.length, end, @screen.room_for(page.height, is_full: pages_left is none))
   Cut { start: end - page.length, end, height: page.height }
 }
 

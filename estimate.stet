@@ -1,5 +1,5 @@
 // Estimates a book's page count. Pages that were made are counted, and the rest of the text is
-// taken to be as dense as they are on average.
+// taken to be as dense as all that's been visited at this size.
 
 import ./book { Book, Chapter }
 import ./cutter { Screen }
@@ -12,26 +12,26 @@ pub data Estimate {
   is_exact: Bool,  // Whether every page of the book has been made, so that nothing was guessed.
 }
 
-// The pages that were made have `length` positions, and take `room` of height.
+// The text that's been visited has `length` positions, and takes `room` of height.
 type Density { length: Size, room: i128, page_room: Height }
   where length >= 1 and page_room >= 1 and 0 <= room <= i128(length) * i128(page_room)
 
 fn Density.of(runs: Map<Size, Run>, screen: Screen) -> Density {
-  spec total = runs.entry_list().sum(entry => entry.value.length())
+  spec total = runs.entry_list().sum(entry => entry.value.cutter.sample.length)
   spec have_this_screen = every _, run in runs { run.cutter.screen == screen }
   claim result.length == total
 
   var length = 0, room: i128 = 0
   for _, run in runs {
-    invariant length + _rest.entry_list().sum(entry => entry.value.length()) == total
+    invariant length + _rest.entry_list().sum(entry => entry.value.cutter.sample.length) == total
     invariant length >= runs.size - _rest.size()
 
     // The runs that are left can't bring the total down, so adding the next can't overflow.
     invariant 0 <= length <= total
     invariant if have_this_screen { 0 <= room <= length * screen.page_room() }
 
-    length += run.length()
-    room += run.cutter.room
+    length += run.cutter.sample.length
+    room += run.cutter.sample.room
   }
 
   Density { length, room, page_room: screen.page_room() }
@@ -66,9 +66,9 @@ pub fn of(outline: Book, runs: Map<Size, Run>, on_screen: Size, screen: Screen) 
   claim if is_valid { 1 <= result.page_number <= result.page_count }
 
   prove if is_valid {
-    runs.entry_list().sum(entry => entry.value.length()) <= 1 << 56
+    runs.entry_list().sum(entry => entry.value.cutter.sample.length) <= 1 << 56
   } by {
-    runs_are_no_longer(runs.entry_list(), outline.chapters.map(chapter => Int(chapter.end())))
+    samples_are_no_longer(runs.entry_list(), outline.chapters.map(chapter => Int(chapter.end())))
   }
 
   density = Density.of(runs, screen)
@@ -136,20 +136,20 @@ pub spec fn are_runs_of(runs: Map<Size, Run>, outline: Book, screen: Screen) -> 
   }
 }
 
-// Runs of different chapters are together no longer than all the chapters.
-proof fn runs_are_no_longer(runs: [MapEntry<Size, Run>], lengths: [Int]) {
+// The samples of different chapters are together no longer than all the chapters.
+proof fn samples_are_no_longer(runs: [MapEntry<Size, Run>], lengths: [Int]) {
   require every length in lengths { length >= 0 }
   require every run in runs {
-    run.key < lengths.size and run.value.length() <= lengths[run.key]
+    run.key < lengths.size and run.value.cutter.sample.length <= lengths[run.key]
   }
 
   require every later in 0..runs.size {
     every earlier in 0..later { runs[earlier].key != runs[later].key }
   }
 
-  claim runs.sum(run => run.value.length()) <= lengths.sum()
+  claim runs.sum(run => run.value.cutter.sample.length) <= lengths.sum()
 
   if runs.last() is some(last) {
-    runs_are_no_longer(runs[..runs.size - 1], lengths.with_item_at(last.key, 0))
+    samples_are_no_longer(runs[..runs.size - 1], lengths.with_item_at(last.key, 0))
   }
 }

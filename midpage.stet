@@ -13,6 +13,7 @@ import ./cutter
 import ./estimate
 import ./lines
 import ./run { Run }
+import ./sample { Sample }
 
 pub type Book = book.Book
 pub type BookTooLong = book.BookTooLong
@@ -278,7 +279,9 @@ fn Pager.turn_to<E>(
   if edit @runs.get(chapter) is some(run) and run.reaches(position) {
     run.turn_to(position, measure)
   } else {
-    @runs[chapter] = Run.around(@outline.chapters[chapter], @screen, position, measure)
+    // The old run keeps its sample, in case measuring fails.
+    sample = @runs.get(chapter)?.cutter.sample else Sample.new()
+    @runs[chapter] = Run.around(@outline.chapters[chapter], @screen, position, measure, copy sample)
   }
 
   prove every other: Size {

@@ -4,6 +4,7 @@
 import ./book { Chapter }
 import ./cutter { Cut, Cutter, Request, Screen }
 import ./lines { Line, Strip }
+import ./sample { Sample }
 
 pub type Run {
   pub readonly cutter: Cutter,
@@ -34,12 +35,14 @@ spec fn tile(pages: [Cut], start: Int, end: Int) -> Bool {
     }
 }
 
-// Starts a run, and turns to the page that has this position.
+// Starts a run, and turns to the page that has this position. One that replaces another carries on
+// with its sample.
 pub fn Run.around<E>(
   take chapter: Frozen<Chapter>,
   screen: Screen,
   position: Size,
   measure: fn(Request) -> List<Line> fails E,
+  take sample: Sample = Sample.new(),
 ) -> Run {
   require position < chapter.end()
   claim if succeeds {
@@ -48,7 +51,7 @@ pub fn Run.around<E>(
 
   claim if succeeds { result.page().start <= position < result.page().end }
 
-  var cutter = Cutter.at(chapter, screen, position, measure), pages = Deque<Cut>()
+  var cutter = Cutter.at(chapter, screen, position, measure, sample), pages = Deque<Cut>()
   if position < cutter.start() {
     while position < cutter.start() {
       // The pages stay unbroken, and the position is never past the newest one.
@@ -77,9 +80,6 @@ pub fn Run.around<E>(
 }
 
 pub fn Run.page(self) -> Cut { @pages[@current] }
-
-// How many positions its pages have.
-pub fn Run.length(self) -> Size { @cutter.end() - @cutter.start() }
 
 pub spec fn Run.lines(self) -> [Strip] { @cutter.page_lines[@current] }
 

@@ -2,6 +2,7 @@
 // finish. It prints how long each part takes.
 
 import midpage { Book, Line, Pager, Place, Request, Screen }
+import random
 
 const screen = Screen { width: 60, height: 40 }
 
@@ -53,6 +54,24 @@ fn read_through(title: Str, lengths: [List<Size>], anchor: Place) {
   ensure(estimate.is_exact and estimate.page_count == pages, "the count is exact")
 }
 
+fn jump_around(title: Str, lengths: [List<Size>]) {
+  Console.print(title)
+  var rng = random.new(1)
+  var pager = Pager.open(
+    Book.new(lengths),
+    Place { chapter: 0 },
+    screen,
+    request => measure(lengths, request),
+  )
+  timed("20,000 jumps", () => {
+    for _ in 0..20_000 {
+      place = Place { chapter: 0, block: rng.below(lengths[0].size) }
+      pager.go_to(place, request => measure(lengths, request))
+      ensure(pager.shows(place), "a jump shows its place")
+    }
+  })
+}
+
 fn paragraphs(count: Size) -> List<Size> {
   List.filled_by(count, block => Size(block * 7919 % 1000))
 }
@@ -67,6 +86,8 @@ fn main() {
     chapter: 0,
     block: 1_000_001,
   })
+
+  jump_around("The same chapter, at random", [paragraphs(2_000_000)])
 
   read_through("One block of 1,000,000 lines", [[60_000_000]], Place {
     chapter: 0,
