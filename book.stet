@@ -65,8 +65,12 @@ pub fn Chapter.block_at(self, position: Size) -> Size {
 pub fn Chapter.spans(self, start: Size, end: Size) -> List<Span> {
   require start < end <= @end()
   claim every index, span in result { span.block == result[0].block + index }
+  claim result.size > 0 and result[0].block == @block_at(start)
+  claim result[result.size - 1].block == @block_at(end - 1)
   claim every span in result {
-    span.block < @block_count() and span.start <= span.end <= @block_length(span.block)
+    span.block < @block_count()
+      and span.start <= span.end <= @block_length(span.block)
+      and start <= @starts[span.block] + span.start < end
   }
 
   claim every block in 0..@block_count() {
@@ -171,6 +175,12 @@ internal spec fn Book.has_place(self, place: Place) -> Bool {
   @chapters.get(place.chapter) is some(chapter)
     and place.block + 1 < chapter.starts.size
     and chapter.starts[place.block] + place.offset < chapter.starts[place.block + 1]
+}
+
+internal spec fn Book.ends_chapter_at(self, place: Place) -> Bool {
+  @chapters.get(place.chapter) is some(chapter)
+    and place.block == chapter.block_count() - 1
+    and place.offset == chapter.block_length(place.block)
 }
 
 internal spec fn Book.has_character_at(self, place: Place) -> Bool {

@@ -90,6 +90,24 @@ pub fn Pager.page(self) -> Page {
     }
   }
 
+  // A block has a span just when some of it is on screen, even a picture that has no characters.
+  claim every place: Place {
+    if @shows(place) { 0 <= place.block - result.spans[0].block < result.spans.size }
+  }
+
+  claim every span in result.spans {
+    @shows(Place { chapter: @chapter, block: span.block, offset: span.start })
+      and span.start <= span.end
+      and @outline.has_place(Place { chapter: @chapter, block: span.block, offset: span.end })
+  }
+
+  claim result.starts_chapter == @shows(Place { chapter: @chapter })
+  claim every place: Place {
+    if place.chapter == @chapter and @outline.ends_chapter_at(place) {
+      result.ends_chapter == @shows(place)
+    }
+  }
+
   // Its height is that of its lines. They fit the screen, unless only one of them has any height.
   claim result.height == @lines_shown().sum(line => line.height)
   claim result.height <= @screen.height or @lines_shown().count(line => line.height > 0) == 1
@@ -116,6 +134,13 @@ pub fn Pager.shows(self, place: Place) -> Bool {
 // whenever that's on screen, and otherwise the start of the page.
 pub fn Pager.anchor(self) -> Place {
   claim @shows(result)
+  claim if @shows(@bookmark) {
+    result == @bookmark
+  } else {
+    every place: Place {
+      if @shows(place) { (result.block, result.offset) <= (place.block, place.offset) }
+    }
+  }
 
   if @shows(@bookmark) { @bookmark } else { @outline.place_at(@chapter, @cut().start) }
 }
