@@ -28,15 +28,24 @@ pub type Chapter { pub readonly number: Size, pub readonly starts: List<Size> }
 
 pub fn Chapter.new(number: Size, lengths: [Size]) -> Chapter fails BookTooLong {
   claim if succeeds { result.number == number and result.has_lengths(lengths) }
+  claim if succeeds {
+    result.end() == positions_in(lengths)
+  } else {
+    positions_in(lengths) > 1 << 56
+  }
 
   var starts: List<Size> = [0]
   starts.reserve(lengths.size)
   for block, length in lengths {
+    invariant starts.size == block + 1 and starts[block] == positions_in(lengths[..block])
+
     starts.push(Size.of(starts[block] + length + 1) else fail BookTooLong {})
   }
 
   Chapter { number, starts }
 }
+
+spec fn positions_in(lengths: [Size]) -> Int { lengths.sum(length => length + 1) }
 
 pub spec fn Chapter.has_lengths(self, lengths: [Size]) -> Bool {
   @starts.size == lengths.size + 1
@@ -106,6 +115,7 @@ pub type Book { internal readonly chapters: List<Frozen<Chapter>> }
 // Takes the length of each block of each chapter. A chapter may have no blocks, and then has no
 // pages.
 pub fn Book.new(block_lengths: [List<Size>]) -> Book fails BookTooLong {
+  claim succeeds == (block_lengths.sum(lengths => positions_in(lengths)) <= 1 << 56)
   claim if succeeds {
     result.chapters.size == block_lengths.size
       and every number, lengths in block_lengths { result.chapters[number].has_lengths(lengths) }
@@ -113,6 +123,8 @@ pub fn Book.new(block_lengths: [List<Size>]) -> Book fails BookTooLong {
 
   var chapters = List<Frozen<Chapter>>(), total: Size = 0
   for number, lengths in block_lengths {
+    invariant total == block_lengths[..number].sum(each => positions_in(each))
+
     chapter = Chapter.new(number, lengths)
     total = Size.of(total + chapter.end()) else fail BookTooLong {}
     chapters.push(Frozen.of(chapter))
