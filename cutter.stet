@@ -7,7 +7,7 @@
 
 import ./book { Chapter }
 import ./lines {
-  Flaw, Height, Line, Queue, Strip, Tally, fill_of, fit_in, height_of, length_of, stand_for,
+  Flaw, Height, Line, Queue, Strip, Tally, cover, fill_of, fit_in, height_of, length_of, stand_for,
   strips_of,
 }
 import ./sample { Sample }
@@ -120,6 +120,17 @@ pub spec fn Cutter.adds_before(self, earlier: Cutter, page: Cut) -> Bool {
     and @page_lines.first() is some(lines)
     and @page_lines == [lines] + earlier.page_lines
     and page.holds(lines, @screen)
+}
+
+// Whether a request is for the next block that the cutter would take in, on the cutter's screen.
+pub spec fn Cutter.wants_after(self, request: Request) -> Bool {
+  request.chapter == @chapter.number and request.block == @end_block and request.screen == @screen
+}
+
+pub spec fn Cutter.wants_before(self, request: Request) -> Bool {
+  request.chapter == @chapter.number
+    and request.block == @first_block - 1
+    and request.screen == @screen
 }
 
 // A block is measured only if the lines between it and the pages fill at most one screen going
@@ -344,6 +355,7 @@ fn Cutter.request(self, block: Size) -> Request {
 
 fn checked_strips(chapter: Chapter, block: Size, lines: [Line]) -> List<Strip> {
   require block < chapter.block_count()
+  claim succeeds == cover(lines, chapter.block_length(block))
   claim if succeeds {
     result.sum(strip => strip.length) == chapter.block_length(block) + 1
       and stand_for(result, lines, chapter.block_length(block))

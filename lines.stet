@@ -47,19 +47,18 @@ pub spec fn stand_for(strips: [Strip], lines: [Line], block_length: Int) -> Bool
   }
 }
 
+// Whether these are good lines for a block of this length.
+pub spec fn cover(lines: [Line], block_length: Int) -> Bool {
+  if lines.is_empty() { return block_length == 0 }
+  lines[0].start == 0
+    and every index in 1..lines.size { lines[index - 1].start < lines[index].start <= block_length }
+}
+
 // Returns a strip for each line of a block. An empty block with no lines takes no room.
 pub fn strips_of(lines: [Line], block_length: Size) -> List<Strip> fails Flaw {
   require block_length < 1 << 56
   claim never panics
-  claim succeeds
-    == if lines.is_empty() {
-      block_length == 0
-    } else {
-      lines[0].start == 0 and every index in 1..lines.size {
-        lines[index - 1].start < lines[index].start <= block_length
-      }
-    }
-
+  claim succeeds == cover(lines, block_length)
   claim if succeeds { result.sum(strip => strip.length) == block_length + 1 }
   claim if succeeds { stand_for(result, lines, block_length) }
 

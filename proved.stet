@@ -1,7 +1,8 @@
 // Laws about several calls, and about what's measured. This file is only here for its proofs, and
 // the package's users can't import it.
 
-import ./midpage { Book, Estimate, Line, PageId, Pager, Place, Request, Screen }
+import ./cutter { Cutter }
+import ./midpage { Book, Estimate, Line, NoSuchPlace, PageId, Pager, Place, Request, Screen }
 
 // Stands for any caller's function. It may fail, or return any lines, and needn't repeat itself.
 pub port Typesetter {
@@ -144,6 +145,25 @@ pub fn turn_back(edit pager: Pager) {
   claim before Typesetter.lines(request) { (old pager).has_previous_page_in(request.chapter) }
 
   pager.previous(measure)
+}
+
+// Makes any call that measures.
+pub fn move_or_open(edit pager: Pager, how: Move?, take book: Book, anchor: Place, screen: Screen) {
+  // Lines are only used for the block and the screen that they were measured for.
+  claim before Cutter.add_after(state, lines) {
+    last measure(request) returned answer and answer == lines and state.wants_after(request)
+  }
+
+  claim before Cutter.add_before(state, lines) {
+    last measure(request) returned answer and answer == lines and state.wants_before(request)
+  }
+
+  // It succeeds if the anchor is in the book and every block gets good lines.
+  claim if fails {
+    (fails NoSuchPlace) or measure failed _ or cutter.checked_strips failed _
+  }
+
+  if how is some(step) { move(edit pager, step) } else { pager = open(book, anchor, screen) }
 }
 
 // No call panics or runs forever, as long as the caller's function doesn't.
