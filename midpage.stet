@@ -225,6 +225,17 @@ pub fn Pager.go_to<E>(edit self, anchor: Place, measure: fn(Request) -> List<Lin
     fails E | NoSuchPlace | BadLines {
   claim if succeeds { @shows(anchor) and @anchor() == anchor } else { @has_page_of(old self) }
   claim (fails NoSuchPlace) == not @outline.has_place(anchor)
+  claim identical(@outline, old @outline) and @screen == old @screen
+
+  // If a remembered page has the anchor, it's shown again, whatever `measure` would do.
+  claim every page: PageId {
+    if (old self).remembers(page)
+        and page.chapter == anchor.chapter
+        and @outline.position_of(anchor) is some(target)
+        and page.cut.start <= target < page.cut.end {
+      succeeds and @page_id() == page
+    }
+  }
 
   position = @outline.position_of(anchor) else fail NoSuchPlace { place: anchor }
   @turn_to(anchor.chapter, position, measure)
@@ -236,7 +247,7 @@ pub fn Pager.go_to<E>(edit self, anchor: Place, measure: fn(Request) -> List<Lin
 // font.
 pub fn Pager.resize<E>(edit self, screen: Screen, measure: fn(Request) -> List<Line> fails E)
     fails E | BadLines {
-  claim @anchor() == (old self).anchor()
+  claim @anchor() == (old self).anchor() and identical(@outline, old @outline)
   claim if succeeds { @screen == screen } else { identical(self, old self) }
   claim if succeeds {
     every number, _ in @runs { number == @chapter }
