@@ -12,3 +12,26 @@ test "the saved paragraph tops both sizes, and turning back reaches its chapter'
 test "wrapping breaks at spaces, and counts columns and not bytes" {
   expect wrap("café au lait", 7).map(line => Int(line.start)) == [0, 9]
 }
+
+// The rows that are drawn on all of a chapter's pages, without the padding around them.
+fn rows_drawn(paragraphs: List<Text>, screen: Screen) -> List<Text> {
+  chapters: List<List<Text>> = [paragraphs]
+  book = Book.new([paragraphs.map(text => Size(text.size))])
+  var pager = Pager.open(book, Place { chapter: 0 }, screen, request => measure(chapters, request))
+  var rows = List<Text>()
+  loop {
+    var stdout = FakeStdout.new()
+    with Console = edit stdout { draw("Page", pager, chapters) }
+    output = stdout.out.utf8_lossy()
+    for row in output.lines()[2..2 + pager.page().height] { rows.push(row.trim_chars("|").trim()) }
+    if not pager.next(request => measure(chapters, request)) { return rows }
+  }
+}
+
+test "an empty paragraph keeps its row" {
+  expect rows_drawn(["one", "", "two"], Screen { width: 9, height: 3 }) == ["one", "", "two"]
+}
+
+test "a word that's wider than the screen is still drawn" {
+  expect rows_drawn(["a ferryman"], Screen { width: 5, height: 3 }) == ["a", "ferryman"]
+}
