@@ -35,3 +35,24 @@ test "an empty paragraph keeps its row" {
 test "a word that's wider than the screen is still drawn" {
   expect rows_drawn(["a ferryman"], Screen { width: 5, height: 3 }) == ["a", "ferryman"]
 }
+
+type Extent = Int where 0 <= it <= 9
+
+test "each line of a chapter is drawn once, in order" (
+  word_lengths: List<List<Extent>>,
+  width: Extent,
+  height: Extent,
+) {
+  var paragraphs: List<Text> = ["CHAPTER 1"]
+  for lengths in word_lengths {
+    paragraphs.push(lengths.map(length => "{length}".repeat(length)).join(" "))
+  }
+
+  var rows = List<Text>()
+  for text in paragraphs {
+    breaks = wrap(text, width).map(line => line.start) + [Size(text.size)]
+    for index in 1..breaks.size { rows.push(text[breaks[index - 1]..breaks[index]].trim()) }
+  }
+
+  expect rows_drawn(paragraphs, Screen { width, height }) == rows
+}
