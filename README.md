@@ -57,6 +57,10 @@ block's lines in order, with the first at offset 0. A line is anything that must
 return a picture as one line, or a paragraph's first two lines as one to keep them together. Count
 any space between paragraphs in a line's height.
 
+To draw a page, take each span's block, and draw the lines whose start the pager `shows`. Comparing
+offsets with the span's works only for lines that have characters. A block's span is the same whether
+an empty line at its end is on this page or the next.
+
 `measure` may fail, and the call then fails with the same value. A call also fails with `BadLines`
 if the lines don't cover their block, and with `NoSuchPlace` if an anchor isn't in the book. The
 page and its size then stay as they were, so after a failed `resize`, keep drawing with the old type.

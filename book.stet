@@ -9,6 +9,7 @@
 pub data Place { chapter: Size, block: Size = 0, offset: Size = 0 }
 
 // The part of one block that's on a page, from the offset `start` up to but not including `end`.
+// It doesn't say whether an empty line at the block's end is on the page, but `Pager.shows` does.
 pub data Span { block: Size, start: Size, end: Size }
 
 // The lengths add up to more than 2^56.

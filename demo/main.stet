@@ -53,7 +53,10 @@ fn draw(caption: Str, pager: Pager, chapters: [List<Text>]) {
     lines = wrap(text, pager.screen.width)
     for index, line in lines {
       end = lines.get(index + 1)?.start else text.size
-      if span.start <= line.start < span.end { rows.push(text[line.start..end].trim_end()) }
+
+      // A line with no characters is in no span's range, so ask the pager.
+      place = Place { chapter: page.chapter, block: span.block, offset: line.start }
+      if pager.shows(place) { rows.push(text[line.start..end].trim_end()) }
     }
   }
 
@@ -63,7 +66,7 @@ fn draw(caption: Str, pager: Pager, chapters: [List<Text>]) {
     "{caption}: page {estimate.page_number} of {if estimate.is_exact { "" } else { "about " }}{estimate.page_count}"
   )
   Console.print(border)
-  for index in 0..pager.screen.height {
+  for index in 0..max(pager.screen.height, page.height) {
     row = rows.get(index) else ""
     Console.print("| {row}{" ".repeat(pager.screen.width - unicode.display_width(row))} |")
   }
