@@ -70,13 +70,15 @@ page and its size then stay as they were, so after a failed `resize`, keep drawi
 - Each chapter starts on a new page.
 - The anchor's line goes at the top of its page. But within two pages of a chapter's start, the
   pages are laid out from that start, and the anchor is wherever it falls.
+- A jump to a remembered page shows it as it was. Entering a chapter away from its remembered pages
+  replaces them, so its text may then be split at other places.
 - Paging backward seldom lands exactly on a chapter's start, so its first three pages share the
   leftover space. With lines of one height, each is about two thirds full or more.
 - Opening or resizing measures about three screens of text, in whole blocks. On a book of two million
   paragraphs, `Book.new` took 20 ms, and opening took under 0.1 ms with a trivial `measure`.
 - The estimate counts the pages that are remembered, and takes the rest of the text to be as dense as
   all that's been visited at this size. It's rough at first, most of all on a title page or a picture,
-  and exact once every page has been seen.
+  and exact once all the text is on remembered pages.
 
 ## What's proved
 
@@ -88,33 +90,39 @@ These hold for every book and screen, whatever lines `measure` returns and whene
   a page that was passed on the way can't fail, and measures nothing.
 - A turn shows the page that begins exactly where the old one ends, or ends where it begins. It
   passes over only chapters that have no blocks, and returns false only at that end of the book.
-- A page's spans have exactly that page's characters, in order and once each.
+- A page's spans have exactly that page's characters, in order and once each. A block has a span just
+  when it's on the page, even if it's empty. `starts_chapter` and `ends_chapter` are true just when
+  that end of the chapter is on screen.
 - Every page is made of whole measured lines, and its height is theirs. They fit the screen, unless
-  just one of them has any height. The proof starts from the lines as they're stored, so that
-  `measure` is asked about the right block and screen is only tested.
+  just one of them has any height. Lines are only used for the block and the screen that `measure`
+  was asked about.
 - After opening a book and any number of size changes, the original anchor is on screen. A size
   change keeps no pages of other chapters. An anchor is refused just when it isn't in the book.
+- `anchor()` is the last place that was opened at, jumped to or kept by a size change, if that's on
+  screen, and otherwise the page's first place.
+- A jump shows its anchor. If a remembered page has it, that page is shown, and the jump can't fail.
 - Opening, resizing and jumping measure only the anchor's chapter. A turn measures only the chapter
   of the page that it's turning to.
 - The step that cuts a page takes in another block only while the lines in hand fill at most one
   screen going forward, or three going back. It leaves room for another line only on a chapter's
   last page, or within three screens of its start. That a call cuts no more pages than it needs, and
   uses each block that it measures, is only tested.
-- A call that fails leaves the page and the anchor as they were.
-- The count is called exact just when all the text is on pages, and is then the number of those
-  pages. Turning to the book's first page and then on to its last makes it exact, and equal to the
-  pages that were passed. Until then, it has each page that was made, and at least one for each
+- A call fails only if its anchor isn't in the book, or `measure` fails or gives bad lines. It then
+  leaves the page and the anchor as they were. `Book.new` refuses only a book that's too long.
+- The count is called exact just when all the text is on remembered pages, and is then the number of
+  those. Turning to the book's first page and then on to its last makes it exact, and equal to the
+  pages that were passed. Until then, it has each remembered page, and at least one for each
   stretch of text that has none.
 
 ## What's only tested
 
-- That a call succeeds whenever `measure` gives good lines, and what a `BadLines` says.
+- What a `BadLines` says.
 - How close an inexact estimate is, that it improves, and that it learns from each page just once.
 - That a chapter's first three pages share the leftover space evenly.
-- Where the anchor falls on its page, that no page is blank, and a page's `starts_chapter` and
-  `ends_chapter`.
+- Where the anchor falls on its page, and that no page is blank.
 - That no block is measured twice for the same pages.
 
 tests/sessions.tests checks generated reading sessions against a plain layout of the whole book.
 tests/long_chapters.tests reads long chapters on screens 300 to 3,000 pixels tall, and checks what's
-measured at each turn and how full each page is. test/large.stet reads books of 440,000 pages.
+measured at each turn and how full each page is. tests/estimates.tests checks what the estimate learns
+from generated turns and jumps. test/large.stet reads books of 440,000 pages.
