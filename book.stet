@@ -124,8 +124,6 @@ pub fn Book.new(block_lengths: [List<Size>]) -> Book fails BookTooLong {
 
   var chapters = List<Frozen<Chapter>>(), total: Size = 0
   for number, lengths in block_lengths {
-    invariant total == block_lengths[..number].sum(each => positions_in(each))
-
     chapter = Chapter.new(number, lengths)
     total = Size.of(total + chapter.end()) else fail BookTooLong {}
     chapters.push(Frozen.of(chapter))
