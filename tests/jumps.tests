@@ -1,0 +1,92 @@
+// Checks the pages that jumps make and keep, on books whose blocks are one line each.
+
+import midpage { Book, Estimate, Line, Pager, Place, Request, Screen }
+
+const screen = Screen { width: 10, height: 10 }
+
+fn one_line(_request: Request) -> List<Line> { [Line { start: 0, height: 1 }] }
+
+fn unused(_request: Request) -> List<Line> { panic("nothing should be measured") }
+
+// Opens the first chapter at a block.
+fn open_at(block: Size, block_counts: [Size] = [100]) -> Pager {
+  book = Book.new(block_counts.map(count => List.filled(count, Size(10))))
+  Pager.open(book, Place { chapter: 0, block }, screen, one_line)
+}
+
+// The first and last blocks on screen.
+fn shown(pager: Pager) -> (Int, Int) {
+  spans = pager.page().spans
+  (spans[0].block, spans[spans.size - 1].block)
+}
+
+fn jump(edit pager: Pager, block: Size, chapter: Size = 0) -> ignorable (Int, Int) {
+  pager.go_to(Place { chapter, block }, one_line)
+  shown(pager)
+}
+
+// These two return each page that they turn to.
+fn forward(edit pager: Pager, turns: Size) -> ignorable List<(Int, Int)> {
+  List.filled_by(turns, _ => {
+    expect pager.next(one_line)
+    shown(pager)
+  })
+}
+
+fn back(edit pager: Pager, turns: Size) -> ignorable List<(Int, Int)> {
+  List.filled_by(turns, _ => {
+    expect pager.previous(one_line)
+    shown(pager)
+  })
+}
+
+test "after a jump to the chapter's end, the pages that were read are as they were" {
+  var pager = open_at(0)
+  expect forward(edit pager, 3) == [(10, 19), (20, 29), (30, 39)]
+  expect jump(edit pager, 95) == (95, 99)
+  pager.go_to(Place { chapter: 0, block: 35 }, unused)
+  expect shown(pager) == (30, 39)
+  expect pager.previous(unused) and shown(pager) == (20, 29)
+}
+
+test "turning back into remembered pages shares the leftover space, and makes the count exact" {
+  var pager = open_at(0)
+  forward(edit pager, 4)
+  expect jump(edit pager, 74) == (74, 83)
+  expect forward(edit pager, 2) == [(84, 93), (94, 99)]
+  expect back(edit pager, 6) == [(84, 93), (74, 83), (66, 73), (58, 65), (50, 57), (40, 49)]
+  expect pager.estimate() == Estimate { page_number: 5, page_count: 11, is_exact: true }
+}
+
+test "turning forward into remembered pages shares the leftover space too" {
+  var pager = open_at(74)
+  jump(edit pager, 0)
+  expect forward(edit pager, 8)
+    == [(10, 19), (20, 29), (30, 39), (40, 49), (50, 57), (58, 65), (66, 73), (74, 83)]
+}
+
+test "a jump to just after remembered pages goes on from their end" {
+  var pager = open_at(0)
+  expect jump(edit pager, 25) == (20, 29)
+}
+
+test "a jump to just before remembered pages goes back from their start" {
+  var pager = open_at(74)
+  expect jump(edit pager, 59) == (54, 63)
+  expect forward(edit pager, 2) == [(64, 73), (74, 83)]
+}
+
+test "turning back into a chapter, far from its pages, gives a full last page and keeps them" {
+  var pager = open_at(33, [100, 5])
+  expect shown(pager) == (33, 42)
+  jump(edit pager, 0, chapter: 1)
+  expect back(edit pager, 1) == [(90, 99)]
+  expect jump(edit pager, 35) == (33, 42)
+}
+
+test "turning back into a chapter, near its pages, goes on from their end" {
+  var pager = open_at(79, [100, 5])
+  expect shown(pager) == (79, 88)
+  jump(edit pager, 0, chapter: 1)
+  expect back(edit pager, 3) == [(99, 99), (89, 98), (79, 88)]
+}
