@@ -228,6 +228,7 @@ pub fn Pager.go_to<E>(edit self, anchor: Place, measure: fn(Request) -> List<Lin
   claim identical(@outline, old @outline) and @screen == old @screen
 
   // If a remembered page has the anchor, it's shown again, whatever `measure` would do.
+  claim @keeps_pages_of(old self)
   claim every page: PageId {
     if (old self).remembers(page)
         and page.chapter == anchor.chapter
@@ -370,12 +371,10 @@ internal spec fn Pager.remembers(self, page: PageId) -> Bool {
   @runs.get(page.chapter) is some(run) and run.pages.items().has(page.cut)
 }
 
-// Whether no page was forgotten, except by entering its chapter at a new page.
+// Whether no page was forgotten.
 spec fn Pager.keeps_pages_of(self, earlier: Pager) -> Bool {
   every page: PageId {
-    if earlier.remembers(page) and not @remembers(page) {
-      page.chapter == @chapter and @chapter != earlier.chapter and not earlier.remembers(@page_id())
-    }
+    if earlier.remembers(page) { @remembers(page) }
   }
 }
 

@@ -180,7 +180,7 @@ test "every rule holds after each step of a session" (seed: u64, pick: u16, step
     request => measure(chapters, request),
   )
   var shown = rows_shown(pager, rows)
-  var seen: List<(Int, Int)> = [shown]  // Since the last jump or size change.
+  var seen: List<(Int, Int)> = [shown]  // Since the last size change.
   expect shown.0 <= row_at(rows, anchor) < shown.1
 
   for step in steps {
@@ -209,18 +209,24 @@ test "every rule holds after each step of a session" (seed: u64, pick: u16, step
       match step.action {
         :next => expect if has_turned { shown.0 == end } else { shown == (first, rows.size) }
         :previous => expect if has_turned { shown.1 == first } else { shown == (0, end) }
-        :resize(_, _) => anchor = place
+        :resize(_, _) => {
+          anchor = place
+          seen.clear()
+        }
         :go_to(target) => anchor = place_in(chapters, target)
       }
 
       if step.action is :resize(_, _) | :go_to(_) {
         expect shown.0 <= row_at(rows, anchor) < shown.1
-        seen.clear()
       }
 
       expect seen.all(other => other == shown or other.1 <= shown.0 or shown.1 <= other.0)
       expect asked.is_empty() or not seen.has(shown)
       seen.push_unique(shown)
+      if seen.sum(page => page.1 - page.0) == rows.size {
+        expect pager.estimate().is_exact and pager.estimate().page_count == seen.size
+      }
+
       check_estimate(pager)
     }
   }
@@ -278,6 +284,35 @@ test "a whole book is shown once and counted exactly, and no block is measured t
       and estimate.page_number == index + 1
     expect pager.page() == page
     pager.previous(request => measure_once(chapters, request, edit rng, edit measured))
+  }
+}
+
+test "jumping to every place, in any order, measures each block once and makes the count exact" (
+  seed: u64,
+) {
+  chapters = book_for(seed)
+  var rng = random.new(seed), measured = Set<(Size, Size)>()
+  var places = rows_of(chapters, 1).map(row => {
+    Place { chapter: row.chapter, block: row.span.block, offset: row.span.start }
+  })
+
+  rng.shuffle(edit places)
+  var pager = Pager.open(
+    outline_of(chapters),
+    places[0],
+    Screen { width: 5, height: 6 },
+    request => measure_once(chapters, request, edit rng, edit measured),
+  )
+  pages = places.map(place => {
+    pager.go_to(place, request => measure_once(chapters, request, edit rng, edit measured))
+    pager.page()
+  })
+
+  expect pager.estimate().is_exact
+  check_estimate(pager)
+  for index, place in places {
+    pager.go_to(place, refuse)
+    expect pager.page() == pages[index]
   }
 }
 
