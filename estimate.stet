@@ -2,7 +2,7 @@
 // taken to be as dense as all that's been visited at this size.
 
 import ./book { Book, Chapter }
-import ./cutter { Screen }
+import ./gap { Screen }
 import ./lines { Height }
 import ./run { Run }
 
@@ -17,21 +17,21 @@ type Density { length: Size, room: i128, page_room: Height }
   where length >= 1 and page_room >= 1 and 0 <= room <= i128(length) * i128(page_room)
 
 fn Density.of(runs: Map<Size, Run>, screen: Screen) -> Density {
-  spec total = runs.entry_list().sum(entry => entry.value.cutter.sample.length)
-  spec have_this_screen = every _, run in runs { run.cutter.screen == screen }
+  spec total = runs.entry_list().sum(entry => entry.value.sample.length)
+  spec have_this_screen = every _, run in runs { run.after.screen == screen }
   claim result.length == total
 
   var length = 0, room: i128 = 0
   for _, run in runs {
-    invariant length + _rest.entry_list().sum(entry => entry.value.cutter.sample.length) == total
+    invariant length + _rest.entry_list().sum(entry => entry.value.sample.length) == total
     invariant length >= runs.size - _rest.size()
 
     // The runs that are left can't bring the total down, so adding the next can't overflow.
     invariant 0 <= length <= total
     invariant if have_this_screen { 0 <= room <= length * screen.page_room() }
 
-    length += run.cutter.sample.length
-    room += run.cutter.sample.room
+    length += run.sample.length
+    room += run.sample.room
   }
 
   Density { length, room, page_room: screen.page_room() }
@@ -66,7 +66,7 @@ pub fn of(outline: Book, runs: Map<Size, Run>, on_screen: Size, screen: Screen) 
   claim if is_valid { 1 <= result.page_number <= result.page_count }
 
   prove if is_valid {
-    runs.entry_list().sum(entry => entry.value.cutter.sample.length) <= 1 << 56
+    runs.entry_list().sum(entry => entry.value.sample.length) <= 1 << 56
   } by {
     samples_are_no_longer(runs.entry_list(), outline.chapters.map(chapter => Int(chapter.end())))
   }
@@ -87,7 +87,7 @@ pub fn of(outline: Book, runs: Map<Size, Run>, on_screen: Size, screen: Screen) 
     }
 
     if runs.get(number) is some(run) {
-      (before, after) = (run.cutter.start(), chapter.end() - run.cutter.end())
+      (before, after) = (run.before.end, chapter.end() - run.after.start)
       page_count += density.pages_for(before)
       if number == on_screen { page_number = page_count + run.current + 1 }
       page_count += run.pages.size + density.pages_for(after)
@@ -131,8 +131,8 @@ pub spec fn least_before(outline: Book, runs: Map<Size, Run>, end: Size) -> Int 
 pub spec fn are_runs_of(runs: Map<Size, Run>, outline: Book, screen: Screen) -> Bool {
   every number, run in runs {
     number < outline.chapters.size
-      and identical(run.cutter.chapter, outline.chapters[number])
-      and run.cutter.screen == screen
+      and identical(run.after.chapter, outline.chapters[number])
+      and run.after.screen == screen
   }
 }
 
@@ -140,14 +140,14 @@ pub spec fn are_runs_of(runs: Map<Size, Run>, outline: Book, screen: Screen) -> 
 proof fn samples_are_no_longer(runs: [MapEntry<Size, Run>], lengths: [Int]) {
   require every length in lengths { length >= 0 }
   require every run in runs {
-    run.key < lengths.size and run.value.cutter.sample.length <= lengths[run.key]
+    run.key < lengths.size and run.value.sample.length <= lengths[run.key]
   }
 
   require every later in 0..runs.size {
     every earlier in 0..later { runs[earlier].key != runs[later].key }
   }
 
-  claim runs.sum(run => run.value.cutter.sample.length) <= lengths.sum()
+  claim runs.sum(run => run.value.sample.length) <= lengths.sum()
 
   if runs.last() is some(last) {
     samples_are_no_longer(runs[..runs.size - 1], lengths.with_item_at(last.key, 0))

@@ -1,4 +1,4 @@
-import ./cutter { Request }
+import ./gap { Cut, Request }
 import ./lines { Line }
 
 // Measures as if every character were one unit wide and one high.
@@ -15,3 +15,6 @@ pub fn short_blocks(count: Size) -> List<Size> { List.filled(count, Size(9)) }
 pub fn one_line(_request: Request) -> List<Line> { [Line { start: 0, height: 1 }] }
 
 pub data FontMissing {}
+
+// A page's start, end and height.
+pub fn extent(page: Cut) -> (Int, Int, Int) { (page.start, page.end, page.height) }

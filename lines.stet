@@ -110,6 +110,26 @@ pub spec fn Queue.taken_from(self, earlier: Queue) -> [Strip] {
   earlier.waiting()[..max(earlier.lines.size - @lines.size, 0)]
 }
 
+// Whether the queue has more lines at its far end than it had `earlier`.
+pub spec fn Queue.extends(self, earlier: Queue) -> Bool {
+  @length > earlier.length and earlier.waiting().is_prefix_of(@waiting())
+}
+
+// The length of the nearest lines that have no height.
+pub fn Queue.invisible_length(self) -> Size {
+  claim never panics
+
+  var length: Size = 0
+  for index, line in @lines {
+    invariant length == length_of(@waiting()[..index])
+
+    if line.height > 0 { break }
+    length += line.length
+  }
+
+  length
+}
+
 pub fn Queue.push_far(edit self, lines: [Strip]) {
   claim @length == old @length + lines.sum(line => line.length)
   claim @waiting() == (old self).waiting() + lines
@@ -121,25 +141,44 @@ pub fn Queue.push_far(edit self, lines: [Strip]) {
   }
 }
 
+// Takes the farthest line of a queue whose far end meets this one's.
+pub fn Queue.pull_from(edit self, edit other: Queue) {
+  require other.length > 0 and @length + other.length <= 1 << 56
+  claim never panics
+  claim @extends(old self) and @length + other.length == old @length + old other.length
+  claim (old other).waiting().last() is some(line)
+    and @waiting() == (old self).waiting() + [line]
+    and other.waiting() + [line] == (old other).waiting()
+
+  line = other.lines.pop_back() else panic("a queue with a length has a line")
+  other.length -= line.length
+  @lines.push_back(line)
+  @length += line.length
+}
+
 // Hands the nearest lines to the queue on the other side, as long as they add up to at most
-// `length`.
-pub fn Queue.pass_to(edit self, edit other: Queue, length: Size) {
+// `length`. Returns what they add up to.
+pub fn Queue.pass_to(edit self, edit other: Queue, length: Size) -> Size {
   require @length + other.length <= 1 << 56
   claim never panics
-  claim @length + other.length == old @length + old other.length
+  claim @length == old @length - result and other.length == old other.length + result
+  claim result <= length and if length >= old @length { @length == 0 }
   claim other.followed_by(self) == (old other).followed_by(old self)
   claim @followed_by(other) == (old self).followed_by(old other)
 
-  keep = @length - length
-  while @lines.first() is some(line) and @length - line.length >= keep {
-    invariant @length + other.length == old @length + old other.length
+  var passed: Size = 0
+  while @lines.first() is some(line) and passed + line.length <= length {
+    invariant @length == old @length - passed and other.length == old other.length + passed
     invariant @length == length_of(@waiting())
 
     other.lines.push_front(line)
     other.length += line.length
     @length -= line.length
+    passed += line.length
     @lines.pop_front()
   }
+
+  passed
 }
 
 // Removes as many of the nearest lines as fit, and returns them as one strip.
@@ -214,9 +253,6 @@ pub spec fn Tally.is_of(self, queue: Queue) -> Bool {
 }
 
 pub fn Tally.new(limit: Height) -> Tally { Tally { limit } }
-
-// Whether the lines so far have no height at all.
-pub fn Tally.is_blank(self) -> Bool { @used == 0 }
 
 // Stops as soon as there are more than `most` pages, so that a huge block isn't read for every
 // page.

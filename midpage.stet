@@ -9,7 +9,7 @@ pub module
 part proofs/counting, proofs/keeping
 
 import ./book
-import ./cutter
+import ./gap
 import ./estimate
 import ./lines
 import ./run { Run }
@@ -19,9 +19,9 @@ pub type Book = book.Book
 pub type BookTooLong = book.BookTooLong
 pub type Place = book.Place
 pub type Span = book.Span
-pub type BadLines = cutter.BadLines
-pub type Request = cutter.Request
-pub type Screen = cutter.Screen
+pub type BadLines = gap.BadLines
+pub type Request = gap.Request
+pub type Screen = gap.Screen
 pub type Estimate = estimate.Estimate
 pub type Flaw = lines.Flaw
 pub type Height = lines.Height
@@ -55,8 +55,8 @@ pub type Pager {
   claim @runs.has(@chapter)
   claim every number, run in @runs {
     number < @outline.chapters.size
-      and identical(run.cutter.chapter, @outline.chapters[number])
-      and run.cutter.screen == @screen
+      and identical(run.after.chapter, @outline.chapters[number])
+      and run.after.screen == @screen
   }
 
 // Opens a book at a page that shows the anchor. Only the blocks around it are measured.
@@ -264,7 +264,7 @@ pub fn Pager.resize<E>(edit self, screen: Screen, measure: fn(Request) -> List<L
   @bookmark = anchor
 }
 
-fn Pager.cut(self) -> cutter.Cut { @runs[@chapter].page() }
+fn Pager.cut(self) -> gap.Cut { @runs[@chapter].page() }
 
 // A chapter that's entered away from its run gets a new one, since the two wouldn't meet exactly.
 fn Pager.turn_to<E>(
@@ -317,7 +317,7 @@ fn Pager.turn_to<E>(
     run.turn_to(position, measure)
   } else {
     // The old run keeps its sample, in case measuring fails.
-    sample = @runs.get(chapter)?.cutter.sample else Sample.new()
+    sample = @runs.get(chapter)?.sample else Sample.new()
     @runs[chapter] = Run.around(@outline.chapters[chapter], @screen, position, measure, copy sample)
   }
 
@@ -330,7 +330,7 @@ fn Pager.turn_to<E>(
 
 // The claims above are written in terms of these definitions, which are never compiled.
 
-spec fn Pager.lines_shown(self) -> [lines.Strip] { @runs[@chapter].lines() }
+spec fn Pager.lines_shown(self) -> [lines.Strip] { @cut().lines }
 
 internal spec fn Pager.has_settings_of(self, other: Pager) -> Bool {
   identical(@outline, other.outline) and @screen == other.screen and @bookmark == other.bookmark
@@ -354,11 +354,11 @@ internal spec fn Pager.is_one_step_from(self, earlier: Pager) -> Bool {
   })
     and if @chapter == earlier.chapter {
       @runs[@chapter].current == earlier.runs[@chapter].current + 1
-        and @runs[@chapter].cutter.start() == earlier.runs[@chapter].cutter.start()
+        and @runs[@chapter].before.end == earlier.runs[@chapter].before.end
     }
 }
 
-internal spec data PageId { chapter: Size, cut: cutter.Cut }
+internal spec data PageId { chapter: Size, cut: gap.Cut }
 
 internal spec fn Pager.page_id(self) -> PageId { PageId { chapter: @chapter, cut: @cut() } }
 

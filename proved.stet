@@ -1,7 +1,7 @@
 // Laws about several calls, and about what's measured. This file is only here for its proofs, and
 // the package's users can't import it.
 
-import ./cutter { Cutter }
+import ./gap { Gap }
 import ./midpage { Book, Estimate, Line, NoSuchPlace, PageId, Pager, Place, Request, Screen }
 
 // Stands for any caller's function. It may fail, or return any lines, and needn't repeat itself.
@@ -150,17 +150,17 @@ pub fn turn_back(edit pager: Pager) {
 // Makes any call that measures.
 pub fn move_or_open(edit pager: Pager, how: Move?, take book: Book, anchor: Place, screen: Screen) {
   // Lines are only used for the block and the screen that they were measured for.
-  claim before Cutter.add_after(state, lines) {
-    last measure(request) returned answer and answer == lines and state.wants_after(request)
+  claim before Gap.add_first(state, lines) {
+    last measure(request) returned answer and answer == lines and state.wants_first(request)
   }
 
-  claim before Cutter.add_before(state, lines) {
-    last measure(request) returned answer and answer == lines and state.wants_before(request)
+  claim before Gap.add_last(state, lines) {
+    last measure(request) returned answer and answer == lines and state.wants_last(request)
   }
 
   // It succeeds if the anchor is in the book and every block gets good lines.
   claim if fails {
-    (fails NoSuchPlace) or measure failed _ or cutter.checked_strips failed _
+    (fails NoSuchPlace) or measure failed _ or gap.checked_strips failed _
   }
 
   if how is some(step) { move(edit pager, step) } else { pager = open(book, anchor, screen) }

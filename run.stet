@@ -2,24 +2,22 @@
 // page never changes once it's in it.
 
 import ./book { Chapter }
-import ./cutter { Cut, Cutter, Request, Screen }
-import ./lines { Line, Strip }
+import ./gap { Cut, Gap, Request, Screen }
+import ./lines { Line }
 import ./sample { Sample }
 
 pub type Run {
-  pub readonly cutter: Cutter,
+  pub readonly before: Gap,
   pub readonly pages: Deque<Cut>,
+  pub readonly after: Gap,
   pub readonly current: Size,
+  // Of these pages, and of any that the chapter had before them at this size.
+  pub readonly sample: Sample,
 } where current < pages.size
-  claim tile(@pages.items(), @cutter.start(), @cutter.end())
-  claim all_fit(@pages.items(), @cutter)
-
-// Whether each page is made of the lines that the cutter put on it, and they fit on the screen.
-spec fn all_fit(pages: [Cut], cutter: Cutter) -> Bool {
-  opaque
-  pages.size == cutter.page_lines.size
-    and every index, page in pages { page.holds(cutter.page_lines[index], cutter.screen) }
-}
+  claim tile(@pages.items(), @before.end, @after.start)
+  claim @before.start == 0 and @after.end == @after.chapter.end() and @before.has_job_of(@after)
+  claim every page in @pages { page.is_for(@after.screen) }
+  claim @sample.is_within(@after.end, @after.screen.page_room()) and @sample.length > 0
 
 // Whether the pages have each position from `start` up to `end` exactly once, in order.
 spec fn tile(pages: [Cut], start: Int, end: Int) -> Bool {
@@ -46,42 +44,21 @@ pub fn Run.around<E>(
 ) -> Run {
   require position < chapter.end()
   claim if succeeds {
-    identical(result.cutter.chapter, old chapter) and result.cutter.screen == screen
+    identical(result.after.chapter, old chapter) and result.after.screen == screen
   }
 
   claim if succeeds { result.page().start <= position < result.page().end }
 
-  var cutter = Cutter.at(chapter, screen, position, measure, sample), pages = Deque<Cut>()
-  if position < cutter.start() {
-    while position < cutter.start() {
-      // The pages stay unbroken, and the position is never past the newest one.
-      invariant tile(pages.items(), cutter.start(), cutter.end())
-      invariant all_fit(pages.items(), cutter)
-      invariant position < if pages.size == 0 { cutter.start() } else { pages[0].end }
-      decreases cutter.start()
-
-      pages.push_front(cutter.cut_before(measure))
-    }
-
-    Run { cutter, pages, current: 0 }
-  } else {
-    while position >= cutter.end() {
-      // The same holds going forward.
-      invariant tile(pages.items(), cutter.start(), cutter.end())
-      invariant all_fit(pages.items(), cutter)
-      invariant position >= if pages.size == 0 { cutter.end() } else { pages[pages.size - 1].start }
-      decreases cutter.chapter.end() - cutter.end()
-
-      pages.push_back(cutter.cut_after(measure))
-    }
-
-    Run { cutter, current: pages.size - 1, pages }
-  }
+  var (before, after) = Gap.whole(chapter, screen).split_for(position, measure)
+  var pages = Deque<Cut>()
+  is_backward = position < before.end
+  while position < before.end { pages.push_front(before.cut_last(measure)) }
+  while position >= after.start { pages.push_back(after.cut_first(measure)) }
+  for page in pages { sample.add(page.start, page.end, page.room) }
+  Run { before, after, current: if is_backward { 0 } else { pages.size - 1 }, pages, sample }
 }
 
 pub fn Run.page(self) -> Cut { @pages[@current] }
-
-pub spec fn Run.lines(self) -> [Strip] { @cutter.page_lines[@current] }
 
 pub spec fn Run.has_every_page_of(self, earlier: Run) -> Bool {
   opaque
@@ -90,13 +67,13 @@ pub spec fn Run.has_every_page_of(self, earlier: Run) -> Bool {
 
 // Whether a position is on one of the pages, or would be on the next one to be cut at either end.
 pub fn Run.reaches(self, position: Size) -> Bool {
-  @cutter.start() - 1 <= position <= @cutter.end() and position < @cutter.chapter.end()
+  @before.end - 1 <= position <= @after.start and position < @after.end
 }
 
 // Turns to the page that has this position, and cuts it if it's new.
 pub fn Run.turn_to<E>(edit self, position: Size, measure: fn(Request) -> List<Line> fails E) {
   require @reaches(position)
-  claim @cutter.has_job_of(old @cutter)
+  claim @after.has_job_of(old @after)
   claim if succeeds { @page().start <= position < @page().end } else { @page() == old @page() }
 
   // No page is forgotten, and one that has the position is shown again as it was.
@@ -111,17 +88,21 @@ pub fn Run.turn_to<E>(edit self, position: Size, measure: fn(Request) -> List<Li
 
   // A step forward counts one page, and adds none before it.
   claim if succeeds and position == old @page().end {
-    @current == old @current + 1 and @cutter.start() == old @cutter.start()
+    @current == old @current + 1 and @before.end == old @before.end
   }
 
-  if position < @cutter.start() {
-    @pages.push_front(@cutter.cut_before(measure))
+  if position < @before.end {
+    @pages.push_front(@before.cut_last(measure))
     @current = 0
-  } else if position == @cutter.end() {
-    @pages.push_back(@cutter.cut_after(measure))
+  } else if position == @after.start {
+    @pages.push_back(@after.cut_first(measure))
     @current = @pages.size - 1
   } else {
     while position < @pages[@current].start { @current -= 1 }
     while position >= @pages[@current].end { @current += 1 }
+    return
   }
+
+  page = @pages[@current]
+  @sample.add(page.start, page.end, page.room)
 }

@@ -1,4 +1,4 @@
-import ./helpers { one_line, short_blocks }
+import ./helpers { extent, one_line, short_blocks }
 
 fn run_around(position: Size) -> Run {
   chapter = Frozen.of(Chapter.new(0, short_blocks(100)))
@@ -8,15 +8,15 @@ fn run_around(position: Size) -> Run {
 fn unused(_request: Request) -> List<Line> { panic("nothing should be measured") }
 
 test "a run starts with the position's line at the top of its page" {
-  expect run_around(555).page() == Cut { start: 550, end: 650, height: 10 }
+  expect extent(run_around(555).page()) == (550, 650, 10)
 }
 
 test "near a chapter's start, the position is on the page that paging forward would give it" {
-  expect run_around(155).page() == Cut { start: 100, end: 200, height: 10 }
+  expect extent(run_around(155).page()) == (100, 200, 10)
 }
 
 test "a chapter's last position is at the bottom of its page" {
-  expect run_around(999).page() == Cut { start: 900, end: 1000, height: 10 }
+  expect extent(run_around(999).page()) == (900, 1000, 10)
 }
 
 test "a run reaches one position past each end, within its chapter" {
@@ -30,7 +30,7 @@ test "pages are remembered, and aren't measured again" {
   run.turn_to(549, one_line)
   run.turn_to(650, one_line)
   run.turn_to(450, unused)
-  expect run.page() == Cut { start: 450, end: 550, height: 10 }
+  expect extent(run.page()) == (450, 550, 10)
   run.turn_to(749, unused)
-  expect run.page() == Cut { start: 650, end: 750, height: 10 }
+  expect extent(run.page()) == (650, 750, 10)
 }

@@ -4,7 +4,7 @@ part of midpage
 
 // Whether all the text before the page on screen is on pages.
 internal spec fn Pager.has_all_pages_so_far(self) -> Bool {
-  estimate.is_made_before(@outline, @runs, @chapter) and @runs[@chapter].cutter.start() == 0
+  estimate.is_made_before(@outline, @runs, @chapter) and @runs[@chapter].before.end == 0
 }
 
 internal proof fn first_page_is_one(pager: Pager) {

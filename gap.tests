@@ -1,33 +1,33 @@
-import ./helpers { FontMissing, fixed_pitch, one_line, short_blocks }
+import ./helpers { FontMissing, extent, fixed_pitch, one_line, short_blocks }
 
 const screen = Screen { width: 10, height: 10 }
 
-fn chapter_of(lengths: [Size]) -> Frozen<Chapter> { Frozen.of(Chapter.new(0, lengths)) }
+fn gap_of(lengths: [Size]) -> Gap { Gap.whole(Frozen.of(Chapter.new(0, lengths)), screen) }
 
 fn long_block(request: Request) -> List<Line> { fixed_pitch([[2000]], request) }
 
 test "pages are cut both ways from the line that has the position" {
-  var cutter = Cutter.at(chapter_of([2000]), screen, 1234, long_block)
-  expect cutter.cut_after(long_block) == Cut { start: 1230, end: 1330, height: 10 }
-  expect cutter.cut_before(long_block) == Cut { start: 1130, end: 1230, height: 10 }
-  expect cutter.cut_after(long_block) == Cut { start: 1330, end: 1430, height: 10 }
+  var (before, after) = gap_of([2000]).split_for(1234, long_block)
+  expect extent(after.cut_first(long_block)) == (1230, 1330, 10)
+  expect extent(before.cut_last(long_block)) == (1130, 1230, 10)
+  expect extent(after.cut_first(long_block)) == (1330, 1430, 10)
 }
 
 test "a chapter's last page has whatever is left" {
-  var cutter = Cutter.at(chapter_of(short_blocks(100)), screen, 970, one_line)
-  expect cutter.cut_after(one_line) == Cut { start: 970, end: 1000, height: 3 }
+  var (_, after) = gap_of(short_blocks(100)).split_for(970, one_line)
+  expect extent(after.cut_first(one_line)) == (970, 1000, 3)
 }
 
 test "a long chapter that's entered from its end gets a full last page" {
-  var cutter = Cutter.at(chapter_of(short_blocks(103)), screen, 1029, one_line)
-  expect cutter.cut_before(one_line) == Cut { start: 930, end: 1030, height: 10 }
+  var (before, _) = gap_of(short_blocks(103)).split_for(1029, one_line)
+  expect extent(before.cut_last(one_line)) == (930, 1030, 10)
 }
 
 test "a page forward measures its own blocks and the one that doesn't fit" {
-  var cutter = Cutter.at(chapter_of(short_blocks(1000)), screen, 5000, one_line)
-  _ = cutter.cut_after(one_line)
+  var (_, after) = gap_of(short_blocks(1000)).split_for(5000, one_line)
+  _ = after.cut_first(one_line)
   var blocks = List<Size>()
-  _ = cutter.cut_after(request => {
+  _ = after.cut_first(request => {
     blocks.push(request.block)
     one_line(request)
   })
@@ -36,27 +36,27 @@ test "a page forward measures its own blocks and the one that doesn't fit" {
 }
 
 test "a cut that fails can be tried again" {
-  var cutter = Cutter.at(chapter_of(short_blocks(1000)), screen, 5000, one_line)
-  _ = cutter.cut_after(one_line)
-  expect cutter.cut_after(request => {
+  var (_, after) = gap_of(short_blocks(1000)).split_for(5000, one_line)
+  _ = after.cut_first(one_line)
+  expect after.cut_first(request => {
     if request.block == 515 { fail FontMissing {} }
     one_line(request)
   }) fails FontMissing {}
 
-  expect cutter.cut_after(one_line) == Cut { start: 5100, end: 5200, height: 10 }
+  expect extent(after.cut_first(one_line)) == (5100, 5200, 10)
 }
 
 test "bad lines are reported with their block" {
   problem = BadLines { chapter: 0, block: 2, flaw: :no_lines }
-  expect Cutter.at(chapter_of(short_blocks(3)), screen, 25, _ => List<Line>()) fails problem
+  expect gap_of(short_blocks(3)).split_for(25, _ => List<Line>()) fails problem
   expect "{problem}" == "block 2 of chapter 0 was measured wrongly: it has text but no lines"
 }
 
 // The heights of the pages above a starting line, from the chapter's first page on.
 fn heights_above(line: Size) -> List<Int> {
-  var cutter = Cutter.at(chapter_of(short_blocks(200)), screen, line * 10, one_line)
+  var (before, _) = gap_of(short_blocks(200)).split_for(line * 10, one_line)
   var heights = List<Int>()
-  while cutter.start() > 0 { heights.push(cutter.cut_before(one_line).height) }
+  while before.end > 0 { heights.push(before.cut_last(one_line).height) }
   heights.reversed()
 }
 
@@ -74,10 +74,10 @@ test "no starting line leaves a page under two thirds full, or makes an extra on
 }
 
 test "within two pages of a chapter's start, cutting begins at that start" {
-  chapter = chapter_of(short_blocks(200))
-  expect Cutter.at(chapter, screen, each(0..=20) * 10, one_line).end() == 0
-  expect Cutter.at(chapter, screen, 210, one_line).end() == 210
-  expect Cutter.at(chapter_of(short_blocks(20)), screen, 199, one_line).end() == 0
+  gap = gap_of(short_blocks(200))
+  expect gap.split_for(each(0..=20) * 10, one_line).1.start == 0
+  expect gap.split_for(210, one_line).1.start == 210
+  expect gap_of(short_blocks(20)).split_for(199, one_line).1.start == 0
 }
 
 // The chapter opens with an invisible block and a picture that's taller than the screen.
@@ -95,10 +95,10 @@ fn with_frontispiece(request: Request) -> List<Line> {
 }
 
 test "the text after a chapter's opening picture shares the space, and no page is blank" {
-  var cutter = Cutter.at(chapter_of(short_blocks(50)), screen, 140, with_frontispiece)
-  expect cutter.cut_before(with_frontispiece) == Cut { start: 80, end: 140, height: 6 }
-  expect cutter.cut_before(with_frontispiece) == Cut { start: 20, end: 80, height: 6 }
-  expect cutter.cut_before(with_frontispiece) == Cut { start: 0, end: 20, height: 99 }
+  var (before, _) = gap_of(short_blocks(50)).split_for(140, with_frontispiece)
+  expect extent(before.cut_last(with_frontispiece)) == (80, 140, 6)
+  expect extent(before.cut_last(with_frontispiece)) == (20, 80, 6)
+  expect extent(before.cut_last(with_frontispiece)) == (0, 20, 99)
 }
 
 fn with_hidden_ending(request: Request) -> List<Line> {
@@ -106,6 +106,6 @@ fn with_hidden_ending(request: Request) -> List<Line> {
 }
 
 test "a start among invisible lines at a chapter's end doesn't give a blank page" {
-  var cutter = Cutter.at(chapter_of(short_blocks(53)), screen, 510, with_hidden_ending)
-  expect cutter.cut_before(with_hidden_ending) == Cut { start: 400, end: 530, height: 10 }
+  var (before, _) = gap_of(short_blocks(53)).split_for(510, with_hidden_ending)
+  expect extent(before.cut_last(with_hidden_ending)) == (400, 530, 10)
 }
