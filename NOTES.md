@@ -5,11 +5,6 @@
   share it, because one page that took all of it could be left with a single line.
 - **Is the anchor still the original one after the reader turns the page?** No. A size change keeps
   the reader's place, which is the start of the page on screen, unless that page shows the anchor.
-- **Should a chapter's pages survive a jump within it?** The spec says that boundaries are remembered,
-  but has no jumps. Today a jump away from a chapter's pages replaces them, even if it's only to the
-  middle of the next page. So after following a footnote, a reader may come back to different pages,
-  and can see all the text without the count becoming exact. Keeping them would need short pages in
-  the middle of a chapter, wherever old pages meet new ones.
 - **What should the count be when only a cover has been seen?** Today the whole book is taken to be
   like its cover, so one of 751 pages says 903,001, then 1,500 after a turn and 840 after ten. The
   alternatives are to take a first guess from the caller, or to give no count at first. Measuring
@@ -23,14 +18,18 @@
 
 ## Rules that must always hold
 1. If I turn forward and then back, or back and then forward, I see exactly the same page.
-2. Each page begins where the one before it ends. No text is skipped, and none is repeated.
+2. Each page begins where the one before it ends, wherever I've jumped. No text is skipped, and none
+   is repeated.
 3. However often I change the size, the place where I opened the book is still on screen.
-4. Only the chapter that I'm looking at, or turning into, is measured, and only near my page.
+4. Only the chapter that I'm looking at, or turning into, is measured, and only near my page. Going
+   forward, that's about three screens while the chapter has remembered pages later on, and else one.
 5. A page fits the screen, unless it has just one line and that is too tall.
 6. If measuring fails, I stay on the page that I was on.
-7. Once I've turned through the whole book, with no jump or size change, the page count is exact.
+7. Once I've seen all the text at one size, in any order, the page count is exact.
 8. Until the size changes, the estimate keeps what it learned from the pages that I visited. Visiting
    a page again doesn't give it more weight.
+9. Until the size changes, a place is always on the same page. A jump or a turn to a page that's been
+   made shows it as it was, and measures nothing.
 
 ## Other rules
 - An offset may equal its block's length. That place is on the block's last line.
@@ -39,10 +38,10 @@
 - Lines with no height don't count in rule 5, so they may share a page with one that's too tall.
 - A chapter with no blocks has no pages, and no anchor can be in it. A page is blank only if its whole
   chapter has no height.
-- Turning back into a long chapter that has no pages at its end yet gives a full last page. So does an
+- Turning back into a long chapter that has no pages near its end yet gives a full last page. So does an
   anchor at the very end of one, or among invisible lines there.
-- Pages are remembered for each chapter until the size changes. Entering a chapter away from its
-  remembered pages, by a jump or by a turn after a jump, replaces that chapter's pages.
+- A jump that fails makes no pages, not even those that it had cut on the way.
+- The pages that a jump passes on its way from a nearby edge are remembered, and count as visited.
 - `resize` always makes new pages, even for the same screen, since the font may have changed.
 - A screen with no height shows one line on each page.
 - Heights go up to 2^32 - 1. A book's lengths, with one more for each block, may add up to 2^56.

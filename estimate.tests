@@ -141,6 +141,6 @@ test "a jump to a picture doesn't undo what was learned from the pages before it
   expect pager.estimate().page_count == 100
   pager.go_to(Place { chapter: 0, block: 990 }, request => illustrated(lengths, request))
 
-  // The 92 pages that were seen have 9,101 positions, and there are 9,900 before the picture.
-  expect pager.estimate().page_count == (9900 * 92).ceil_div(9101) + 1
+  // The 92 pages that were seen have 9,101 positions, and 800 before the picture are unread.
+  expect pager.estimate().page_count == 92 + (800 * 92).ceil_div(9101)
 }

@@ -12,9 +12,9 @@ import ./lines {
   strips_of,
 }
 
-// Paging backward seldom lands exactly on a chapter's start. This many pages share what's left
-// over, which keeps each about two thirds full or more. A larger number would measure further
-// ahead.
+// New pages seldom land exactly on a chapter's start, or on pages that were made before. This many
+// share what's left over, which keeps each about two thirds full or more. A larger number would
+// measure further ahead.
 const sharing_pages = 3
 
 // The room that there is for text. The width is only passed on to the function that measures.
@@ -24,7 +24,7 @@ pub data Screen { width: Size, height: Height }
 internal fn Screen.page_room(self) -> Height { max(@height, 1) }
 
 // A full page uses up the gap below its last line. A page that's short because it's at one end of
-// its chapter doesn't, or a few short chapters would make the rest of the book seem far longer.
+// its gap doesn't, or a few short chapters would make the rest of the book seem far longer.
 fn Screen.room_for(self, height: Height, is_full: Bool) -> Height {
   if is_full { @page_room() } else { min(height, @page_room()) }
 }
@@ -112,13 +112,17 @@ pub spec fn Gap.is_rest_before(self, page: Cut, earlier: Gap) -> Bool {
     and page.end == earlier.end
 }
 
-// Whether `before` and then `after` have just this gap's text.
-pub spec fn Gap.splits_into(self, before: Gap, after: Gap) -> Bool {
+// Whether `before` starts where this gap does, and `after` ends where it does.
+pub spec fn Gap.has_ends_of(self, before: Gap, after: Gap) -> Bool {
   before.has_job_of(self)
     and after.has_job_of(self)
     and @start == before.start
-    and before.end == after.start
     and after.end == @end
+}
+
+// Whether `before` and then `after` have just this gap's text.
+pub spec fn Gap.splits_into(self, before: Gap, after: Gap) -> Bool {
+  @has_ends_of(before, after) and before.end == after.start
 }
 
 // Whether a request is for the next block that the gap would take in, on the gap's screen.
@@ -132,10 +136,11 @@ pub spec fn Gap.wants_last(self, request: Request) -> Bool {
     and request.screen == @screen
 }
 
-// A block is measured only if the lines between it and the pages fill at most one screen going
-// forward, or three going back.
+// A block is measured only if the lines between it and the pages fill at most three screens. Going
+// forward with no pages later in the chapter, they fill at most one.
 spec fn Gap.head_is_short(self) -> Bool {
-  fill_of(@head.waiting(), @screen.height) <= @screen.page_room()
+  screens = if @end == @chapter.end() { 1 } else { 3 }
+  fill_of(@head.waiting(), @screen.height) <= screens * @screen.page_room()
 }
 
 spec fn Gap.tail_is_short(self) -> Bool {
@@ -160,6 +165,16 @@ pub fn Gap.whole(take chapter: Frozen<Chapter>, screen: Screen) -> Gap {
 }
 
 pub fn Gap.length(self) -> Size { @end - @start }
+
+fn Gap.ends_chapter(self) -> Bool { @end == @chapter.end() }
+
+pub fn Gap.shrink_to_fit(edit self) {
+  claim never panics
+  claim @has_text_of(old self)
+
+  @head.shrink_to_fit()
+  @tail.shrink_to_fit()
+}
 
 // Splits the gap where the pages for a position should start. That's the top of its line, unless
 // one end of the gap gives better pages.
@@ -187,8 +202,8 @@ pub fn Gap.split_for<E>(
 
   // A reader who turns back into a chapter should get a full page, and not just its last line. So
   // should one who would otherwise get a blank page.
-  _ = after.look_ahead(1, measure)
-  if position == after.chapter.end() - 1 or after.head.invisible_length() == after.length() {
+  if after.look_ahead(1, measure) is not none
+      and (position == after.chapter.end() - 1 or after.head.invisible_length() == after.length()) {
     after.pass_head_to(edit before, after.head.length)
   }
 
@@ -267,10 +282,15 @@ pub fn Gap.cut_first<E>(edit self, measure: fn(Request) -> List<Line> fails E) -
   claim before Gap.add_first(gap, _) { gap.head_is_short() }
   claim Gap.add_last never called
 
-  // Only the gap's last page may have room to spare.
-  claim if succeeds { @is_full(result, @head) or result.end == @end }
+  // Only a chapter's last page may have room to spare, or one within three screens of later pages.
+  claim if succeeds {
+    @is_full(result, @head)
+      or result.end == @chapter.end()
+      or (not @ends_chapter() and @head.length == @length() and @head_is_short())
+  }
 
-  pages_left = @look_ahead(1, measure)
+  // The space that's left at a chapter's end isn't shared.
+  pages_left = @look_ahead(if @ends_chapter() { 1 } else { sharing_pages }, measure)
   @take_first(pages_left)
 }
 
@@ -278,11 +298,19 @@ fn Gap.take_first(edit self, pages_left: Size?) -> Cut {
   require @head.length > 0
   claim never panics
   claim @is_rest_after(result, old self) and result.lines + @measured == old @measured
-  claim @is_full(result, @head)
-    or (@head.length == 0 and fit_in((old @head).waiting(), @screen.height))
+  claim if pages_left is none or @ends_chapter() {
+    @is_full(result, @head) or (@head.length == 0 and fit_in((old @head).waiting(), @screen.height))
+  }
+
+  claim if (old self).head_is_short() { @head_is_short() }
+
+  limit = match pages_left {
+    some(pages) if not @ends_chapter() => @head.even_height(pages, @screen.height)
+    else => @screen.height
+  }
 
   spec queue = @head
-  page = @head.take_page(@screen.height)
+  page = @head.take_page(limit)
   spec lines = @head.taken_from(queue)
   @measured = proof_only(@measured[lines.size..])
   @start += page.length
@@ -343,7 +371,7 @@ fn Gap.take_last(edit self, pages_left: Size?) -> Cut {
 // These two return how many pages the gap would fill, or none if that's over `most`. A page is only
 // known to be full once there's a line that doesn't fit on it.
 fn Gap.look_ahead<E>(edit self, most: Size, measure: fn(Request) -> List<Line> fails E) -> Size? {
-  require most == 1
+  require 1 <= most <= if @ends_chapter() { 1 } else { sharing_pages }
   claim @has_text_of(old self)
   claim if succeeds and result is none { not fit_in(@head.waiting(), @screen.height) }
   claim if succeeds and result is not none { @head.length == @length() and @head_is_short() }

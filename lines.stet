@@ -141,6 +141,12 @@ pub fn Queue.push_far(edit self, lines: [Strip]) {
   }
 }
 
+pub fn Queue.shrink_to_fit(edit self) {
+  claim @length == old @length and @waiting() == (old self).waiting()
+
+  @lines.shrink_to_fit()
+}
+
 // Takes the farthest line of a queue whose far end meets this one's.
 pub fn Queue.pull_from(edit self, edit other: Queue) {
   require other.length > 0 and @length + other.length <= 1 << 56

@@ -6,14 +6,13 @@
 
 pub module
 
-part proofs/counting, proofs/keeping
+part proofs/counting
 
 import ./book
 import ./gap
 import ./estimate
+import ./layout { Approach, Layout }
 import ./lines
-import ./run { Run }
-import ./sample { Sample }
 
 pub type Book = book.Book
 pub type BookTooLong = book.BookTooLong
@@ -48,16 +47,13 @@ NoSuchPlace is Shown {
 pub type Pager {
   outline: Book,
   pub readonly screen: Screen,
-  runs: Map<Size, Run>,  // The pages of each chapter that's been visited at this size.
+  layouts: Map<Size, Layout>,  // The pages of each chapter that's been visited at this size.
   chapter: Size,  // The one on screen.
+  current: Size,  // The index of the page on screen, among that chapter's.
   bookmark: Place,  // The last anchor that a page was built around. Turning a page leaves it alone.
 } where chapter < outline.chapters.size
-  claim @runs.has(@chapter)
-  claim every number, run in @runs {
-    number < @outline.chapters.size
-      and identical(run.after.chapter, @outline.chapters[number])
-      and run.after.screen == @screen
-  }
+  claim @layouts.has(@chapter) and @current < @layouts[@chapter].pages.items().size
+  claim estimate.are_layouts_of(@layouts, @outline, @screen)
 
 // Opens a book at a page that shows the anchor. Only the blocks around it are measured.
 pub fn Pager.open<E>(
@@ -74,9 +70,10 @@ pub fn Pager.open<E>(
   claim (fails NoSuchPlace) == not (old outline).has_place(anchor)
 
   position = outline.position_of(anchor) else fail NoSuchPlace { place: anchor }
-  var runs = Map<Size, Run>()
-  runs[anchor.chapter] = Run.around(outline.chapters[anchor.chapter], screen, position, measure)
-  Pager { outline, screen, runs, chapter: anchor.chapter, bookmark: anchor }
+  var layout = Layout.new(outline.chapters[anchor.chapter], screen), layouts = Map<Size, Layout>()
+  current = layout.page_for(position, :jump, measure)
+  layouts[anchor.chapter] = layout
+  Pager { outline, screen, layouts, chapter: anchor.chapter, current, bookmark: anchor }
 }
 
 // The page that's on screen.
@@ -146,7 +143,7 @@ pub fn Pager.anchor(self) -> Place {
 }
 
 // Which page is on screen, and how many the book has. It measures nothing, and takes time in
-// proportion to the number of chapters.
+// proportion to the number of chapters, and of gaps between their pages.
 pub fn Pager.estimate(self) -> Estimate {
   claim never panics
   claim terminates
@@ -154,16 +151,16 @@ pub fn Pager.estimate(self) -> Estimate {
 
   // It's exact just when all the text is on pages, and then counts those. Until then, it also
   // counts at least a page for each stretch of text that has none.
-  claim result.is_exact == estimate.is_made_before(@outline, @runs, chapter_count)
+  claim result.is_exact == estimate.is_made_before(@outline, @layouts, chapter_count)
   claim if result.is_exact {
-    result.page_count == estimate.made_before(@runs, chapter_count)
+    result.page_count == estimate.made_before(@layouts, chapter_count)
       and result.page_number == @pages_so_far()
   }
 
-  claim result.page_count >= estimate.least_before(@outline, @runs, chapter_count)
+  claim result.page_count >= estimate.least_before(@outline, @layouts, chapter_count)
   claim 1 <= result.page_number <= result.page_count
 
-  estimate.of(@outline, @runs, @chapter, @screen)
+  estimate.of(@outline, @layouts, @chapter, @current, @screen)
 }
 
 // Turns to the next page. On the book's last page, it returns false and stays there.
@@ -186,10 +183,10 @@ pub fn Pager.next<E>(edit self, measure: fn(Request) -> List<Line> fails E) -> i
 
   end = @cut().end
   if end < @outline.chapters[@chapter].end() {
-    @turn_to(@chapter, end, measure)
+    @turn_to(@chapter, end, :jump, measure)
   } else {
     chapter = @outline.chapter_after(@chapter) else return false
-    @turn_to(chapter, 0, measure)
+    @turn_to(chapter, 0, :jump, measure)
   }
 
   true
@@ -211,10 +208,10 @@ pub fn Pager.previous<E>(edit self, measure: fn(Request) -> List<Line> fails E) 
 
   start = @cut().start
   if start > 0 {
-    @turn_to(@chapter, start - 1, measure)
+    @turn_to(@chapter, start - 1, :turn_back, measure)
   } else {
     chapter = @outline.chapter_before(@chapter) else return false
-    @turn_to(chapter, @outline.chapters[chapter].end() - 1, measure)
+    @turn_to(chapter, @outline.chapters[chapter].end() - 1, :jump, measure)
   }
 
   true
@@ -239,7 +236,7 @@ pub fn Pager.go_to<E>(edit self, anchor: Place, measure: fn(Request) -> List<Lin
   }
 
   position = @outline.position_of(anchor) else fail NoSuchPlace { place: anchor }
-  @turn_to(anchor.chapter, position, measure)
+  @turn_to(anchor.chapter, position, :jump, measure)
   @bookmark = anchor
 }
 
@@ -251,26 +248,27 @@ pub fn Pager.resize<E>(edit self, screen: Screen, measure: fn(Request) -> List<L
   claim @anchor() == (old self).anchor() and identical(@outline, old @outline)
   claim if succeeds { @screen == screen } else { identical(self, old self) }
   claim if succeeds {
-    every number, _ in @runs { number == @chapter }
+    every number, _ in @layouts { number == @chapter }
   }
 
   // The anchor isn't moved to the top of its new page, or it would drift with each change.
   anchor = @anchor()
   position = @outline.position_of(anchor) else panic("the anchor is in the book")
-  run = Run.around(@outline.chapters[@chapter], screen, position, measure)
-  @runs.clear()
-  @runs[@chapter] = run
+  var layout = Layout.new(@outline.chapters[@chapter], screen)
+  @current = layout.page_for(position, :jump, measure)
+  @layouts.clear()
+  @layouts[@chapter] = layout
   @screen = screen
   @bookmark = anchor
 }
 
-fn Pager.cut(self) -> gap.Cut { @runs[@chapter].page() }
+fn Pager.cut(self) -> gap.Cut { @layouts[@chapter].pages.at(@current) }
 
-// A chapter that's entered away from its run gets a new one, since the two wouldn't meet exactly.
 fn Pager.turn_to<E>(
   edit self,
   chapter: Size,
   position: Size,
+  approach: Approach,
   measure: fn(Request) -> List<Line> fails E,
 ) {
   require chapter < @outline.chapters.size and position < @outline.chapters[chapter].end()
@@ -285,8 +283,8 @@ fn Pager.turn_to<E>(
       and if position == (old self).cut().start - 1 { @cut().end == position + 1 }
   }
 
-  // A page that has the position is shown again as it was. A step to a neighbor forgets no page
-  // that's needed to come back.
+  // A page that has the position is shown again as it was. No page is forgotten.
+  claim @keeps_pages_of(old self)
   claim every page: PageId {
     if (old self).remembers(page)
         and page.chapter == chapter
@@ -295,36 +293,13 @@ fn Pager.turn_to<E>(
     }
   }
 
-  claim if chapter != old @chapter
-      or (old self).cut().start - 1 <= position <= (old self).cut().end {
-    @remembers((old self).page_id()) and @keeps_pages_of(old self)
-  } by {
-    turn_keeps_pages(old self, self, chapter, position)
-  }
-
   claim if succeeds and (chapter != old @chapter or position == (old self).cut().end) {
     @is_one_step_from(old self)
   }
 
-  // Any page that has the position is in a run that reaches it.
-  prove every page: PageId {
-    if @remembers(page) and page.chapter == chapter and page.cut.start <= position < page.cut.end {
-      @runs[chapter].reaches(position)
-    }
-  }
-
-  if edit @runs.get(chapter) is some(run) and run.reaches(position) {
-    run.turn_to(position, measure)
-  } else {
-    // The old run keeps its sample, in case measuring fails.
-    sample = @runs.get(chapter)?.sample else Sample.new()
-    @runs[chapter] = Run.around(@outline.chapters[chapter], @screen, position, measure, copy sample)
-  }
-
-  prove every other: Size {
-    other == chapter or identical(@runs.get(other), (old @runs).get(other))
-  }
-
+  edit layout =
+    @layouts.get_or_insert_by(chapter, () => Layout.new(@outline.chapters[chapter], @screen))
+  @current = layout.page_for(position, approach, measure)
   @chapter = chapter
 }
 
@@ -343,19 +318,15 @@ internal spec fn Pager.has_page_of(self, other: Pager) -> Bool {
 
 // How many pages were made, from the start of the book through the one on screen.
 internal spec fn Pager.pages_so_far(self) -> Int {
-  estimate.made_before(@runs, @chapter) + @runs[@chapter].current + 1
+  estimate.made_before(@layouts, @chapter) + @current + 1
 }
 
-// Whether no other chapter's pages changed, and a turn within this one counted one page and added
-// none before it.
+// Whether no other chapter's pages changed, and a turn within this one counted one page and left
+// no new gap behind it.
 internal spec fn Pager.is_one_step_from(self, earlier: Pager) -> Bool {
   (every other: Size {
-    other == @chapter or identical(@runs.get(other), earlier.runs.get(other))
-  })
-    and if @chapter == earlier.chapter {
-      @runs[@chapter].current == earlier.runs[@chapter].current + 1
-        and @runs[@chapter].before.end == earlier.runs[@chapter].before.end
-    }
+    other == @chapter or identical(@layouts.get(other), earlier.layouts.get(other))
+  }) and if @chapter == earlier.chapter { @current == earlier.current + 1 }
 }
 
 internal spec data PageId { chapter: Size, cut: gap.Cut }
@@ -368,7 +339,7 @@ internal spec fn Pager.remembers(self, page: PageId) -> Bool {
       and page.cut.start < page.cut.end <= @outline.chapters[page.chapter].end()
   }
 
-  @runs.get(page.chapter) is some(run) and run.pages.items().has(page.cut)
+  @layouts.get(page.chapter) is some(layout) and layout.has(page.cut)
 }
 
 // Whether no page was forgotten.

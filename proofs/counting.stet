@@ -4,7 +4,8 @@ part of midpage
 
 // Whether all the text before the page on screen is on pages.
 internal spec fn Pager.has_all_pages_so_far(self) -> Bool {
-  estimate.is_made_before(@outline, @runs, @chapter) and @runs[@chapter].before.end == 0
+  estimate.is_made_before(@outline, @layouts, @chapter)
+    and every gap in @layouts[@chapter].gaps { gap.start >= @cut().end }
 }
 
 internal proof fn first_page_is_one(pager: Pager) {
@@ -16,8 +17,8 @@ internal proof fn first_page_is_one(pager: Pager) {
 
 internal proof fn last_page_ends_the_count(pager: Pager) {
   require pager.is_on_last_page() and pager.has_all_pages_so_far()
-  claim estimate.is_made_before(pager.outline, pager.runs, pager.outline.chapters.size)
-  claim estimate.made_before(pager.runs, pager.outline.chapters.size) == pager.pages_so_far()
+  claim estimate.is_made_before(pager.outline, pager.layouts, pager.outline.chapters.size)
+  claim estimate.made_before(pager.layouts, pager.outline.chapters.size) == pager.pages_so_far()
 
   empty_chapters_add_nothing(pager, pager.chapter + 1, pager.outline.chapters.size)
 }
@@ -28,36 +29,39 @@ internal proof fn turn_counts_one(earlier: Pager, later: Pager) {
     and later.is_one_step_from(earlier)
   claim later.has_all_pages_so_far() and later.pages_so_far() == earlier.pages_so_far() + 1
 
-  same_runs_count_the_same(earlier, later, later.chapter)
+  same_layouts_count_the_same(earlier, later, later.chapter)
   if later.chapter != earlier.chapter {
     empty_chapters_add_nothing(earlier, earlier.chapter + 1, later.chapter)
-    prove later.runs[later.chapter].current == 0
-    prove earlier.runs[earlier.chapter].current == earlier.runs[earlier.chapter].pages.size - 1
-    prove estimate.gaps_in(earlier.runs, earlier.outline.chapters[earlier.chapter].value) == 0
-    prove estimate.is_made_before(earlier.outline, earlier.runs, later.chapter)
+    prove later.current == 0
+    prove earlier.current == earlier.layouts[earlier.chapter].pages.items().size - 1
+    prove estimate.gaps_in(earlier.layouts, earlier.outline.chapters[earlier.chapter].value) == 0
+    prove estimate.is_made_before(earlier.outline, earlier.layouts, later.chapter)
   }
 }
 
-proof fn same_runs_count_the_same(one: Pager, other: Pager, end: Size) {
+proof fn same_layouts_count_the_same(one: Pager, other: Pager, end: Size) {
   require identical(one.outline, other.outline)
-  require every number in 0..end { identical(one.runs.get(number), other.runs.get(number)) }
-  claim estimate.made_before(one.runs, end) == estimate.made_before(other.runs, end)
-  claim estimate.is_made_before(one.outline, one.runs, end)
-    == estimate.is_made_before(other.outline, other.runs, end)
+  require every number in 0..end {
+    identical(one.layouts.get(number), other.layouts.get(number))
+  }
 
-  if end > 0 { same_runs_count_the_same(one, other, end - 1) }
+  claim estimate.made_before(one.layouts, end) == estimate.made_before(other.layouts, end)
+  claim estimate.is_made_before(one.outline, one.layouts, end)
+    == estimate.is_made_before(other.outline, other.layouts, end)
+
+  if end > 0 { same_layouts_count_the_same(one, other, end - 1) }
 }
 
 proof fn empty_chapters_add_nothing(pager: Pager, start: Size, end: Size) {
   require start <= end <= pager.outline.chapters.size
     and pager.outline.is_empty_between(start - 1, end)
-  claim estimate.made_before(pager.runs, end) == estimate.made_before(pager.runs, start)
+  claim estimate.made_before(pager.layouts, end) == estimate.made_before(pager.layouts, start)
   claim every number in start..end {
-    estimate.gaps_in(pager.runs, pager.outline.chapters[number].value) == 0
+    estimate.gaps_in(pager.layouts, pager.outline.chapters[number].value) == 0
   }
 
   if end > start {
-    prove not pager.runs.has(end - 1)
+    prove not pager.layouts.has(end - 1)
     empty_chapters_add_nothing(pager, start, end - 1)
   }
 }

@@ -15,6 +15,17 @@ type Move = next | previous | go_to(ChapterNumber, BlockNumber)
 // Each block fills a page, so the pages are the same wherever their chapter is entered.
 fn whole_page(_request: Request) -> List<Line> { [Line { start: 0, height: screen.height }] }
 
+// Adds the page that a jump, or a turn back into a chapter, lands on. It also adds any that are
+// passed on the way to it from a nearby edge.
+fn land_on(edit visited: Set<(Int, Int)>, chapter: Int, block: Int, is_at_end: Bool) {
+  if visited.has((chapter, block)) { return }
+
+  var first = block
+  while first > 0 and not visited.has((chapter, first - 1)) { first -= 1 }
+  if block + Int(is_at_end) - first > 2 { first = block }
+  for passed in first..=block { visited.add((chapter, passed)) }
+}
+
 test "unread text is taken to be as dense as all the pages that were visited, each counted once" (
   seed: u64,
   moves: List<Move>,
@@ -24,15 +35,7 @@ test "unread text is taken to be as dense as all the pages that were visited, ea
   lengths.push([unread_length - 1])
   var pager = Pager.open(Book.new(lengths), Place { chapter: 0 }, screen, whole_page)
 
-  // A chapter's first three pages may be made without being shown, so they're visited first.
-  var visited = Set<(Size, Size)>()
-  for chapter in 0..3 {
-    for block in 0..3 {
-      pager.go_to(Place { chapter, block }, whole_page)
-      visited.add((chapter, block))
-    }
-  }
-
+  var visited = Set.of([(0, 0)])
   for move in moves {
     match move {
       :next => if not pager.shows(Place { chapter: 2, block: 11 }) { pager.next(whole_page) }
@@ -40,8 +43,16 @@ test "unread text is taken to be as dense as all the pages that were visited, ea
       :go_to(chapter, block) => pager.go_to(Place { chapter, block }, whole_page)
     }
 
-    visited.add((pager.page().chapter, pager.page().spans[0].block))
-    visited_length = visited.keys().sum(((chapter, block)) => lengths[chapter][block] + 1)
+    (chapter, block) = (pager.page().chapter, pager.page().spans[0].block)
+    if move is :go_to(_, _) {
+      land_on(edit visited, chapter, block, is_at_end: block == 11 and lengths[chapter][11] == 0)
+    } else if move is :previous and block == 11 {
+      land_on(edit visited, chapter, block, is_at_end: true)
+    } else {
+      visited.add((chapter, block))
+    }
+
+    visited_length = visited.keys().sum(page => lengths[page.0][page.1] + 1)
     unread_pages = (unread_length * visited.size).ceil_div(visited_length)
 
     // The other chapters have at least a page each, and at most one for each position.

@@ -59,12 +59,16 @@ fn Layout.measure_noting(self, request: Request, edit asked: List<Request>) -> L
 }
 
 // Checks and forgets the blocks that were measured for the page on screen.
-fn Layout.check_near(self, pager: Pager, edit asked: List<Request>) {
-  (_, end) = @lines_shown(pager)
+fn Layout.check_near(self, pager: Pager, edit asked: List<Request>, has_later_pages: Bool = false) {
+  (first, end) = @lines_shown(pager)
   for request in asked {
     expect request.chapter == pager.page().chapter
     expect @height_of(@firsts[request.block + 1], end) <= 3 * pager.screen.height
-    expect @height_of(end, @firsts[request.block]) <= pager.screen.height
+    if has_later_pages {
+      expect @height_of(first, @firsts[request.block]) <= 3 * pager.screen.height
+    } else {
+      expect @height_of(end, @firsts[request.block]) <= pager.screen.height
+    }
   }
 
   asked.clear()
@@ -93,8 +97,15 @@ test "however far one reads, only blocks near the page are measured" (
   // Having made many pages is no reason to measure more for a new size or a jump.
   pager.resize(screen, request => layout.measure_noting(request, edit asked))
   layout.check_near(pager, edit asked)
-  pager.go_to(Place { ..anchor, chapter: 2 }, request => layout.measure_noting(request, edit asked))
+  pager.go_to(Place { ..anchor, chapter: 0 }, request => layout.measure_noting(request, edit asked))
   layout.check_near(pager, edit asked)
+
+  // The size change made this chapter's last page, so going forward may look further ahead.
+  pager.go_to(Place { ..anchor, chapter: 2 }, request => layout.measure_noting(request, edit asked))
+  layout.check_near(pager, edit asked, has_later_pages: true)
+  while pager.next(request => layout.measure_noting(request, edit asked)) {
+    layout.check_near(pager, edit asked, has_later_pages: true)
+  }
 }
 
 // Opens the chapter at a block, and returns the range of lines on each of its pages.

@@ -1,0 +1,43 @@
+import ./helpers { FontMissing, extent, one_line, short_blocks }
+
+fn layout_around(position: Size) -> Layout {
+  chapter = Frozen.of(Chapter.new(0, short_blocks(100)))
+  var layout = Layout.new(chapter, Screen { width: 10, height: 10 })
+  _ = layout.page_for(position, :jump, one_line)
+  layout
+}
+
+fn gaps_of(layout: Layout) -> List<(Int, Int)> {
+  layout.gaps.map(gap => (Int(gap.start), Int(gap.end)))
+}
+
+fn unused(_request: Request) -> List<Line> { panic("nothing should be measured") }
+
+test "pages are remembered, and aren't measured again" {
+  var layout = layout_around(555)
+  expect layout.page_for(549, :turn_back, one_line) == 0
+  expect layout.page_for(650, :jump, one_line) == 2
+  expect layout.page_for(450, :jump, unused) == 0 and extent(layout.pages.at(0)) == (450, 550, 10)
+  expect layout.page_for(749, :jump, unused) == 2 and extent(layout.pages.at(2)) == (650, 750, 10)
+}
+
+test "a far jump splits a gap, and a gap that's filled is dropped" {
+  var layout = layout_around(0)
+  _ = layout.page_for(500, :jump, one_line)
+  expect gaps_of(layout) == [(100, 500), (600, 1000)]
+  for position in 100..500 by 100 { _ = layout.page_for(position, :jump, one_line) }
+  expect gaps_of(layout) == [(600, 1000)]
+}
+
+test "a jump that fails on its second page doesn't keep its first" {
+  var layout = layout_around(0)
+  _ = layout.page_for(800, :jump, one_line)
+
+  // The first page looks ahead as far as block 40.
+  expect layout.page_for(250, :jump, request => {
+    if request.block == 41 { fail FontMissing {} }
+    one_line(request)
+  }) fails FontMissing {}
+
+  expect layout.pages.count() == 2 and gaps_of(layout) == [(100, 800), (900, 1000)]
+}
