@@ -207,10 +207,12 @@ pub fn Gap.split_for<E>(
     after.pass_head_to(edit before, after.head.length)
   }
 
-  // With too few pages above it to share the leftover space, the starting point could strand a
-  // single line on the first of them. So they're all cut forward instead.
+  // With too few pages on one side to share the leftover space, the starting point could strand a
+  // single line there. So the pages go on from that end of the gap instead.
   if before.look_back(sharing_pages - 1, measure) is not none {
     before.pass_tail_to(edit after, before.tail.length)
+  } else if not after.ends_chapter() and after.look_ahead(sharing_pages - 1, measure) is not none {
+    after.pass_head_to(edit before, after.head.length)
   }
 
   (before, after)

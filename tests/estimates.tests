@@ -22,8 +22,16 @@ fn land_on(edit visited: Set<(Int, Int)>, chapter: Int, block: Int, is_at_end: B
 
   var first = block
   while first > 0 and not visited.has((chapter, first - 1)) { first -= 1 }
-  if block + Int(is_at_end) - first > 2 { first = block }
-  for passed in first..=block { visited.add((chapter, passed)) }
+  var end = block + 1
+  while end < 12 and not visited.has((chapter, end)) { end += 1 }
+  if block + Int(is_at_end) - first <= 2 {
+    end = block + 1
+  } else {
+    first = block
+    if end == 12 or end - block > 2 { end = block + 1 }
+  }
+
+  for passed in first..end { visited.add((chapter, passed)) }
 }
 
 test "unread text is taken to be as dense as all the pages that were visited, each counted once" (

@@ -90,3 +90,37 @@ test "turning back into a chapter, near its pages, goes on from their end" {
   jump(edit pager, 0, chapter: 1)
   expect back(edit pager, 3) == [(99, 99), (89, 98), (79, 88)]
 }
+
+test "a jump goes on from an edge just when the text between them fits on two pages" {
+  (opened, block, page) =
+    each((74, 55, (54, 63)), (74, 53, (53, 59)), (30, 59, (50, 59)), (30, 61, (61, 70)))
+  var pager = open_at(opened)
+  expect jump(edit pager, block) == page
+}
+
+test "between two near edges, a jump goes on from the earlier, and a turn from its own page" {
+  var pager = open_at(73)
+  expect jump(edit pager, 50) == (50, 57)
+  var jumper = copy pager
+
+  // Fifteen lines are left, and the page that's cut first gets eight.
+  jumper.go_to(Place { chapter: 0, block: 72, offset: each(0, 10) }, one_line)
+  expect shown(jumper) == (66, 72)
+  jump(edit pager, 73)
+  expect back(edit pager, 2) == [(65, 72), (58, 64)]
+}
+
+type Block = Int where 0 <= it < 200
+
+test "with lines of one height, only a chapter's last page is under two thirds full" (
+  first: Block,
+  jumps: List<Block>,
+) {
+  var pager = open_at(first, [200])
+  for block in jumps { jump(edit pager, block) }
+  while pager.previous(one_line) {}
+  while not pager.page().ends_chapter {
+    expect pager.page().height >= 7
+    pager.next(one_line)
+  }
+}
