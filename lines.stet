@@ -33,6 +33,8 @@ pub spec fn fit_in(lines: [Strip], limit: Int) -> Bool {
   height_of(lines) <= limit or lines.count(line => line.height > 0) == 1
 }
 
+pub spec fn ends_visibly(lines: [Strip]) -> Bool { lines.last() is some(last) and last.height > 0 }
+
 // The room that these lines fill. One that's too tall fills just a page.
 pub spec fn fill_of(lines: [Strip], limit: Int) -> Int {
   lines.sum(line => min(line.height, max(limit, 1)))

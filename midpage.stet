@@ -109,6 +109,10 @@ pub fn Pager.page(self) -> Page {
   claim result.height == @lines_shown().sum(line => line.height)
   claim result.height <= @screen.height or @lines_shown().count(line => line.height > 0) == 1
 
+  // A line with no height is never parted from the line after it, so it's with the next visible
+  // one.
+  claim result.ends_chapter or lines.ends_visibly(@lines_shown())
+
   chapter = @outline.chapters[@chapter]
   cut = @cut()
   Page {

@@ -30,6 +30,7 @@ fn Model.fill(self, range: Range, direction: Direction, limit: Int) -> List<Int>
   while not heights.is_empty() {
     var size = 1
     while size < heights.size and fits(heights[..size + 1], limit) { size += 1 }
+    while direction is :forward and size < heights.size and heights[size - 1] == 0 { size -= 1 }
     sizes.push(size)
     heights.remove_range(0, size)
   }
@@ -69,7 +70,9 @@ fn Model.jump_to(edit self, line: Int, is_chapter_end: Bool) -> Range {
   if @page_with(line) is some(page) { return page }
 
   gap = @gap_with(line)
-  top = if is_chapter_end { @heights.size } else { line }
+  var top = line
+  while top > 0 and @heights[top - 1] == 0 { top -= 1 }
+  if is_chapter_end or @heights[line..].sum() == 0 { top = @heights.size }
   if @pages_for(Range { ..gap, end: top }) <= 2 { return @go_on(:forward, line) }
   if top == @heights.size
       or (gap.end < @heights.size and @pages_for(Range { ..gap, first: top }) <= 2) {
@@ -100,7 +103,7 @@ type Extent = Int where 0 <= it <= 12
 
 test "every page breaks where the model's does" (seed: u64, screen_height: Extent) {
   var rng = random.new(seed)
-  heights = List.filled_by(1 + rng.below(150), _ => Size([1, 1, 1, 1, 2, 3, 14][rng.below(7)]))
+  heights = List.filled_by(1 + rng.below(150), _ => Size([0, 0, 1, 1, 1, 2, 3, 14][rng.below(8)]))
   var model = Model { heights, screen_height }
   opened = rng.below(heights.size)
   var pager = Pager.open(

@@ -116,6 +116,13 @@ fn rows_shown(pager: Pager, rows: [Row]) -> (Int, Int) {
 
   expect page == page_of(rows, first, end) and is_page_sized(rows[first..end], pager.screen)
   expect page.height > 0 or (page.starts_chapter and page.ends_chapter)
+
+  // Each row is on the same page as the next visible one in its chapter, if there is one.
+  for index in first..end {
+    next = rows[index..].find_where(row => row.chapter == page.chapter and row.height > 0)
+    expect index + (next else 0) < end
+  }
+
   (first, end)
 }
 
@@ -245,6 +252,7 @@ test "read from its start, a book has the pages of a plain layout" (seed: u64, h
   while first < rows.size {
     var end = first + 1
     while end < rows.size and is_page_sized(rows[first..end + 1], screen) { end += 1 }
+    while rows.get(end)?.chapter == rows[first].chapter and rows[end - 1].height == 0 { end -= 1 }
     expect pager.page() == page_of(rows, first, end)
     expect pager.next(request => measure(chapters, request)) == (end < rows.size)
     first = end
