@@ -9,10 +9,6 @@
   like its cover, so one of 751 pages says 903,001, then 1,500 after a turn and 840 after ten. The
   alternatives are to take a first guess from the caller, or to give no count at first. Measuring
   another chapter is ruled out by the spec.
-- **Should an anchor on an invisible line also keep the text after it on screen?** Today it doesn't.
-  In a chapter's first two pages, such a line can land at the foot of a page. A link to it, or a size
-  change while it tops the page, then shows the page before that text. The alternative is to put
-  invisible lines on the same page as the next visible one.
 - **Should a span say whether it has its block's end?** Today it doesn't, so a caller needs `shows` to
   tell which page has an empty line there. A new field would say so, but would change a public type.
 
@@ -30,6 +26,8 @@
    a page again doesn't give it more weight.
 9. Until the size changes, a place is always on the same page. A jump or a turn to a page that's been
    made shows it as it was, and measures nothing.
+10. A line with no height, or an empty block with no lines, is on the same page as the next visible
+    line of its chapter. With none after it, it's on the chapter's last page.
 
 ## Other rules
 - An offset may equal its block's length. That place is on the block's last line.

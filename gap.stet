@@ -8,8 +8,8 @@
 
 import ./book { Chapter }
 import ./lines {
-  Flaw, Height, Line, Queue, Strip, Tally, cover, fill_of, fit_in, height_of, length_of, stand_for,
-  strips_of,
+  Flaw, Height, Line, Queue, Strip, Tally, cover, ends_visibly, fill_of, fit_in, height_of,
+  length_of, stand_for, strips_of,
 }
 
 // New pages seldom land exactly on a chapter's start, or on pages that were made before. This many
@@ -59,6 +59,11 @@ pub spec fn Cut.is_for(self, screen: Screen) -> Bool {
     and @room <= screen.page_room()
 }
 
+pub spec fn Cut.ends_well(self, chapter_end: Int) -> Bool {
+  opaque
+  @end == chapter_end or ends_visibly(@lines)
+}
+
 // The blocks from `first_block` up to but not including `end_block` haven't been measured.
 pub type Gap {
   pub readonly chapter: Frozen<Chapter>,
@@ -90,9 +95,20 @@ pub spec fn Gap.has_job_of(self, other: Gap) -> Bool {
   identical(@chapter, other.chapter) and @screen == other.screen
 }
 
-// Whether the two have the same text, though one may have measured more of it.
-pub spec fn Gap.has_text_of(self, other: Gap) -> Bool {
-  @has_job_of(other) and @start == other.start and @end == other.end
+// Whether the page after the gap, if there is one, has all the invisible lines above it.
+pub spec fn Gap.ends_well(self) -> Bool {
+  opaque
+  @start == @end
+    or @end == @chapter.end()
+    or ((@tail.length > 0 or @first_block == @end_block) and ends_visibly(@measured))
+}
+
+// Whether it has the same text as it had `earlier`, though it may have measured more of it.
+pub spec fn Gap.has_text_of(self, earlier: Gap) -> Bool {
+  @has_job_of(earlier)
+    and @start == earlier.start
+    and @end == earlier.end
+    and if earlier.ends_well() { @ends_well() }
 }
 
 // Whether this gap is what's left of `earlier`, when the page is cut off its start.
@@ -102,6 +118,7 @@ pub spec fn Gap.is_rest_after(self, page: Cut, earlier: Gap) -> Bool {
     and earlier.start == page.start
     and page.end == @start
     and @end == earlier.end
+    and if earlier.ends_well() { @ends_well() and page.ends_well(@chapter.end()) }
 }
 
 pub spec fn Gap.is_rest_before(self, page: Cut, earlier: Gap) -> Bool {
@@ -110,6 +127,7 @@ pub spec fn Gap.is_rest_before(self, page: Cut, earlier: Gap) -> Bool {
     and earlier.start == @start
     and @end == page.start
     and page.end == earlier.end
+    and if earlier.ends_well() { @ends_well() and page.ends_well(@chapter.end()) }
 }
 
 // Whether `before` starts where this gap does, and `after` ends where it does.
@@ -147,9 +165,9 @@ spec fn Gap.tail_is_short(self) -> Bool {
   fill_of(@tail.waiting(), @screen.height) <= 3 * @screen.page_room()
 }
 
-// Whether the page has no room for the nearest line that's waiting.
+// Whether the page has no room for the nearest visible line that's waiting.
 spec fn Gap.is_full(self, page: Cut, queue: Queue) -> Bool {
-  queue.waiting().first() is some(next) and page.height + next.height > @screen.height
+  lines.is_full(page.height, queue.waiting(), @screen.height)
 }
 
 // A chapter that has no pages at all.
@@ -176,8 +194,8 @@ pub fn Gap.shrink_to_fit(edit self) {
   @tail.shrink_to_fit()
 }
 
-// Splits the gap where the pages for a position should start. That's the top of its line, unless
-// one end of the gap gives better pages.
+// Splits the gap where the pages for a position should start. That's the top of its line, or of the
+// invisible lines just above that, unless one end of the gap gives better pages.
 pub fn Gap.split_for<E>(
   take self,
   position: Size,
@@ -187,6 +205,7 @@ pub fn Gap.split_for<E>(
   claim before Gap.add_first(gap, _) { gap.head_is_short() }
   claim before Gap.add_last(gap, _) { gap.tail_is_short() }
   claim if succeeds { (old self).splits_into(result.0, result.1) }
+  claim if succeeds and (old self).ends_well() { result.0.ends_well() and result.1.ends_well() }
 
   var after = self
   var before = after.split_off_before(position)
@@ -202,7 +221,8 @@ pub fn Gap.split_for<E>(
 
   // A reader who turns back into a chapter should get a full page, and not just its last line. So
   // should one who would otherwise get a blank page.
-  if after.look_ahead(1, measure) is not none
+  if after.ends_chapter()
+      and after.look_ahead(1, measure) is not none
       and (position == after.chapter.end() - 1 or after.head.invisible_length() == after.length()) {
     after.pass_head_to(edit before, after.head.length)
   }
@@ -213,6 +233,8 @@ pub fn Gap.split_for<E>(
     before.pass_tail_to(edit after, before.tail.length)
   } else if not after.ends_chapter() and after.look_ahead(sharing_pages - 1, measure) is not none {
     after.pass_head_to(edit before, after.head.length)
+  } else if after.length() > 0 {
+    before.pass_tail_to(edit after, before.tail.invisible_length())
   }
 
   (before, after)
@@ -312,7 +334,7 @@ fn Gap.take_first(edit self, pages_left: Size?) -> Cut {
   }
 
   spec queue = @head
-  page = @head.take_page(limit)
+  page = @head.take_page(limit, :forward)
   spec lines = @head.taken_from(queue)
   @measured = proof_only(@measured[lines.size..])
   @start += page.length
@@ -357,7 +379,7 @@ fn Gap.take_last(edit self, pages_left: Size?) -> Cut {
   }
 
   spec queue = @tail
-  page = @tail.take_page(limit)
+  page = @tail.take_page(limit, :back)
   spec lines = @tail.taken_from(queue).reversed()
   @measured = proof_only(@measured[..@measured.size - lines.size])
   @end -= page.length

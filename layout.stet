@@ -18,9 +18,14 @@ pub type Layout {
 // Whether the pages and the gaps are each in order, and have each position just once between them.
 spec fn are_parts_of(pages: [Cut], gaps: [Gap], chapter: Frozen<Chapter>, screen: Screen) -> Bool {
   opaque
-  (every page in pages { page.end <= chapter.end() and page.is_for(screen) })
+  (every page in pages {
+    page.end <= chapter.end() and page.is_for(screen) and page.ends_well(chapter.end())
+  })
     and (every gap in gaps {
-      gap.start < gap.end and identical(gap.chapter, chapter) and gap.screen == screen
+      gap.start < gap.end
+        and identical(gap.chapter, chapter)
+        and gap.screen == screen
+        and gap.ends_well()
     })
     and (every later in 0..pages.size {
       every earlier in 0..later { pages[earlier].end <= pages[later].start }

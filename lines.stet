@@ -35,6 +35,11 @@ pub spec fn fit_in(lines: [Strip], limit: Int) -> Bool {
 
 pub spec fn ends_visibly(lines: [Strip]) -> Bool { lines.last() is some(last) and last.height > 0 }
 
+// Whether a page of this height has no room for the first visible one of these lines.
+pub spec fn is_full(height: Int, lines: [Strip], limit: Int) -> Bool {
+  lines.find_where(line => line.height > 0) is some(next) and height + lines[next].height > limit
+}
+
 // The room that these lines fill. One that's too tall fills just a page.
 pub spec fn fill_of(lines: [Strip], limit: Int) -> Int {
   lines.sum(line => min(line.height, max(limit, 1)))
@@ -189,8 +194,12 @@ pub fn Queue.pass_to(edit self, edit other: Queue, length: Size) -> Size {
   passed
 }
 
-// Removes as many of the nearest lines as fit, and returns them as one strip.
-pub fn Queue.take_page(edit self, limit: Height) -> Strip {
+// Which way a queue's lines run, from the nearest on.
+pub type Direction = forward | back
+
+// Removes as many of the nearest lines as fit, and returns them as one strip. Lines with no height
+// stay with the next visible one in the text.
+pub fn Queue.take_page(edit self, limit: Height, direction: Direction) -> Strip {
   require @length > 0
   claim never panics
 
@@ -201,28 +210,50 @@ pub fn Queue.take_page(edit self, limit: Height) -> Strip {
   claim result.length == length_of(@taken_from(old self))
   claim result.height == height_of(@taken_from(old self))
 
-  // It fits, unless a single line is too tall, and there's no room for the next line.
+  // It fits, unless a single line is too tall, and there's no room for the next visible line.
   claim fit_in(@taken_from(old self), limit)
-  claim if @lines.first() is some(next) { result.height + next.height > limit }
+  claim @length == 0 or is_full(result.height, @waiting(), limit)
 
-  var length: Size = 0, height: Height = 0
-  while @lines.first() is some(line) and fits(height, line.height, limit) {
-    invariant @lines.size <= waiting.size
-      and @lines.items() == waiting[waiting.size - @lines.size..]
+  // Of the two lines at the break, the one that's earlier in the text is visible.
+  claim if @length > 0 {
+    waiting[waiting.size - @lines.size - Int(direction is :forward)].height > 0
+  }
 
-    spec so_far = waiting[..waiting.size - @lines.size]
+  var count: Size = 0, height: Height = 0
+  while @lines.get(count) is some(line) and fits(height, line.height, limit) {
+    invariant count <= waiting.size and height == height_of(waiting[..count])
+    invariant (height == 0) == (waiting[..count].count(each => each.height > 0) == 0)
+    invariant fit_in(waiting[..count], limit)
 
-    invariant length == length_of(so_far) and height == height_of(so_far)
-    invariant (height == 0) == (so_far.count(each => each.height > 0) == 0)
-    invariant fit_in(so_far, limit)
-
-    length += line.length
     height += line.height
+    count += 1
+  }
+
+  if direction is :forward and count < @lines.size {
+    while @lines[count - 1].height == 0 { count -= 1 }
+  }
+
+  Strip { length: @remove_nearest(count), height }
+}
+
+// Returns the length of the lines that it removed.
+fn Queue.remove_nearest(edit self, count: Size) -> Size {
+  require count <= @lines.size
+  claim never panics
+  spec waiting = (old @lines).items()
+  claim @waiting() == waiting[count..]
+  claim result == length_of(waiting[..count]) and @length == old @length - result
+
+  var length: Size = 0
+  for removed in 0..count {
+    invariant @waiting() == waiting[removed..] and length == length_of(waiting[..removed])
+
+    length += @lines[0].length
     @lines.pop_front()
   }
 
   @length -= length
-  Strip { length, height }
+  length
 }
 
 // The lowest page height that still fits all the lines on this many pages, as `limit` does. Filling

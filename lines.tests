@@ -7,9 +7,9 @@ fn queue_of(heights: [Height]) -> Queue {
 }
 
 // How many lines each page takes.
-fn page_sizes(heights: [Height], limit: Height) -> List<Int> {
+fn page_sizes(heights: [Height], limit: Height, direction: Direction = :forward) -> List<Int> {
   var queue = queue_of(heights), sizes = List<Int>()
-  while queue.length > 0 { sizes.push(queue.take_page(limit).length) }
+  while queue.length > 0 { sizes.push(queue.take_page(limit, direction).length) }
   sizes
 }
 
@@ -35,8 +35,9 @@ test "a line that's too tall gets a page to itself" {
   expect page_sizes([1, 11, 11, 1], 10) == [1, 1, 1, 1]
 }
 
-test "lines with no height never make a page of their own" {
-  expect page_sizes([0, 11, 0, 10, 0], 10) == [3, 2]
+test "lines with no height stay with the next visible one, and never make a page of their own" {
+  expect page_sizes([0, 11, 0, 10, 0], 10) == [2, 3]
+  expect page_sizes([0, 11, 0, 10, 0], 10, :back) == [3, 2]
 }
 
 type Small = Int where 0 <= it <= 9

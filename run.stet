@@ -10,6 +10,11 @@ pub spec fn Run.fills(self, gap: Gap) -> Bool {
   gap.has_ends_of(@before, @after)
     and tile(@pages, @before.end, @after.start)
     and every page in @pages { page.is_for(gap.screen) }
+    and if gap.ends_well() {
+      @before.ends_well()
+        and @after.ends_well()
+        and every page in @pages { page.ends_well(gap.chapter.end()) }
+    }
 }
 
 // Whether the pages have each position from `start` up to `end` exactly once, in order.
