@@ -1,16 +1,7 @@
 # Notes
 
 ## Open questions about the spec
-- **How is leftover space absorbed?** The spec doesn't say. The first three pages of the chapter
-  share it, because one page that took all of it could be left with a single line.
-- **Is the anchor still the original one after the reader turns the page?** No. A size change keeps
-  the reader's place, which is the start of the page on screen, unless that page shows the anchor.
-- **What should the count be when only a cover has been seen?** Today the whole book is taken to be
-  like its cover, so one of 751 pages says 903,001, then 1,500 after a turn and 840 after ten. The
-  alternatives are to take a first guess from the caller, or to give no count at first. Measuring
-  another chapter is ruled out by the spec.
-- **Should a span say whether it has its block's end?** Today it doesn't, so a caller needs `shows` to
-  tell which page has an empty line there. A new field would say so, but would change a public type.
+None.
 
 ## Rules that must always hold
 1. If I turn forward and then back, or back and then forward, I see exactly the same page.
@@ -30,6 +21,7 @@
     line of its chapter. With none after it, it's on the chapter's last page.
 
 ## Other rules
+- After a turn, a size change keeps the top of the page, unless that page shows the anchor.
 - An offset may equal its block's length. That place is on the block's last line.
 - An empty block may be measured as no lines, and then takes no room. A block with text needs a line,
   which may have a height of 0.

@@ -25,17 +25,18 @@ fn main() {
   saved = Place { chapter: 250, block: 100, offset: 130 }
 
   screen = Screen { width: 60, height: 20 }
-  var pager = Pager.open(Book.new(lengths), saved, screen, request => measure(lengths, request))
+  book = Book.new(lengths)
+  var pager = Pager.open(book, saved, screen, request => measure(lengths, request), guess: 1200)
   pager.next(request => measure(lengths, request))
   pager.previous(request => measure(lengths, request))
-  pager.resize(Screen { width: 40, height: 12 }, request => measure(lengths, request))
+  pager.resize(Screen { width: 40, height: 12 }, request => measure(lengths, request), guess: 480)
 
   for span in pager.page().spans { Console.print("block {span.block}: {span.start}..{span.end}") }
   Console.print("about {pager.estimate().page_count} pages")
 }
 ```
 
-It prints `block 100: 120..600` and `about 125001 pages`. demo/main.stet goes further, and wraps and
+It prints `block 100: 120..600` and `about 125500 pages`. demo/main.stet goes further, and wraps and
 draws real text.
 
 ## The calls
@@ -43,10 +44,10 @@ draws real text.
 | Call | What it does |
 |-|-|
 | `Book.new(block_lengths)` | Makes the outline, from a list of block lengths for each chapter. |
-| `Pager.open(book, anchor, screen, measure)` | Opens the book at a page that shows the anchor. |
+| `Pager.open(book, anchor, screen, measure, guess)` | Opens the book at a page that shows the anchor. `guess` is optional. |
 | `page()` | Returns the page on screen: its chapter, its height and a range of each block on it. |
 | `next(measure)`, `previous(measure)` | Turns the page. Returns false at that end of the book. |
-| `resize(screen, measure)` | Makes new pages around the reader's place. **Call it when the type size or font changes too.** |
+| `resize(screen, measure, guess)` | Makes new pages around the reader's place. **Call it when the type size or font changes too.** |
 | `go_to(anchor, measure)` | Jumps, as for a link or a search result. |
 | `anchor()` | Returns the place to save, and to open the book at next time. |
 | `shows(place)` | Says whether a place is on screen. |
@@ -64,6 +65,21 @@ an empty line at its end is on this page or the next.
 `measure` may fail, and the call then fails with the same value. A call also fails with `BadLines`
 if the lines don't cover their block, and with `NoSuchPlace` if an anchor isn't in the book. The
 page and its size then stay as they were, so after a failed `resize`, keep drawing with the old type.
+
+## Give a guess
+
+**Without a guess, the count can be hundreds of times too high on a cover,** since the whole book is
+taken to be like the pages that were visited. One book of 1,001 pages says 602,001 there, and 1,111
+with a guess.
+
+`guess` is about how much text fills a page, in the unit of the blocks' lengths. To work one out,
+multiply the characters on a line (the screen's width over an average character's) by the lines on a
+screen (its height over a line's). Take off about a quarter if paragraphs are short, and if lengths
+are in bytes, multiply by the bytes in an average character.
+
+The estimate treats it as ten full pages of visited text, so real pages soon outweigh it. Those ten
+aren't counted as pages, and it changes no page and nothing that's measured. It lasts until the next
+`resize` that succeeds, so give each of those its own. A guess of 0 is none.
 
 ## How pages are made
 

@@ -1,5 +1,5 @@
 // Estimates a book's page count. Pages that were made are counted, and the rest of the text is
-// taken to be as dense as all that's been visited at this size.
+// taken to be as dense as all that's been visited at this size, along with any guess.
 
 import ./book { Book, Chapter }
 import ./gap { Gap, Screen }
@@ -12,14 +12,17 @@ pub data Estimate {
   is_exact: Bool,  // Whether every page of the book has been made, so that nothing was guessed.
 }
 
-// The text that's been visited has `length` positions, and takes `room` of height.
-type Density { length: Size, room: i128, page_room: Height }
+// The caller's guess at how much text fills a page weighs as much as this many visited pages.
+const guessed_pages = 10
+
+// The text that's been visited or guessed has `length` positions, and takes `room` of height.
+type Density { length: Int, room: i128, page_room: Height }
   where length >= 1 and page_room >= 1 and 0 <= room <= i128(length) * i128(page_room)
 
-fn Density.of(layouts: Map<Size, Layout>, screen: Screen) -> Density {
+fn Density.of(layouts: Map<Size, Layout>, screen: Screen, guess: Size) -> Density {
   spec total = layouts.entry_list().sum(entry => entry.value.pages.length)
   spec have_this_screen = every _, layout in layouts { layout.screen == screen }
-  claim result.length == total
+  claim result.length == total + 10 * guess
 
   var length = 0, room: i128 = 0
   for _, layout in layouts {
@@ -32,6 +35,11 @@ fn Density.of(layouts: Map<Size, Layout>, screen: Screen) -> Density {
 
     length += layout.pages.length
     room += layout.pages.room
+  }
+
+  if guess > 0 {
+    length += guessed_pages * guess
+    room += guessed_pages * screen.page_room()
   }
 
   Density { length, room, page_room: screen.page_room() }
@@ -73,6 +81,7 @@ pub fn of(
   on_screen: Size,
   current: Size,
   screen: Screen,
+  guess: Size,
 ) -> Estimate {
   spec is_valid = are_layouts_of(layouts, outline, screen)
     and layouts.get(on_screen) is some(layout)
@@ -85,7 +94,7 @@ pub fn of(
     pages_are_no_longer(layouts.entry_list(), outline.chapters.map(chapter => Int(chapter.end())))
   }
 
-  density = Density.of(layouts, screen)
+  density = Density.of(layouts, screen, guess)
   var page_number = 0, page_count = 0, is_exact = true
   for number, chapter in outline.chapters {
     invariant if is_valid {

@@ -1,5 +1,5 @@
 import random
-import ./helpers { fixed_pitch, one_line, short_blocks }
+import ./helpers { FontMissing, fixed_pitch, one_line, short_blocks }
 import ./midpage { Line, Pager, Place, Request }
 
 const screen = Screen { width: 10, height: 10 }
@@ -143,4 +143,49 @@ test "a jump to a picture doesn't undo what was learned from the pages before it
 
   // The 92 pages that were seen have 9,101 positions, and 800 before the picture are unread.
   expect pager.estimate().page_count == 92 + (800 * 92).ceil_div(9101)
+}
+
+const cover_screen = Screen { width: 60, height: 20 }
+
+// The first chapter is a cover that fills the screen. Ten chapters of 100 pages follow it.
+fn open_on_cover(guess: Size) -> Pager {
+  lengths = List.filled(1, List.filled(1, Size(1))) + List.filled(10, List.filled(400, Size(300)))
+  Pager.open(Book.new(lengths), Place { chapter: 0 }, cover_screen, with_cover, guess)
+}
+
+fn with_cover(request: Request) -> List<Line> {
+  if request.chapter == 0 { return [Line { start: 0, height: 20 }] }
+  List.filled_by(5, row => Line { start: row * 60, height: 1 })
+}
+
+fn no_font(_request: Request) -> List<Line> { fail FontMissing {} }
+
+test "a guess gives a sane count on a cover" {
+  expect open_on_cover(1200).estimate()
+    == Estimate { page_number: 1, page_count: 1111, is_exact: false }
+  expect open_on_cover(0).estimate().page_count == 602_001
+}
+
+test "with any guess or none, the count ends exact" {
+  var pager = open_on_cover(each(0, 1, 1200, 1 << 56))
+  while pager.next(with_cover) {}
+  expect pager.estimate() == Estimate { page_number: 1001, page_count: 1001, is_exact: true }
+}
+
+test "a guess lasts until the next size change that succeeds" {
+  var pager = open_on_cover(1200)
+  estimate = pager.estimate()
+  expect pager.resize(cover_screen, no_font, guess: 600) fails FontMissing {}
+  expect pager.estimate() == estimate
+  pager.resize(cover_screen, with_cover, guess: 600)
+  expect pager.estimate().page_count == 2211
+  pager.resize(cover_screen, with_cover)
+  expect pager.estimate().page_count == 602_001
+}
+
+test "the largest guess doesn't overflow the estimate of the longest book" {
+  tallest = Screen { width: 1, height: 0xffff_ffff }
+  outline = Book.new([[0], [(1 << 56) - 2]])
+  pager = Pager.open(outline, Place { chapter: 0 }, tallest, _ => [], guess: 1 << 56)
+  expect pager.estimate().page_count == 2
 }

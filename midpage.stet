@@ -47,6 +47,7 @@ NoSuchPlace is Shown {
 pub type Pager {
   outline: Book,
   pub readonly screen: Screen,
+  guess: Size,  // At how much text fills a page at this size, or 0 if there's none.
   layouts: Map<Size, Layout>,  // The pages of each chapter that's been visited at this size.
   chapter: Size,  // The one on screen.
   current: Size,  // The index of the page on screen, among that chapter's.
@@ -56,14 +57,18 @@ pub type Pager {
   claim estimate.are_layouts_of(@layouts, @outline, @screen)
 
 // Opens a book at a page that shows the anchor. Only the blocks around it are measured.
+//
+// `guess` is about how much text fills a page, in the unit of the blocks' lengths, and 0 is none.
+// It only steadies the estimate, which can otherwise be hundreds of times too high on a cover.
 pub fn Pager.open<E>(
   take outline: Book,
   anchor: Place,
   screen: Screen,
   measure: fn(Request) -> List<Line> fails E,
+  guess: Size = 0,
 ) -> Pager fails E | NoSuchPlace | BadLines {
   claim if succeeds {
-    identical(result.outline, old outline) and result.screen == screen
+    identical(result.outline, old outline) and result.screen == screen and result.guess == guess
   }
 
   claim if succeeds { result.shows(anchor) and result.anchor() == anchor }
@@ -73,7 +78,7 @@ pub fn Pager.open<E>(
   var layout = Layout.new(outline.chapters[anchor.chapter], screen), layouts = Map<Size, Layout>()
   current = layout.page_for(position, :jump, measure)
   layouts[anchor.chapter] = layout
-  Pager { outline, screen, layouts, chapter: anchor.chapter, current, bookmark: anchor }
+  Pager { outline, screen, guess, layouts, chapter: anchor.chapter, current, bookmark: anchor }
 }
 
 // The page that's on screen.
@@ -164,7 +169,7 @@ pub fn Pager.estimate(self) -> Estimate {
   claim result.page_count >= estimate.least_before(@outline, @layouts, chapter_count)
   claim 1 <= result.page_number <= result.page_count
 
-  estimate.of(@outline, @layouts, @chapter, @current, @screen)
+  estimate.of(@outline, @layouts, @chapter, @current, @screen, @guess)
 }
 
 // Turns to the next page. On the book's last page, it returns false and stays there.
@@ -226,7 +231,7 @@ pub fn Pager.go_to<E>(edit self, anchor: Place, measure: fn(Request) -> List<Lin
     fails E | NoSuchPlace | BadLines {
   claim if succeeds { @shows(anchor) and @anchor() == anchor } else { @has_page_of(old self) }
   claim (fails NoSuchPlace) == not @outline.has_place(anchor)
-  claim identical(@outline, old @outline) and @screen == old @screen
+  claim identical(@outline, old @outline) and @screen == old @screen and @guess == old @guess
 
   // If a remembered page has the anchor, it's shown again, whatever `measure` would do.
   claim @keeps_pages_of(old self)
@@ -246,11 +251,15 @@ pub fn Pager.go_to<E>(edit self, anchor: Place, measure: fn(Request) -> List<Lin
 
 // Forgets every page, and makes a new one around the reader's place. Call it when the screen
 // changes, and also when `measure` would give new answers, as it does for another type size or
-// font.
-pub fn Pager.resize<E>(edit self, screen: Screen, measure: fn(Request) -> List<Line> fails E)
-    fails E | BadLines {
+// font. `guess` is as for `open`, and takes the place of the last one even if it's left out.
+pub fn Pager.resize<E>(
+  edit self,
+  screen: Screen,
+  measure: fn(Request) -> List<Line> fails E,
+  guess: Size = 0,
+) fails E | BadLines {
   claim @anchor() == (old self).anchor() and identical(@outline, old @outline)
-  claim if succeeds { @screen == screen } else { identical(self, old self) }
+  claim if succeeds { @screen == screen and @guess == guess } else { identical(self, old self) }
   claim if succeeds {
     every number, _ in @layouts { number == @chapter }
   }
@@ -263,6 +272,7 @@ pub fn Pager.resize<E>(edit self, screen: Screen, measure: fn(Request) -> List<L
   @layouts.clear()
   @layouts[@chapter] = layout
   @screen = screen
+  @guess = guess
   @bookmark = anchor
 }
 
@@ -312,7 +322,10 @@ fn Pager.turn_to<E>(
 spec fn Pager.lines_shown(self) -> [lines.Strip] { @cut().lines }
 
 internal spec fn Pager.has_settings_of(self, other: Pager) -> Bool {
-  identical(@outline, other.outline) and @screen == other.screen and @bookmark == other.bookmark
+  identical(@outline, other.outline)
+    and @screen == other.screen
+    and @guess == other.guess
+    and @bookmark == other.bookmark
 }
 
 // Whether the two show the same page, and have the same anchor.

@@ -109,24 +109,30 @@ pub fn count_pages(edit pager: Pager) -> (Int, Estimate) {
 }
 
 // Any of the size changes may fail.
-pub fn open_then_resize(take book: Book, anchor: Place, first: Screen, screens: [Screen]) -> Pager {
+pub fn open_then_resize(
+  take book: Book,
+  anchor: Place,
+  first: Screen,
+  screens: [Screen],
+  guess: Size,
+) -> Pager {
   claim if succeeds { result.shows(anchor) and result.anchor() == anchor }
   claim before Typesetter.lines(request) { request.chapter == anchor.chapter }
 
-  var pager = Pager.open(book, anchor, first, measure)
+  var pager = Pager.open(book, anchor, first, measure, guess)
   for screen in screens {
     invariant pager.anchor() == anchor
 
-    pager.resize(screen, measure) catch _ {}
+    pager.resize(screen, measure, guess) catch _ {}
   }
 
   pager
 }
 
-pub fn resize(edit pager: Pager, screen: Screen) {
+pub fn resize(edit pager: Pager, screen: Screen, guess: Size) {
   claim before Typesetter.lines(request) { request.chapter == (old pager).anchor().chapter }
 
-  pager.resize(screen, measure)
+  pager.resize(screen, measure, guess)
 }
 
 pub fn jump(edit pager: Pager, anchor: Place) {
@@ -148,7 +154,14 @@ pub fn turn_back(edit pager: Pager) {
 }
 
 // Makes any call that measures.
-pub fn move_or_open(edit pager: Pager, how: Move?, take book: Book, anchor: Place, screen: Screen) {
+pub fn move_or_open(
+  edit pager: Pager,
+  how: Move?,
+  take book: Book,
+  anchor: Place,
+  screen: Screen,
+  guess: Size,
+) {
   // Lines are only used for the block and the screen that they were measured for.
   claim before Gap.add_first(state, lines) {
     last measure(request) returned answer and answer == lines and state.wants_first(request)
@@ -163,7 +176,7 @@ pub fn move_or_open(edit pager: Pager, how: Move?, take book: Book, anchor: Plac
     (fails NoSuchPlace) or measure failed _ or gap.checked_strips failed _
   }
 
-  if how is some(step) { move(edit pager, step) } else { pager = open(book, anchor, screen) }
+  if how is some(step) { move(edit pager, step) } else { pager = open(book, anchor, screen, guess) }
 }
 
 // No call panics or runs forever, as long as the caller's function doesn't.
@@ -175,14 +188,14 @@ pub fn outline(block_lengths: [List<Size>]) -> Book {
   Book.new(block_lengths)
 }
 
-pub fn open(take book: Book, anchor: Place, screen: Screen) -> Pager {
+pub fn open(take book: Book, anchor: Place, screen: Screen, guess: Size) -> Pager {
   claim never panics
   claim terminates
 
-  Pager.open(book, anchor, screen, measure)
+  Pager.open(book, anchor, screen, measure, guess)
 }
 
-pub type Move = next | previous | go_to(Place) | resize(Screen)
+pub type Move = next | previous | go_to(Place) | resize(Screen, Size)
 
 pub fn move(edit pager: Pager, how: Move) {
   claim never panics
@@ -192,7 +205,7 @@ pub fn move(edit pager: Pager, how: Move) {
     :next => _ = pager.next(measure)
     :previous => _ = pager.previous(measure)
     :go_to(anchor) => pager.go_to(anchor, measure)
-    :resize(screen) => pager.resize(screen, measure)
+    :resize(screen, guess) => pager.resize(screen, measure, guess)
   }
 }
 

@@ -45,6 +45,9 @@ fn measure(chapters: [List<Text>], request: Request) -> List<Line> {
   wrap(chapters[request.chapter][request.block], request.screen.width)
 }
 
+// About how many bytes fill a page. Paragraphs end partway along a row, so some of it is empty.
+fn guess_for(screen: Screen) -> Size { screen.width * screen.height * 3 / 4 }
+
 fn draw(caption: Str, pager: Pager, chapters: [List<Text>]) {
   page = pager.page()
   var rows = List<Str>()
@@ -79,11 +82,12 @@ fn main() {
   book = Book.new(chapters.map(blocks => blocks.map(text => Size(text.size))))
   saved = Place { chapter: 499, block: 10 }
 
-  var pager =
-    Pager.open(book, saved, Screen { width: 64, height: 4 }, request => measure(chapters, request))
+  wide = Screen { width: 64, height: 4 }
+  var pager = Pager.open(book, saved, wide, request => measure(chapters, request), guess_for(wide))
   draw("Opened", pager, chapters)
 
-  pager.resize(Screen { width: 32, height: 6 }, request => measure(chapters, request))
+  narrow = Screen { width: 32, height: 6 }
+  pager.resize(narrow, request => measure(chapters, request), guess_for(narrow))
   draw("Resized", pager, chapters)
 
   while not pager.page().starts_chapter {

@@ -36,13 +36,16 @@ fn land_on(edit visited: Set<(Int, Int)>, chapter: Int, block: Int, is_at_end: B
 
 test "unread text is taken to be as dense as all the pages that were visited, each counted once" (
   seed: u64,
+  guess: u16,
   moves: List<Move>,
 ) {
   var rng = random.new(seed)
   var lengths = List.filled_by(3, _ => List.filled_by(12, _ => Size(rng.below(1000))))
   lengths.push([unread_length - 1])
-  var pager = Pager.open(Book.new(lengths), Place { chapter: 0 }, screen, whole_page)
+  var pager = Pager.open(Book.new(lengths), Place { chapter: 0 }, screen, whole_page, guess)
 
+  // A guess weighs as much as ten of them.
+  guessed = if guess == 0 { 0 } else { 10 }
   var visited = Set.of([(0, 0)])
   for move in moves {
     match move {
@@ -61,7 +64,8 @@ test "unread text is taken to be as dense as all the pages that were visited, ea
     }
 
     visited_length = visited.keys().sum(page => lengths[page.0][page.1] + 1)
-    unread_pages = (unread_length * visited.size).ceil_div(visited_length)
+    unread_pages =
+      (unread_length * (visited.size + guessed)).ceil_div(visited_length + guessed * guess)
 
     // The other chapters have at least a page each, and at most one for each position.
     expect 3 <= pager.estimate().page_count - unread_pages <= 3 * 12 * 1000

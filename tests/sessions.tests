@@ -147,7 +147,13 @@ type Action = next | previous | resize(Extent, Extent) | go_to(u16)
 data Step { action: Action, repeats: Extent, blocks_available: Extent? }
 
 // Returns false if there was no page to turn to, and notes each block that was measured.
-fn act(edit pager: Pager, chapters: Chapters, step: Step, edit asked: List<Request>) -> Bool {
+fn act(
+  edit pager: Pager,
+  chapters: Chapters,
+  step: Step,
+  edit asked: List<Request>,
+  guess: Size = 0,
+) -> Bool {
   match step.action {
     :next => return pager.next(request => supply(chapters, request, step, edit asked))
     :previous => return pager.previous(request => supply(chapters, request, step, edit asked))
@@ -155,6 +161,7 @@ fn act(edit pager: Pager, chapters: Chapters, step: Step, edit asked: List<Reque
       pager.resize(
         Screen { width: width + 1, height },
         request => supply(chapters, request, step, edit asked),
+        guess,
       )
     }
     :go_to(pick) => {
@@ -236,6 +243,41 @@ test "every rule holds after each step of a session" (seed: u64, pick: u16, step
 
       check_estimate(pager)
     }
+  }
+}
+
+test "a guess changes no page, nothing that's measured and no exact count" (
+  seed: u64,
+  pick: u16,
+  guess: Size,
+  actions: List<Action>,
+) {
+  chapters = book_for(seed)
+  (anchor, screen) = (place_in(chapters, pick), Screen { width: 5, height: 6 })
+  var asked = List<Request>(), asked_with_guess = List<Request>()
+  step = Step { action: :next, repeats: 0, blocks_available: none }
+  var plain = Pager.open(
+    outline_of(chapters),
+    anchor,
+    screen,
+    request => supply(chapters, request, step, edit asked),
+  )
+  var guessing = Pager.open(
+    outline_of(chapters),
+    anchor,
+    screen,
+    request => supply(chapters, request, step, edit asked_with_guess),
+    guess,
+  )
+  for action in actions {
+    expect guessing.page() == plain.page() and asked_with_guess == asked
+    expect guessing.estimate().is_exact == plain.estimate().is_exact
+    expect guessing.estimate() == plain.estimate() or not plain.estimate().is_exact
+
+    asked.clear()
+    asked_with_guess.clear()
+    _ = act(edit plain, chapters, Step { ..step, action }, edit asked)
+    _ = act(edit guessing, chapters, Step { ..step, action }, edit asked_with_guess, guess)
   }
 }
 
