@@ -39,6 +39,10 @@ fn read_through(title: Str, lengths: [List<Size>], anchor: Place) {
     }
   })
 
+  read_all(edit pager, lengths)
+}
+
+fn read_all(edit pager: Pager, lengths: [List<Size>]) {
   var pages = 0, characters = 0
   timed("back to the start, and on to the end", () => {
     while pager.previous(request => measure(lengths, request)) {}
@@ -65,11 +69,15 @@ fn jump_around(title: Str, lengths: [List<Size>]) {
   )
   timed("20,000 jumps", () => {
     for _ in 0..20_000 {
-      place = Place { chapter: 0, block: rng.below(lengths[0].size) }
+      block = rng.below(lengths[0].size)
+      place = Place { chapter: 0, block, offset: rng.below(lengths[0][block] + 1) }
       pager.go_to(place, request => measure(lengths, request))
       ensure(pager.shows(place), "a jump shows its place")
     }
   })
+
+  _ = timed("estimate", () => pager.estimate())
+  read_all(edit pager, lengths)
 }
 
 fn paragraphs(count: Size) -> List<Size> {
@@ -93,6 +101,8 @@ fn main() {
     chapter: 0,
     offset: 30_000_000,
   })
+
+  jump_around("The same block, at random", [[60_000_000]])
 
   read_through("500,000 invisible blocks", [List.filled(500_000, Size(0))], Place {
     chapter: 0,
