@@ -65,24 +65,25 @@ pub fn Layout.page_for<E>(
   require position < @chapter.end()
   claim identical(@chapter, old @chapter) and @screen == old @screen
 
-  at = @gaps.partition_point(gap => gap.end <= position)
-  if at < @gaps.size and @gaps[at].start <= position {
-    index = @pages.index_for(position)
-    if position == @gaps[at].start {
-      @pages.insert(index, [@gaps[at].cut_first(measure)])
-      drop_if_empty(edit @gaps, at)
-    } else if approach is :turn_back {
-      @pages.insert(index, [@gaps[at].cut_last(measure)])
-      drop_if_empty(edit @gaps, at)
-    } else {
-      // The run is cut from a copy of the gap, in case measuring fails partway.
-      run = Run.around(@gaps[at], position, measure)
-      @pages.insert(index, run.pages)
-      replace_gap(edit @gaps, at, run.before, run.after)
-    }
-  }
+  index = @pages.index_for(position)
+  if index < @pages.count() and @pages.at(index).start <= position { return index }
 
-  @pages.index_for(position)
+  at = @gaps.partition_point(gap => gap.end <= position)
+  if position == @gaps[at].start {
+    @pages.insert(index, [@gaps[at].cut_first(measure)])
+    drop_if_empty(edit @gaps, at)
+    index
+  } else if approach is :turn_back {
+    @pages.insert(index, [@gaps[at].cut_last(measure)])
+    drop_if_empty(edit @gaps, at)
+    index
+  } else {
+    // The run is cut from a copy of the gap, in case measuring fails partway.
+    run = Run.around(@gaps[at], position, measure)
+    @pages.insert(index, run.pages)
+    replace_gap(edit @gaps, at, run.before, run.after)
+    @pages.index_for(position)
+  }
 }
 
 fn drop_if_empty(edit gaps: List<Gap>, at: Size) {

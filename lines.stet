@@ -141,6 +141,7 @@ pub fn Queue.push_far(edit self, lines: [Strip]) {
   claim @length == old @length + lines.sum(line => line.length)
   claim @waiting() == (old self).waiting() + lines
 
+  @lines.reserve(lines.size)
   for line in lines {
     prove @length + line.length <= old @length + length_of(lines)
     @lines.push_back(line)

@@ -43,6 +43,11 @@ pub fn Pages.index_for(self, position: Size) -> Size {
   claim result == @items().size or position < @items()[result].end
 
   var low: Size = 0, high = @count()
+
+  // Most often it's next to the page that was added last.
+  if @front.size >= 2 and @front[@front.size - 2].end <= position { low = @front.size - 1 }
+  if @back.first() is some(next) and position < next.end { high = @front.size }
+
   while low < high {
     invariant low <= high <= @items().size
     invariant low == 0 or @items()[low - 1].end <= position
