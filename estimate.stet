@@ -2,8 +2,8 @@
 // taken to be as dense as all that's been visited at this size, along with any guess.
 
 import ./book { Book, Chapter }
-import ./gap { Gap, Screen }
-import ./layout { Layout }
+import ./gap { Screen }
+import ./layout { Layout, pages_fit_their_room }
 import ./lines { Height }
 
 pub data Estimate {
@@ -27,12 +27,12 @@ fn Density.of(layouts: Map<Size, Layout>, screen: Screen, guess: Size) -> Densit
   var length = 0, room: i128 = 0
   for _, layout in layouts {
     invariant length + _rest.entry_list().sum(entry => entry.value.pages.length) == total
-    invariant length >= layouts.size - _rest.size()
 
     // The layouts that are left can't bring the total down, so adding the next can't overflow.
     invariant 0 <= length <= total
     invariant if have_this_screen { 0 <= room <= length * screen.page_room() }
 
+    proof pages_fit_their_room(layout)
     length += layout.pages.length
     room += layout.pages.room
   }
@@ -61,9 +61,22 @@ fn Density.pages_for(self, length: Size) -> Int {
   max(Int(divide_up(needed, i128(@length))), 1)
 }
 
-// The pages for the gaps that come before a position.
-fn Density.pages_in(self, gaps: [Gap], end: Size) -> Int {
-  gaps.sum(gap => if gap.end <= end { @pages_for(gap.length()) } else { 0 })
+// The pages for a chapter's gaps that are before a position, and for those after it.
+fn Density.pages_in_gaps(self, layout: Layout, position: Size) -> (Int, Int) {
+  claim never panics
+  claim 0 <= result.0 and 0 <= result.1 and if layout.gaps.is_empty() { result == (0, 0) }
+  claim layout.gaps.size <= result.0 + result.1 <= layout.chapter.end() - layout.pages.length
+
+  var before = 0, after = 0
+  for index, gap in layout.gaps {
+    invariant 0 <= before and 0 <= after
+    invariant index <= before + after <= layout.gaps[..index].sum(each => each.end - each.start)
+
+    pages = @pages_for(gap.length())
+    if gap.start < position { before += pages } else { after += pages }
+  }
+
+  (before, after)
 }
 
 fn divide_up(amount: i128, divisor: i128) -> i128 {
@@ -89,7 +102,7 @@ pub fn of(
   claim if is_valid { 1 <= result.page_number <= result.page_count }
 
   prove if is_valid {
-    layouts.entry_list().sum(entry => entry.value.pages.length) <= 1 << 56
+    1 <= layouts.entry_list().sum(entry => entry.value.pages.length) <= 1 << 56
   } by {
     pages_are_no_longer(layouts.entry_list(), outline.chapters.map(chapter => Int(chapter.end())))
   }
@@ -110,12 +123,10 @@ pub fn of(
     }
 
     if layouts.get(number) is some(layout) {
-      if number == on_screen {
-        top = layout.pages.at(current).start
-        page_number = page_count + density.pages_in(layout.gaps, top) + current + 1
-      }
-
-      page_count += layout.pages.count() + density.pages_in(layout.gaps, chapter.end())
+      top = if number == on_screen { layout.pages.at(current).start } else { 0 }
+      (before, after) = density.pages_in_gaps(layout, top)
+      if number == on_screen { page_number = page_count + before + current + 1 }
+      page_count += before + layout.pages.count() + after
       if not layout.gaps.is_empty() { is_exact = false }
     } else if chapter.end() > 0 {
       page_count += density.pages_for(chapter.end())

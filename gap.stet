@@ -103,6 +103,11 @@ pub spec fn Gap.ends_well(self) -> Bool {
     or ((@tail.length > 0 or @first_block == @end_block) and ends_visibly(@measured))
 }
 
+// The same, of two gaps that meet.
+spec fn end_well(before: Gap, after: Gap) -> Bool {
+  if after.start == after.end { before.ends_well() } else { after.ends_well() }
+}
+
 // Whether it has the same text as it had `earlier`, though it may have measured more of it.
 pub spec fn Gap.has_text_of(self, earlier: Gap) -> Bool {
   @has_job_of(earlier)
@@ -211,6 +216,7 @@ pub fn Gap.split_for<E>(
   var before = after.split_off_before(position)
   while after.start + after.head.length <= position {
     invariant (old self).splits_into(before, after) and after.start <= position
+    invariant if (old self).ends_well() { after.ends_well() }
     decreases after.end - after.start - after.head.length
 
     after.pass_head_to(edit before, after.head.length)
@@ -247,6 +253,7 @@ fn Gap.split_off_before(edit self, position: Size) -> Gap {
   claim never panics
   claim (old self).splits_into(result, self) and @start <= position
   claim result.measured + @measured == old @measured
+  claim if (old self).ends_well() { @ends_well() }
 
   var before = Gap {
     chapter: @chapter,
@@ -272,11 +279,14 @@ fn Gap.split_off_before(edit self, position: Size) -> Gap {
 
 // These two move the point where two gaps meet over whole lines, by at most `length`.
 fn Gap.pass_head_to(edit self, edit before: Gap, length: Size) {
-  require before.end == @start
+  proved require before.has_job_of(self) and before.end == @start
   claim never panics
   claim @has_job_of(old self) and before.has_job_of(old before)
   claim before.start == old before.start and before.end == @start and @end == old @end
   claim before.measured + @measured == old before.measured + old @measured
+  claim @start - old @start <= length and @start + @head.length == old @start + old @head.length
+  claim if length >= old @head.length { @head.length == 0 }
+  claim if end_well(old before, old self) { end_well(before, self) }
 
   passed = @head.pass_to(edit before.tail, length)
   @start += passed
@@ -286,11 +296,15 @@ fn Gap.pass_head_to(edit self, edit before: Gap, length: Size) {
 }
 
 fn Gap.pass_tail_to(edit self, edit after: Gap, length: Size) {
-  require @end == after.start
+  proved require after.has_job_of(self) and @end == after.start
   claim never panics
   claim @has_job_of(old self) and after.has_job_of(old after)
   claim @start == old @start and @end == after.start and after.end == old after.end
   claim @measured + after.measured == old @measured + old after.measured
+  claim @end - @tail.length == old @end - old @tail.length
+  claim if length >= old @tail.length { @tail.length == 0 }
+  claim if end_well(old self, old after) { end_well(self, after) }
+  claim if length < old @tail.length and (old @tail).is_visible_at(length) { @ends_well() }
 
   passed = @tail.pass_to(edit after.head, length)
   @end -= passed
@@ -320,6 +334,12 @@ pub fn Gap.cut_first<E>(edit self, measure: fn(Request) -> List<Line> fails E) -
 
 fn Gap.take_first(edit self, pages_left: Size?) -> Cut {
   require @head.length > 0
+  proved require if pages_left is none {
+    not fit_in(@head.waiting(), @screen.height)
+  } else {
+    @head.length == @length()
+  }
+
   claim never panics
   claim @is_rest_after(result, old self) and result.lines + @measured == old @measured
   claim if pages_left is none or @ends_chapter() {
@@ -365,12 +385,15 @@ pub fn Gap.cut_last<E>(edit self, measure: fn(Request) -> List<Line> fails E) ->
 
 fn Gap.take_last(edit self, pages_left: Size?) -> Cut {
   require @tail.length > 0
-  claim never panics
-  claim @is_rest_before(result, old self) and @measured + result.lines == old @measured
-  claim if pages_left is none and not fit_in((old @tail).waiting(), @screen.height) {
-    @is_full(result, @tail)
+  proved require if pages_left is none {
+    not fit_in(@tail.waiting(), @screen.height)
+  } else {
+    @tail.length == @length()
   }
 
+  claim never panics
+  claim @is_rest_before(result, old self) and @measured + result.lines == old @measured
+  claim if pages_left is none { @is_full(result, @tail) }
   claim if (old self).tail_is_short() { @tail_is_short() }
 
   limit = match pages_left {

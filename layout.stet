@@ -1,11 +1,13 @@
 // All the pages that have been made in one chapter, and the gaps between them. New pages are only
 // ever cut from a gap, so none changes or overlaps another.
 
+part proofs/filling
+
 import ./book { Chapter }
 import ./gap { Cut, Gap, Request, Screen }
 import ./lines { Line }
-import ./pages { Pages }
-import ./run { Run }
+import ./pages { Pages, length_of, room_of }
+import ./run { Run, tile }
 
 pub type Layout {
   pub readonly chapter: Frozen<Chapter>,
@@ -14,38 +16,91 @@ pub type Layout {
   pub readonly gaps: List<Gap>,  // In reading order. None is empty.
 }
   claim are_parts_of(@pages.items(), @gaps, @chapter, @screen)
+  claim all_belong_in(@pages.items(), @chapter.end(), @screen)
+  claim @pages.length + @gaps.sum(gap => gap.end - gap.start) == @chapter.end() > 0
 
 // Whether the pages and the gaps are each in order, and have each position just once between them.
 spec fn are_parts_of(pages: [Cut], gaps: [Gap], chapter: Frozen<Chapter>, screen: Screen) -> Bool {
   opaque
-  (every page in pages {
-    page.end <= chapter.end() and page.is_for(screen) and page.ends_well(chapter.end())
-  })
+  all_belong_in(pages, chapter.end(), screen)
     and (every gap in gaps {
       gap.start < gap.end
         and identical(gap.chapter, chapter)
         and gap.screen == screen
         and gap.ends_well()
     })
-    and (every later in 0..pages.size {
-      every earlier in 0..later { pages[earlier].end <= pages[later].start }
-    })
-    and (every later in 0..gaps.size {
-      every earlier in 0..later { gaps[earlier].end <= gaps[later].start }
-    })
+    and pages_are_in_order(pages)
+    and gaps_are_in_order(gaps)
     and every position in 0..chapter.end() {
-      pages.count(page => page.start <= position < page.end)
-          + gaps.count(gap => gap.start <= position < gap.end)
-        == 1
+      pages_with(pages, position) + gaps_with(gaps, position) == 1
     }
 }
 
+spec fn all_belong_in(pages: [Cut], chapter_end: Int, screen: Screen) -> Bool {
+  every page in pages {
+    page.end <= chapter_end and page.is_for(screen) and page.ends_well(chapter_end)
+  }
+}
+
+spec fn pages_are_in_order(pages: [Cut]) -> Bool {
+  every later in 0..pages.size {
+    every earlier in 0..later { pages[earlier].end <= pages[later].start }
+  }
+}
+
+spec fn gaps_are_in_order(gaps: [Gap]) -> Bool {
+  every later in 0..gaps.size {
+    every earlier in 0..later { gaps[earlier].end <= gaps[later].start }
+  }
+}
+
+spec fn pages_with(pages: [Cut], position: Int) -> Int {
+  pages.count(page => page.start <= position < page.end)
+}
+
+spec fn gaps_with(gaps: [Gap], position: Int) -> Int {
+  gaps.count(gap => gap.start <= position < gap.end)
+}
+
 pub spec fn Layout.has(self, page: Cut) -> Bool { @pages.items().has(page) }
+
+pub spec fn Layout.has_every_page_of(self, earlier: Layout) -> Bool {
+  opaque
+  every page in earlier.pages.items() { @has(page) }
+}
+
+pub spec fn Layout.has_all_text(self) -> Bool {
+  opaque
+
+  claim result == @gaps.is_empty() by { gaps_have_no_pages(self) }
+
+  every position in 0..@chapter.end() { pages_with(@pages.items(), position) > 0 }
+}
+
+// Whether all the text before this position is on pages.
+pub spec fn Layout.is_made_before(self, position: Int) -> Bool {
+  opaque
+  every gap in @gaps { gap.start >= position }
+}
+
+// Whether the page at this index has the position, and meets any page that was next to that
+// `earlier`. A step forward counts one page, and leaves no new gap behind it.
+pub spec fn Layout.finds(self, position: Int, index: Size, earlier: Layout) -> Bool {
+  @pages.items().get(index) is some(found)
+    and found.start <= position < found.end
+    and (if position == 0 { index == 0 and @is_made_before(found.end) })
+    and (if earlier.is_made_before(position) { @is_made_before(found.end) })
+    and every at, page in earlier.pages.items() {
+      (if page.end == position { found.start == position and index == at + 1 })
+        and if page.start == position + 1 { found.end == position + 1 }
+    }
+}
 
 // A chapter that has no pages yet.
 pub fn Layout.new(take chapter: Frozen<Chapter>, screen: Screen) -> Layout {
   require chapter.end() > 0
   claim identical(result.chapter, old chapter) and result.screen == screen
+  claim result.pages.items().is_empty()
 
   Layout { gaps: [Gap.whole(chapter, screen)], chapter, screen }
 }
@@ -63,34 +118,69 @@ pub fn Layout.page_for<E>(
   measure: fn(Request) -> List<Line> fails E,
 ) -> Size {
   require position < @chapter.end()
+  proved require if approach is :turn_back {
+    any page in @pages.items() { page.start == position + 1 }
+  }
+
   claim identical(@chapter, old @chapter) and @screen == old @screen
+  claim if succeeds { @finds(position, result, old self) } else { identical(@pages, old @pages) }
+
+  // No page is forgotten, and one that has the position is found again as it was.
+  claim @has_every_page_of(old self)
+  claim every index, page in (old @pages).items() {
+    if page.start <= position < page.end {
+      succeeds and result == index and identical(self, old self)
+    }
+  }
 
   index = @pages.index_for(position)
+  proof only_page_with(self, position, index)
   if index < @pages.count() and @pages.at(index).start <= position { return index }
 
+  proof gaps_can_be_searched(self)
   at = @gaps.partition_point(gap => gap.end <= position)
+  proof only_gap_with(self, position, index, at)
+  spec earlier = self
   if position == @gaps[at].start {
-    @pages.insert(index, [@gaps[at].cut_first(measure)])
+    page = @gaps[at].cut_first(measure)
+    proof turn_fills_gap(earlier, index, at, page, @gaps[at])
+    @pages.insert(index, [page])
     drop_if_empty(edit @gaps, at)
+    proof new_pages_are_found(earlier, self, position, index, [page], index)
     index
   } else if approach is :turn_back {
-    @pages.insert(index, [@gaps[at].cut_last(measure)])
+    page = @gaps[at].cut_last(measure)
+    proof turn_fills_gap(earlier, index, at, page, @gaps[at])
+    @pages.insert(index, [page])
     drop_if_empty(edit @gaps, at)
+    proof new_pages_are_found(earlier, self, position, index, [page], index)
     index
   } else {
     // The run is cut from a copy of the gap, in case measuring fails partway.
     run = Run.around(@gaps[at], position, measure)
+    proof run_fills_gap(earlier, index, at, run)
+    spec pages = run.pages
     @pages.insert(index, run.pages)
     replace_gap(edit @gaps, at, run.before, run.after)
-    @pages.index_for(position)
+    found = @pages.index_for(position)
+    proof new_pages_are_found(earlier, self, position, index, pages, found)
+    found
   }
 }
 
 fn drop_if_empty(edit gaps: List<Gap>, at: Size) {
+  require at < gaps.size
+  claim never panics
+  claim identical(gaps, spliced(old gaps, at, unless_empty((old gaps)[at])))
+
   if gaps[at].length() == 0 { gaps.remove(at) }
 }
 
 fn replace_gap(edit gaps: List<Gap>, at: Size, take before: Gap, take after: Gap) {
+  require at < gaps.size
+  claim never panics
+  claim identical(gaps, spliced(old gaps, at, unless_empty(old before) + unless_empty(old after)))
+
   if before.length() == 0 {
     gaps[at] = after
     drop_if_empty(edit gaps, at)
@@ -98,4 +188,15 @@ fn replace_gap(edit gaps: List<Gap>, at: Size, take before: Gap, take after: Gap
     gaps[at] = before
     if after.length() > 0 { gaps.insert(at + 1, after) }
   }
+}
+
+spec fn unless_empty(gap: Gap) -> [Gap] {
+  if gap.start == gap.end { [] } else { [gap] }
+}
+
+// The gaps, with `parts` in place of the one at this index.
+spec fn spliced(gaps: [Gap], at: Size, parts: [Gap]) -> [Gap] {
+  require at < gaps.size
+
+  gaps[..at] + parts + gaps[at + 1..]
 }

@@ -122,15 +122,34 @@ pub spec fn Queue.extends(self, earlier: Queue) -> Bool {
   @length > earlier.length and earlier.waiting().is_prefix_of(@waiting())
 }
 
+// Whether the line that's this far from the near end, if there is one, has any height.
+pub spec fn Queue.is_visible_at(self, distance: Int) -> Bool {
+  every index, line in @waiting() {
+    if 0 <= distance - length_of(@waiting()[..index]) < line.length { line.height > 0 }
+  }
+}
+
+proof fn only_one_line_is_at(lines: [Strip], at: Size) {
+  require at < lines.size
+  claim every index, line in lines {
+    if 0 <= length_of(lines[..at]) - length_of(lines[..index]) < line.length { index == at }
+  }
+}
+
 // The length of the nearest lines that have no height.
 pub fn Queue.invisible_length(self) -> Size {
   claim never panics
+  claim @is_visible_at(result) and (result < @length or height_of(@waiting()) == 0)
 
   var length: Size = 0
   for index, line in @lines {
-    invariant length == length_of(@waiting()[..index])
+    invariant length == length_of(@waiting()[..index]) and height_of(@waiting()[..index]) == 0
 
-    if line.height > 0 { break }
+    if line.height > 0 {
+      prove @is_visible_at(length) by { only_one_line_is_at(@waiting(), index) }
+      return length
+    }
+
     length += line.length
   }
 
@@ -177,13 +196,16 @@ pub fn Queue.pass_to(edit self, edit other: Queue, length: Size) -> Size {
   claim never panics
   claim @length == old @length - result and other.length == old other.length + result
   claim result <= length and if length >= old @length { @length == 0 }
+  claim if result < old @length and (old self).is_visible_at(length) { @waiting()[0].height > 0 }
   claim other.followed_by(self) == (old other).followed_by(old self)
   claim @followed_by(other) == (old self).followed_by(old other)
 
   var passed: Size = 0
   while @lines.first() is some(line) and passed + line.length <= length {
     invariant @length == old @length - passed and other.length == old other.length + passed
-    invariant @length == length_of(@waiting())
+    invariant @length == length_of(@waiting()) and passed <= length
+    invariant (old self).waiting() == @taken_from(old self) + @waiting()
+    invariant passed == length_of(@taken_from(old self))
 
     other.lines.push_front(line)
     other.length += line.length

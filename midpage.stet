@@ -6,12 +6,12 @@
 
 pub module
 
-part proofs/counting
+part proofs/counting, proofs/keeping
 
 import ./book
 import ./gap
 import ./estimate
-import ./layout { Approach, Layout }
+import ./layout { Approach, Layout, only_page_with, pages_at_the_ends }
 import ./lines
 
 pub type Book = book.Book
@@ -161,6 +161,7 @@ pub fn Pager.estimate(self) -> Estimate {
   // It's exact just when all the text is on pages, and then counts those. Until then, it also
   // counts at least a page for each stretch of text that has none.
   claim result.is_exact == estimate.is_made_before(@outline, @layouts, chapter_count)
+  claim result.is_exact == @remembers_all_text() by { no_gaps_means_all_text(self) }
   claim if result.is_exact {
     result.page_count == estimate.made_before(@layouts, chapter_count)
       and result.page_number == @pages_so_far()
@@ -286,6 +287,7 @@ fn Pager.turn_to<E>(
   measure: fn(Request) -> List<Line> fails E,
 ) {
   require chapter < @outline.chapters.size and position < @outline.chapters[chapter].end()
+  proved require if approach is :turn_back { chapter == @chapter and position == @cut().start - 1 }
   claim @has_settings_of(old self)
   claim if fails { @has_page_of(old self) }
   claim if succeeds {
@@ -307,7 +309,8 @@ fn Pager.turn_to<E>(
     }
   }
 
-  claim if succeeds and (chapter != old @chapter or position == (old self).cut().end) {
+  claim if succeeds
+      and position == (if chapter == old @chapter { (old self).cut().end } else { 0 }) {
     @is_one_step_from(old self)
   }
 
@@ -320,6 +323,10 @@ fn Pager.turn_to<E>(
 // The claims above are written in terms of these definitions, which are never compiled.
 
 spec fn Pager.lines_shown(self) -> [lines.Strip] { @cut().lines }
+
+internal spec fn Pager.has_book_of(self, other: Pager) -> Bool {
+  identical(@outline, other.outline)
+}
 
 internal spec fn Pager.has_settings_of(self, other: Pager) -> Bool {
   identical(@outline, other.outline)
@@ -343,7 +350,15 @@ internal spec fn Pager.pages_so_far(self) -> Int {
 internal spec fn Pager.is_one_step_from(self, earlier: Pager) -> Bool {
   (every other: Size {
     other == @chapter or identical(@layouts.get(other), earlier.layouts.get(other))
-  }) and if @chapter == earlier.chapter { @current == earlier.current + 1 }
+  })
+    and if @chapter != earlier.chapter {
+      @current == 0 and @layouts[@chapter].is_made_before(@cut().end)
+    } else {
+      @current == earlier.current + 1
+        and if earlier.layouts[@chapter].is_made_before(earlier.cut().end) {
+          @layouts[@chapter].is_made_before(@cut().end)
+        }
+    }
 }
 
 internal spec data PageId { chapter: Size, cut: gap.Cut }
@@ -359,8 +374,16 @@ internal spec fn Pager.remembers(self, page: PageId) -> Bool {
   @layouts.get(page.chapter) is some(layout) and layout.has(page.cut)
 }
 
+// Whether each position of each chapter is on a remembered page.
+spec fn Pager.remembers_all_text(self) -> Bool {
+  opaque
+  every number, chapter in @outline.chapters {
+    chapter.end() == 0 or (@layouts.get(number) is some(layout) and layout.has_all_text())
+  }
+}
+
 // Whether no page was forgotten.
-spec fn Pager.keeps_pages_of(self, earlier: Pager) -> Bool {
+internal spec fn Pager.keeps_pages_of(self, earlier: Pager) -> Bool {
   every page: PageId {
     if earlier.remembers(page) { @remembers(page) }
   }

@@ -13,6 +13,7 @@ pub type Pages {
   pub readonly room: i128 = 0,
 }
   claim @length == length_of(@front) + length_of(@back.items())
+  claim @front.size + @back.size <= @length and 0 <= @room <= @length * 0xffff_ffff
   claim @room == room_of(@front) + room_of(@back.items())
 
 pub spec fn length_of(pages: [Cut]) -> Int { pages.sum(page => page.end - page.start) }
@@ -62,6 +63,8 @@ pub fn Pages.index_for(self, position: Size) -> Size {
 
 pub fn Pages.insert(edit self, index: Size, pages: [Cut]) {
   require index <= @count()
+  proved require @length + length_of(pages) <= 1 << 56
+  claim never panics
   claim identical(@items(), (old self).items()[..index] + pages + (old self).items()[index..])
   claim @length == old @length + length_of(pages) and @room == old @room + room_of(pages)
 

@@ -84,6 +84,25 @@ pub fn wander(edit pager: Pager, turns: [Turn]) -> Int {
   at
 }
 
+// Makes any turns and jumps, any of which may fail.
+pub fn roam(edit pager: Pager, moves: [Move], place: Place) {
+  require moves.all(how => how is not :resize(_, _))
+  claim pager.keeps_pages_of(old pager) and pager.remembers(pager.page_id())
+
+  // A place that was on screen before is still on the same page.
+  claim if (old pager).shows(place) and pager.shows(place) {
+    pager.page_id() == (old pager).page_id()
+  } by {
+    midpage.place_has_one_page(old pager, pager, place)
+  }
+
+  for how in moves {
+    invariant pager.keeps_pages_of(old pager) and pager.has_book_of(old pager)
+
+    move(edit pager, how) catch _ {}
+  }
+}
+
 // Turns back to the book's first page and on to its last, and counts the pages on the way.
 pub fn count_pages(edit pager: Pager) -> (Int, Estimate) {
   claim if succeeds {

@@ -5,13 +5,14 @@ part of midpage
 // Whether all the text before the page on screen is on pages.
 internal spec fn Pager.has_all_pages_so_far(self) -> Bool {
   estimate.is_made_before(@outline, @layouts, @chapter)
-    and every gap in @layouts[@chapter].gaps { gap.start >= @cut().end }
+    and @layouts[@chapter].is_made_before(@cut().end)
 }
 
 internal proof fn first_page_is_one(pager: Pager) {
   require pager.is_on_first_page()
   claim pager.has_all_pages_so_far() and pager.pages_so_far() == 1
 
+  pages_at_the_ends(pager.layouts[pager.chapter], pager.current)
   empty_chapters_add_nothing(pager, 0, pager.chapter)
 }
 
@@ -20,6 +21,7 @@ internal proof fn last_page_ends_the_count(pager: Pager) {
   claim estimate.is_made_before(pager.outline, pager.layouts, pager.outline.chapters.size)
   claim estimate.made_before(pager.layouts, pager.outline.chapters.size) == pager.pages_so_far()
 
+  pages_at_the_ends(pager.layouts[pager.chapter], pager.current)
   empty_chapters_add_nothing(pager, pager.chapter + 1, pager.outline.chapters.size)
 }
 
@@ -32,7 +34,7 @@ internal proof fn turn_counts_one(earlier: Pager, later: Pager) {
   same_layouts_count_the_same(earlier, later, later.chapter)
   if later.chapter != earlier.chapter {
     empty_chapters_add_nothing(earlier, earlier.chapter + 1, later.chapter)
-    prove later.current == 0
+    pages_at_the_ends(earlier.layouts[earlier.chapter], earlier.current)
     prove earlier.current == earlier.layouts[earlier.chapter].pages.items().size - 1
     prove estimate.gaps_in(earlier.layouts, earlier.outline.chapters[earlier.chapter].value) == 0
     prove estimate.is_made_before(earlier.outline, earlier.layouts, later.chapter)
@@ -63,5 +65,16 @@ proof fn empty_chapters_add_nothing(pager: Pager, start: Size, end: Size) {
   if end > start {
     prove not pager.layouts.has(end - 1)
     empty_chapters_add_nothing(pager, start, end - 1)
+  }
+}
+
+proof fn no_gaps_means_all_text(pager: Pager) {
+  claim pager.remembers_all_text()
+    == estimate.is_made_before(pager.outline, pager.layouts, pager.outline.chapters.size)
+
+  prove every number, chapter in pager.outline.chapters {
+    (estimate.gaps_in(pager.layouts, chapter.value) == 0)
+      == (chapter.end() == 0
+        or (pager.layouts.get(number) is some(layout) and layout.has_all_text()))
   }
 }
