@@ -217,7 +217,7 @@ pub fn Gap.split_for<E>(
   while after.start + after.head.length <= position {
     invariant (old self).splits_into(before, after) and after.start <= position
     invariant if (old self).ends_well() { after.ends_well() }
-    decreases after.end - after.start - after.head.length
+    decreases (after.end_block - after.first_block, after.tail.length)
 
     after.pass_head_to(edit before, after.head.length)
     after.extend_head(measure)
@@ -427,7 +427,7 @@ fn Gap.look_ahead<E>(edit self, most: Size, measure: fn(Request) -> List<Line> f
   var tally = Tally.new(@screen.height)
   loop {
     invariant tally.is_of(@head) and tally.limit == @screen.height
-    decreases @length() - @head.length
+    decreases (@end_block - @first_block, @tail.length)
 
     tally.count(@head, most)
     if tally.pages > most { return none }
@@ -446,7 +446,7 @@ fn Gap.look_back<E>(edit self, most: Size, measure: fn(Request) -> List<Line> fa
   var tally = Tally.new(@screen.height)
   loop {
     invariant tally.is_of(@tail) and tally.limit == @screen.height
-    decreases @length() - @tail.length
+    decreases (@end_block - @first_block, @head.length)
 
     tally.count(@tail, most)
     if tally.pages > most { return none }
@@ -474,7 +474,8 @@ inline fn Gap.extend_tail<E>(edit self, measure: fn(Request) -> List<Line> fails
 
 // The functions that take `measure` leave all changes to ones that don't, such as these four. Those
 // are proved once, and not again for each caller's function and each law about what's measured.
-fn Gap.add_first(edit self, lines: [Line]) {
+// They're inline so that a package's user is shown that the loops above end, without any proof.
+inline fn Gap.add_first(edit self, lines: [Line]) {
   require @first_block < @end_block
   claim never panics
   claim if succeeds { @head.extends(old @head) }
@@ -487,7 +488,7 @@ fn Gap.add_first(edit self, lines: [Line]) {
   @first_block += 1
 }
 
-fn Gap.add_last(edit self, lines: [Line]) {
+inline fn Gap.add_last(edit self, lines: [Line]) {
   require @first_block < @end_block
   claim never panics
   claim if succeeds { @tail.extends(old @tail) }
@@ -500,7 +501,7 @@ fn Gap.add_last(edit self, lines: [Line]) {
   @end_block -= 1
 }
 
-fn Gap.pull_to_head(edit self) {
+inline fn Gap.pull_to_head(edit self) {
   require @first_block == @end_block and @tail.length > 0
   claim never panics
   claim @head.extends(old @head) and @has_text_of(old self)
@@ -508,7 +509,7 @@ fn Gap.pull_to_head(edit self) {
   @head.pull_from(edit @tail)
 }
 
-fn Gap.pull_to_tail(edit self) {
+inline fn Gap.pull_to_tail(edit self) {
   require @first_block == @end_block and @head.length > 0
   claim never panics
   claim @tail.extends(old @tail) and @has_text_of(old self)

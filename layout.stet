@@ -140,32 +140,36 @@ pub fn Layout.page_for<E>(
   proof gaps_can_be_searched(self)
   at = @gaps.partition_point(gap => gap.end <= position)
   proof only_gap_with(self, position, index, at)
-  spec earlier = self
-  if position == @gaps[at].start {
-    page = @gaps[at].cut_first(measure)
-    proof turn_fills_gap(earlier, index, at, page, @gaps[at])
-    @pages.insert(index, [page])
-    drop_if_empty(edit @gaps, at)
-    proof new_pages_are_found(earlier, self, position, index, [page], index)
-    index
-  } else if approach is :turn_back {
-    page = @gaps[at].cut_last(measure)
-    proof turn_fills_gap(earlier, index, at, page, @gaps[at])
-    @pages.insert(index, [page])
-    drop_if_empty(edit @gaps, at)
-    proof new_pages_are_found(earlier, self, position, index, [page], index)
-    index
-  } else {
+  is_at_start = position == @gaps[at].start
+  if not is_at_start and approach is :jump {
     // The run is cut from a copy of the gap, in case measuring fails partway.
-    run = Run.around(@gaps[at], position, measure)
-    proof run_fills_gap(earlier, index, at, run)
-    spec pages = run.pages
-    @pages.insert(index, run.pages)
-    replace_gap(edit @gaps, at, run.before, run.after)
-    found = @pages.index_for(position)
-    proof new_pages_are_found(earlier, self, position, index, pages, found)
-    found
+    return @add_run(Run.around(@gaps[at], position, measure), position, index, at)
   }
+
+  spec earlier = self
+  page = if is_at_start { @gaps[at].cut_first(measure) } else { @gaps[at].cut_last(measure) }
+  proof turn_fills_gap(earlier, index, at, page, @gaps[at])
+  @pages.insert(index, [page])
+  drop_if_empty(edit @gaps, at)
+  proof new_pages_are_found(earlier, self, position, index, [page], index)
+  index
+}
+
+// Puts a run in place of the gap at `at`, with its pages at `index`. Returns the index of the one
+// that has the position.
+fn Layout.add_run(edit self, take run: Run, position: Size, index: Size, at: Size) -> Size {
+  proved require @has_gap_at(index, at) and run.fills(@gaps[at])
+  proved require run.before.end <= position < run.after.start
+  claim never panics
+  claim identical(@chapter, old @chapter) and @screen == old @screen
+  claim @has_every_page_of(old self) and @finds(position, result, old self)
+
+  proof run_fills_gap(self, index, at, run)
+  @pages.insert(index, run.pages)
+  replace_gap(edit @gaps, at, run.before, run.after)
+  found = @pages.index_for(position)
+  proof new_pages_are_found(old self, self, position, index, (old run).pages, found)
+  found
 }
 
 fn drop_if_empty(edit gaps: List<Gap>, at: Size) {

@@ -174,8 +174,9 @@ pub fn Queue.shrink_to_fit(edit self) {
   @lines.shrink_to_fit()
 }
 
-// Takes the farthest line of a queue whose far end meets this one's.
-pub fn Queue.pull_from(edit self, edit other: Queue) {
+// Takes the farthest line of a queue whose far end meets this one's. It's inline for the same
+// reason as its callers.
+pub inline fn Queue.pull_from(edit self, edit other: Queue) {
   require other.length > 0 and @length + other.length <= 1 << 56
   claim never panics
   claim @extends(old self) and @length + other.length == old @length + old other.length
@@ -183,7 +184,8 @@ pub fn Queue.pull_from(edit self, edit other: Queue) {
     and @waiting() == (old self).waiting() + [line]
     and other.waiting() + [line] == (old other).waiting()
 
-  line = other.lines.pop_back() else panic("a queue with a length has a line")
+  line = other.lines[other.lines.size - 1]
+  other.lines.pop_back()
   other.length -= line.length
   @lines.push_back(line)
   @length += line.length
