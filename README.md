@@ -84,17 +84,21 @@ aren't counted as pages, and it changes no page and nothing that's measured. It 
 ## How pages are made
 
 - Each chapter starts on a new page.
-- The anchor's line goes at the top of its page. But within two pages of a chapter's start, the
-  pages are laid out from that start, and the anchor is wherever it falls.
-- A jump to a remembered page shows it as it was. Entering a chapter away from its remembered pages
-  replaces them, so its text may then be split at other places.
-- Paging backward seldom lands exactly on a chapter's start, so its first three pages share the
-  leftover space. With lines of one height, each is about two thirds full or more.
+- Until the size changes, a page that's been made is never replaced. A jump or a turn to it shows it
+  as it was, and measures nothing.
+- The anchor's line goes at the top of its page. But within two pages of a chapter's start, or of
+  remembered pages, new ones go on from that edge, and the anchor is wherever it falls. If two edges
+  are that near, the earlier wins. The same goes for turning back into a chapter.
+- New pages seldom land exactly on a chapter's start or on remembered pages, so up to three share the
+  leftover space. With lines of one height, each is about two thirds full or more. To do that, going
+  forward measures about three screens ahead while the chapter has remembered pages later on.
+- A line with no height, or an empty block with no lines, is on the page of the next visible line in
+  its chapter, so a link to it shows that text. With none after it, it's on the chapter's last page.
 - Opening or resizing measures about three screens of text, in whole blocks. On a book of two million
   paragraphs, `Book.new` took 20 ms, and opening took under 0.1 ms with a trivial `measure`.
 - The estimate counts the pages that are remembered, and takes the rest of the text to be as dense as
-  all that's been visited at this size. It's rough at first, most of all on a title page or a picture,
-  and exact once all the text is on remembered pages.
+  all that's been visited at this size, along with any guess. It's rough at first, and exact once
+  all the text has been seen, in any order.
 
 ## What's proved
 
@@ -104,6 +108,8 @@ These hold for every book and screen, whatever lines `measure` returns and whene
   some guards and two loops, since it doesn't run these proofs. They're at the end of proved.stet.
 - Any turns that cancel out, such as five forward and five back, end on the same page. A turn back to
   a page that was passed on the way can't fail, and measures nothing.
+- No turn or jump forgets a page, even if it fails. So until the size changes, a place is always on
+  the same page.
 - A turn shows the page that begins exactly where the old one ends, or ends where it begins. It
   passes over only chapters that have no blocks, and returns false only at that end of the book.
 - A page's spans have exactly that page's characters, in order and once each. A block has a span just
@@ -112,6 +118,8 @@ These hold for every book and screen, whatever lines `measure` returns and whene
 - Every page is made of whole measured lines, and its height is theirs. They fit the screen, unless
   just one of them has any height. Lines are only used for the block and the screen that `measure`
   was asked about.
+- Every page but a chapter's last ends with a visible line. So an invisible place is on the same page
+  as the next visible line of its chapter.
 - After opening a book and any number of size changes, the original anchor is on screen. A size
   change keeps no pages of other chapters. An anchor is refused just when it isn't in the book.
 - `anchor()` is the last place that was opened at, jumped to or kept by a size change, if that's on
@@ -119,26 +127,30 @@ These hold for every book and screen, whatever lines `measure` returns and whene
 - A jump shows its anchor. If a remembered page has it, that page is shown, and the jump can't fail.
 - Opening, resizing and jumping measure only the anchor's chapter. A turn measures only the chapter
   of the page that it's turning to.
-- The step that cuts a page takes in another block only while the lines in hand fill at most one
-  screen going forward, or three going back. It leaves room for another line only on a chapter's
-  last page, or within three screens of its start. That a call cuts no more pages than it needs, and
-  uses each block that it measures, is only tested.
+- The step that cuts a page takes in another block only while the lines in hand fill at most three
+  screens, or one going forward with no pages later in the chapter. It leaves room for another visible
+  line only on a chapter's last page, or within three screens of the chapter's start or of the pages
+  that it's heading for. That a call cuts no more pages than it needs, and uses each block that it
+  measures, is only tested.
 - A call fails only if its anchor isn't in the book, or `measure` fails or gives bad lines. It then
   leaves the page and the anchor as they were. `Book.new` refuses only a book that's too long.
-- The count is called exact just when all the text is on remembered pages, and is then the number of
-  those. Turning to the book's first page and then on to its last makes it exact, and equal to the
-  pages that were passed. Until then, it has each remembered page, and at least one for each
-  stretch of text that has none.
+- The count is called exact just when all the text is on remembered pages, in whatever order they
+  were made, and is then the number of those, with any guess or none. Turning to the book's first page
+  and then on to its last makes it exact, and equal to the pages that were passed. Until then, it has
+  each remembered page, and at least one for each stretch of text that has none.
 
 ## What's only tested
 
 - What a `BadLines` says.
 - How close an inexact estimate is, that it improves, and that it learns from each page just once.
-- That a chapter's first three pages share the leftover space evenly.
-- Where the anchor falls on its page, and that no page is blank.
-- That no block is measured twice for the same pages.
+- How much a guess weighs, and that it changes no page and nothing that's measured.
+- That up to three pages share the leftover space evenly.
+- Which edge a jump goes on from, where the anchor falls on its page, and that a chapter's last page
+  isn't blank.
+- That no block is measured twice at one size, unless a call failed.
 
-tests/sessions.tests checks generated reading sessions against a plain layout of the whole book.
-tests/long_chapters.tests reads long chapters on screens 300 to 3,000 pixels tall, and checks what's
-measured at each turn and how full each page is. tests/estimates.tests checks what the estimate learns
-from generated turns and jumps. test/large.stet reads books of 440,000 pages.
+tests/sessions.tests checks generated reading sessions against a plain layout of the whole book, and
+tests/model.tests checks where their pages break against a slow model. tests/long_chapters.tests reads
+long chapters on screens 300 to 3,000 pixels tall, and checks what's measured at each turn and how
+full each page is. tests/estimates.tests checks what the estimate learns from generated turns and
+jumps. test/large.stet reads books of 440,000 pages, also after 20,000 jumps.
