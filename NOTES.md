@@ -28,8 +28,8 @@ None.
 - Lines with no height don't count in rule 5, so they may share a page with one that's too tall.
 - A chapter with no blocks has no pages, and no anchor can be in it. A page is blank only if its whole
   chapter has no height.
-- Turning back into a long chapter that has no pages near its end yet gives a full last page. So does an
-  anchor at the very end of one, or among invisible lines there.
+- Turning back into a long chapter that has no pages near its end yet gives a full last page. So
+  does an anchor at the very end of one, or among invisible lines there.
 - "Within two pages" of an edge means that the lines between that edge and the top of the anchor's
   line fit on two pages. For a turn back into a chapter, it's the lines up to the chapter's end.
 - A jump that fails makes no pages, not even those that it had cut on the way.

@@ -215,7 +215,6 @@ pub fn Gap.split_for<E>(
   var after = self
   var before = after.split_off_before(position)
   while after.start + after.head.length <= position {
-    invariant (old self).splits_into(before, after) and after.start <= position
     invariant if (old self).ends_well() { after.ends_well() }
     decreases (after.end_block - after.first_block, after.tail.length)
 

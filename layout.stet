@@ -106,7 +106,8 @@ pub fn Layout.new(take chapter: Frozen<Chapter>, screen: Screen) -> Layout {
 }
 
 // How the reader comes to a position. A jump may go on from an earlier page, even to just before a
-// later one, but a turn back within the chapter goes on from the page that it leaves.
+// later one, but a turn back within the chapter goes on from the page that it leaves. Any other
+// turn gives the same page as a jump.
 pub type Approach = jump | turn_back
 
 // Returns the index of the page that has this position, and cuts it if it's new. A call that fails

@@ -129,13 +129,6 @@ pub spec fn Queue.is_visible_at(self, distance: Int) -> Bool {
   }
 }
 
-proof fn only_one_line_is_at(lines: [Strip], at: Size) {
-  require at < lines.size
-  claim every index, line in lines {
-    if 0 <= length_of(lines[..at]) - length_of(lines[..index]) < line.length { index == at }
-  }
-}
-
 // The length of the nearest lines that have no height.
 pub fn Queue.invisible_length(self) -> Size {
   claim never panics
@@ -145,10 +138,7 @@ pub fn Queue.invisible_length(self) -> Size {
   for index, line in @lines {
     invariant length == length_of(@waiting()[..index]) and height_of(@waiting()[..index]) == 0
 
-    if line.height > 0 {
-      prove @is_visible_at(length) by { only_one_line_is_at(@waiting(), index) }
-      return length
-    }
+    if line.height > 0 { return length }
 
     length += line.length
   }

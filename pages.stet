@@ -50,6 +50,7 @@ pub fn Pages.index_for(self, position: Size) -> Size {
   if @back.first() is some(next) and position < next.end { high = @front.size }
 
   while low < high {
+    // What's claimed of the result holds of `low` on one side, and of `high` on the other.
     invariant low <= high <= @items().size
     invariant low == 0 or @items()[low - 1].end <= position
     invariant high == @items().size or position < @items()[high].end

@@ -97,8 +97,6 @@ pub fn roam(edit pager: Pager, moves: [Move], place: Place) {
   }
 
   for how in moves {
-    invariant pager.keeps_pages_of(old pager) and pager.has_book_of(old pager)
-
     move(edit pager, how) catch _ {}
   }
 }

@@ -45,6 +45,7 @@ pub fn Run.around<E>(
   var (before, after) = gap.split_for(position, measure)
   var pages = List<Cut>()
   while position < before.end {
+    // The pages stay unbroken, and meet both gaps.
     invariant Run { before, pages, after }.fills(old gap)
     decreases before.end
 
@@ -52,6 +53,7 @@ pub fn Run.around<E>(
   }
 
   while position >= after.start {
+    // The same holds going forward.
     invariant Run { before, pages, after }.fills(old gap)
     decreases after.length()
 

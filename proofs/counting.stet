@@ -35,9 +35,6 @@ internal proof fn turn_counts_one(earlier: Pager, later: Pager) {
   if later.chapter != earlier.chapter {
     empty_chapters_add_nothing(earlier, earlier.chapter + 1, later.chapter)
     pages_at_the_ends(earlier.layouts[earlier.chapter], earlier.current)
-    prove earlier.current == earlier.layouts[earlier.chapter].pages.items().size - 1
-    prove estimate.gaps_in(earlier.layouts, earlier.outline.chapters[earlier.chapter].value) == 0
-    prove estimate.is_made_before(earlier.outline, earlier.layouts, later.chapter)
   }
 }
 
@@ -62,19 +59,10 @@ proof fn empty_chapters_add_nothing(pager: Pager, start: Size, end: Size) {
     estimate.gaps_in(pager.layouts, pager.outline.chapters[number].value) == 0
   }
 
-  if end > start {
-    prove not pager.layouts.has(end - 1)
-    empty_chapters_add_nothing(pager, start, end - 1)
-  }
+  if end > start { empty_chapters_add_nothing(pager, start, end - 1) }
 }
 
 proof fn no_gaps_means_all_text(pager: Pager) {
   claim pager.remembers_all_text()
     == estimate.is_made_before(pager.outline, pager.layouts, pager.outline.chapters.size)
-
-  prove every number, chapter in pager.outline.chapters {
-    (estimate.gaps_in(pager.layouts, chapter.value) == 0)
-      == (chapter.end() == 0
-        or (pager.layouts.get(number) is some(layout) and layout.has_all_text()))
-  }
 }

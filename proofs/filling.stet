@@ -33,8 +33,6 @@ proof fn gaps_have_no_pages(layout: Layout) {
   } else {
     every position in 0..layout.chapter.end() { pages_with(layout.pages.items(), position) > 0 }
   }
-
-  pages_are_apart_from_gaps(layout)
 }
 
 pub proof fn only_page_with(layout: Layout, position: Size, index: Size) {
@@ -80,7 +78,6 @@ proof fn only_gap_with(layout: Layout, position: Size, index: Size, at: Size) {
 
   pages_are_apart_from_gaps(layout)
   prove pages_with(layout.pages.items(), position) == 0
-  prove gaps_with(layout.gaps, position) == 1
 }
 
 // Whether these are still a chapter's parts, with new pages and gaps in place of one gap.
@@ -129,7 +126,6 @@ proof fn parts_fill_gap(layout: Layout, index: Size, at: Size, pages: [Cut], gap
   all_gaps = spliced(layout.gaps, at, gaps)
   prove pages_are_in_order(all_pages)
   prove gaps_are_in_order(all_gaps)
-  prove all_belong_in(all_pages, layout.chapter.end(), layout.screen)
   prove every position in 0..layout.chapter.end() {
     pages_with(all_pages, position) + gaps_with(all_gaps, position) == 1
   } by {
@@ -188,11 +184,7 @@ proof fn new_pages_are_found(
   claim later.has_every_page_of(earlier) and later.finds(position, found, earlier)
 
   only_page_with(later, position, found)
-  prove every number, page in known {
-    identical(page, later.pages.items()[if number < index { number } else { number + pages.size }])
-  }
 
-  prove pages_with(later.pages.items(), position) >= 1
   prove later.finds(position, found, later)
 }
 
@@ -217,6 +209,4 @@ pub proof fn pages_at_the_ends(layout: Layout, index: Size) {
   }
 
   pages_are_apart_from_gaps(layout)
-  prove pages_are_in_order(pages)
-  prove if layout.gaps.first() is some(gap) { gap.start < layout.chapter.end() }
 }

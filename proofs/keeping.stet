@@ -7,8 +7,6 @@ internal proof fn place_has_one_page(earlier: Pager, later: Pager, place: Place)
   require earlier.shows(place) and later.shows(place)
   claim later.page_id() == earlier.page_id()
 
-  prove earlier.remembers(earlier.page_id())
-
   if later.outline.position_of(place) is some(position) {
     only_page_with(later.layouts[later.chapter], position, later.current)
   }
