@@ -19,6 +19,11 @@ None.
    made shows it as it was, and measures nothing.
 10. A line with no height, or an empty block with no lines, is on the same page as the next visible
     line of its chapter. With none after it, it's on the chapter's last page.
+11. Whatever I do, the page numbers keep their order. Each remembered page has one number, and each
+    stretch of a chapter that has no pages has one or more. They run from 1 through the book, with
+    none skipped or shared. Every place on screen has the footer's number.
+12. A turn forward raises the footer's number by exactly one.
+13. A number that's called certain is the true one. Once I've seen all the text, so is the total.
 
 ## Other rules
 - After a turn, a size change keeps the top of the page, unless that page shows the anchor.
@@ -34,6 +39,9 @@ None.
   line fit on two pages. For a turn back into a chapter, it's the lines up to the chapter's end.
 - A jump that fails makes no pages, not even those that it had cut on the way.
 - The pages that a jump passes on its way from a nearby edge are remembered, and count as visited.
+- Those pages take the numbers next to that of the page on screen.
+- A stretch may have more numbers than places. The place for one of them may then have a higher
+  number, and be past the stretch.
 - `resize` always makes new pages, even for the same screen, since the font may have changed.
 - A screen with no height shows one line on each page.
 - Heights go up to 2^32 - 1. A book's lengths, with one more for each block, may add up to 2^56.
