@@ -2,7 +2,7 @@
 //
 // Inside the package, a place in a chapter is one number, its *position*. A block has a position
 // for each of its offsets and one more for its end, so that even an empty block is on exactly one
-// page.
+// page. A *point* is the same, but counted from the start of the book.
 
 // A place in the text. Chapters, and each chapter's blocks, are numbered from 0. The offset is in
 // the same units as the block's length, and may equal it.
@@ -109,7 +109,11 @@ fn Chapter.span(self, block: Size, start: Size, end: Size) -> Span {
 }
 
 // Copying a book, or one of its chapters, doesn't copy the lists of blocks.
-pub type Book { internal readonly chapters: List<Frozen<Chapter>> }
+pub type Book {
+  internal readonly chapters: List<Frozen<Chapter>>,
+  // The first point of each chapter, and then the book's end.
+  internal readonly starts: List<Size>,
+} where starts.size == chapters.size + 1
   claim every number, chapter in @chapters { chapter.number == number }
   claim @chapters.sum(chapter => chapter.end()) <= 1 << 56
 
@@ -122,14 +126,25 @@ pub fn Book.new(block_lengths: [List<Size>]) -> Book fails BookTooLong {
       and every number, lengths in block_lengths { result.chapters[number].has_lengths(lengths) }
   }
 
-  var chapters = List<Frozen<Chapter>>(), total: Size = 0
+  var chapters = List<Frozen<Chapter>>(), starts: List<Size> = [0]
   for number, lengths in block_lengths {
     chapter = Chapter.new(number, lengths)
-    total = Size.of(total + chapter.end()) else fail BookTooLong {}
+    starts.push(Size.of(starts[number] + chapter.end()) else fail BookTooLong {})
     chapters.push(Frozen.of(chapter))
   }
 
-  Book { chapters }
+  Book { chapters, starts }
+}
+
+// The point just after the book's last one.
+internal fn Book.end(self) -> Size { @starts[@chapters.size] }
+
+// The chapter that has a point, and the point's position there.
+internal fn Book.locate(self, point: Size) -> (Size, Size) {
+  require point < @end()
+
+  chapter = @starts.partition_point(start => start <= point) - 1
+  (chapter, point - @starts[chapter])
 }
 
 // Returns none if the book has no such place.

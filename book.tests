@@ -21,6 +21,12 @@ test "a position's place leads back to it" (lengths: List<u8>) {
   }
 }
 
+test "points run through the whole book, and pass over chapters that have no blocks" {
+  book = Book.new([[], [1, 0], [], [], [1], []])
+  expect List.filled_by(book.end(), point => book.locate(point))
+    == [(1, 0), (1, 1), (1, 2), (4, 0), (4, 1)]
+}
+
 test "spans cover parts of the outer blocks, and all of those between" {
   chapter = Chapter.new(0, [3, 0, 2])
   expect chapter.spans(0, 4) == [Span { block: 0, start: 0, end: 3 }]
