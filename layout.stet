@@ -105,38 +105,66 @@ pub fn Layout.new(take chapter: Frozen<Chapter>, screen: Screen) -> Layout {
   Layout { gaps: [Gap.whole(chapter, screen)], chapter, screen }
 }
 
+// A page or a gap. `index` counts both kinds, from the start of the chapter.
+pub data Part { start: Size, end: Size, index: Size } where start < end
+
+pub fn Layout.part_count(self) -> Size { @pages.count() + @gaps.size }
+
+pub fn Layout.part_at(self, position: Size) -> Part {
+  require position < @chapter.end()
+
+  index = @pages.index_for(position)
+  at = @gaps.partition_point(gap => gap.end <= position)
+  if index < @pages.count() and @pages.at(index).start <= position {
+    Part { start: @pages.at(index).start, end: @pages.at(index).end, index: index + at }
+  } else {
+    Part { start: @gaps[at].start, end: @gaps[at].end, index: index + at }
+  }
+}
+
 // How the reader comes to a position. A jump may go on from an earlier page, even to just before a
 // later one, but a turn back within the chapter goes on from the page that it leaves. Any other
 // turn gives the same page as a jump.
 pub type Approach = jump | turn_back
 
-// Returns the index of the page that has this position, and cuts it if it's new. A call that fails
-// makes no pages.
+// A page's index among its chapter's, and the pages that had to be made to reach it.
+pub data Found { index: Size, added: Added? = none }
+
+// New pages, which have the positions from `start` up to but not including `end`. Counting both
+// pages and gaps, the chapter has gained `parts`, and `parts_before` are before the page that was
+// wanted.
+pub data Added { start: Size, end: Size, parts: Size, parts_before: Size }
+
+// Finds the page that has this position, and cuts it if it's new. A call that fails makes no pages.
 pub fn Layout.page_for<E>(
   edit self,
   position: Size,
   approach: Approach,
   measure: fn(Request) -> List<Line> fails E,
-) -> Size {
+) -> Found {
   require position < @chapter.end()
   proved require if approach is :turn_back {
     any page in @pages.items() { page.start == position + 1 }
   }
 
   claim identical(@chapter, old @chapter) and @screen == old @screen
-  claim if succeeds { @finds(position, result, old self) } else { identical(@pages, old @pages) }
+  claim if succeeds {
+    @finds(position, result.index, old self)
+  } else {
+    identical(@pages, old @pages)
+  }
 
   // No page is forgotten, and one that has the position is found again as it was.
   claim @has_every_page_of(old self)
   claim every index, page in (old @pages).items() {
     if page.start <= position < page.end {
-      succeeds and result == index and identical(self, old self)
+      succeeds and result.index == index and identical(self, old self)
     }
   }
 
   index = @pages.index_for(position)
   proof only_page_with(self, position, index)
-  if index < @pages.count() and @pages.at(index).start <= position { return index }
+  if index < @pages.count() and @pages.at(index).start <= position { return Found { index } }
 
   proof gaps_can_be_searched(self)
   at = @gaps.partition_point(gap => gap.end <= position)
@@ -150,27 +178,33 @@ pub fn Layout.page_for<E>(
   spec earlier = self
   page = if is_at_start { @gaps[at].cut_first(measure) } else { @gaps[at].cut_last(measure) }
   proof turn_fills_gap(earlier, index, at, page, @gaps[at])
+  parts = min(@gaps[at].length(), 1)
   @pages.insert(index, [page])
   drop_if_empty(edit @gaps, at)
   proof new_pages_are_found(earlier, self, position, index, [page], index)
-  index
+  parts_before = if is_at_start { 0 } else { parts }
+  Found { index, added: Added { start: page.start, end: page.end, parts, parts_before } }
 }
 
-// Puts a run in place of the gap at `at`, with its pages at `index`. Returns the index of the one
-// that has the position.
-fn Layout.add_run(edit self, take run: Run, position: Size, index: Size, at: Size) -> Size {
+// Puts a run in place of the gap at `at`, with its pages at `index`. Finds the one that has the
+// position.
+fn Layout.add_run(edit self, take run: Run, position: Size, index: Size, at: Size) -> Found {
   proved require @has_gap_at(index, at) and run.fills(@gaps[at])
   proved require run.before.end <= position < run.after.start
   claim never panics
   claim identical(@chapter, old @chapter) and @screen == old @screen
-  claim @has_every_page_of(old self) and @finds(position, result, old self)
+  claim @has_every_page_of(old self) and @finds(position, result.index, old self)
 
   proof run_fills_gap(self, index, at, run)
+  (start, end) = (run.before.end, run.after.start)
+  gaps_before = min(run.before.length(), 1)
+  parts = gaps_before + run.pages.size + min(run.after.length(), 1) - 1
   @pages.insert(index, run.pages)
   replace_gap(edit @gaps, at, run.before, run.after)
   found = @pages.index_for(position)
   proof new_pages_are_found(old self, self, position, index, (old run).pages, found)
-  found
+  parts_before = gaps_before + found - index
+  Found { index: found, added: Added { start, end, parts, parts_before } }
 }
 
 fn drop_if_empty(edit gaps: List<Gap>, at: Size) {

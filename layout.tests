@@ -15,10 +15,12 @@ fn unused(_request: Request) -> List<Line> { panic("nothing should be measured")
 
 test "pages are remembered, and aren't measured again" {
   var layout = layout_around(555)
-  expect layout.page_for(549, :turn_back, one_line) == 0
-  expect layout.page_for(650, :jump, one_line) == 2
-  expect layout.page_for(450, :jump, unused) == 0 and extent(layout.pages.at(0)) == (450, 550, 10)
-  expect layout.page_for(749, :jump, unused) == 2 and extent(layout.pages.at(2)) == (650, 750, 10)
+  expect layout.page_for(549, :turn_back, one_line).index == 0
+  expect layout.page_for(650, :jump, one_line).index == 2
+  expect layout.page_for(450, :jump, unused).index == 0
+    and extent(layout.pages.at(0)) == (450, 550, 10)
+  expect layout.page_for(749, :jump, unused).index == 2
+    and extent(layout.pages.at(2)) == (650, 750, 10)
 }
 
 test "a far jump splits a gap, and a gap that's filled is dropped" {
@@ -40,4 +42,34 @@ test "a jump that fails on its second page doesn't keep its first" {
   }) fails FontMissing {}
 
   expect layout.pages.count() == 2 and gaps_of(layout) == [(100, 800), (900, 1000)]
+}
+
+test "pages and gaps are counted together, in reading order" {
+  layout = layout_around(555)
+  expect layout.part_count() == 3
+  expect layout.part_at(each(0, 549)) == Part { start: 0, end: 550, index: 0 }
+  expect layout.part_at(each(550, 649)) == Part { start: 550, end: 650, index: 1 }
+  expect layout.part_at(each(650, 999)) == Part { start: 650, end: 1000, index: 2 }
+}
+
+type Position = Int where 0 <= it < 1000
+
+test "a search says which text it put on pages, and how many parts that added" (
+  positions: List<Position>,
+) {
+  var layout = layout_around(555)
+  for position in positions {
+    earlier = layout
+    is_before_page = position < 999 and layout.gaps.any(gap => gap.end == position + 1)
+    found = layout.page_for(position, if is_before_page { :turn_back } else { :jump }, one_line)
+    added = found.added else {
+      expect gaps_of(layout) == gaps_of(earlier)
+      continue
+    }
+
+    expect added.start <= position < added.end
+    expect added.end - added.start == layout.pages.length - earlier.pages.length
+    expect added.parts == layout.part_count() - earlier.part_count()
+    expect added.parts_before == layout.part_at(position).index - earlier.part_at(position).index
+  }
 }

@@ -76,7 +76,7 @@ pub fn Pager.open<E>(
 
   position = outline.position_of(anchor) else fail NoSuchPlace { place: anchor }
   var layout = Layout.new(outline.chapters[anchor.chapter], screen), layouts = Map<Size, Layout>()
-  current = layout.page_for(position, :jump, measure)
+  current = layout.page_for(position, :jump, measure).index
   layouts[anchor.chapter] = layout
   Pager { outline, screen, guess, layouts, chapter: anchor.chapter, current, bookmark: anchor }
 }
@@ -269,7 +269,7 @@ pub fn Pager.resize<E>(
   anchor = @anchor()
   position = @outline.position_of(anchor) else panic("the anchor is in the book")
   var layout = Layout.new(@outline.chapters[@chapter], screen)
-  @current = layout.page_for(position, :jump, measure)
+  @current = layout.page_for(position, :jump, measure).index
   @layouts.clear()
   @layouts[@chapter] = layout
   @screen = screen
@@ -316,7 +316,7 @@ fn Pager.turn_to<E>(
 
   edit layout =
     @layouts.get_or_insert_by(chapter, () => Layout.new(@outline.chapters[chapter], @screen))
-  @current = layout.page_for(position, approach, measure)
+  @current = layout.page_for(position, approach, measure).index
   @chapter = chapter
 }
 
