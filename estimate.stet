@@ -16,10 +16,10 @@ pub data Estimate {
 const guessed_pages = 10
 
 // The text that's been visited or guessed has `length` positions, and takes `room` of height.
-type Density { length: Int, room: i128, page_room: Height }
+pub type Density { length: Int, room: i128, page_room: Height }
   where length >= 1 and page_room >= 1 and 0 <= room <= i128(length) * i128(page_room)
 
-fn Density.of(layouts: Map<Size, Layout>, screen: Screen, guess: Size) -> Density {
+pub fn Density.of(layouts: Map<Size, Layout>, screen: Screen, guess: Size) -> Density {
   spec total = layouts.entry_list().sum(entry => entry.value.pages.length)
   spec have_this_screen = every _, layout in layouts { layout.screen == screen }
   claim result.length == total + 10 * guess
@@ -46,7 +46,7 @@ fn Density.of(layouts: Map<Size, Layout>, screen: Screen, guess: Size) -> Densit
 }
 
 // It rounds up, since this text won't share a page with any other.
-fn Density.pages_for(self, length: Size) -> Int {
+pub fn Density.pages_for(self, length: Size) -> Int {
   claim never panics
   claim min(length, 1) <= result <= length
   claim length * @room <= result * @length * @page_room

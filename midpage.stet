@@ -10,9 +10,11 @@ part proofs/counting, proofs/keeping
 
 import ./book
 import ./gap
-import ./estimate
+import ./estimate { Density }
+import ./holes { Aim, Holes }
 import ./layout { Approach, Layout, only_page_with, pages_at_the_ends }
 import ./lines
+import ./numbering { Numbering }
 
 pub type Book = book.Book
 pub type BookTooLong = book.BookTooLong
@@ -25,6 +27,7 @@ pub type Estimate = estimate.Estimate
 pub type Flaw = lines.Flaw
 pub type Height = lines.Height
 pub type Line = lines.Line
+pub type Footer = numbering.Footer
 
 // What to draw. A page has text from only one chapter, and a span for each block that it touches.
 pub data Page {
@@ -49,6 +52,7 @@ pub type Pager {
   pub readonly screen: Screen,
   guess: Size,  // At how much text fills a page at this size, or 0 if there's none.
   layouts: Map<Size, Layout>,  // The pages of each chapter that's been visited at this size.
+  holes: Holes,  // Between those pages, which is what keeps their numbers steady.
   chapter: Size,  // The one on screen.
   current: Size,  // The index of the page on screen, among that chapter's.
   bookmark: Place,  // The last anchor that a page was built around. Turning a page leaves it alone.
@@ -78,7 +82,18 @@ pub fn Pager.open<E>(
   var layout = Layout.new(outline.chapters[anchor.chapter], screen), layouts = Map<Size, Layout>()
   current = layout.page_for(position, :jump, measure).index
   layouts[anchor.chapter] = layout
-  Pager { outline, screen, guess, layouts, chapter: anchor.chapter, current, bookmark: anchor }
+  density = Density.of(layouts, screen, guess)
+  holes = numbering.first_holes(outline, layouts[anchor.chapter], density)
+  Pager {
+    outline,
+    screen,
+    guess,
+    layouts,
+    holes,
+    chapter: anchor.chapter,
+    current,
+    bookmark: anchor,
+  }
 }
 
 // The page that's on screen.
@@ -173,6 +188,25 @@ pub fn Pager.estimate(self) -> Estimate {
   estimate.of(@outline, @layouts, @chapter, @current, @screen, @guess)
 }
 
+// The number of the page on screen, and the book's last one. Unlike the estimate's, this number
+// rises by one with each turn forward. It measures nothing, and takes about as long as the
+// estimate.
+pub fn Pager.footer(self) -> Footer {
+  numbers = @numbers()
+  top = @cut().start
+  Footer {
+    page_number: numbers.number_at(@chapter, top),
+    page_count: numbers.total(),
+    is_certain: @holes.index_for(@outline.starts[@chapter] + top) == 0,
+  }
+}
+
+// A place's number, as for a table of contents. Every place on screen has the footer's.
+pub fn Pager.number_of(self, place: Place) -> Int fails NoSuchPlace {
+  position = @outline.position_of(place) else fail NoSuchPlace { place }
+  @numbers().number_at(place.chapter, position)
+}
+
 // Turns to the next page. On the book's last page, it returns false and stays there.
 pub fn Pager.next<E>(edit self, measure: fn(Request) -> List<Line> fails E) -> ignorable Bool
     fails E | BadLines {
@@ -193,10 +227,10 @@ pub fn Pager.next<E>(edit self, measure: fn(Request) -> List<Line> fails E) -> i
 
   end = @cut().end
   if end < @outline.chapters[@chapter].end() {
-    @turn_to(@chapter, end, :jump, measure)
+    @turn_to(@chapter, end, :jump, :forward, measure)
   } else {
     chapter = @outline.chapter_after(@chapter) else return false
-    @turn_to(chapter, 0, :jump, measure)
+    @turn_to(chapter, 0, :jump, :forward, measure)
   }
 
   true
@@ -218,10 +252,10 @@ pub fn Pager.previous<E>(edit self, measure: fn(Request) -> List<Line> fails E) 
 
   start = @cut().start
   if start > 0 {
-    @turn_to(@chapter, start - 1, :turn_back, measure)
+    @turn_to(@chapter, start - 1, :turn_back, :back, measure)
   } else {
     chapter = @outline.chapter_before(@chapter) else return false
-    @turn_to(chapter, @outline.chapters[chapter].end() - 1, :jump, measure)
+    @turn_to(chapter, @outline.chapters[chapter].end() - 1, :jump, :back, measure)
   }
 
   true
@@ -246,7 +280,8 @@ pub fn Pager.go_to<E>(edit self, anchor: Place, measure: fn(Request) -> List<Lin
   }
 
   position = @outline.position_of(anchor) else fail NoSuchPlace { place: anchor }
-  @turn_to(anchor.chapter, position, :jump, measure)
+  aim = numbering.aim_at(@outline, @layouts, @holes, anchor.chapter, position, @screen, @guess)
+  @turn_to(anchor.chapter, position, :jump, aim, measure)
   @bookmark = anchor
 }
 
@@ -272,6 +307,7 @@ pub fn Pager.resize<E>(
   @current = layout.page_for(position, :jump, measure).index
   @layouts.clear()
   @layouts[@chapter] = layout
+  @holes = numbering.first_holes(@outline, @layouts[@chapter], Density.of(@layouts, screen, guess))
   @screen = screen
   @guess = guess
   @bookmark = anchor
@@ -279,11 +315,16 @@ pub fn Pager.resize<E>(
 
 fn Pager.cut(self) -> gap.Cut { @layouts[@chapter].pages.at(@current) }
 
+fn Pager.numbers(self) -> Numbering {
+  Numbering.of(@outline, @layouts, @holes, Density.of(@layouts, @screen, @guess))
+}
+
 fn Pager.turn_to<E>(
   edit self,
   chapter: Size,
   position: Size,
   approach: Approach,
+  aim: Aim,
   measure: fn(Request) -> List<Line> fails E,
 ) {
   require chapter < @outline.chapters.size and position < @outline.chapters[chapter].end()
@@ -316,7 +357,12 @@ fn Pager.turn_to<E>(
 
   edit layout =
     @layouts.get_or_insert_by(chapter, () => Layout.new(@outline.chapters[chapter], @screen))
-  @current = layout.page_for(position, approach, measure).index
+  found = layout.page_for(position, approach, measure)
+  if found.added is some(added) {
+    numbering.number_pages(edit @holes, @outline.starts[chapter], added, aim)
+  }
+
+  @current = found.index
   @chapter = chapter
 }
 

@@ -1,0 +1,141 @@
+// Checks the steady page numbers, on books whose blocks are one line each. A guess of 110 would be
+// right, so 55 makes the numbers too high, and 330 too low.
+
+import midpage { Book, Footer, Line, NoSuchPlace, Pager, Place, Request, Screen }
+
+const screen = Screen { width: 10, height: 10 }
+const five_chapters: List<Size> = [100, 100, 100, 100, 100]
+
+data Unavailable {}
+
+fn one_line(_request: Request) -> List<Line> { [Line { start: 0, height: 1 }] }
+
+fn refuse(_request: Request) -> List<Line> { fail Unavailable {} }
+
+fn at(chapter: Size, block: Size = 0) -> Place { Place { chapter, block } }
+
+fn open_at(block_counts: [Size], anchor: Place, guess: Size = 0) -> Pager {
+  book = Book.new(block_counts.map(count => List.filled(count, Size(10))))
+  Pager.open(book, anchor, screen, one_line, guess)
+}
+
+fn about(page_number: Int, page_count: Int) -> Footer {
+  Footer { page_number, page_count, is_certain: false }
+}
+
+fn certain(page_number: Int, page_count: Int) -> Footer {
+  Footer { page_number, page_count, is_certain: true }
+}
+
+// The first and last blocks on screen.
+fn shown(pager: Pager) -> (Int, Int) {
+  spans = pager.page().spans
+  (spans[0].block, spans[spans.size - 1].block)
+}
+
+fn jump(edit pager: Pager, anchor: Place) -> Footer {
+  pager.go_to(anchor, one_line)
+  pager.footer()
+}
+
+// These two return the footer of each page that they turn to.
+fn forward(edit pager: Pager, turns: Size) -> List<Footer> {
+  List.filled_by(turns, _ => {
+    expect pager.next(one_line)
+    pager.footer()
+  })
+}
+
+fn back(edit pager: Pager, turns: Size) -> List<Footer> {
+  List.filled_by(turns, _ => {
+    expect pager.previous(one_line)
+    pager.footer()
+  })
+}
+
+fn numbers(footers: [Footer]) -> List<(Int, Bool)> {
+  footers.map(footer => (footer.page_number, footer.is_certain))
+}
+
+test "turns change the number by one while the total improves, and a size change starts afresh" {
+  var pager = open_at(five_chapters, at(2, 50), guess: 55)
+  expect pager.footer() == about(49, 95)
+  for (footer, estimated) in [(about(50, 92), 47), (about(51, 89), 46), (about(52, 86), 44)] {
+    expect forward(edit pager, 1) == [footer] and pager.estimate().page_number == estimated
+  }
+
+  expect back(edit pager, 4) == [about(51, 86), about(50, 86), about(49, 86), about(48, 84)]
+  pager.resize(screen, one_line)
+  expect pager.footer() == about(25, 50)
+}
+
+fn contents(pager: Pager) -> List<Int> {
+  List.filled_by(5, chapter => pager.number_of(at(chapter)))
+}
+
+test "a jump lands on the number that was listed, and a jump back finds the old one" {
+  var pager = open_at(five_chapters, at(2, 50), guess: 55)
+  expect contents(pager) == [1, 20, 39, 58, 77]
+  expect jump(edit pager, at(4)) == about(77, 93)
+  expect jump(edit pager, at(2, 55)) == about(49, 93) and shown(pager) == (50, 59)
+  expect jump(edit pager, at(1)) == about(20, 92)
+  expect contents(pager) == [1, 20, 38, 58, 77]
+}
+
+test "a place in a stretch is numbered by its length, and one that isn't in the book is refused" {
+  pager = open_at(five_chapters, at(0))
+  expect pager.footer() == certain(1, 50)
+  expect pager.number_of(Place { chapter: 2, block: 59, offset: 10 }) == 26
+  expect pager.number_of(at(2, 60)) == 27
+  expect pager.number_of(at(0, 100)) fails NoSuchPlace { place: at(0, 100) }
+}
+
+test "numbers that were too high drop when the book's start is reached" {
+  var pager = open_at([100], at(0, 50), guess: 55)
+  expect pager.footer() == about(11, 19)
+  expect numbers(back(edit pager, 5))
+    == [(10, false), (9, false), (8, false), (7, false), (1, true)]
+  expect pager.footer() == certain(1, 12)
+  expect not pager.previous(one_line) and pager.footer() == certain(1, 12)
+  expect numbers(forward(edit pager, 9)) == List.filled_by(9, turn => (turn + 2, true))
+  expect pager.footer() == certain(10, 10)
+  expect not pager.next(one_line) and pager.footer() == certain(10, 10)
+}
+
+test "numbers that were too low stop at the least that the order allows" {
+  var pager = open_at([100], at(0, 60), guess: 330)
+  expect pager.footer() == about(4, 6)
+  expect back(edit pager, 6).map(footer => footer.page_number) == [3, 2, 2, 2, 2, 1]
+  expect pager.footer() == certain(1, 9) and pager.number_of(at(0, 60)) == 7
+}
+
+test "a later page keeps its number until turns reach it or run out of numbers" {
+  (guess, opened, expected) = each<(Size, Footer, List<Int>)>(
+    (55, about(12, 18), [12, 12, 12, 12, 12, 7]),
+    (330, about(4, 6), [4, 4, 5, 6, 7, 7]),
+  )
+
+  var pager = open_at([100], at(0, 60), guess)
+  expect pager.footer() == opened
+  pager.go_to(at(0), one_line)
+  for turns, number in expected {
+    if turns > 0 { expect pager.next(one_line) }
+    expect pager.footer().page_number == turns + 1 and pager.number_of(at(0, 60)) == number
+  }
+}
+
+test "a jump that fails changes no number, and one that joins later pages leaves theirs" {
+  var pager = open_at([100], at(0, 60), guess: 55)
+  expect pager.number_of(at(0, 45)) == 9
+  expect pager.go_to(at(0, 45), refuse) fails Unavailable {}
+  expect pager.footer() == about(12, 18) and pager.number_of(at(0, 45)) == 9
+  expect jump(edit pager, at(0, 45)) == about(10, 17) and shown(pager) == (40, 49)
+  expect pager.number_of(at(0, 60)) == 12
+}
+
+test "a tiny chapter has a number, and one with no blocks has none" {
+  var pager = open_at([1, 0, 1, 100], at(3))
+  expect pager.footer() == about(3, 12)
+  expect numbers(back(edit pager, 2)) == [(2, false), (1, true)]
+  expect numbers(forward(edit pager, 2)) == [(2, true), (3, true)]
+}
