@@ -46,6 +46,14 @@ NoSuchPlace is Shown {
   }
 }
 
+pub data NoSuchPage { page_number: Int, page_count: Int }
+
+NoSuchPage is Shown {
+  fn text(self) -> Text {
+    "the book has no page {@page_number}, only 1 to {@page_count}"
+  }
+}
+
 // A book that's open at a page.
 pub type Pager {
   outline: Book,
@@ -205,6 +213,16 @@ pub fn Pager.footer(self) -> Footer {
 pub fn Pager.number_of(self, place: Place) -> Int fails NoSuchPlace {
   position = @outline.position_of(place) else fail NoSuchPlace { place }
   @numbers().number_at(place.chapter, position)
+}
+
+// The first place whose number is at least this one, to preview or to jump to.
+pub fn Pager.place_for(self, page_number: Int) -> Place fails NoSuchPage {
+  numbers = @numbers()
+  page_count = numbers.total()
+  if not (1 <= page_number <= page_count) { fail NoSuchPage { page_number, page_count } }
+
+  (chapter, position) = @outline.locate(numbers.first_point_with(page_number))
+  @outline.place_at(chapter, position)
 }
 
 // Turns to the next page. On the book's last page, it returns false and stays there.

@@ -91,6 +91,21 @@ pub fn Numbering.number_at(self, chapter: Size, position: Size) -> Int {
   @parts[chapter] + part.index + before + 1 + numbers_into(part, position, through - before)
 }
 
+// The first point whose number is at least this one.
+pub fn Numbering.first_point_with(self, number: Int) -> Size {
+  require 1 <= number <= @total()
+
+  // The book's last point has its last number.
+  var low: Size = 0, high: Size = @outline.end() - 1
+  while low < high {
+    middle = low + (high - low) / 2
+    (chapter, position) = @outline.locate(middle)
+    if @number_at(chapter, position) < number { low = middle + 1 } else { high = middle }
+  }
+
+  low
+}
+
 fn Numbering.spare_before(self, point: Size) -> Int {
   at = @holes.partition_point(hole => hole.end <= point)
   if @holes.get(at) is some(hole) and hole.start <= point {

@@ -1,7 +1,7 @@
 // Checks the steady page numbers, on books whose blocks are one line each. A guess of 110 would be
 // right, so 55 makes the numbers too high, and 330 too low.
 
-import midpage { Book, Footer, Line, NoSuchPlace, Pager, Place, Request, Screen }
+import midpage { Book, Footer, Line, NoSuchPage, NoSuchPlace, Pager, Place, Request, Screen }
 
 const screen = Screen { width: 10, height: 10 }
 const five_chapters: List<Size> = [100, 100, 100, 100, 100]
@@ -90,6 +90,28 @@ test "a place in a stretch is numbered by its length, and one that isn't in the 
   expect pager.number_of(at(0, 100)) fails NoSuchPlace { place: at(0, 100) }
 }
 
+test "a number leads to its first place, and one that isn't in the book is refused" {
+  var pager = open_at(five_chapters, at(0))
+  expect pager.place_for(27) == at(2, 60)
+  expect jump(edit pager, at(2, 60)) == about(27, 50)
+  expect pager.place_for(50) == at(4, 90)
+
+  page_number = each(0, 51, Int.min_value(), Int.max_value())
+  expect pager.place_for(page_number) fails NoSuchPage { page_number, page_count: 50 }
+  expect "{NoSuchPage { page_number: 51, page_count: 50 }}"
+    == "the book has no page 51, only 1 to 50"
+}
+
+test "a number that no place has leads to the next place, even in another chapter" {
+  // The turn back leaves all the spare numbers to two chapters that have one place each.
+  book = Book.new([[0], [], [0], [1000], [10]])
+  var pager = Pager.open(book, at(4), screen, one_line, guess: 10)
+  expect pager.footer() == about(95, 95)
+  expect back(edit pager, 1) == [about(94, 95)]
+  expect [at(0), at(2), at(3)].map(place => pager.number_of(place)) == [1, 47, 94]
+  expect pager.place_for(each(2, 47)) == at(2) and pager.place_for(each(48, 94)) == at(3)
+}
+
 test "numbers that were too high drop when the book's start is reached" {
   var pager = open_at([100], at(0, 50), guess: 55)
   expect pager.footer() == about(11, 19)
@@ -136,6 +158,7 @@ test "a jump that fails changes no number, and one that joins later pages leaves
 test "a tiny chapter has a number, and one with no blocks has none" {
   var pager = open_at([1, 0, 1, 100], at(3))
   expect pager.footer() == about(3, 12)
+  expect [1, 2, 3].map(number => pager.place_for(number)) == [at(0), at(2), at(3)]
   expect numbers(back(edit pager, 2)) == [(2, false), (1, true)]
   expect numbers(forward(edit pager, 2)) == [(2, true), (3, true)]
 }
