@@ -1,4 +1,6 @@
+import random
 import ./helpers { FontMissing, fixed_pitch, one_line, short_blocks }
+import ./number_model { Model, Range, Rule }
 
 const screen = Screen { width: 10, height: 10 }
 
@@ -174,4 +176,115 @@ test "a size change or a jump that fails changes nothing" {
   expect pager.go_to(Place { chapter: each(0, 1) }, no_font) fails FontMissing {}
   expect pager.go_to(Place { chapter: 2 }, one_line) fails NoSuchPlace { .. }
   expect pager.page() == page and pager.anchor() == place and pager.screen == screen
+}
+
+// Every place in a book, in order.
+fn places_in(lengths: [List<Size>]) -> List<Place> {
+  var places = List<Place>()
+  for chapter, blocks in lengths {
+    for block, length in blocks {
+      for offset in 0..=length { places.push(Place { chapter, block, offset }) }
+    }
+  }
+
+  places
+}
+
+// Tells the model which pages there are now, and returns their ranges.
+fn follow(edit model: Model, pager: Pager, rule: Rule) -> List<Range> {
+  var ranges = List<Range>(), origin = 0, shown = 0
+  for number, chapter in pager.outline.chapters {
+    if number == pager.chapter { shown = ranges.size + pager.current }
+    if pager.layouts.get(number) is some(layout) {
+      for index in 0..layout.pages.count() {
+        page = layout.pages.at(index)
+        ranges.push(Range { first: origin + page.start, end: origin + page.end })
+      }
+    }
+
+    origin += chapter.end()
+  }
+
+  model.show(ranges, shown, rule)
+  ranges
+}
+
+// Checks each question's answers, and returns the number of each place.
+fn check_numbers(pager: Pager, model: Model, places: [Place], pages: [Range]) -> List<Int> {
+  (numbers, page_count) = model.numbers(Density.of(pager.layouts, pager.screen, pager.guess))
+  expect places.map(place => pager.number_of(place)) == numbers
+
+  top = places.find_where(place => pager.shows(place)) else panic("a page has a place")
+  is_certain = pages.filter(page => page.end <= top).sum(page => page.end - page.first) == top
+  expect pager.footer() == Footer { page_number: numbers[top], page_count, is_certain }
+
+  for wanted in 1..=page_count {
+    expect pager.place_for(wanted) == places[numbers.partition_point(number => number < wanted)]
+  }
+
+  expect pager.place_for(0) fails NoSuchPage { .. }
+  expect pager.place_for(page_count + 1) fails NoSuchPage { .. }
+  numbers
+}
+
+// Its lines' heights vary widely, so that the estimate is often far off. Measuring may fail.
+fn uneven(lengths: [List<Size>], request: Request, bad_block: Int?) -> List<Line> {
+  if request.block == bad_block { fail FontMissing {} }
+
+  height = [1, 1, 2, 0, 5][(request.chapter + request.block / 8) % 5]
+  fixed_pitch(lengths, request).map(line => Line { ..line, height })
+}
+
+type Call = next | previous | go_to | resize
+
+test "every number of a session is the model's" (seed: u64) {
+  var rng = random.new(seed)
+  var lengths = List.filled_by(rng.below(7), _ => {
+    List.filled_by(rng.below([1, 3, 9, 40][rng.below(4)]), _ => Size(rng.below(7)))
+  })
+
+  lengths.insert(rng.below(lengths.size + 1), List.filled(1 + rng.below(40), Size(2)))
+  places = places_in(lengths)
+  var pager = Pager.open(
+    Book.new(lengths),
+    places[rng.below(places.size)],
+    Screen { width: 3, height: 1 + rng.below(6) },
+    request => uneven(lengths, request, none),
+    [0, 1, 6, 20, 200][rng.below(5)],
+  )
+  var model = Model.new(places)
+  var rule = Rule.exactly(pager.estimate().page_number)
+  var call = Call.go_to
+  for _ in 0..60 {
+    pages = follow(edit model, pager, rule)
+    numbers = check_numbers(pager, model, places, pages)
+
+    // Turns come in runs, so that they use up numbers and reach other pages.
+    if call is :go_to | :resize or rng.below(3) == 0 {
+      call = if rng.below(40) == 0 { :resize } else { Call.all[rng.below(3)] }
+    }
+
+    number = pager.footer().page_number
+    bad: Int? = if rng.below(4) == 0 { rng.below(10) } else { none }
+    rule = match call {
+      :next => Rule.exactly(number + Int(pager.next(request => uneven(lengths, request, bad))))
+      :previous => {
+        Rule.nearest(number - Int(pager.previous(request => uneven(lengths, request, bad))))
+      }
+      :go_to => {
+        at = rng.below(places.size)
+        pager.go_to(places[at], request => uneven(lengths, request, bad))
+        Rule.jump(numbers[at])
+      }
+      :resize => {
+        size = Screen { width: 1 + rng.below(4), height: rng.below(7) }
+        pager.resize(size, request => uneven(lengths, request, bad), rng.below(30))
+        model = Model.new(places)
+        Rule.exactly(pager.estimate().page_number)
+      }
+    } catch FontMissing(_) {
+      expect places.map(place => pager.number_of(place)) == numbers
+      Rule.exactly(number)
+    }
+  }
 }
