@@ -39,6 +39,7 @@ fn read_through(title: Str, lengths: [List<Size>], anchor: Place) {
     }
   })
 
+  ask(pager)
   read_all(edit pager, lengths)
 }
 
@@ -56,27 +57,54 @@ fn read_all(edit pager: Pager, lengths: [List<Size>]) {
   estimate = timed("estimate of {pages} pages", () => pager.estimate())
   ensure(characters == lengths.sum(blocks => blocks.sum()), "all the text is shown once")
   ensure(estimate.is_exact and estimate.page_count == pages, "the count is exact")
+
+  footer = pager.footer()
+  ensure(footer.is_certain and footer.page_number == pages, "the last page's number is true")
+  ensure(footer.page_count == pages, "the total is true")
 }
 
-fn jump_around(title: Str, lengths: [List<Size>]) {
+// Asks each question 100 times.
+fn ask(pager: Pager) {
+  footer = pager.footer()
+  timed("100 estimates", () => {
+    for _ in 0..100 {
+      ensure(pager.estimate().page_count >= 1, "the book has a page")
+    }
+  })
+
+  timed("100 footers", () => {
+    for _ in 0..100 { ensure(pager.footer() == footer, "asking changes nothing") }
+  })
+
+  numbers = List.filled_by(100, step => 1 + (footer.page_count - 1) * step / 99)
+  places = timed("100 places", () => numbers.map(number => pager.place_for(number)))
+  found = timed("100 numbers", () => places.map(place => pager.number_of(place)))
+  for step, number in numbers {
+    ensure(found[step] >= number, "a place has reached its number")
+  }
+}
+
+fn jump_around(
+  title: Str,
+  lengths: [List<Size>],
+  anchor: Place = Place { chapter: 0 },
+  guess: Size = 0,
+) {
   Console.print(title)
   var rng = random.new(1)
-  var pager = Pager.open(
-    Book.new(lengths),
-    Place { chapter: 0 },
-    screen,
-    request => measure(lengths, request),
-  )
+  var pager =
+    Pager.open(Book.new(lengths), anchor, screen, request => measure(lengths, request), guess)
   timed("20,000 jumps", () => {
     for _ in 0..20_000 {
-      block = rng.below(lengths[0].size)
-      place = Place { chapter: 0, block, offset: rng.below(lengths[0][block] + 1) }
+      chapter = rng.below(lengths.size)
+      block = rng.below(lengths[chapter].size)
+      place = Place { chapter, block, offset: rng.below(lengths[chapter][block] + 1) }
       pager.go_to(place, request => measure(lengths, request))
       ensure(pager.shows(place), "a jump shows its place")
     }
   })
 
-  _ = timed("estimate", () => pager.estimate())
+  ask(pager)
   read_all(edit pager, lengths)
 }
 
@@ -96,6 +124,13 @@ fn main() {
   })
 
   jump_around("The same chapter, at random", [paragraphs(2_000_000)])
+
+  // A huge guess leaves no spare numbers, so each new page moves all those after it.
+  last = Place { chapter: 0, block: 1_999_999 }
+  jump_around("The same, with numbers that are too low", [paragraphs(2_000_000)], last, 1 << 40)
+  jump_around("The same, with numbers that are too high", [paragraphs(2_000_000)], last, 1)
+
+  jump_around("100,000 chapters, at random", List.filled(100_000, paragraphs(20)))
 
   read_through("One block of 1,000,000 lines", [[60_000_000]], Place {
     chapter: 0,
