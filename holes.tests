@@ -69,3 +69,29 @@ test "a jump that finds too few numbers takes them only from later holes" {
   holes.fill(150, 160, 2, :near(1))
   expect spares_of(holes) == [4, 0, 0, 2]
 }
+
+test "a jump that joins later pages takes no numbers from earlier holes either" {
+  var holes = holes_with([4, 0, 3])
+  holes.fill(200, 210, 2, :near(0))
+  expect spares_of(holes) == [4, 0, 1]
+}
+
+type Spare = Int where 0 <= it <= 3
+
+data Step { hole: u8, before: Spare, after: Spare, parts: Spare, is_turn: Bool }
+
+test "knowing which holes are tight changes no number" (spares: List<Spare>, steps: List<Step>) {
+  var holes = holes_with(spares.map(spare => Int(spare)) + [0, 3, 0, 0, 1, 0, 3])
+  for step in steps {
+    hole = holes.list.get(Int(step.hole) % max(holes.list.size, 1)) else return
+    start = hole.start + (hole.end - hole.start) * (step.before / 2) / 2
+    end = hole.end - (hole.end - start) * (step.after / 2) / 2
+    aim: Aim = if step.is_turn and end == hole.end { :back } else { :near(1) }
+
+    var forgetful = copy holes
+    forgetful.reset_tight(0)
+    forgetful.fill(start, end, step.parts, aim)
+    holes.fill(start, end, step.parts, aim)
+    expect holes.list == forgetful.list
+  }
+}

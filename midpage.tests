@@ -237,31 +237,25 @@ fn uneven(lengths: [List<Size>], request: Request, bad_block: Int?) -> List<Line
 
 type Call = next | previous | go_to | resize
 
-test "every number of a session is the model's" (seed: u64) {
-  var rng = random.new(seed)
-  var lengths = List.filled_by(rng.below(7), _ => {
-    List.filled_by(rng.below([1, 3, 9, 40][rng.below(4)]), _ => Size(rng.below(7)))
-  })
-
-  lengths.insert(rng.below(lengths.size + 1), List.filled(1 + rng.below(40), Size(2)))
+fn check_session(lengths: [List<Size>], first: Screen, guess: Size, edit rng: random.Rng) {
   places = places_in(lengths)
   var pager = Pager.open(
     Book.new(lengths),
     places[rng.below(places.size)],
-    Screen { width: 3, height: 1 + rng.below(6) },
+    first,
     request => uneven(lengths, request, none),
-    [0, 1, 6, 20, 200][rng.below(5)],
+    guess,
   )
   var model = Model.new(places)
   var rule = Rule.exactly(pager.estimate().page_number)
   var call = Call.go_to
-  for _ in 0..60 {
+  for _ in 0..100 {
     pages = follow(edit model, pager, rule)
     numbers = check_numbers(pager, model, places, pages)
 
     // Turns come in runs, so that they use up numbers and reach other pages.
     if call is :go_to | :resize or rng.below(3) == 0 {
-      call = if rng.below(40) == 0 { :resize } else { Call.all[rng.below(3)] }
+      call = if rng.below(80) == 0 { :resize } else { Call.all[rng.below(3)] }
     }
 
     number = pager.footer().page_number
@@ -287,4 +281,21 @@ test "every number of a session is the model's" (seed: u64) {
       Rule.exactly(number)
     }
   }
+}
+
+test "every number of a session is the model's" (seed: u64) {
+  var rng = random.new(seed)
+  var lengths = List.filled_by(rng.below(7), _ => {
+    List.filled_by(rng.below([1, 3, 9, 40][rng.below(4)]), _ => Size(rng.below(7)))
+  })
+
+  lengths.insert(rng.below(lengths.size + 1), List.filled(1 + rng.below(40), Size(2)))
+  size = Screen { width: 3, height: 1 + rng.below(6) }
+  check_session(lengths, size, [0, 1, 6, 20, 200][rng.below(5)], edit rng)
+}
+
+test "so is every number when short pages leave many holes, with few numbers to spare" (seed: u64) {
+  var rng = random.new(seed)
+  lengths = List.filled_by(1 + rng.below(3), _ => List.filled(50 + rng.below(50), Size(1)))
+  check_session(lengths, Screen { width: 3, height: 1 }, 2 + rng.below(12), edit rng)
 }
