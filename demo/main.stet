@@ -1,5 +1,6 @@
 // A program that uses the package. It opens a book of 100,000 paragraphs in the middle, changes the
-// screen's size, and turns back to the start of the chapter.
+// screen's size, and turns back to the start of the chapter. Then it lists a few chapters, and goes
+// to a page by its number.
 
 import midpage { Book, Line, Pager, Place, Request, Screen }
 import unicode
@@ -63,18 +64,23 @@ fn draw(caption: Str, pager: Pager, chapters: [List<Text>]) {
     }
   }
 
-  estimate = pager.estimate()
   border = "+{"-".repeat(pager.screen.width + 2)}+"
-  Console.print(
-    "{caption}: page {estimate.page_number} of {if estimate.is_exact { "" } else { "about " }}{estimate.page_count}"
-  )
+  Console.print("{caption}:")
   Console.print(border)
   for index in 0..max(pager.screen.height, page.height) {
     row = rows.get(index) else ""
     Console.print("| {row}{" ".repeat(pager.screen.width - unicode.display_width(row))} |")
   }
 
-  Console.print("{border}\n")
+  Console.print(border)
+  Console.print("{footer_text(pager)}\n")
+}
+
+// The total may change until the estimate is exact.
+fn footer_text(pager: Pager) -> Text {
+  footer = pager.footer()
+  number = "{if footer.is_certain { "" } else { "~" }}{footer.page_number}"
+  "Page {number} of {if pager.estimate().is_exact { "" } else { "~" }}{footer.page_count}"
 }
 
 fn main() {
@@ -96,6 +102,17 @@ fn main() {
   }
 
   place = pager.anchor()
+  Console.print("Contents:")
+  for chapter in 498..503 {
+    Console.print("  {chapters[chapter][0]} ... {pager.number_of(Place { chapter })}")
+  }
+
+  Console.print("")
+  pager.go_to(pager.place_for(20_000), request => measure(chapters, request))
+  draw("Went to page 20000", pager, chapters)
+
+  pager.go_to(place, request => measure(chapters, request))
+  Console.print("Came back: {footer_text(pager)}")
   Console.print(
     "Next time, open chapter {place.chapter}, block {place.block}, offset {place.offset}."
   )

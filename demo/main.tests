@@ -9,6 +9,16 @@ test "the saved paragraph tops both sizes, and turning back reaches its chapter'
   expect output.ends_with("Next time, open chapter 499, block 0, offset 0.\n")
 }
 
+test "the footer counts down to the chapter's listed number, and has it again after a jump" {
+  var stdout = FakeStdout.new()
+  _ = with Console = edit stdout, Log = FakeLog.new() { main() }
+  output = stdout.out.utf8_lossy()
+  numbers = output.lines().filter_map(line => (try line.strip_prefix("Page ~")).cut(' ').0.to_int())
+  expect numbers == [14974, 19965, 19964, 19963, 19962, 19961, 20000]
+  expect output.contains("  CHAPTER 500 ... 19961\n  CHAPTER 501 ... 20001\n")
+  expect output.contains("Came back: Page ~19961 of ")
+}
+
 test "wrapping breaks at spaces, and counts columns and not bytes" {
   expect wrap("café au lait", 7).map(line => Int(line.start)) == [0, 9]
 }
