@@ -32,11 +32,12 @@ fn main() {
   pager.resize(Screen { width: 40, height: 12 }, request => measure(lengths, request), guess: 480)
 
   for span in pager.page().spans { Console.print("block {span.block}: {span.start}..{span.end}") }
-  Console.print("about {pager.estimate().page_count} pages")
+  footer = pager.footer()
+  Console.print("page {footer.page_number} of {footer.page_count}")
 }
 ```
 
-It prints `block 100: 120..600` and `about 125500 pages`. demo/main.stet goes further, and wraps and
+It prints `block 100: 120..600` and `page 62877 of 125500`. demo/main.stet goes further, and wraps and
 draws real text.
 
 ## The calls
@@ -51,7 +52,10 @@ draws real text.
 | `go_to(anchor, measure)` | Jumps, as for a link or a search result. |
 | `anchor()` | Returns the place to save, and to open the book at next time. |
 | `shows(place)` | Says whether a place is on screen. |
-| `estimate()` | Returns the page number, the page count and whether they're exact yet. |
+| `footer()` | Returns the page's steady number, the book's last number and whether the page's is certain. |
+| `number_of(place)` | Returns any place's steady number. Fails with `NoSuchPlace` if it isn't in the book. |
+| `place_for(page_number)` | Returns the first place whose number is at least that. Fails with `NoSuchPage` below 1 or above the total. |
+| `estimate()` | Returns the latest guess at the page number and the page count, and whether they're exact yet. |
 
 Lengths and offsets can be in any unit, such as bytes, and so can heights. `measure` returns a
 block's lines in order, with the first at offset 0. A line is anything that mustn't be split, so
@@ -65,6 +69,36 @@ an empty line at its end is on this page or the next.
 `measure` may fail, and the call then fails with the same value. A call also fails with `BadLines`
 if the lines don't cover their block, and with `NoSuchPlace` if an anchor isn't in the book. The
 page and its size then stay as they were, so after a failed `resize`, keep drawing with the old type.
+
+## Which number to show
+
+**Show `footer()` to the reader.** Its number rises by one with each turn forward, and a jump away and
+back finds it again, unless new pages had to move it. Use `number_of` for a table of contents, and
+`place_for` and then `go_to` for a slider or "go to page". None of the three questions measures or
+changes anything, and each takes about as long as `estimate()`. Save `anchor()` and never a number.
+
+`estimate()` works its number out afresh, so it jumps about as the reader turns. It's the better
+guess at how much is behind the reader, as for a percentage. Don't mix the two on one screen.
+
+**The steady numbers keep the error that the estimate had on opening, until the earlier text is seen
+or the size changes.** Open at page 26 of 50 with a guess that's half of what it should be, and the
+footer says 49. Its total improves with reading, but only for the text after the last remembered
+page. So give a good guess.
+
+- A *stretch* is unbroken text in one chapter that has no pages yet. Each remembered page has one
+  number, and each stretch has one or more. They run from 1 through the book, with none skipped or
+  shared. A number is certain when all the text before its page is on remembered pages.
+- Opening or resizing starts afresh, from the estimate's number.
+- A turn back shows the number before, or else the nearest that keeps that order. So on the way to
+  the book's start, numbers that were too low stall, and those that were too high drop at the end.
+- A jump to a remembered page changes no number. Any other jump gives its page the number nearest to
+  its anchor's, of those that renumber no page, or else the lowest that the earlier pages allow. So
+  a jump to the place for a number may show a different one.
+- Other pages keep their numbers if the order allows, and else move by the least that they must. A
+  call that fails changes none.
+- A stretch after the last remembered page has as many numbers as the estimate gives it pages. Other
+  stretches get one each, and share by length any more that are free between their pages. Within a
+  stretch, the numbers are spread by length too, so a place's may change as pages are made.
 
 ## Give a guess
 
