@@ -116,6 +116,30 @@ pub type Book {
 } where starts.size == chapters.size + 1
   claim every number, chapter in @chapters { chapter.number == number }
   claim @chapters.sum(chapter => chapter.end()) <= 1 << 56
+  claim are_starts_of(@starts, @chapters)
+
+spec fn are_starts_of(starts: [Size], chapters: [Frozen<Chapter>]) -> Bool {
+  opaque
+  starts.size == chapters.size + 1
+    and starts[0] == 0
+    and (every number, chapter in chapters { starts[number + 1] == starts[number] + chapter.end() })
+    and every later in 0..starts.size {
+      every earlier in 0..later { starts[earlier] <= starts[later] }
+    }
+}
+
+// Chapters take their points one after another.
+internal proof fn chapters_are_in_order(book: Book, chapter: Size) {
+  require chapter < book.chapters.size
+  claim book.starts[0] == 0
+  claim book.starts[chapter + 1]
+    == book.starts[chapter] + book.chapters[chapter].end()
+    <= book.end()
+  claim every number, other in book.chapters {
+    (if number < chapter { book.starts[number] + other.end() <= book.starts[chapter] })
+      and if chapter < number { book.starts[chapter + 1] <= book.starts[number] }
+  }
+}
 
 // Takes the length of each block of each chapter. A chapter may have no blocks, and then has no
 // pages.
@@ -128,6 +152,9 @@ pub fn Book.new(block_lengths: [List<Size>]) -> Book fails BookTooLong {
 
   var chapters = List<Frozen<Chapter>>(), starts: List<Size> = [0]
   for number, lengths in block_lengths {
+    invariant are_starts_of(starts, chapters) and starts.size == number + 1
+    invariant starts[number] == chapters.sum(chapter => chapter.end())
+
     chapter = Chapter.new(number, lengths)
     starts.push(Size.of(starts[number] + chapter.end()) else fail BookTooLong {})
     chapters.push(Frozen.of(chapter))
@@ -142,6 +169,9 @@ internal fn Book.end(self) -> Size { @starts[@chapters.size] }
 // The chapter that has a point, and the point's position there.
 internal fn Book.locate(self, point: Size) -> (Size, Size) {
   require point < @end()
+  claim never panics
+  claim result.0 < @chapters.size and result.1 < @chapters[result.0].end()
+  claim @starts[result.0] + result.1 == point
 
   chapter = @starts.partition_point(start => start <= point) - 1
   (chapter, point - @starts[chapter])

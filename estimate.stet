@@ -21,7 +21,8 @@ pub type Density { length: Int, room: i128, page_room: Height }
 
 pub fn Density.of(layouts: Map<Size, Layout>, screen: Screen, guess: Size) -> Density {
   spec total = layouts.entry_list().sum(entry => entry.value.pages.length)
-  spec have_this_screen = every _, layout in layouts { layout.screen == screen }
+  proved require has_density(layouts, screen)
+  claim never panics
   claim result.length == total + 10 * guess
 
   var length = 0, room: i128 = 0
@@ -30,7 +31,7 @@ pub fn Density.of(layouts: Map<Size, Layout>, screen: Screen, guess: Size) -> De
 
     // The layouts that are left can't bring the total down, so adding the next can't overflow.
     invariant 0 <= length <= total
-    invariant if have_this_screen { 0 <= room <= length * screen.page_room() }
+    invariant 0 <= room <= length * screen.page_room()
 
     proof pages_fit_their_room(layout)
     length += layout.pages.length
@@ -96,29 +97,19 @@ pub fn of(
   screen: Screen,
   guess: Size,
 ) -> Estimate {
-  spec is_valid = are_layouts_of(layouts, outline, screen)
-    and layouts.get(on_screen) is some(layout)
-    and current < layout.pages.items().size
-  claim if is_valid { 1 <= result.page_number <= result.page_count }
+  proved require are_layouts_of(layouts, outline, screen) and current < made_in(layouts, on_screen)
+  claim 1 <= result.page_number <= result.page_count
 
-  prove if is_valid {
-    1 <= layouts.entry_list().sum(entry => entry.value.pages.length) <= 1 << 56
-  } by {
-    pages_are_no_longer(layouts.entry_list(), outline.chapters.map(chapter => Int(chapter.end())))
-  }
-
+  proof visited_text_fits(outline, layouts, screen, on_screen)
   density = Density.of(layouts, screen, guess)
   var page_number = 0, page_count = 0, is_exact = true
   for number, chapter in outline.chapters {
-    invariant if is_valid {
-      0 <= page_count <= outline.chapters[..number].sum(each => each.end())
-    }
-
-    invariant if is_valid { page_count >= least_before(outline, layouts, number) }
-    invariant if is_valid { is_exact == is_made_before(outline, layouts, number) }
-    invariant if is_valid and is_exact { page_count == made_before(layouts, number) }
-    invariant if is_valid and on_screen < number { 1 <= page_number <= page_count }
-    invariant if is_valid and on_screen < number and is_exact {
+    invariant 0 <= page_count <= outline.chapters[..number].sum(each => each.end())
+    invariant page_count >= least_before(outline, layouts, number)
+    invariant is_exact == is_made_before(outline, layouts, number)
+    invariant if is_exact { page_count == made_before(layouts, number) }
+    invariant if on_screen < number { 1 <= page_number <= page_count }
+    invariant if on_screen < number and is_exact {
       page_number == made_before(layouts, on_screen) + current + 1
     }
 
@@ -137,7 +128,7 @@ pub fn of(
   Estimate { page_number, page_count, is_exact }
 }
 
-spec fn made_in(layouts: Map<Size, Layout>, chapter: Size) -> Int {
+pub spec fn made_in(layouts: Map<Size, Layout>, chapter: Size) -> Int {
   if layouts.get(chapter) is some(layout) { layout.pages.items().size } else { 0 }
 }
 
@@ -171,6 +162,24 @@ pub spec fn are_layouts_of(layouts: Map<Size, Layout>, outline: Book, screen: Sc
       and identical(layout.chapter, outline.chapters[number])
       and layout.screen == screen
   }
+}
+
+// Whether the layouts have some pages for this screen, and no more text than a book can.
+pub spec fn has_density(layouts: Map<Size, Layout>, screen: Screen) -> Bool {
+  1 <= layouts.entry_list().sum(entry => entry.value.pages.length) <= 1 << 56
+    and every _, layout in layouts { layout.screen == screen }
+}
+
+pub proof fn visited_text_fits(
+  outline: Book,
+  layouts: Map<Size, Layout>,
+  screen: Screen,
+  visited: Size,
+) {
+  require are_layouts_of(layouts, outline, screen) and made_in(layouts, visited) > 0
+  claim has_density(layouts, screen)
+
+  pages_are_no_longer(layouts.entry_list(), outline.chapters.map(chapter => Int(chapter.end())))
 }
 
 // The pages of different chapters are together no longer than all the chapters.

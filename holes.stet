@@ -6,19 +6,41 @@
 // stretches and spare numbers before it. No page stores its number, and renumbering thousands of
 // them just moves spare numbers from one hole to another.
 
+part proofs/holding
+
 // The points from `start` up to but not including `end`.
 pub data Hole { start: Size, end: Size, spare: Size = 0 } where start < end
 
 // How many of the spare numbers fall before a point, when they're shared by length.
 pub fn Hole.spare_before(self, point: Size) -> Size {
   require @start <= point <= @end
+  claim result == @spare_up_to(point)
 
   share(@spare, point - @start, @end - @start)
 }
 
+pub spec fn Hole.spare_up_to(self, point: Int) -> Int {
+  opaque
+
+  claim 0 <= result <= @spare
+  claim (if point <= @start { result == 0 }) and if point >= @end { result == @spare }
+
+  if point <= @start { return 0 }
+  if point >= @end { @spare } else { @spare * (point - @start) / (@end - @start) }
+}
+
+pub spec fn spare_up_to(holes: [Hole], point: Int) -> Int {
+  holes.sum(hole => hole.spare_up_to(point))
+}
+
+pub spec fn spare_in(holes: [Hole]) -> Int { holes.sum(hole => hole.spare) }
+
 // The fraction `length / whole` of a count, rounded down.
 pub fn share(count: Int, length: Size, whole: Size) -> Int {
   require count >= 0 and length <= whole and whole >= 1
+  claim never panics
+  claim result == count * length / whole
+  claim 0 <= result <= count and if length < whole and count > 0 { result < count }
 
   if length == 0 { return 0 }
   if length == whole { return count }
@@ -44,12 +66,50 @@ pub type Holes {
   tight_start: Size = 0,
   tight_end: Size = 0,
 } where tight_start <= tight_end <= list.size
+  claim are_apart(@list, @tail_start)
+  claim spare_in(@list) <= @tail_start
+  claim every at in @tight_start..@tight_end { @list[at].spare == 0 }
+
+// Whether the holes are in order, with some text after each one and before `end`.
+spec fn are_apart(holes: [Hole], end: Int) -> Bool {
+  opaque
+  (every hole in holes { hole.end < end }) and every later in 0..holes.size {
+    every earlier in 0..later { holes[earlier].end < holes[later].start }
+  }
+}
+
+pub spec fn Holes.is_unseen(self, point: Int) -> Bool {
+  opaque
+  point >= @tail_start or any hole in @list { hole.start <= point < hole.end }
+}
+
+pub spec fn Holes.are_unseen(self, start: Int, end: Int) -> Bool {
+  every point in start..end { @is_unseen(point) }
+}
+
+// Whether just these points are no longer unseen.
+pub spec fn Holes.is_rest_of(self, earlier: Holes, start: Int, end: Int) -> Bool {
+  opaque
+  @tail_start == max(earlier.tail_start, end) and every point: Size {
+    @is_unseen(point) == (earlier.is_unseen(point) and not (start <= point < end))
+  }
+}
+
+// Whether the holes have the same text, though their spare numbers may differ.
+spec fn Holes.has_text_of(self, other: Holes) -> Bool {
+  @tail_start == other.tail_start and @list.size == other.list.size and every at, hole in @list {
+    hole.start == other.list[at].start and hole.end == other.list[at].end
+  }
+}
 
 // A book that has no pages yet.
 pub fn Holes.new() -> Holes { Holes {} }
 
 // The index of the hole that has this point, or else of the next one.
 pub fn Holes.index_for(self, point: Size) -> Size {
+  claim never panics
+  claim result <= @list.size and every at, hole in @list { (hole.end <= point) == (at < result) }
+
   @list.partition_point(hole => hole.end <= point)
 }
 
@@ -57,6 +117,16 @@ pub fn Holes.index_for(self, point: Size) -> Size {
 // because of them. Other pages keep their numbers, or move by the least that they must.
 pub fn Holes.fill(edit self, start: Size, end: Size, parts: Size, aim: Aim) {
   require start < end
+  proved require @are_unseen(start, end)
+  proved require if aim is :near(wanted) and start >= @tail_start { wanted <= end - @tail_start }
+  claim never panics
+  claim terminates
+  claim @is_rest_of(old self, start, end)
+
+  // Going on from a page, or from the book's start, changes no number before it.
+  claim if aim is :forward and (start == 0 or not (old self).is_unseen(start - 1)) {
+    spare_up_to(@list, start) == spare_up_to(old @list, start)
+  }
 
   if start >= @tail_start {
     spare = if aim is :near(wanted) { max(wanted, 0) } else { 0 }
@@ -66,6 +136,7 @@ pub fn Holes.fill(edit self, start: Size, end: Size, parts: Size, aim: Aim) {
   }
 
   at = @index_for(start)
+  proof one_hole_has(self, start, end, at)
   hole = @list[at]
 
   // This is negative if the hole has too few numbers.
@@ -79,14 +150,28 @@ pub fn Holes.fill(edit self, start: Size, end: Size, parts: Size, aim: Aim) {
   }
 
   next = @cut_out(at, start, end)
+  spec cut = self
   settled = @settle_before(next, before)
   @settle_after(next, spare - settled)
+  proof same_text_is_unseen(self, cut)
+  prove if aim is :forward and start == hole.start {
+    spare_up_to(@list, start) == spare_up_to(old @list, start)
+  } by {
+    spare_of_whole_holes(@list, start, at)
+    spare_of_whole_holes(old @list, start, at)
+  }
 }
 
 // Takes these points out of the hole at `at`, and leaves no spare numbers in the rest of it.
 // Returns the index of the first hole after them.
 fn Holes.cut_out(edit self, at: Size, start: Size, end: Size) -> Size {
   require at < @list.size and @list[at].start <= start < end <= @list[at].end
+  claim never panics
+  claim @is_rest_of(old self, start, end)
+  claim spare_in(@list) == spare_in(old @list) - (old @list)[at].spare
+  claim result == at + Int((old @list)[at].start < start) and result <= @list.size
+  claim @list[..at] == (old @list)[..at]
+  claim every index in result..@list.size { @list[index].start >= end }
 
   hole = @list[at]
   (has_before, has_after) = (hole.start < start, end < hole.end)
@@ -111,6 +196,11 @@ fn Holes.cut_out(edit self, at: Size, start: Size, end: Size) -> Size {
 // the nearest holes on that side that have any. Returns as much of the change as could be made.
 fn Holes.settle_before(edit self, next: Size, change: Int) -> Int {
   require next <= @list.size
+  proved require -(1 << 56) <= change and spare_in(@list) + change <= @tail_start
+  claim never panics
+  claim terminates
+  claim @has_text_of(old self) and spare_in(@list) == spare_in(old @list) + result
+  claim min(change, 0) <= result <= max(change, 0) and if change == 0 { @list == old @list }
 
   if next == 0 or change == 0 { return 0 }
   if change > 0 {
@@ -121,6 +211,11 @@ fn Holes.settle_before(edit self, next: Size, change: Int) -> Int {
   if not (@tight_start <= next <= @tight_end) { @reset_tight(next) }
   var owed = -change
   while owed > 0 and @tight_start > 0 {
+    invariant @has_text_of(old self) and 0 <= owed <= -change
+    invariant spare_in(@list) == spare_in(old @list) + change + owed
+    invariant every at in @tight_start..@tight_end { @list[at].spare == 0 }
+    decreases @tight_start + Int(owed > 0)
+
     owed -= take_spare(edit @list[@tight_start - 1], owed)
     if owed > 0 { @tight_start -= 1 }
   }
@@ -131,6 +226,10 @@ fn Holes.settle_before(edit self, next: Size, change: Int) -> Int {
 // The same, of the holes from `next` on. The book's total makes up for any change that they can't.
 fn Holes.settle_after(edit self, next: Size, change: Int) {
   require next <= @list.size
+  proved require -(1 << 58) <= change and spare_in(@list) + change <= @tail_start
+  claim never panics
+  claim terminates
+  claim @has_text_of(old self) and @list[..next] == (old @list)[..next]
 
   if next == @list.size or change == 0 { return }
   if change > 0 { return @give(next, change) }
@@ -138,6 +237,11 @@ fn Holes.settle_after(edit self, next: Size, change: Int) {
   if not (@tight_start <= next <= @tight_end) { @reset_tight(next) }
   var owed = -change
   while owed > 0 and @tight_end < @list.size {
+    invariant @has_text_of(old self) and next <= @tight_end
+    invariant spare_in(@list) <= spare_in(old @list) and @list[..next] == (old @list)[..next]
+    invariant every at in @tight_start..@tight_end { @list[at].spare == 0 }
+    decreases @list.size - @tight_end + Int(owed > 0)
+
     owed -= take_spare(edit @list[@tight_end], owed)
     if owed > 0 { @tight_end += 1 }
   }
@@ -145,12 +249,15 @@ fn Holes.settle_after(edit self, next: Size, change: Int) {
 
 fn Holes.give(edit self, at: Size, count: Size) {
   require at < @list.size
+  proved require spare_in(@list) + count <= @tail_start
 
   @reset_tight(at)
   @list[at].spare += count
 }
 
-fn take_spare(edit hole: Hole, most: Size) -> Size {
+fn take_spare(edit hole: Hole, most: Int) -> Size {
+  require most >= 0
+
   taken = min(hole.spare, most)
   hole.spare -= taken
   taken

@@ -1,7 +1,7 @@
 // All the pages that have been made in one chapter, and the gaps between them. New pages are only
 // ever cut from a gap, so none changes or overlaps another.
 
-part proofs/filling
+part proofs/filling, proofs/parts
 
 import ./book { Chapter }
 import ./gap { Cut, Gap, Request, Screen }
@@ -62,6 +62,39 @@ spec fn gaps_with(gaps: [Gap], position: Int) -> Int {
   gaps.count(gap => gap.start <= position < gap.end)
 }
 
+pub spec fn is_on(pages: [Cut], position: Int) -> Bool {
+  opaque
+  pages_with(pages, position) > 0
+}
+
+// How many pages and gaps are wholly before a position.
+pub spec fn Layout.parts_before(self, position: Int) -> Int {
+  opaque
+  @pages.items().count(page => page.end <= position) + @gaps.count(gap => gap.end <= position)
+}
+
+// Whether it has just this text on pages that `earlier` didn't. If that goes on from a page or the
+// chapter's start, there are no new parts before it.
+pub spec fn Layout.has_added(self, added: Added, position: Int, earlier: Layout) -> Bool {
+  opaque
+  (pages, known) = (@pages.items(), earlier.pages.items())
+  added.start <= position < added.end <= @chapter.end()
+    and (every at in added.start..added.end { not is_on(known, at) })
+    and (every at: Size {
+      is_on(pages, at) == (is_on(known, at) or added.start <= at < added.end)
+    })
+    and if position == 0 or is_on(known, position - 1) {
+      added.start == position and @parts_before(position) == earlier.parts_before(position)
+    }
+}
+
+// Whether just this text is on pages.
+pub spec fn Layout.has_only(self, added: Added) -> Bool {
+  added.start < added.end <= @chapter.end()
+    and @pages.items().size > 0
+    and every at: Size { is_on(@pages.items(), at) == (added.start <= at < added.end) }
+}
+
 pub spec fn Layout.has(self, page: Cut) -> Bool { @pages.items().has(page) }
 
 pub spec fn Layout.has_every_page_of(self, earlier: Layout) -> Bool {
@@ -108,16 +141,52 @@ pub fn Layout.new(take chapter: Frozen<Chapter>, screen: Screen) -> Layout {
 // A page or a gap. `index` counts both kinds, from the start of the chapter.
 pub data Part { start: Size, end: Size, index: Size } where start < end
 
-pub fn Layout.part_count(self) -> Size { @pages.count() + @gaps.size }
+pub fn Layout.part_count(self) -> Size {
+  claim never panics
+  claim result == @pages.items().size + @gaps.size and result <= @chapter.end()
+
+  proof parts_at_the_ends(self)
+  @pages.count() + @gaps.size
+}
+
+// Whether the part is one of the pages or the gaps, and has its index among them.
+pub spec fn Layout.has_part(self, part: Part) -> Bool {
+  part.end <= @chapter.end()
+    and part.index < @pages.items().size + @gaps.size
+    and @parts_before(part.start) == part.index
+    and @parts_before(part.end) == part.index + 1
+    and if is_on(@pages.items(), part.start) {
+      any page in @pages.items() { page.start == part.start and page.end == part.end }
+    } else {
+      (any gap in @gaps { gap.start == part.start and gap.end == part.end })
+        and every at in part.start..part.end { not is_on(@pages.items(), at) }
+    }
+}
 
 pub fn Layout.part_at(self, position: Size) -> Part {
   require position < @chapter.end()
+  claim never panics
+  claim result.start <= position < result.end and @has_part(result)
+  claim every page in @pages.items() {
+    if page.start <= position < page.end { result.start == page.start and result.end == page.end }
+  }
 
   index = @pages.index_for(position)
+  proof only_page_with(self, position, index)
+  proof gaps_can_be_searched(self)
+  proof parts_at_the_ends(self)
   at = @gaps.partition_point(gap => gap.end <= position)
   if index < @pages.count() and @pages.at(index).start <= position {
+    proof page_is_a_part(self, index)
+    prove @gaps.count(gap => gap.end <= @pages.at(index).start) == at by {
+      pages_are_apart_from_gaps(self)
+      gaps_ending_by(@gaps, @pages.at(index).start, at)
+    }
+
     Part { start: @pages.at(index).start, end: @pages.at(index).end, index: index + at }
   } else {
+    proof only_gap_with(self, position, index, at)
+    proof gap_is_a_part(self, index, at)
     Part { start: @gaps[at].start, end: @gaps[at].end, index: index + at }
   }
 }
@@ -154,6 +223,14 @@ pub fn Layout.page_for<E>(
     identical(@pages, old @pages)
   }
 
+  claim if succeeds {
+    if result.added is some(added) {
+      @has_added(added, position, old self)
+    } else {
+      identical(self, old self)
+    }
+  }
+
   // No page is forgotten, and one that has the position is found again as it was.
   claim @has_every_page_of(old self)
   claim every index, page in (old @pages).items() {
@@ -178,19 +255,23 @@ pub fn Layout.page_for<E>(
   spec earlier = self
   page = if is_at_start { @gaps[at].cut_first(measure) } else { @gaps[at].cut_last(measure) }
   proof turn_fills_gap(earlier, index, at, page, @gaps[at])
+  spec rest = @gaps[at]
   parts = min(@gaps[at].length(), 1)
   @pages.insert(index, [page])
   drop_if_empty(edit @gaps, at)
   proof new_pages_are_found(earlier, self, position, index, [page], index)
   parts_before = if is_at_start { 0 } else { parts }
-  Found { index, added: Added { start: page.start, end: page.end, parts, parts_before } }
+  added = Added { start: page.start, end: page.end, parts, parts_before }
+  proof turn_adds_its_page(earlier, self, position, index, at, page, rest, added)
+  Found { index, added }
 }
 
 // Puts a run in place of the gap at `at`, with its pages at `index`. Finds the one that has the
 // position.
 fn Layout.add_run(edit self, take run: Run, position: Size, index: Size, at: Size) -> Found {
   proved require @has_gap_at(index, at) and run.fills(@gaps[at])
-  proved require run.before.end <= position < run.after.start
+  proved require run.before.end <= position < run.after.start and @gaps[at].start < position
+  claim result.added is some(added) and @has_added(added, position, old self)
   claim never panics
   claim identical(@chapter, old @chapter) and @screen == old @screen
   claim @has_every_page_of(old self) and @finds(position, result.index, old self)
@@ -203,8 +284,11 @@ fn Layout.add_run(edit self, take run: Run, position: Size, index: Size, at: Siz
   replace_gap(edit @gaps, at, run.before, run.after)
   found = @pages.index_for(position)
   proof new_pages_are_found(old self, self, position, index, (old run).pages, found)
+  prove index <= found < index + (old run).pages.size
   parts_before = gaps_before + found - index
-  Found { index: found, added: Added { start, end, parts, parts_before } }
+  added = Added { start, end, parts, parts_before }
+  proof run_adds_its_pages(old self, self, position, index, at, old run, added)
+  Found { index: found, added }
 }
 
 fn drop_if_empty(edit gaps: List<Gap>, at: Size) {

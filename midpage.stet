@@ -12,9 +12,9 @@ import ./book
 import ./gap
 import ./estimate { Density }
 import ./holes { Aim, Holes }
-import ./layout { Approach, Layout, only_page_with, pages_at_the_ends }
+import ./layout { Approach, Found, Layout, first_pages_are_all, only_page_with, pages_at_the_ends }
 import ./lines
-import ./numbering { Numbering }
+import ./numbering { Numbering, pages_are_tracked, pages_were_unseen }
 
 pub type Book = book.Book
 pub type BookTooLong = book.BookTooLong
@@ -67,6 +67,7 @@ pub type Pager {
 } where chapter < outline.chapters.size
   claim @layouts.has(@chapter) and @current < @layouts[@chapter].pages.items().size
   claim estimate.are_layouts_of(@layouts, @outline, @screen)
+  claim numbering.are_holes_of(@holes, @outline, @layouts)
 
 // Opens a book at a page that shows the anchor. Only the blocks around it are measured.
 //
@@ -88,10 +89,11 @@ pub fn Pager.open<E>(
 
   position = outline.position_of(anchor) else fail NoSuchPlace { place: anchor }
   var layout = Layout.new(outline.chapters[anchor.chapter], screen), layouts = Map<Size, Layout>()
-  current = layout.page_for(position, :jump, measure).index
+  spec empty = layout
+  Found { index: current, added } = layout.page_for(position, :jump, measure)
+  proof first_pages_are_all(empty, layout, position, added)
   layouts[anchor.chapter] = layout
-  density = Density.of(layouts, screen, guess)
-  holes = numbering.first_holes(outline, layouts[anchor.chapter], density)
+  holes = numbering.first_holes(outline, layouts, anchor.chapter, added, screen, guess)
   Pager {
     outline,
     screen,
@@ -200,7 +202,30 @@ pub fn Pager.estimate(self) -> Estimate {
 // rises by one with each turn forward. It measures nothing, and takes about as long as the
 // estimate.
 pub fn Pager.footer(self) -> Footer {
+  claim never panics
+  claim terminates
+  spec chapter_count = @outline.chapters.size
+
+  claim result.page_number == @number_shown()
+  claim result.page_count == @numbers().numbers_before(chapter_count, 0)
+
+  // A certain number counts the pages up to this one, and with all the text seen, the total counts
+  // them all.
+  claim result.is_certain == numbering.is_seen_before(@outline, @layouts, @chapter, @cut().start)
+  claim if result.is_certain { result.page_number == @pages_so_far() }
+  claim if @remembers_all_text() {
+    result.page_count == estimate.made_before(@layouts, chapter_count)
+  }
+
   numbers = @numbers()
+  proof numbering.certain_number_is_true(@outline, @layouts, @holes, @chapter, @current)
+  prove if @remembers_all_text() {
+    numbers.numbers_before(chapter_count, 0) == estimate.made_before(@layouts, chapter_count)
+  } by {
+    no_gaps_means_all_text(self)
+    numbering.exact_total_is_true(numbers)
+  }
+
   top = @cut().start
   Footer {
     page_number: numbers.number_at(@chapter, top),
@@ -211,12 +236,25 @@ pub fn Pager.footer(self) -> Footer {
 
 // A place's number, as for a table of contents. Every place on screen has the footer's.
 pub fn Pager.number_of(self, place: Place) -> Int fails NoSuchPlace {
+  claim never panics
+  claim terminates
+  claim fails == not @outline.has_place(place)
+  claim if @shows(place) { succeeds and result == @number_shown() }
+  claim if succeeds and @outline.position_of(place) is some(position) {
+    @numbers().is_number_at(place.chapter, position, result)
+  }
+
   position = @outline.position_of(place) else fail NoSuchPlace { place }
   @numbers().number_at(place.chapter, position)
 }
 
 // The first place whose number is at least this one, to preview or to jump to.
 pub fn Pager.place_for(self, page_number: Int) -> Place fails NoSuchPage {
+  claim never panics
+  claim terminates
+  claim succeeds == (1 <= page_number <= @footer().page_count)
+  claim if succeeds { @outline.has_place(result) }
+
   numbers = @numbers()
   page_count = numbers.total()
   if not (1 <= page_number <= page_count) { fail NoSuchPage { page_number, page_count } }
@@ -230,6 +268,7 @@ pub fn Pager.next<E>(edit self, measure: fn(Request) -> List<Line> fails E) -> i
     fails E | BadLines {
   claim if succeeds { result == not (old self).is_on_last_page() }
   claim if succeeds and result { @follows(old self) } else { @has_page_of(old self) }
+  claim if succeeds and result { @number_shown() == (old self).number_shown() + 1 }
 
   // If the next page was made before, it's shown again, whatever `measure` would do.
   claim @keeps_pages_of(old self)
@@ -245,12 +284,15 @@ pub fn Pager.next<E>(edit self, measure: fn(Request) -> List<Line> fails E) -> i
 
   end = @cut().end
   if end < @outline.chapters[@chapter].end() {
+    prove @has_next_page_in(@chapter)
     @turn_to(@chapter, end, :jump, :forward, measure)
   } else {
     chapter = @outline.chapter_after(@chapter) else return false
+    prove @has_next_page_in(chapter)
     @turn_to(chapter, 0, :jump, :forward, measure)
   }
 
+  proof next_page_has_next_number(old self, self)
   true
 }
 
@@ -270,9 +312,11 @@ pub fn Pager.previous<E>(edit self, measure: fn(Request) -> List<Line> fails E) 
 
   start = @cut().start
   if start > 0 {
+    prove @has_previous_page_in(@chapter)
     @turn_to(@chapter, start - 1, :turn_back, :back, measure)
   } else {
     chapter = @outline.chapter_before(@chapter) else return false
+    prove @has_previous_page_in(chapter)
     @turn_to(chapter, @outline.chapters[chapter].end() - 1, :jump, :back, measure)
   }
 
@@ -298,6 +342,7 @@ pub fn Pager.go_to<E>(edit self, anchor: Place, measure: fn(Request) -> List<Lin
   }
 
   position = @outline.position_of(anchor) else fail NoSuchPlace { place: anchor }
+  proof estimate.visited_text_fits(@outline, @layouts, @screen, @chapter)
   aim = numbering.aim_at(@outline, @layouts, @holes, anchor.chapter, position, @screen, @guess)
   @turn_to(anchor.chapter, position, :jump, aim, measure)
   @bookmark = anchor
@@ -322,10 +367,13 @@ pub fn Pager.resize<E>(
   anchor = @anchor()
   position = @outline.position_of(anchor) else panic("the anchor is in the book")
   var layout = Layout.new(@outline.chapters[@chapter], screen)
-  @current = layout.page_for(position, :jump, measure).index
+  spec empty = layout
+  found = layout.page_for(position, :jump, measure)
+  proof first_pages_are_all(empty, layout, position, found.added)
+  @current = found.index
   @layouts.clear()
   @layouts[@chapter] = layout
-  @holes = numbering.first_holes(@outline, @layouts[@chapter], Density.of(@layouts, screen, guess))
+  @holes = numbering.first_holes(@outline, @layouts, @chapter, found.added, screen, guess)
   @screen = screen
   @guess = guess
   @bookmark = anchor
@@ -334,6 +382,11 @@ pub fn Pager.resize<E>(
 fn Pager.cut(self) -> gap.Cut { @layouts[@chapter].pages.at(@current) }
 
 fn Pager.numbers(self) -> Numbering {
+  claim never panics
+  claim terminates
+  claim result.is_of(@outline, @layouts, @holes)
+
+  proof estimate.visited_text_fits(@outline, @layouts, @screen, @chapter)
   Numbering.of(@outline, @layouts, @holes, Density.of(@layouts, @screen, @guess))
 }
 
@@ -347,6 +400,7 @@ fn Pager.turn_to<E>(
 ) {
   require chapter < @outline.chapters.size and position < @outline.chapters[chapter].end()
   proved require if approach is :turn_back { chapter == @chapter and position == @cut().start - 1 }
+  proved require numbering.is_in_reach(aim, @holes, @outline.starts[chapter] + position)
   claim @has_settings_of(old self)
   claim if fails { @has_page_of(old self) }
   claim if succeeds {
@@ -373,11 +427,22 @@ fn Pager.turn_to<E>(
     @is_one_step_from(old self)
   }
 
+  claim if succeeds
+      and aim is :forward
+      and numbering.follows_page(@outline, old @holes, chapter, position) {
+    @counts_as_many_before(old self, chapter, position)
+  }
+
   edit layout =
     @layouts.get_or_insert_by(chapter, () => Layout.new(@outline.chapters[chapter], @screen))
+  prove layout.chapter.number == chapter  // This spares each law about what's measured a search.
+  spec (text, known, kept, before) = (@outline, old @layouts, @holes, layout)
   found = layout.page_for(position, approach, measure)
   if found.added is some(added) {
+    spec after = @layouts[chapter]
+    proof pages_were_unseen(text, known, kept, chapter, before, after, position, added, aim)
     numbering.number_pages(edit @holes, @outline.starts[chapter], added, aim)
+    proof pages_are_tracked(text, known, @layouts, kept, @holes, chapter, before, position, added)
   }
 
   @current = found.index
@@ -402,6 +467,17 @@ internal spec fn Pager.has_settings_of(self, other: Pager) -> Bool {
 // Whether the two show the same page, and have the same anchor.
 internal spec fn Pager.has_page_of(self, other: Pager) -> Bool {
   @has_settings_of(other) and @chapter == other.chapter and @cut() == other.cut()
+}
+
+// How many numbers come before a position that's at one end of a page.
+spec fn Pager.numbers_before(self, chapter: Size, position: Int) -> Int {
+  numbering.numbers_before(@outline, @layouts, @holes.list, chapter, position)
+}
+
+// The number that follows those of all the pages and stretches before the page on screen.
+internal spec fn Pager.number_shown(self) -> Int {
+  opaque
+  @numbers_before(@chapter, @cut().start) + 1
 }
 
 // How many pages were made, from the start of the book through the one on screen.
@@ -480,6 +556,7 @@ spec fn Pager.is_on_last_page(self) -> Bool {
 }
 
 internal spec fn Pager.has_next_page_in(self, chapter: Int) -> Bool {
+  opaque
   if @is_at_chapter_end() {
     @chapter < chapter and @outline.is_empty_between(@chapter, chapter)
   } else {
@@ -488,6 +565,7 @@ internal spec fn Pager.has_next_page_in(self, chapter: Int) -> Bool {
 }
 
 internal spec fn Pager.has_previous_page_in(self, chapter: Int) -> Bool {
+  opaque
   if @cut().start == 0 {
     chapter < @chapter and @outline.is_empty_between(chapter, @chapter)
   } else {

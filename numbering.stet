@@ -1,10 +1,17 @@
 // Works out the steady page numbers. holes.stet says how they're kept.
 
-import ./book { Book }
-import ./estimate { Density }
-import ./gap { Screen }
-import ./holes { Aim, Hole, Holes, share }
-import ./layout { Added, Layout, Part }
+part proofs/certainty, proofs/ordering, proofs/tracking
+
+import ./book { Book, chapters_are_in_order }
+import ./estimate { Density, gaps_in, has_density, least_before, made_before, made_in }
+import ./gap { Cut, Screen }
+import ./holes {
+  Aim, Hole, Holes, one_hole_has, share, spare_in, spare_of_whole_holes, spare_up_to,
+}
+import ./layout {
+  Added, Layout, Part, all_text_is_on_pages, gaps_are_unseen, is_on, nothing_is_on_no_pages,
+  page_is_a_part, parts_at_the_ends,
+}
 
 pub data Footer {
   page_number: Int,  // Of the page on screen, counting from 1.
@@ -20,7 +27,10 @@ pub type Numbering {
   parts: List<Int>,   // The pages and stretches before each chapter, and then in the whole book.
   holes: List<Hole>,  // These include one for each stretch of the tail.
   spares: List<Int>,  // The spare numbers before each hole, and then in the whole book.
+  kept: ProofOnly<Holes>,
 }
+  claim are_holes_of(@kept, @outline, @layouts) and add_tail_to(@holes, @kept, @outline)
+  claim are_part_totals(@parts, @outline, @layouts) and are_spare_totals(@spares, @holes)
 
 pub fn Numbering.of(
   outline: Book,
@@ -28,6 +38,11 @@ pub fn Numbering.of(
   kept: Holes,
   density: Density,
 ) -> Numbering {
+  proved require are_holes_of(kept, outline, layouts)
+  claim never panics
+  claim terminates
+  claim result.is_of(outline, layouts, kept)
+
   holes = kept.list + estimated(outline, density, kept.tail_start, outline.end())
   Numbering {
     outline,
@@ -35,12 +50,23 @@ pub fn Numbering.of(
     parts: count_parts(outline, layouts),
     spares: count_spares(holes),
     holes,
+    kept: proof_only(kept),
   }
 }
 
 fn count_parts(outline: Book, layouts: Map<Size, Layout>) -> List<Int> {
+  proved require fit(layouts, outline)
+  claim never panics
+  claim are_part_totals(result, outline, layouts)
+
   var totals = List.filled(outline.starts.size, 0)
   for number, chapter in outline.chapters {
+    invariant totals.size == outline.starts.size
+    invariant every at in 0..=number {
+      totals[at] == least_before(outline, layouts, at) and 0 <= totals[at] <= outline.starts[at]
+    }
+
+    proof chapters_are_in_order(outline, number)
     parts = if layouts.get(number) is some(layout) {
       layout.part_count()
     } else {
@@ -54,8 +80,21 @@ fn count_parts(outline: Book, layouts: Map<Size, Layout>) -> List<Int> {
 }
 
 fn count_spares(holes: [Hole]) -> List<Int> {
+  proved require spare_in(holes) <= 1 << 56
+  claim never panics
+  claim are_spare_totals(result, holes)
+
   var totals = List.filled(holes.size + 1, 0)
-  for index, hole in holes { totals[index + 1] = totals[index] + hole.spare }
+  for index, hole in holes {
+    invariant totals.size == holes.size + 1
+    invariant every at in 0..=index {
+      totals[at] == spare_in(holes[..at]) and 0 <= totals[at] <= 1 << 56
+    }
+
+    prove spare_in(holes[..index + 1]) <= spare_in(holes)
+    totals[index + 1] = totals[index] + hole.spare
+  }
+
   totals
 }
 
@@ -63,12 +102,18 @@ fn count_spares(holes: [Hole]) -> List<Int> {
 // it pages.
 fn estimated(outline: Book, density: Density, start: Size, end: Size) -> List<Hole> {
   require start <= end <= outline.end()
+  claim never panics
+  claim terminates
+  claim are_between(result, start, end) and 0 <= spare_in(result) <= end - start
 
   var stretches = List<Hole>()
   if start == end { return stretches }
 
   var done = start
   for chapter in outline.locate(start).0..=outline.locate(end - 1).0 {
+    invariant start <= done <= end and are_between(stretches, start, done)
+    invariant 0 <= spare_in(stretches) <= done - start
+
     next = min(outline.starts[chapter + 1], end)
     if done < next {
       stretches.push(Hole { start: done, end: next, spare: density.pages_for(next - done) - 1 })
@@ -79,21 +124,48 @@ fn estimated(outline: Book, density: Density, start: Size, end: Size) -> List<Ho
   stretches
 }
 
+fn estimated_spare(outline: Book, density: Density, start: Size, end: Size) -> Size {
+  require start <= end <= outline.end()
+  claim never panics
+  claim terminates
+  claim result <= end - start
+
+  stretches = estimated(outline, density, start, end)
+  count_spares(stretches)[stretches.size]
+}
+
 // The book's last number.
-pub fn Numbering.total(self) -> Int { @parts[@outline.chapters.size] + @spares[@holes.size] }
+pub fn Numbering.total(self) -> Int {
+  claim never panics
+  claim result == @numbers_before(@outline.chapters.size, 0) by { nothing_is_after_the_end(self) }
+
+  @parts[@outline.chapters.size] + @spares[@holes.size]
+}
 
 pub fn Numbering.number_at(self, chapter: Size, position: Size) -> Int {
   require chapter < @outline.chapters.size and position < @outline.chapters[chapter].end()
+  claim never panics
+  claim @is_number_at(chapter, position, result)
 
+  proof chapters_are_in_order(@outline, chapter)
   part = part_at(@outline, @layouts, chapter, position)
   origin = @outline.starts[chapter]
+  proof spares_only_grow(@holes, origin + part.start, origin + part.end)
   (before, through) = (@spare_before(origin + part.start), @spare_before(origin + part.end))
-  @parts[chapter] + part.index + before + 1 + numbers_into(part, position, through - before)
+  number =
+    @parts[chapter] + part.index + before + 1 + numbers_into(part, position, through - before)
+  proof part_has_number(self, chapter, position, part, number)
+  number
 }
 
 // The first point whose number is at least this one.
 pub fn Numbering.first_point_with(self, number: Int) -> Size {
   require 1 <= number <= @total()
+  claim never panics
+  claim terminates
+  claim result < @outline.end()
+
+  proof numbers_need_text(self)
 
   // The book's last point has its last number.
   var low: Size = 0, high: Size = @outline.end() - 1
@@ -107,7 +179,12 @@ pub fn Numbering.first_point_with(self, number: Int) -> Size {
 }
 
 fn Numbering.spare_before(self, point: Size) -> Int {
+  claim never panics
+  claim result == spare_up_to(@holes, point) and 0 <= result <= 1 << 57
+
+  proof holes_can_be_searched(@holes, @kept, @outline)
   at = @holes.partition_point(hole => hole.end <= point)
+  proof spare_at_a_point(@holes, point, at)
   if @holes.get(at) is some(hole) and hole.start <= point {
     @spares[at] + hole.spare_before(point)
   } else {
@@ -118,6 +195,9 @@ fn Numbering.spare_before(self, point: Size) -> Int {
 // The page or the stretch that has a position.
 fn part_at(outline: Book, layouts: Map<Size, Layout>, chapter: Size, position: Size) -> Part {
   require chapter < outline.chapters.size and position < outline.chapters[chapter].end()
+  proved require fit(layouts, outline)
+  claim never panics
+  claim is_part_at(outline, layouts, chapter, position, result)
 
   layout = layouts.get(chapter)
     else return Part { start: 0, end: outline.chapters[chapter].end(), index: 0 }
@@ -126,18 +206,40 @@ fn part_at(outline: Book, layouts: Map<Size, Layout>, chapter: Size, position: S
 
 // How far a position's number is past the first one of its part, which has this many spare ones.
 fn numbers_into(part: Part, position: Size, spare: Int) -> Int {
-  require part.start <= position < part.end
+  require part.start <= position < part.end and 0 <= spare <= 1 << 57
+  claim never panics
+  claim 0 <= result <= spare
+  claim if spare < part.end - part.start { result <= position - part.start }
 
   share(spare + 1, position - part.start, part.end - part.start)
 }
 
-// The holes of a book whose only pages are in this layout. They take the estimate's numbers.
-pub fn first_holes(outline: Book, layout: Layout, density: Density) -> Holes {
-  origin = outline.starts[layout.chapter.number]
-  start = origin + layout.pages.at(0).start
-  spare = estimated(outline, density, 0, start).sum(stretch => stretch.spare)
+// The holes of a book whose only pages are the ones added to this chapter. Those take the
+// estimate's numbers.
+pub fn first_holes(
+  outline: Book,
+  layouts: Map<Size, Layout>,
+  chapter: Size,
+  added: Added?,
+  screen: Screen,
+  guess: Size,
+) -> Holes {
+  proved require estimate.are_layouts_of(layouts, outline, screen)
+    and has_only(layouts, chapter, added)
+  claim never panics
+  claim terminates
+  claim are_holes_of(result, outline, layouts)
+
+  proof chapters_are_in_order(outline, chapter)
+  pages = added else panic("a new layout had no pages")
+  (start, end) = (outline.starts[chapter] + pages.start, outline.starts[chapter] + pages.end)
+  proof estimate.visited_text_fits(outline, layouts, screen, chapter)
+  density = Density.of(layouts, screen, guess)
+  spare = estimated_spare(outline, density, 0, start)
   var holes = Holes.new()
-  holes.fill(start, start + layout.pages.length, 0, :near(spare))
+  spec empty = holes
+  holes.fill(start, end, 0, :near(spare))
+  proof first_pages_are_tracked(outline, layouts, chapter, pages, empty, holes)
   holes
 }
 
@@ -153,14 +255,22 @@ pub fn aim_at(
   guess: Size,
 ) -> Aim {
   require chapter < outline.chapters.size and position < outline.chapters[chapter].end()
+  proved require are_holes_of(holes, outline, layouts) and has_density(layouts, screen)
+  claim never panics
+  claim terminates
+  claim result is :near(_) and is_in_reach(result, holes, outline.starts[chapter] + position)
 
+  proof chapters_are_in_order(outline, chapter)
   part = part_at(outline, layouts, chapter, position)
+  proof part_is_all_alike(outline, layouts, holes, chapter, position, part)
   (start, end) = (outline.starts[chapter] + part.start, outline.starts[chapter] + part.end)
   if start >= holes.tail_start {
     density = Density.of(layouts, screen, guess)
-    before = estimated(outline, density, holes.tail_start, start).sum(stretch => stretch.spare)
+    before = estimated_spare(outline, density, holes.tail_start, start)
     :near(before + numbers_into(part, position, density.pages_for(end - start) - 1))
   } else if holes.list.get(holes.index_for(start)) is some(hole) and hole.start <= start {
+    proof one_hole_has(holes, start, end, holes.index_for(start))
+    proof hole_spares_only_grow(hole, start, end)
     before = hole.spare_before(start)
     :near(before + numbers_into(part, position, hole.spare_before(end) - before))
   } else {
@@ -170,7 +280,163 @@ pub fn aim_at(
 
 // Numbers the pages that were added to the chapter that starts at the point `origin`.
 pub fn number_pages(edit holes: Holes, origin: Size, added: Added, aim: Aim) {
+  spec start = origin + added.start
+  spec end = origin + added.end
+
+  proved require can_number(holes, start, end, aim)
+  claim never panics
+  claim terminates
+  claim holes.is_rest_of(old holes, start, end)
+  claim if aim is :forward and (start == 0 or not (old holes).is_unseen(start - 1)) {
+    spare_up_to(holes.list, start) == spare_up_to(old holes.list, start)
+  }
+
   // The new parts before the wanted page use up some of the numbers that were before it.
   rest = if aim is :near(spare) { Aim.near(spare - added.parts_before) } else { aim }
   holes.fill(origin + added.start, origin + added.end, added.parts, rest)
+}
+
+// The claims above are written in terms of these definitions, which are never compiled.
+
+pub spec fn pages_in(layouts: Map<Size, Layout>, chapter: Size) -> [Cut] {
+  if layouts.get(chapter) is some(layout) { layout.pages.items() } else { [] }
+}
+
+// Whether each layout is of the chapter that has its number.
+pub spec fn fit(layouts: Map<Size, Layout>, outline: Book) -> Bool {
+  every number, layout in layouts {
+    number < outline.chapters.size and identical(layout.chapter, outline.chapters[number])
+  }
+}
+
+// Whether the holes and the tail have just the text that's on no page.
+pub spec fn are_holes_of(holes: Holes, outline: Book, layouts: Map<Size, Layout>) -> Bool {
+  fit(layouts, outline)
+    and holes.tail_start <= outline.end()
+    and every number in 0..outline.chapters.size {
+      match_pages(holes, outline, number, pages_in(layouts, number))
+    }
+}
+
+pub spec fn match_pages(holes: Holes, outline: Book, chapter: Size, pages: [Cut]) -> Bool {
+  opaque
+  chapter < outline.chapters.size and every position in 0..outline.chapters[chapter].end() {
+    holes.is_unseen(outline.starts[chapter] + position) != is_on(pages, position)
+  }
+}
+
+// Whether the added pages are the only ones.
+pub spec fn has_only(layouts: Map<Size, Layout>, chapter: Size, added: Added?) -> Bool {
+  (every number, _ in layouts { number == chapter })
+    and layouts.get(chapter) is some(layout)
+    and added is some(pages)
+    and layout.has_only(pages)
+}
+
+// Whether a jump to this point would leave no more spare numbers than it passes points of the tail.
+pub spec fn is_in_reach(aim: Aim, holes: Holes, point: Int) -> Bool {
+  if aim is :near(spare) {
+    spare >= 0 and if point >= holes.tail_start { spare <= point - holes.tail_start }
+  }
+}
+
+// Whether this text had no pages, and the aim is for a point in it.
+pub spec fn can_number(holes: Holes, start: Int, end: Int, aim: Aim) -> Bool {
+  opaque
+  start < end <= 1 << 56
+    and holes.are_unseen(start, end)
+    and if aim is :near(spare) {
+      spare >= 0 and if start >= holes.tail_start { spare <= end - holes.tail_start }
+    }
+}
+
+// How many of a chapter's pages and stretches are wholly before a position.
+pub spec fn parts_before(
+  outline: Book,
+  layouts: Map<Size, Layout>,
+  chapter: Size,
+  position: Int,
+) -> Int {
+  if layouts.get(chapter) is some(layout) { return layout.parts_before(position) }
+  Int(outline.chapters.get(chapter) is some(text) and 0 < text.end() <= position)
+}
+
+// How many numbers come before a position where a page or a stretch starts or ends.
+pub spec fn numbers_before(
+  outline: Book,
+  layouts: Map<Size, Layout>,
+  holes: [Hole],
+  chapter: Size,
+  position: Int,
+) -> Int {
+  least_before(outline, layouts, chapter)
+    + parts_before(outline, layouts, chapter, position)
+    + spare_up_to(holes, (outline.starts.get(chapter) else 0) + position)
+}
+
+pub spec fn Numbering.numbers_before(self, chapter: Size, position: Int) -> Int {
+  numbers_before(@outline, @layouts, @holes, chapter, position)
+}
+
+pub spec fn Numbering.is_of(self, outline: Book, layouts: Map<Size, Layout>, kept: Holes) -> Bool {
+  identical(@outline, outline) and identical(@layouts, layouts) and identical(@kept, kept)
+}
+
+// Whether a number is one of those of the page or the stretch that has the position. A page has
+// just one, which doesn't depend on the tail.
+pub spec fn Numbering.is_number_at(self, chapter: Size, position: Size, number: Int) -> Bool {
+  (any part: Part {
+    is_part_at(@outline, @layouts, chapter, position, part)
+      and @numbers_before(chapter, part.start) < number <= @numbers_before(chapter, part.end)
+  })
+    and every page in pages_in(@layouts, chapter) {
+      if page.start <= position < page.end {
+        number == numbers_before(@outline, @layouts, @kept.list, chapter, page.start) + 1
+      }
+    }
+}
+
+// Whether the part is the page or the stretch that has the position.
+pub spec fn is_part_at(
+  outline: Book,
+  layouts: Map<Size, Layout>,
+  chapter: Size,
+  position: Size,
+  part: Part,
+) -> Bool {
+  chapter < outline.chapters.size
+    and part.start <= position < part.end
+    and if layouts.get(chapter) is some(layout) {
+      layout.has_part(part) and every page in layout.pages.items() {
+        if page.start <= position < page.end { part.start == page.start and part.end == page.end }
+      }
+    } else {
+      part.start == 0 and part.end == outline.chapters[chapter].end() and part.index == 0
+    }
+}
+
+// Whether the holes are in order, from `start` up to `end`.
+spec fn are_between(holes: [Hole], start: Int, end: Int) -> Bool {
+  (every hole in holes { start <= hole.start and hole.end <= end })
+    and every later in 0..holes.size {
+      every earlier in 0..later { holes[earlier].end <= holes[later].start }
+    }
+}
+
+spec fn add_tail_to(holes: [Hole], kept: Holes, outline: Book) -> Bool {
+  opaque
+  kept.list.size <= holes.size
+    and holes[..kept.list.size] == kept.list
+    and are_between(holes[kept.list.size..], kept.tail_start, outline.end())
+}
+
+spec fn are_part_totals(totals: [Int], outline: Book, layouts: Map<Size, Layout>) -> Bool {
+  totals.size == outline.starts.size and every at, total in totals {
+    total == least_before(outline, layouts, at) and 0 <= total <= outline.starts[at]
+  }
+}
+
+spec fn are_spare_totals(totals: [Int], holes: [Hole]) -> Bool {
+  totals.size == holes.size + 1
+    and every at, total in totals { total == spare_in(holes[..at]) and 0 <= total <= 1 << 56 }
 }

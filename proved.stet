@@ -2,7 +2,9 @@
 // the package's users can't import it.
 
 import ./gap { Gap }
-import ./midpage { Book, Estimate, Line, NoSuchPlace, PageId, Pager, Place, Request, Screen }
+import ./midpage {
+  Book, Estimate, Footer, Line, NoSuchPlace, PageId, Pager, Place, Request, Screen,
+}
 
 // Stands for any caller's function. It may fail, or return any lines, and needn't repeat itself.
 pub port Typesetter {
@@ -99,6 +101,16 @@ pub fn roam(edit pager: Pager, moves: [Move], place: Place) {
   for how in moves {
     move(edit pager, how) catch _ {}
   }
+}
+
+// The footer before and after a turn forward, if there's a page to turn to.
+pub fn footers_of_a_turn(edit pager: Pager) -> (Footer, Footer)? {
+  claim if succeeds and result is some((before, after)) {
+    after.page_number == before.page_number + 1
+  }
+
+  before = pager.footer()
+  if pager.next(measure) { (before, pager.footer()) } else { none }
 }
 
 // Turns back to the book's first page and on to its last, and counts the pages on the way.
@@ -231,4 +243,11 @@ pub fn look(pager: Pager, place: Place) -> (midpage.Page, Place, Bool, Estimate)
   claim terminates
 
   (pager.page(), pager.anchor(), pager.shows(place), pager.estimate())
+}
+
+pub fn ask(pager: Pager, place: Place, page_number: Int) -> (Footer, Int, Place) {
+  claim never panics
+  claim terminates
+
+  (pager.footer(), pager.number_of(place), pager.place_for(page_number))
 }

@@ -66,3 +66,31 @@ proof fn no_gaps_means_all_text(pager: Pager) {
   claim pager.remembers_all_text()
     == estimate.is_made_before(pager.outline, pager.layouts, pager.outline.chapters.size)
 }
+
+// Whether as many numbers come before this position as did `earlier`.
+spec fn Pager.counts_as_many_before(self, earlier: Pager, chapter: Size, position: Size) -> Bool {
+  @numbers_before(chapter, position) == earlier.numbers_before(chapter, position)
+}
+
+proof fn next_page_has_next_number(earlier: Pager, later: Pager) {
+  require later.follows(earlier)
+  require if numbering.follows_page(
+    earlier.outline,
+    earlier.holes,
+    later.chapter,
+    later.cut().start,
+  ) {
+    later.counts_as_many_before(earlier, later.chapter, later.cut().start)
+  }
+
+  claim later.number_shown() == earlier.number_shown() + 1
+
+  numbering.page_has_one_number(
+    earlier.outline, earlier.layouts, earlier.holes, earlier.chapter, earlier.current,
+  )
+  if later.chapter != earlier.chapter {
+    numbering.empty_chapters_have_no_numbers(
+      earlier.outline, earlier.layouts, earlier.holes.list, earlier.chapter, later.chapter,
+    )
+  }
+}

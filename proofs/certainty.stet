@@ -1,0 +1,147 @@
+// Why a number that's called certain is the true one.
+
+part of numbering
+
+// Whether all the book's text before this position of this chapter is on pages.
+pub spec fn is_seen_before(
+  outline: Book,
+  layouts: Map<Size, Layout>,
+  chapter: Size,
+  end: Size,
+) -> Bool {
+  every number, text in outline.chapters {
+    every position in 0..text.end() {
+      if number < chapter or (number == chapter and position < end) {
+        is_on(pages_in(layouts, number), position)
+      }
+    }
+  }
+}
+
+// Text that isn't on a page is in a hole or in the tail, and the other way around.
+proof fn unseen_text_is_found(
+  outline: Book,
+  layouts: Map<Size, Layout>,
+  holes: Holes,
+  chapter: Size,
+  end: Size,
+  point: Size,
+) {
+  require are_holes_of(holes, outline, layouts) and is_seen_before(outline, layouts, chapter, end)
+  require chapter < outline.chapters.size and end <= outline.chapters[chapter].end()
+  require point < outline.starts[chapter] + end
+  claim not holes.is_unseen(point)
+  decreases chapter
+
+  chapters_are_in_order(outline, chapter)
+  if point >= outline.starts[chapter] {
+    point_matches(outline, layouts, holes, chapter, point - outline.starts[chapter])
+  } else {
+    chapters_are_in_order(outline, chapter - 1)
+    unseen_text_is_found(
+      outline,
+      layouts,
+      holes,
+      chapter - 1,
+      outline.chapters[chapter - 1].end(),
+      point,
+    )
+  }
+}
+
+proof fn seen_chapters_are_counted(
+  outline: Book,
+  layouts: Map<Size, Layout>,
+  chapter: Size,
+  end: Size,
+) {
+  require fit(layouts, outline) and chapter <= outline.chapters.size
+  require is_seen_before(outline, layouts, chapter, end)
+  claim least_before(outline, layouts, chapter) == made_before(layouts, chapter)
+
+  if chapter > 0 {
+    seen_chapters_are_counted(outline, layouts, chapter - 1, 0)
+    if layouts.get(chapter - 1) is some(layout) {
+      gaps_are_unseen(layout, layout.chapter.end())
+    } else {
+      nothing_is_on_no_pages(pages_in(layouts, chapter - 1))
+      prove not is_on(pages_in(layouts, chapter - 1), 0)
+    }
+  }
+}
+
+pub proof fn certain_number_is_true(
+  outline: Book,
+  layouts: Map<Size, Layout>,
+  holes: Holes,
+  chapter: Size,
+  index: Size,
+) {
+  require are_holes_of(holes, outline, layouts) and index < pages_in(layouts, chapter).size
+
+  spec top = pages_in(layouts, chapter)[index].start
+  spec point = outline.starts[chapter] + top
+  spec is_certain = holes.list.is_empty() or holes.list[0].end > point
+
+  claim point < outline.end() and is_certain == is_seen_before(outline, layouts, chapter, top)
+  claim if is_certain {
+    numbers_before(outline, layouts, holes.list, chapter, top)
+      == made_before(layouts, chapter) + index
+  }
+
+  chapters_are_in_order(outline, chapter)
+  page_is_seen(outline, layouts, holes, chapter, index)
+  if is_certain {
+    prove every hole in holes.list { point <= hole.start }
+    prove every number, text in outline.chapters {
+      every position in 0..text.end() {
+        if number < chapter or (number == chapter and position < top) {
+          is_on(pages_in(layouts, number), position)
+        }
+      }
+    } by {
+      point_matches(outline, layouts, holes, number, position)
+      prove if number < chapter or (number == chapter and position < top) {
+        not holes.is_unseen(outline.starts[number] + position)
+      }
+    }
+
+    seen_chapters_are_counted(outline, layouts, chapter, top)
+    spare_of_whole_holes(holes.list, point, 0)
+    page_is_a_part(layouts[chapter], index)
+    gaps_are_unseen(layouts[chapter], top)
+  } else if is_seen_before(outline, layouts, chapter, top) {
+    unseen_text_is_found(outline, layouts, holes, chapter, top, holes.list[0].start)
+  }
+}
+
+pub proof fn exact_total_is_true(numbers: Numbering) {
+  spec outline = numbers.outline
+  spec count = outline.chapters.size
+
+  require count > 0 and estimate.is_made_before(outline, numbers.layouts, count)
+
+  claim numbers.numbers_before(count, 0) == made_before(numbers.layouts, count)
+
+  prove every number, text in outline.chapters {
+    every position in 0..text.end() { is_on(pages_in(numbers.layouts, number), position) }
+  } by {
+    prove gaps_in(numbers.layouts, text.value) == 0
+    all_text_is_on_pages(numbers.layouts[number])
+  }
+
+  seen_chapters_are_counted(outline, numbers.layouts, count, 0)
+  holes_can_be_searched(numbers.holes, numbers.kept, outline)
+  chapters_are_in_order(outline, count - 1)
+  if numbers.holes.first() is some(hole) {
+    prove numbers.kept.is_unseen(hole.start)
+    unseen_text_is_found(
+      outline,
+      numbers.layouts,
+      numbers.kept,
+      count - 1,
+      outline.chapters[count - 1].end(),
+      hole.start,
+    )
+  }
+}

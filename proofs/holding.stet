@@ -1,0 +1,35 @@
+// Facts about a list of holes that's in order.
+
+part of holes
+
+// Unbroken text that has no pages, and isn't in the tail, is all in one hole.
+pub proof fn one_hole_has(holes: Holes, start: Size, end: Size, at: Size) {
+  require start < end and start < holes.tail_start and holes.are_unseen(start, end)
+  require at <= holes.list.size
+  require every index, hole in holes.list { (hole.end <= start) == (index < at) }
+  claim at < holes.list.size and holes.list[at].start <= start and end <= holes.list[at].end
+  claim if start == 0 or not holes.is_unseen(start - 1) { holes.list[at].start == start }
+
+  prove holes.is_unseen(start)
+  prove at < holes.list.size and holes.list[at].start <= start
+  prove not holes.is_unseen(holes.list[at].end)
+}
+
+proof fn same_text_is_unseen(one: Holes, other: Holes) {
+  require one.has_text_of(other)
+  claim every point: Size { one.is_unseen(point) == other.is_unseen(point) }
+}
+
+// At a point that's inside no hole, the spare numbers are just those of the holes before it.
+pub proof fn spare_of_whole_holes(holes: [Hole], point: Int, count: Size) {
+  require count <= holes.size
+  require every at, hole in holes {
+    if at < count { hole.end <= point } else { point <= hole.start }
+  }
+
+  claim spare_up_to(holes, point) == spare_in(holes[..count])
+
+  if holes.size > 0 {
+    spare_of_whole_holes(holes[..holes.size - 1], point, min(count, holes.size - 1))
+  }
+}

@@ -1,0 +1,172 @@
+// How a chapter's pages and gaps are counted together, and what new pages change of that.
+
+part of layout
+
+proof fn pages_ending_by(pages: [Cut], position: Int, count: Size) {
+  require count <= pages.size and every at, page in pages { (page.end <= position) == (at < count) }
+  claim pages.count(page => page.end <= position) == count
+
+  if pages.size > 0 {
+    pages_ending_by(pages[..pages.size - 1], position, min(count, pages.size - 1))
+  }
+}
+
+proof fn gaps_ending_by(gaps: [Gap], position: Int, count: Size) {
+  require count <= gaps.size and every at, gap in gaps { (gap.end <= position) == (at < count) }
+  claim gaps.count(gap => gap.end <= position) == count
+
+  if gaps.size > 0 {
+    gaps_ending_by(gaps[..gaps.size - 1], position, min(count, gaps.size - 1))
+  }
+}
+
+pub proof fn parts_at_the_ends(layout: Layout) {
+  spec count = layout.pages.items().size + layout.gaps.size
+
+  claim layout.parts_before(0) == 0 and layout.parts_before(layout.chapter.end()) == count
+  claim count <= layout.chapter.end()
+
+  prove every gap in layout.gaps { gap.end - gap.start >= 1 }
+  prove layout.gaps.size <= layout.gaps.sum(gap => gap.end - gap.start)
+  pages_ending_by(layout.pages.items(), 0, 0)
+  gaps_ending_by(layout.gaps, 0, 0)
+  pages_ending_by(layout.pages.items(), layout.chapter.end(), layout.pages.items().size)
+  gaps_ending_by(layout.gaps, layout.chapter.end(), layout.gaps.size)
+}
+
+pub proof fn page_is_a_part(layout: Layout, index: Size) {
+  require index < layout.pages.items().size
+
+  spec page = layout.pages.items()[index]
+
+  claim every at in page.start..page.end { is_on(layout.pages.items(), at) }
+  claim layout.parts_before(page.start) == index + layout.gaps.count(gap => gap.end <= page.start)
+  claim layout.parts_before(page.end) == layout.parts_before(page.start) + 1
+
+  pages_are_apart_from_gaps(layout)
+  pages_ending_by(layout.pages.items(), page.start, index)
+  pages_ending_by(layout.pages.items(), page.end, index + 1)
+  prove every gap in layout.gaps { (gap.end <= page.start) == (gap.end <= page.end) }
+  prove layout.gaps.count(gap => gap.end <= page.start)
+    == layout.gaps.count(gap => gap.end <= page.end)
+}
+
+proof fn gap_is_a_part(layout: Layout, index: Size, at: Size) {
+  require layout.has_gap_at(index, at)
+
+  spec gap = layout.gaps[at]
+
+  claim every position in gap.start..gap.end { not is_on(layout.pages.items(), position) }
+  claim layout.parts_before(gap.start) == index + at
+  claim layout.parts_before(gap.end) == index + at + 1
+
+  pages_ending_by(layout.pages.items(), gap.start, index)
+  pages_ending_by(layout.pages.items(), gap.end, index)
+  gaps_ending_by(layout.gaps, gap.start, at)
+  gaps_ending_by(layout.gaps, gap.end, at + 1)
+}
+
+// A chapter's text is on pages up to a position just when it has no gaps before that.
+pub proof fn gaps_are_unseen(layout: Layout, end: Size) {
+  require end <= layout.chapter.end()
+  require every position in 0..end { is_on(layout.pages.items(), position) }
+  claim layout.gaps.count(gap => gap.end <= end) == 0
+  claim if end == layout.chapter.end() { layout.gaps.is_empty() }
+
+  gaps_have_no_pages(layout)
+  if layout.gaps.first() is some(gap) { prove not is_on(layout.pages.items(), gap.start) }
+  gaps_ending_by(layout.gaps, end, 0)
+}
+
+pub proof fn all_text_is_on_pages(layout: Layout) {
+  require layout.gaps.is_empty()
+  claim every position in 0..layout.chapter.end() { is_on(layout.pages.items(), position) }
+
+  gaps_have_no_pages(layout)
+}
+
+pub proof fn nothing_is_on_no_pages(pages: [Cut]) {
+  require pages.is_empty()
+  claim every position: Size { not is_on(pages, position) }
+}
+
+proof fn pages_are_added(earlier: Layout, later: Layout, index: Size, pages: [Cut], added: Added) {
+  spec known = earlier.pages.items()
+
+  require index <= known.size
+    and identical(later.pages.items(), known[..index] + pages + known[index..])
+  require tile(pages, added.start, added.end)
+
+  claim every at: Size {
+    is_on(later.pages.items(), at) == (is_on(known, at) or added.start <= at < added.end)
+  } by {
+    tiles_have_each_position(pages, added.start, added.end)
+    prove pages_with(later.pages.items(), at) == pages_with(known, at) + pages_with(pages, at)
+  }
+}
+
+proof fn turn_adds_its_page(
+  earlier: Layout,
+  later: Layout,
+  position: Size,
+  index: Size,
+  at: Size,
+  page: Cut,
+  rest: Gap,
+  added: Added,
+) {
+  spec known = earlier.pages.items()
+
+  require earlier.has_gap_at(index, at) and identical(later.chapter, earlier.chapter)
+  require earlier.gaps[at].start <= page.start <= position < page.end <= earlier.gaps[at].end
+  require rest.start >= earlier.gaps[at].start
+  require identical(later.pages.items(), known[..index] + [page] + known[index..])
+  require identical(later.gaps, spliced(earlier.gaps, at, unless_empty(rest)))
+  require added.start == page.start and added.end == page.end
+
+  claim later.has_added(added, position, earlier)
+
+  gap_is_a_part(earlier, index, at)
+  pages_are_added(earlier, later, index, [page], added)
+  if position == earlier.gaps[at].start {
+    pages_ending_by(later.pages.items(), position, index)
+    gaps_ending_by(later.gaps, position, at)
+  }
+}
+
+proof fn run_adds_its_pages(
+  earlier: Layout,
+  later: Layout,
+  position: Size,
+  index: Size,
+  at: Size,
+  run: Run,
+  added: Added,
+) {
+  spec known = earlier.pages.items()
+
+  require earlier.has_gap_at(index, at) and run.fills(earlier.gaps[at])
+  require identical(later.chapter, earlier.chapter)
+  require identical(later.pages.items(), known[..index] + run.pages + known[index..])
+  require added.start == run.before.end and added.end == run.after.start
+  require added.start <= position < added.end
+  require earlier.gaps[at].start < position
+
+  claim later.has_added(added, position, earlier)
+
+  gap_is_a_part(earlier, index, at)
+  pages_are_added(earlier, later, index, run.pages, added)
+}
+
+pub proof fn first_pages_are_all(earlier: Layout, later: Layout, position: Size, added: Added?) {
+  require earlier.pages.items().is_empty() and later.pages.items().size > 0
+  require if added is some(pages) {
+    later.has_added(pages, position, earlier)
+  } else {
+    identical(later, earlier)
+  }
+
+  claim added is some(pages) and later.has_only(pages)
+
+  nothing_is_on_no_pages(earlier.pages.items())
+}

@@ -1,0 +1,231 @@
+// Why the holes and the tail always have just the text that's on no page.
+
+part of numbering
+
+proof fn page_is_seen(
+  outline: Book,
+  layouts: Map<Size, Layout>,
+  holes: Holes,
+  chapter: Size,
+  index: Size,
+) {
+  require are_holes_of(holes, outline, layouts)
+  require chapter < outline.chapters.size and index < pages_in(layouts, chapter).size
+
+  spec page = pages_in(layouts, chapter)[index]
+  spec start = outline.starts[chapter] + page.start
+  spec end = outline.starts[chapter] + page.end
+
+  claim end <= holes.tail_start
+    and every hole in holes.list { hole.end <= start or end <= hole.start }
+  claim not holes.is_unseen(end - 1)
+
+  page_is_a_part(layouts[chapter], index)
+  point_matches(outline, layouts, holes, chapter, page.end - 1)
+  prove every hole in holes.list { hole.end <= start or end <= hole.start } by {
+    point = max(hole.start, start)
+    if point < end {
+      point_matches(outline, layouts, holes, chapter, point - outline.starts[chapter])
+    }
+  }
+}
+
+proof fn point_matches(
+  outline: Book,
+  layouts: Map<Size, Layout>,
+  holes: Holes,
+  chapter: Size,
+  position: Size,
+) {
+  require are_holes_of(holes, outline, layouts)
+  require chapter < outline.chapters.size and position < outline.chapters[chapter].end()
+  claim holes.is_unseen(outline.starts[chapter] + position)
+    != is_on(pages_in(layouts, chapter), position)
+
+  prove match_pages(holes, outline, chapter, pages_in(layouts, chapter))
+}
+
+proof fn text_is_unseen(
+  outline: Book,
+  layouts: Map<Size, Layout>,
+  holes: Holes,
+  chapter: Size,
+  start: Size,
+  end: Size,
+) {
+  require are_holes_of(holes, outline, layouts)
+  require chapter < outline.chapters.size and end <= outline.chapters[chapter].end()
+  require every position in start..end { not is_on(pages_in(layouts, chapter), position) }
+
+  spec origin = outline.starts[chapter]
+
+  claim every point in origin + start..origin + end { holes.is_unseen(point) } by {
+    point_matches(outline, layouts, holes, chapter, point - origin)
+  }
+}
+
+// A page is in no hole, and a stretch is all in one hole or all in the tail.
+proof fn part_is_all_alike(
+  outline: Book,
+  layouts: Map<Size, Layout>,
+  holes: Holes,
+  chapter: Size,
+  position: Size,
+  part: Part,
+) {
+  require are_holes_of(holes, outline, layouts)
+    and is_part_at(outline, layouts, chapter, position, part)
+
+  spec start = outline.starts[chapter] + part.start
+  spec end = outline.starts[chapter] + part.end
+
+  claim holes.are_unseen(start, end)
+    or every hole in holes.list { hole.end <= start or end <= hole.start }
+  claim if start < holes.tail_start { end <= holes.tail_start }
+
+  chapters_are_in_order(outline, chapter)
+  pages = pages_in(layouts, chapter)
+  if pages.is_empty() { nothing_is_on_no_pages(pages) }
+  if pages.find_where(page => page.start == part.start and page.end == part.end) is some(index) {
+    page_is_seen(outline, layouts, holes, chapter, index)
+  } else {
+    text_is_unseen(outline, layouts, holes, chapter, part.start, part.end)
+    if start < holes.tail_start {
+      at = holes.list.find_where(hole => hole.end > start) else holes.list.size
+      one_hole_has(holes, start, end, at)
+    }
+  }
+}
+
+proof fn first_pages_are_tracked(
+  outline: Book,
+  layouts: Map<Size, Layout>,
+  chapter: Size,
+  added: Added,
+  empty: Holes,
+  holes: Holes,
+) {
+  require fit(layouts, outline) and has_only(layouts, chapter, added) and empty.tail_start == 0
+  require holes.is_rest_of(
+    empty,
+    outline.starts[chapter] + added.start,
+    outline.starts[chapter] + added.end,
+  )
+  claim are_holes_of(holes, outline, layouts)
+
+  chapters_are_in_order(outline, chapter)
+  nothing_is_on_no_pages([])
+  prove every number in 0..outline.chapters.size {
+    match_pages(holes, outline, number, pages_in(layouts, number))
+  } by {
+    chapters_are_in_order(outline, number)
+    prove every position in 0..outline.chapters[number].end() {
+      holes.is_unseen(outline.starts[number] + position)
+        != is_on(pages_in(layouts, number), position)
+    } by {
+      prove empty.is_unseen(outline.starts[number] + position)
+    }
+  }
+}
+
+pub proof fn pages_were_unseen(
+  outline: Book,
+  layouts: Map<Size, Layout>,
+  holes: Holes,
+  chapter: Size,
+  before: Layout,
+  after: Layout,
+  position: Size,
+  added: Added,
+  aim: Aim,
+) {
+  require are_holes_of(holes, outline, layouts) and chapter < outline.chapters.size
+  require is_in_reach(aim, holes, outline.starts[chapter] + position)
+  require identical(before.pages.items(), pages_in(layouts, chapter))
+  require identical(after.chapter, outline.chapters[chapter])
+    and after.has_added(added, position, before)
+
+  spec origin = outline.starts[chapter]
+
+  claim can_number(holes, origin + added.start, origin + added.end, aim)
+
+  chapters_are_in_order(outline, chapter)
+  text_is_unseen(outline, layouts, holes, chapter, added.start, added.end)
+}
+
+// Whether a position is just after a page, which may be in an earlier chapter.
+pub spec fn follows_page(outline: Book, holes: Holes, chapter: Size, position: Size) -> Bool {
+  outline.starts.get(chapter) is some(origin) and not holes.is_unseen(origin + position - 1)
+}
+
+pub proof fn pages_are_tracked(
+  outline: Book,
+  earlier: Map<Size, Layout>,
+  layouts: Map<Size, Layout>,
+  kept: Holes,
+  holes: Holes,
+  chapter: Size,
+  before: Layout,
+  position: Size,
+  added: Added,
+) {
+  require are_holes_of(kept, outline, earlier) and fit(layouts, outline) and layouts.has(chapter)
+  require every other: Size {
+    other == chapter or identical(layouts.get(other), earlier.get(other))
+  }
+
+  require if earlier.has(chapter) {
+    identical(before, earlier[chapter])
+  } else {
+    before.pages.items().is_empty()
+  }
+
+  require layouts[chapter].has_added(added, position, before)
+
+  spec origin = outline.starts[chapter]
+
+  require holes.is_rest_of(kept, origin + added.start, origin + added.end)
+
+  claim are_holes_of(holes, outline, layouts)
+
+  // Going on from a page makes no pages or stretches before it.
+  claim if follows_page(outline, kept, chapter, position) {
+    added.start == position
+      and least_before(outline, layouts, chapter) == least_before(outline, earlier, chapter)
+      and parts_before(outline, layouts, chapter, position)
+        == parts_before(outline, earlier, chapter, position)
+  } by {
+    earlier_chapters_count_the_same(outline, earlier, layouts, chapter)
+    parts_at_the_ends(before)
+    if not earlier.has(chapter) { nothing_is_on_no_pages(pages_in(earlier, chapter)) }
+    if position > 0 { point_matches(outline, earlier, kept, chapter, position - 1) }
+  }
+
+  chapters_are_in_order(outline, chapter)
+  prove identical(before.pages.items(), pages_in(earlier, chapter))
+  prove every number in 0..outline.chapters.size {
+    match_pages(holes, outline, number, pages_in(layouts, number))
+  } by {
+    chapters_are_in_order(outline, number)
+    prove every at in 0..outline.chapters[number].end() {
+      holes.is_unseen(outline.starts[number] + at) != is_on(pages_in(layouts, number), at)
+    } by {
+      point_matches(outline, earlier, kept, number, at)
+      cases number == chapter
+    }
+  }
+}
+
+proof fn earlier_chapters_count_the_same(
+  outline: Book,
+  one: Map<Size, Layout>,
+  other: Map<Size, Layout>,
+  end: Size,
+) {
+  require every number in 0..end { identical(one.get(number), other.get(number)) }
+  claim least_before(outline, one, end) == least_before(outline, other, end)
+
+  if end > 0 {
+    earlier_chapters_count_the_same(outline, one, other, end - 1)
+  }
+}
