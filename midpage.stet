@@ -89,6 +89,9 @@ pub fn Pager.open<E>(
 
   position = outline.position_of(anchor) else fail NoSuchPlace { place: anchor }
   var layout = Layout.new(outline.chapters[anchor.chapter], screen), layouts = Map<Size, Layout>()
+
+  // This spares each law about what's measured a search.
+  prove layout.chapter.number == anchor.chapter
   spec empty = layout
   Found { index: current, added } = layout.page_for(position, :jump, measure)
   proof first_pages_are_all(empty, layout, position, added)
@@ -284,11 +287,11 @@ pub fn Pager.next<E>(edit self, measure: fn(Request) -> List<Line> fails E) -> i
 
   end = @cut().end
   if end < @outline.chapters[@chapter].end() {
-    prove @has_next_page_in(@chapter)
+    prove @has_next_page_in(@chapter)  // For the law about what a turn measures.
     @turn_to(@chapter, end, :jump, :forward, measure)
   } else {
     chapter = @outline.chapter_after(@chapter) else return false
-    prove @has_next_page_in(chapter)
+    prove @has_next_page_in(chapter)  // Likewise.
     @turn_to(chapter, 0, :jump, :forward, measure)
   }
 
@@ -312,11 +315,11 @@ pub fn Pager.previous<E>(edit self, measure: fn(Request) -> List<Line> fails E) 
 
   start = @cut().start
   if start > 0 {
-    prove @has_previous_page_in(@chapter)
+    prove @has_previous_page_in(@chapter)  // For the law about what a turn measures.
     @turn_to(@chapter, start - 1, :turn_back, :back, measure)
   } else {
     chapter = @outline.chapter_before(@chapter) else return false
-    prove @has_previous_page_in(chapter)
+    prove @has_previous_page_in(chapter)  // Likewise.
     @turn_to(chapter, @outline.chapters[chapter].end() - 1, :jump, :back, measure)
   }
 
@@ -367,6 +370,7 @@ pub fn Pager.resize<E>(
   anchor = @anchor()
   position = @outline.position_of(anchor) else panic("the anchor is in the book")
   var layout = Layout.new(@outline.chapters[@chapter], screen)
+  prove layout.chapter.number == anchor.chapter  // As in `open`.
   spec empty = layout
   found = layout.page_for(position, :jump, measure)
   proof first_pages_are_all(empty, layout, position, found.added)

@@ -1,4 +1,5 @@
-// Works out the steady page numbers. holes.stet says how they're kept.
+// Works out the steady page numbers. holes.stet says how they're kept, and the laws of their order
+// are `numbers_keep_the_order` and `chapters_keep_the_order`, in proofs/ordering.stet.
 
 part proofs/certainty, proofs/ordering, proofs/tracking
 
