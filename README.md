@@ -129,7 +129,8 @@ aren't counted as pages, and it changes no page and nothing that's measured. It 
 - A line with no height, or an empty block with no lines, is on the page of the next visible line in
   its chapter, so a link to it shows that text. With none after it, it's on the chapter's last page.
 - Opening or resizing measures about three screens of text, in whole blocks. On a book of two million
-  paragraphs, `Book.new` took 20 ms, and opening took under 0.1 ms with a trivial `measure`.
+  paragraphs in 2,000 chapters, `Book.new` took 20 ms, and opening took about 0.15 ms with a trivial
+  `measure`.
 - The estimate counts the pages that are remembered, and takes the rest of the text to be as dense as
   all that's been visited at this size, along with any guess. It's rough at first, and exact once
   all the text has been seen, in any order.
@@ -172,6 +173,15 @@ These hold for every book and screen, whatever lines `measure` returns and whene
   were made, and is then the number of those, with any guess or none. Turning to the book's first page
   and then on to its last makes it exact, and equal to the pages that were passed. Until then, it has
   each remembered page, and at least one for each stretch of text that has none.
+- The steady numbers keep their order, whatever calls were made or failed. Each remembered page has
+  one, each stretch has one or more, and they run from 1 to the footer's total with none skipped or
+  shared. A place's number is one of its page's or its stretch's, and every place on screen has the
+  footer's.
+- A turn forward raises the footer's number by exactly one.
+- A number is called certain just when all the text before its page is on remembered pages, and is
+  then one more than the count of those. Once all the text is on pages, the total is their count.
+- `number_of` refuses just the places that aren't in the book. `place_for` refuses just the numbers
+  below 1 or above the total, and gives a place in the book. That it's the right one is only tested.
 
 ## What's only tested
 
@@ -182,9 +192,14 @@ These hold for every book and screen, whatever lines `measure` returns and whene
 - Which edge a jump goes on from, where the anchor falls on its page, and that a chapter's last page
   isn't blank.
 - That no block is measured twice at one size, unless a call failed.
+- Which number opening, a turn back or a jump shows, that other pages move by the least that they
+  must, and that a failed call, or a turn at either end of the book, changes no number.
+- How many numbers each stretch gets, which of them a place has, and the place for a number.
 
 tests/sessions.tests checks generated reading sessions against a plain layout of the whole book, and
 tests/model.tests checks where their pages break against a slow model. tests/long_chapters.tests reads
 long chapters on screens 300 to 3,000 pixels tall, and checks what's measured at each turn and how
 full each page is. tests/estimates.tests checks what the estimate learns from generated turns and
-jumps. test/large.stet reads books of 440,000 pages, also after 20,000 jumps.
+jumps. midpage.tests checks every steady number of generated sessions against number_model.tests, a
+slow model. test/large.stet reads books of 440,000 pages, also after 20,000 jumps, and times the
+questions.
