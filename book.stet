@@ -152,7 +152,6 @@ pub fn Book.new(block_lengths: [List<Size>]) -> Book fails BookTooLong {
 
   var chapters = List<Frozen<Chapter>>(), starts: List<Size> = [0]
   for number, lengths in block_lengths {
-    invariant are_starts_of(starts, chapters) and starts.size == number + 1
     invariant starts[number] == chapters.sum(chapter => chapter.end())
 
     chapter = Chapter.new(number, lengths)

@@ -136,7 +136,7 @@ pub fn Holes.fill(edit self, start: Size, end: Size, parts: Size, aim: Aim) {
   }
 
   at = @index_for(start)
-  proof one_hole_has(self, start, end, at)
+  proof one_hole_has(self, start, end, at)  // A page parts each hole from the next.
   hole = @list[at]
 
   // This is negative if the hole has too few numbers.
@@ -211,9 +211,7 @@ fn Holes.settle_before(edit self, next: Size, change: Int) -> Int {
   if not (@tight_start <= next <= @tight_end) { @reset_tight(next) }
   var owed = -change
   while owed > 0 and @tight_start > 0 {
-    invariant @has_text_of(old self) and 0 <= owed <= -change
     invariant spare_in(@list) == spare_in(old @list) + change + owed
-    invariant every at in @tight_start..@tight_end { @list[at].spare == 0 }
     decreases @tight_start + Int(owed > 0)
 
     owed -= take_spare(edit @list[@tight_start - 1], owed)
@@ -237,9 +235,6 @@ fn Holes.settle_after(edit self, next: Size, change: Int) {
   if not (@tight_start <= next <= @tight_end) { @reset_tight(next) }
   var owed = -change
   while owed > 0 and @tight_end < @list.size {
-    invariant @has_text_of(old self) and next <= @tight_end
-    invariant spare_in(@list) <= spare_in(old @list) and @list[..next] == (old @list)[..next]
-    invariant every at in @tight_start..@tight_end { @list[at].spare == 0 }
     decreases @list.size - @tight_end + Int(owed > 0)
 
     owed -= take_spare(edit @list[@tight_end], owed)

@@ -145,7 +145,6 @@ pub fn Layout.part_count(self) -> Size {
   claim never panics
   claim result == @pages.items().size + @gaps.size and result <= @chapter.end()
 
-  proof parts_at_the_ends(self)
   @pages.count() + @gaps.size
 }
 
@@ -180,7 +179,6 @@ pub fn Layout.part_at(self, position: Size) -> Part {
     proof page_is_a_part(self, index)
     prove @gaps.count(gap => gap.end <= @pages.at(index).start) == at by {
       pages_are_apart_from_gaps(self)
-      gaps_ending_by(@gaps, @pages.at(index).start, at)
     }
 
     Part { start: @pages.at(index).start, end: @pages.at(index).end, index: index + at }
@@ -284,7 +282,6 @@ fn Layout.add_run(edit self, take run: Run, position: Size, index: Size, at: Siz
   replace_gap(edit @gaps, at, run.before, run.after)
   found = @pages.index_for(position)
   proof new_pages_are_found(old self, self, position, index, (old run).pages, found)
-  prove index <= found < index + (old run).pages.size
   parts_before = gaps_before + found - index
   added = Added { start, end, parts, parts_before }
   proof run_adds_its_pages(old self, self, position, index, at, old run, added)

@@ -4,14 +4,14 @@
 part proofs/certainty, proofs/ordering, proofs/tracking
 
 import ./book { Book, chapters_are_in_order }
-import ./estimate { Density, gaps_in, has_density, least_before, made_before, made_in }
+import ./estimate { Density, has_density, least_before, made_before, made_in }
 import ./gap { Cut, Screen }
 import ./holes {
   Aim, Hole, Holes, one_hole_has, share, spare_in, spare_of_whole_holes, spare_up_to,
 }
 import ./layout {
-  Added, Layout, Part, all_text_is_on_pages, gaps_are_unseen, is_on, nothing_is_on_no_pages,
-  page_is_a_part, parts_at_the_ends,
+  Added, Layout, Part, gaps_are_unseen, is_on, nothing_is_on_no_pages, page_is_a_part,
+  parts_at_the_ends,
 }
 
 pub data Footer {
@@ -62,12 +62,10 @@ fn count_parts(outline: Book, layouts: Map<Size, Layout>) -> List<Int> {
 
   var totals = List.filled(outline.starts.size, 0)
   for number, chapter in outline.chapters {
-    invariant totals.size == outline.starts.size
     invariant every at in 0..=number {
       totals[at] == least_before(outline, layouts, at) and 0 <= totals[at] <= outline.starts[at]
     }
 
-    proof chapters_are_in_order(outline, number)
     parts = if layouts.get(number) is some(layout) {
       layout.part_count()
     } else {
@@ -87,12 +85,10 @@ fn count_spares(holes: [Hole]) -> List<Int> {
 
   var totals = List.filled(holes.size + 1, 0)
   for index, hole in holes {
-    invariant totals.size == holes.size + 1
     invariant every at in 0..=index {
       totals[at] == spare_in(holes[..at]) and 0 <= totals[at] <= 1 << 56
     }
 
-    prove spare_in(holes[..index + 1]) <= spare_in(holes)
     totals[index + 1] = totals[index] + hole.spare
   }
 
@@ -138,7 +134,7 @@ fn estimated_spare(outline: Book, density: Density, start: Size, end: Size) -> S
 // The book's last number.
 pub fn Numbering.total(self) -> Int {
   claim never panics
-  claim result == @numbers_before(@outline.chapters.size, 0) by { nothing_is_after_the_end(self) }
+  claim result == @numbers_before(@outline.chapters.size, 0)
 
   @parts[@outline.chapters.size] + @spares[@holes.size]
 }
@@ -148,7 +144,6 @@ pub fn Numbering.number_at(self, chapter: Size, position: Size) -> Int {
   claim never panics
   claim @is_number_at(chapter, position, result)
 
-  proof chapters_are_in_order(@outline, chapter)
   part = part_at(@outline, @layouts, chapter, position)
   origin = @outline.starts[chapter]
   proof spares_only_grow(@holes, origin + part.start, origin + part.end)
@@ -165,8 +160,6 @@ pub fn Numbering.first_point_with(self, number: Int) -> Size {
   claim never panics
   claim terminates
   claim result < @outline.end()
-
-  proof numbers_need_text(self)
 
   // The book's last point has its last number.
   var low: Size = 0, high: Size = @outline.end() - 1
@@ -185,7 +178,6 @@ fn Numbering.spare_before(self, point: Size) -> Int {
 
   proof holes_can_be_searched(@holes, @kept, @outline)
   at = @holes.partition_point(hole => hole.end <= point)
-  proof spare_at_a_point(@holes, point, at)
   if @holes.get(at) is some(hole) and hole.start <= point {
     @spares[at] + hole.spare_before(point)
   } else {
@@ -231,7 +223,6 @@ pub fn first_holes(
   claim terminates
   claim are_holes_of(result, outline, layouts)
 
-  proof chapters_are_in_order(outline, chapter)
   pages = added else panic("a new layout had no pages")
   (start, end) = (outline.starts[chapter] + pages.start, outline.starts[chapter] + pages.end)
   proof estimate.visited_text_fits(outline, layouts, screen, chapter)
@@ -261,7 +252,6 @@ pub fn aim_at(
   claim terminates
   claim result is :near(_) and is_in_reach(result, holes, outline.starts[chapter] + position)
 
-  proof chapters_are_in_order(outline, chapter)
   part = part_at(outline, layouts, chapter, position)
   proof part_is_all_alike(outline, layouts, holes, chapter, position, part)
   (start, end) = (outline.starts[chapter] + part.start, outline.starts[chapter] + part.end)
@@ -271,7 +261,6 @@ pub fn aim_at(
     :near(before + numbers_into(part, position, density.pages_for(end - start) - 1))
   } else if holes.list.get(holes.index_for(start)) is some(hole) and hole.start <= start {
     proof one_hole_has(holes, start, end, holes.index_for(start))
-    proof hole_spares_only_grow(hole, start, end)
     before = hole.spare_before(start)
     :near(before + numbers_into(part, position, hole.spare_before(end) - before))
   } else {

@@ -18,8 +18,8 @@ pub spec fn is_seen_before(
   }
 }
 
-// Text that isn't on a page is in a hole or in the tail, and the other way around.
-proof fn unseen_text_is_found(
+// Where all the text is on pages, none is in a hole or in the tail.
+proof fn seen_text_has_no_holes(
   outline: Book,
   layouts: Map<Size, Layout>,
   holes: Holes,
@@ -33,12 +33,8 @@ proof fn unseen_text_is_found(
   claim not holes.is_unseen(point)
   decreases chapter
 
-  chapters_are_in_order(outline, chapter)
-  if point >= outline.starts[chapter] {
-    point_matches(outline, layouts, holes, chapter, point - outline.starts[chapter])
-  } else {
-    chapters_are_in_order(outline, chapter - 1)
-    unseen_text_is_found(
+  if point < outline.starts[chapter] {
+    seen_text_has_no_holes(
       outline,
       layouts,
       holes,
@@ -65,7 +61,6 @@ proof fn seen_chapters_are_counted(
       gaps_are_unseen(layout, layout.chapter.end())
     } else {
       nothing_is_on_no_pages(pages_in(layouts, chapter - 1))
-      prove not is_on(pages_in(layouts, chapter - 1), 0)
     }
   }
 }
@@ -107,11 +102,10 @@ pub proof fn certain_number_is_true(
     }
 
     seen_chapters_are_counted(outline, layouts, chapter, top)
-    spare_of_whole_holes(holes.list, point, 0)
     page_is_a_part(layouts[chapter], index)
     gaps_are_unseen(layouts[chapter], top)
   } else if is_seen_before(outline, layouts, chapter, top) {
-    unseen_text_is_found(outline, layouts, holes, chapter, top, holes.list[0].start)
+    seen_text_has_no_holes(outline, layouts, holes, chapter, top, holes.list[0].start)
   }
 }
 
@@ -123,19 +117,8 @@ pub proof fn exact_total_is_true(numbers: Numbering) {
 
   claim numbers.numbers_before(count, 0) == made_before(numbers.layouts, count)
 
-  prove every number, text in outline.chapters {
-    every position in 0..text.end() { is_on(pages_in(numbers.layouts, number), position) }
-  } by {
-    prove gaps_in(numbers.layouts, text.value) == 0
-    all_text_is_on_pages(numbers.layouts[number])
-  }
-
-  seen_chapters_are_counted(outline, numbers.layouts, count, 0)
-  holes_can_be_searched(numbers.holes, numbers.kept, outline)
-  chapters_are_in_order(outline, count - 1)
   if numbers.holes.first() is some(hole) {
-    prove numbers.kept.is_unseen(hole.start)
-    unseen_text_is_found(
+    seen_text_has_no_holes(
       outline,
       numbers.layouts,
       numbers.kept,

@@ -9,10 +9,6 @@ pub proof fn one_hole_has(holes: Holes, start: Size, end: Size, at: Size) {
   require every index, hole in holes.list { (hole.end <= start) == (index < at) }
   claim at < holes.list.size and holes.list[at].start <= start and end <= holes.list[at].end
   claim if start == 0 or not holes.is_unseen(start - 1) { holes.list[at].start == start }
-
-  prove holes.is_unseen(start)
-  prove at < holes.list.size and holes.list[at].start <= start
-  prove not holes.is_unseen(holes.list[at].end)
 }
 
 proof fn same_text_is_unseen(one: Holes, other: Holes) {

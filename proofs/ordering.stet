@@ -2,19 +2,11 @@
 
 part of numbering
 
-proof fn hole_spares_only_grow(hole: Hole, start: Int, end: Int) {
-  require start <= end
-  claim hole.spare_up_to(start) <= hole.spare_up_to(end)
-}
-
 proof fn spares_only_grow(holes: [Hole], start: Int, end: Int) {
   require start <= end
   claim spare_up_to(holes, start) <= spare_up_to(holes, end)
 
-  if holes.last() is some(last) {
-    hole_spares_only_grow(last, start, end)
-    spares_only_grow(holes[..holes.size - 1], start, end)
-  }
+  if holes.last() is some(last) { spares_only_grow(holes[..holes.size - 1], start, end) }
 }
 
 proof fn holes_can_be_searched(holes: [Hole], kept: Holes, outline: Book) {
@@ -23,36 +15,6 @@ proof fn holes_can_be_searched(holes: [Hole], kept: Holes, outline: Book) {
   claim kept.list.size <= holes.size and every at, hole in holes {
     if at < kept.list.size { hole == kept.list[at] } else { hole.start >= kept.tail_start }
   }
-}
-
-proof fn spare_at_a_point(holes: [Hole], point: Size, at: Size) {
-  require are_between(holes, 0, 1 << 56) and at <= holes.size
-  require every index, hole in holes { (hole.end <= point) == (index < at) }
-  claim spare_up_to(holes, point)
-    == spare_in(holes[..at]) + if at < holes.size { holes[at].spare_up_to(point) } else { 0 }
-
-  if at + 1 < holes.size {
-    spare_at_a_point(holes[..holes.size - 1], point, at)
-  } else {
-    spare_of_whole_holes(holes[..at], point, at)
-  }
-}
-
-proof fn nothing_is_after_the_end(numbers: Numbering) {
-  spec count = numbers.outline.chapters.size
-
-  claim numbers.numbers_before(count, 0)
-    == numbers.parts[count] + numbers.spares[numbers.holes.size]
-
-  holes_can_be_searched(numbers.holes, numbers.kept, numbers.outline)
-  spare_of_whole_holes(numbers.holes, numbers.outline.end(), numbers.holes.size)
-}
-
-proof fn numbers_need_text(numbers: Numbering) {
-  claim if numbers.outline.end() == 0 { numbers.holes.is_empty() }
-
-  holes_can_be_searched(numbers.holes, numbers.kept, numbers.outline)
-  if numbers.holes.first() is some(hole) { prove hole.end <= numbers.outline.end() }
 }
 
 // No spare number falls on a page, and none of the tail's is before one.
@@ -79,8 +41,6 @@ proof fn page_has_no_spares(
   count = kept.list.find_where(hole => hole.end > start) else kept.list.size
   spare_of_whole_holes(kept.list, start, count)
   spare_of_whole_holes(holes, start, count)
-  spare_of_whole_holes(holes, end, count)
-  prove holes[..count] == kept.list[..count]
 }
 
 proof fn part_has_number(
@@ -123,7 +83,6 @@ pub proof fn numbers_keep_the_order(numbers: Numbering, chapter: Size, position:
   origin = numbers.outline.starts[chapter]
   spares_only_grow(numbers.holes, origin + part.start, origin + part.end)
   pages = pages_in(numbers.layouts, chapter)
-  if pages.is_empty() { nothing_is_on_no_pages(pages) }
   if pages.find_where(page => page.start == part.start and page.end == part.end) is some(index) {
     page_has_no_spares(
       numbers.outline, numbers.layouts, numbers.kept, numbers.holes, chapter, index,
@@ -138,8 +97,6 @@ pub proof fn chapters_keep_the_order(numbers: Numbering, chapter: Size) {
     == numbers.numbers_before(chapter + 1, 0)
 
   chapters_meet(numbers.outline, numbers.layouts, numbers.holes, chapter)
-  spare_of_whole_holes(numbers.holes, 0, 0)
-  chapters_are_in_order(numbers.outline, chapter)
   if numbers.layouts.get(0) is some(layout) { parts_at_the_ends(layout) }
 }
 
@@ -171,7 +128,6 @@ pub proof fn page_has_one_number(
 
   page_is_seen(outline, layouts, holes, chapter, index)
   page_is_a_part(layouts[chapter], index)
-  page_has_no_spares(outline, layouts, holes, holes.list, chapter, index)
 }
 
 pub proof fn empty_chapters_have_no_numbers(
@@ -190,7 +146,6 @@ pub proof fn empty_chapters_have_no_numbers(
   claim numbers_before(outline, layouts, holes, earlier, end)
     == numbers_before(outline, layouts, holes, later, 0)
 
-  chapters_are_in_order(outline, later - 1)
   chapters_meet(outline, layouts, holes, later - 1)
   if earlier + 1 < later {
     empty_chapters_have_no_numbers(outline, layouts, holes, earlier, later - 1)

@@ -26,12 +26,7 @@ pub proof fn parts_at_the_ends(layout: Layout) {
   claim layout.parts_before(0) == 0 and layout.parts_before(layout.chapter.end()) == count
   claim count <= layout.chapter.end()
 
-  prove every gap in layout.gaps { gap.end - gap.start >= 1 }
-  prove layout.gaps.size <= layout.gaps.sum(gap => gap.end - gap.start)
-  pages_ending_by(layout.pages.items(), 0, 0)
-  gaps_ending_by(layout.gaps, 0, 0)
   pages_ending_by(layout.pages.items(), layout.chapter.end(), layout.pages.items().size)
-  gaps_ending_by(layout.gaps, layout.chapter.end(), layout.gaps.size)
 }
 
 pub proof fn page_is_a_part(layout: Layout, index: Size) {
@@ -47,8 +42,6 @@ pub proof fn page_is_a_part(layout: Layout, index: Size) {
   pages_ending_by(layout.pages.items(), page.start, index)
   pages_ending_by(layout.pages.items(), page.end, index + 1)
   prove every gap in layout.gaps { (gap.end <= page.start) == (gap.end <= page.end) }
-  prove layout.gaps.count(gap => gap.end <= page.start)
-    == layout.gaps.count(gap => gap.end <= page.end)
 }
 
 proof fn gap_is_a_part(layout: Layout, index: Size, at: Size) {
@@ -61,26 +54,16 @@ proof fn gap_is_a_part(layout: Layout, index: Size, at: Size) {
   claim layout.parts_before(gap.end) == index + at + 1
 
   pages_ending_by(layout.pages.items(), gap.start, index)
-  pages_ending_by(layout.pages.items(), gap.end, index)
   gaps_ending_by(layout.gaps, gap.start, at)
   gaps_ending_by(layout.gaps, gap.end, at + 1)
 }
 
-// A chapter's text is on pages up to a position just when it has no gaps before that.
+// If a chapter's text is on pages up to a position, it has no gaps before that.
 pub proof fn gaps_are_unseen(layout: Layout, end: Size) {
   require end <= layout.chapter.end()
   require every position in 0..end { is_on(layout.pages.items(), position) }
   claim layout.gaps.count(gap => gap.end <= end) == 0
   claim if end == layout.chapter.end() { layout.gaps.is_empty() }
-
-  gaps_have_no_pages(layout)
-  if layout.gaps.first() is some(gap) { prove not is_on(layout.pages.items(), gap.start) }
-  gaps_ending_by(layout.gaps, end, 0)
-}
-
-pub proof fn all_text_is_on_pages(layout: Layout) {
-  require layout.gaps.is_empty()
-  claim every position in 0..layout.chapter.end() { is_on(layout.pages.items(), position) }
 
   gaps_have_no_pages(layout)
 }
@@ -154,7 +137,6 @@ proof fn run_adds_its_pages(
 
   claim later.has_added(added, position, earlier)
 
-  gap_is_a_part(earlier, index, at)
   pages_are_added(earlier, later, index, run.pages, added)
 }
 
@@ -167,6 +149,4 @@ pub proof fn first_pages_are_all(earlier: Layout, later: Layout, position: Size,
   }
 
   claim added is some(pages) and later.has_only(pages)
-
-  nothing_is_on_no_pages(earlier.pages.items())
 }

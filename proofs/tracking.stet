@@ -41,27 +41,6 @@ proof fn point_matches(
   require chapter < outline.chapters.size and position < outline.chapters[chapter].end()
   claim holes.is_unseen(outline.starts[chapter] + position)
     != is_on(pages_in(layouts, chapter), position)
-
-  prove match_pages(holes, outline, chapter, pages_in(layouts, chapter))
-}
-
-proof fn text_is_unseen(
-  outline: Book,
-  layouts: Map<Size, Layout>,
-  holes: Holes,
-  chapter: Size,
-  start: Size,
-  end: Size,
-) {
-  require are_holes_of(holes, outline, layouts)
-  require chapter < outline.chapters.size and end <= outline.chapters[chapter].end()
-  require every position in start..end { not is_on(pages_in(layouts, chapter), position) }
-
-  spec origin = outline.starts[chapter]
-
-  claim every point in origin + start..origin + end { holes.is_unseen(point) } by {
-    point_matches(outline, layouts, holes, chapter, point - origin)
-  }
 }
 
 // A page is in no hole, and a stretch is all in one hole or all in the tail.
@@ -83,13 +62,11 @@ proof fn part_is_all_alike(
     or every hole in holes.list { hole.end <= start or end <= hole.start }
   claim if start < holes.tail_start { end <= holes.tail_start }
 
-  chapters_are_in_order(outline, chapter)
   pages = pages_in(layouts, chapter)
   if pages.is_empty() { nothing_is_on_no_pages(pages) }
   if pages.find_where(page => page.start == part.start and page.end == part.end) is some(index) {
     page_is_seen(outline, layouts, holes, chapter, index)
   } else {
-    text_is_unseen(outline, layouts, holes, chapter, part.start, part.end)
     if start < holes.tail_start {
       at = holes.list.find_where(hole => hole.end > start) else holes.list.size
       one_hole_has(holes, start, end, at)
@@ -112,20 +89,6 @@ proof fn first_pages_are_tracked(
     outline.starts[chapter] + added.end,
   )
   claim are_holes_of(holes, outline, layouts)
-
-  chapters_are_in_order(outline, chapter)
-  nothing_is_on_no_pages([])
-  prove every number in 0..outline.chapters.size {
-    match_pages(holes, outline, number, pages_in(layouts, number))
-  } by {
-    chapters_are_in_order(outline, number)
-    prove every position in 0..outline.chapters[number].end() {
-      holes.is_unseen(outline.starts[number] + position)
-        != is_on(pages_in(layouts, number), position)
-    } by {
-      prove empty.is_unseen(outline.starts[number] + position)
-    }
-  }
 }
 
 pub proof fn pages_were_unseen(
@@ -148,9 +111,6 @@ pub proof fn pages_were_unseen(
   spec origin = outline.starts[chapter]
 
   claim can_number(holes, origin + added.start, origin + added.end, aim)
-
-  chapters_are_in_order(outline, chapter)
-  text_is_unseen(outline, layouts, holes, chapter, added.start, added.end)
 }
 
 // Whether a position is just after a page, which may be in an earlier chapter.
@@ -198,21 +158,13 @@ pub proof fn pages_are_tracked(
     earlier_chapters_count_the_same(outline, earlier, layouts, chapter)
     parts_at_the_ends(before)
     if not earlier.has(chapter) { nothing_is_on_no_pages(pages_in(earlier, chapter)) }
-    if position > 0 { point_matches(outline, earlier, kept, chapter, position - 1) }
   }
 
-  chapters_are_in_order(outline, chapter)
-  prove identical(before.pages.items(), pages_in(earlier, chapter))
+  // Chapters share no points, so each of the others matches the holes as it did.
   prove every number in 0..outline.chapters.size {
     match_pages(holes, outline, number, pages_in(layouts, number))
   } by {
-    chapters_are_in_order(outline, number)
-    prove every at in 0..outline.chapters[number].end() {
-      holes.is_unseen(outline.starts[number] + at) != is_on(pages_in(layouts, number), at)
-    } by {
-      point_matches(outline, earlier, kept, number, at)
-      cases number == chapter
-    }
+    chapters_are_in_order(outline, chapter)
   }
 }
 
