@@ -75,7 +75,8 @@ page and its size then stay as they were, so after a failed `resize`, keep drawi
 **Show `footer()` to the reader.** Its number rises by one with each turn forward, and a jump away and
 back finds it again, unless new pages had to move it. Use `number_of` for a table of contents, and
 `place_for` and then `go_to` for a slider or "go to page". None of the three questions measures or
-changes anything, and each takes about as long as `estimate()`. Save `anchor()` and never a number.
+changes anything. Each takes about as long as `estimate()`, or less, though `place_for` adds a few
+microseconds of searching. Save `anchor()` and never a number.
 
 `estimate()` works its number out afresh, so it jumps about as the reader turns. It's the better
 guess at how much is behind the reader, as for a percentage. Don't mix the two on one screen.
