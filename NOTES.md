@@ -24,6 +24,8 @@ None.
     none skipped or shared. Every place on screen has the footer's number.
 12. A turn forward raises the footer's number by exactly one.
 13. A number that's called certain is the true one. Once I've seen all the text, so is the total.
+14. A saved number changes no page, no anchor, no estimate and nothing that's measured.
+15. A damaged saved number never stops the book from opening.
 
 ## Other rules
 - After a turn, a size change keeps the top of the page, unless that page shows the anchor.
@@ -40,6 +42,11 @@ None.
 - A jump that fails makes no pages, not even those that it had cut on the way.
 - The pages that a jump passes on its way from a nearby edge are remembered, and count as visited.
 - Those pages take the numbers next to that of the page on screen.
+- Rules 11 and 13 outrank a saved number. One that's too low for the order becomes the lowest that
+  it allows, and doesn't count as none. Where opening puts all the earlier text on pages, the footer
+  has the true number, whatever was saved.
+- The limit on a saved number goes by the anchor itself, with its offset, and not by the top of its
+  page.
 - A stretch may have more numbers than places. The place for one of them may then have a higher
   number, and be past the stretch.
 - `resize` always makes new pages, even for the same screen, since the font may have changed.
