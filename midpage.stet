@@ -73,12 +73,17 @@ pub type Pager {
 //
 // `guess` is about how much text fills a page, in the unit of the blocks' lengths, and 0 is none.
 // It only steadies the estimate, which can otherwise be hundreds of times too high on a cover.
+//
+// `saved_number` is the footer's number when the anchor was saved, if the screen and the type size
+// are still the same. The steady numbers start from it, as nearly as their order allows. One that's
+// below 1, or too high for the text before the anchor, is none.
 pub fn Pager.open<E>(
   take outline: Book,
   anchor: Place,
   screen: Screen,
   measure: fn(Request) -> List<Line> fails E,
   guess: Size = 0,
+  saved_number: Int = 0,
 ) -> Pager fails E | NoSuchPlace | BadLines {
   claim if succeeds {
     identical(result.outline, old outline) and result.screen == screen and result.guess == guess
@@ -96,7 +101,8 @@ pub fn Pager.open<E>(
   Found { index: current, added } = layout.page_for(position, :jump, measure)
   proof first_pages_are_all(empty, layout, position, added)
   layouts[anchor.chapter] = layout
-  holes = numbering.first_holes(outline, layouts, anchor.chapter, added, screen, guess)
+  saved = numbering.saved_page(outline, anchor.chapter, position, saved_number)
+  holes = numbering.first_holes(outline, layouts, anchor.chapter, added, screen, guess, saved)
   Pager {
     outline,
     screen,

@@ -207,8 +207,19 @@ fn numbers_into(part: Part, position: Size, spare: Int) -> Int {
   share(spare + 1, position - part.start, part.end - part.start)
 }
 
-// The holes of a book whose only pages are the ones added to this chapter. Those take the
-// estimate's numbers.
+// The number that the caller saved for the page that has this position.
+pub data SavedPage { position: Size, number: Int } where number >= 1
+
+// Returns none if the number is damaged. Each earlier page has at least one of the earlier points.
+pub fn saved_page(outline: Book, chapter: Size, position: Size, number: Int) -> SavedPage? {
+  require chapter < outline.chapters.size
+
+  if not (1 <= number <= outline.starts[chapter] + position + 1) { return none }
+  SavedPage { position, number }
+}
+
+// The holes of a book whose only pages are the ones added to this chapter. Those take their numbers
+// from the saved one, as nearly as the order allows, or else from the estimate.
 pub fn first_holes(
   outline: Book,
   layouts: Map<Size, Layout>,
@@ -216,6 +227,7 @@ pub fn first_holes(
   added: Added?,
   screen: Screen,
   guess: Size,
+  saved: SavedPage? = none,
 ) -> Holes {
   proved require estimate.are_layouts_of(layouts, outline, screen)
     and has_only(layouts, chapter, added)
@@ -226,8 +238,15 @@ pub fn first_holes(
   pages = added else panic("a new layout had no pages")
   (start, end) = (outline.starts[chapter] + pages.start, outline.starts[chapter] + pages.end)
   proof estimate.visited_text_fits(outline, layouts, screen, chapter)
-  density = Density.of(layouts, screen, guess)
-  spare = estimated_spare(outline, density, 0, start)
+  spare = if saved is some(page) {
+    // The order needs a number for each earlier chapter that has text, and for each earlier part of
+    // this one.
+    stretches = outline.chapters[..chapter].count(earlier => earlier.end() > 0)
+    page.number - 1 - stretches - part_at(outline, layouts, chapter, page.position).index
+  } else {
+    estimated_spare(outline, Density.of(layouts, screen, guess), 0, start)
+  }
+
   var holes = Holes.new()
   spec empty = holes
   holes.fill(start, end, 0, :near(spare))

@@ -1,7 +1,9 @@
 // Checks the steady page numbers, on books whose blocks are one line each. A guess of 110 would be
 // right, so 55 makes the numbers too high, and 330 too low.
 
-import midpage { Book, Footer, Line, NoSuchPage, NoSuchPlace, Pager, Place, Request, Screen }
+import midpage {
+  Book, Estimate, Footer, Line, NoSuchPage, NoSuchPlace, Pager, Place, Request, Screen,
+}
 
 const screen = Screen { width: 10, height: 10 }
 const five_chapters: List<Size> = [100, 100, 100, 100, 100]
@@ -14,9 +16,9 @@ fn refuse(_request: Request) -> List<Line> { fail Unavailable {} }
 
 fn at(chapter: Size, block: Size = 0) -> Place { Place { chapter, block } }
 
-fn open_at(block_counts: [Size], anchor: Place, guess: Size = 0) -> Pager {
+fn open_at(block_counts: [Size], anchor: Place, guess: Size = 0, saved: Int = 0) -> Pager {
   book = Book.new(block_counts.map(count => List.filled(count, Size(10))))
-  Pager.open(book, anchor, screen, one_line, guess)
+  Pager.open(book, anchor, screen, one_line, guess, saved_number: saved)
 }
 
 fn about(page_number: Int, page_count: Int) -> Footer {
@@ -161,4 +163,90 @@ test "a tiny chapter has a number, and one with no blocks has none" {
   expect [1, 2, 3].map(number => pager.place_for(number)) == [at(0), at(2), at(3)]
   expect numbers(back(edit pager, 2)) == [(2, false), (1, true)]
   expect numbers(forward(edit pager, 2)) == [(2, true), (3, true)]
+}
+
+const middle = Place { chapter: 2, block: 50 }
+
+fn inexact(page_number: Int, page_count: Int) -> Estimate {
+  Estimate { page_number, page_count, is_exact: false }
+}
+
+test "a book opens again at the number that was saved, which is no longer certain" {
+  var pager = open_at(five_chapters, at(0), guess: 55)
+  _ = forward(edit pager, 25)
+  expect pager.anchor() == middle and pager.footer() == certain(26, 55)
+
+  again = open_at(five_chapters, pager.anchor(), guess: 55, saved: pager.footer().page_number)
+  expect again.footer() == about(26, 72)
+  expect shown(again) == (50, 59) and again.estimate() == inexact(49, 95)
+}
+
+test "turns go on from a saved number" {
+  var pager = open_at(five_chapters, middle, guess: 55, saved: 26)
+  expect forward(edit pager, 2) == [about(27, 69), about(28, 66)]
+  expect back(edit pager, 3) == [about(27, 66), about(26, 66), about(25, 64)]
+}
+
+test "stretches and jumps go on from a saved number" {
+  var pager = open_at(five_chapters, middle, guess: 55, saved: 26)
+  expect contents(pager) == [1, 10, 20, 35, 54]
+  expect pager.place_for(11) == at(1, 10)
+  expect jump(edit pager, at(1)) == about(10, 69)
+  expect jump(edit pager, middle) == about(26, 69)
+}
+
+test "a saved number that's true counts down to the book's start" {
+  var pager = open_at(five_chapters, middle, guess: 55, saved: 26)
+  expect numbers(back(edit pager, 25)) == List.filled_by(25, turn => (25 - turn, turn == 24))
+  expect pager.footer() == certain(1, 55)
+  expect forward(edit pager, 49).last() == certain(50, 50)
+}
+
+test "a saved number goes to the page on screen, when opening makes an earlier one too" {
+  pager = open_at(five_chapters, at(2, 15), guess: 330, saved: 22)
+  expect shown(pager) == (10, 19) and pager.footer() == about(22, 33)
+  expect pager.number_of(at(2)) == 21
+}
+
+test "a saved number lasts until a size change succeeds" {
+  var pager = open_at(five_chapters, middle, saved: 40)
+  expect pager.footer() == about(40, 64) and pager.estimate() == inexact(26, 50)
+  expect pager.resize(screen, refuse) fails Unavailable {}
+  expect pager.footer() == about(40, 64)
+  pager.resize(screen, one_line)
+  expect pager.footer() == about(26, 50)
+}
+
+test "a saved number that's below 1, or too high for the text before the anchor, is none" {
+  expect open_at(five_chapters, middle, guess: 55, saved: 2751).footer() == about(2751, 2797)
+
+  saved = each(2752, 0, -3, Int.min_value(), Int.max_value())
+  expect open_at(five_chapters, middle, guess: 55, saved).footer() == about(49, 95)
+}
+
+test "the anchor's offset counts toward the highest saved number" {
+  anchor = Place { ..middle, offset: 7 }
+  expect open_at(five_chapters, anchor, guess: 55, saved: 2758).footer() == about(2758, 2804)
+  expect open_at(five_chapters, anchor, guess: 55, saved: 2759).footer() == about(49, 95)
+}
+
+test "a saved number that's too low becomes the lowest that the order allows" {
+  // Two chapters with text come first, and then a stretch or a page of this one.
+  (saved, number) = each((1, 4), (3, 4), (4, 4), (5, 5))
+  pager = open_at([100, 0, 100, 100], at(3, each(15, 50)), saved: saved)
+  expect numbers([pager.footer()]) == [(number, false)]
+}
+
+test "a number that's certain on opening is the true one, whatever was saved" {
+  expect open_at([0, 100], at(1, 5), saved: each(1, 2, 56)).footer() == certain(1, 10)
+  expect open_at([0, 100], at(1, 15), saved: each(1, 2, 7)).footer() == certain(2, 10)
+}
+
+test "the longest book opens at the highest saved number" {
+  anchor = Place { chapter: 1, block: 1 }
+  book = Book.new([[(1 << 56) - 3], [0, 0]])
+  var pager = Pager.open(book, anchor, screen, one_line, saved_number: 1 << 56)
+  expect pager.footer() == about(1 << 56, 1 << 56)
+  expect pager.place_for(1 << 56) == at(1)
+  expect back(edit pager, 1) == [certain(1, 2)]
 }
