@@ -237,17 +237,36 @@ fn uneven(lengths: [List<Size>], request: Request, bad_block: Int?) -> List<Line
 
 type Call = next | previous | go_to | resize
 
-fn check_session(lengths: [List<Size>], first: Screen, guess: Size, edit rng: random.Rng) {
+// A number to save with an anchor that has this many places before it. It's often near a limit.
+fn draw_saved(places_before: Int, edit rng: random.Rng) -> Int {
+  [rng.below(12) - 2, 1 + rng.below(places_before + 1), places_before + rng.below(3)][rng.below(3)]
+}
+
+fn check_session(
+  lengths: [List<Size>],
+  first: Screen,
+  guess: Size,
+  edit rng: random.Rng,
+  has_saved: Bool = false,
+) {
   places = places_in(lengths)
+  anchor = rng.below(places.size)
+  saved = if has_saved { draw_saved(anchor, edit rng) } else { 0 }
   var pager = Pager.open(
     Book.new(lengths),
-    places[rng.below(places.size)],
+    places[anchor],
     first,
     request => uneven(lengths, request, none),
     guess,
+    saved,
   )
   var model = Model.new(places)
-  var rule = Rule.exactly(pager.estimate().page_number)
+  var rule = if 1 <= saved <= anchor + 1 {
+    Rule.nearest(saved)
+  } else {
+    Rule.exactly(pager.estimate().page_number)
+  }
+
   var call = Call.go_to
   for _ in 0..100 {
     pages = follow(edit model, pager, rule)
@@ -283,13 +302,19 @@ fn check_session(lengths: [List<Size>], first: Screen, guess: Size, edit rng: ra
   }
 }
 
-test "every number of a session is the model's" (seed: u64) {
-  var rng = random.new(seed)
+// A book with some text, whose other chapters may be empty, tiny or long.
+fn draw_lengths(edit rng: random.Rng) -> List<List<Size>> {
   var lengths = List.filled_by(rng.below(7), _ => {
     List.filled_by(rng.below([1, 3, 9, 40][rng.below(4)]), _ => Size(rng.below(7)))
   })
 
   lengths.insert(rng.below(lengths.size + 1), List.filled(1 + rng.below(40), Size(2)))
+  lengths
+}
+
+test "every number of a session is the model's" (seed: u64) {
+  var rng = random.new(seed)
+  lengths = draw_lengths(edit rng)
   size = Screen { width: 3, height: 1 + rng.below(6) }
   check_session(lengths, size, [0, 1, 6, 20, 200][rng.below(5)], edit rng)
 }
@@ -298,4 +323,80 @@ test "so is every number when short pages leave many holes, with few numbers to 
   var rng = random.new(seed)
   lengths = List.filled_by(1 + rng.below(3), _ => List.filled(50 + rng.below(50), Size(1)))
   check_session(lengths, Screen { width: 3, height: 1 }, 2 + rng.below(12), edit rng)
+}
+
+test "so is every number after opening with a saved one, which may be damaged" (seed: u64) {
+  var rng = random.new(seed)
+  lengths = draw_lengths(edit rng)
+  size = Screen { width: 3, height: 1 + rng.below(6) }
+  check_session(lengths, size, [0, 1, 6, 20, 200][rng.below(5)], edit rng, has_saved: true)
+}
+
+// All that one call measured, and all but the steady numbers of what it left on screen.
+data Sight { asked: List<Request>, has_moved: Bool?, page: Page, anchor: Place, estimate: Estimate }
+
+// Opens a book and makes some calls, which only the seed chooses.
+fn sights(lengths: [List<Size>], anchor: Place, saved: Int, seed: u64) -> List<Sight> {
+  var rng = random.new(seed), asked = List<Request>(), seen = List<Sight>()
+  places = places_in(lengths)
+  size = Screen { width: 3, height: 1 + rng.below(6) }
+  var pager = Pager.open(
+    Book.new(lengths),
+    anchor,
+    size,
+    request => noted(edit asked, lengths, request, none),
+    rng.below(3) * 10,
+    saved,
+  )
+
+  var has_moved: Bool? = true
+  for _ in 0..60 {
+    seen.push(Sight {
+      asked,
+      has_moved,
+      page: pager.page(),
+      anchor: pager.anchor(),
+      estimate: pager.estimate(),
+    })
+
+    asked.clear()
+    call = if rng.below(80) == 0 { Call.resize } else { Call.all[rng.below(3)] }
+    bad: Int? = if rng.below(4) == 0 { rng.below(10) } else { none }
+    has_moved = match call {
+      :next => pager.next(request => noted(edit asked, lengths, request, bad))
+      :previous => pager.previous(request => noted(edit asked, lengths, request, bad))
+      :go_to => {
+        place = places[rng.below(places.size)]
+        pager.go_to(place, request => noted(edit asked, lengths, request, bad))
+        true
+      }
+      :resize => {
+        pager.resize(size, request => noted(edit asked, lengths, request, bad))
+        true
+      }
+    } catch FontMissing(_) {
+      none
+    }
+  }
+
+  seen
+}
+
+fn noted(
+  edit asked: List<Request>,
+  lengths: [List<Size>],
+  request: Request,
+  bad_block: Int?,
+) -> List<Line> {
+  asked.push(request)
+  uneven(lengths, request, bad_block)
+}
+
+test "a saved number changes no page, anchor or estimate, and nothing that's measured" (seed: u64) {
+  var rng = random.new(seed)
+  lengths = draw_lengths(edit rng)
+  places = places_in(lengths)
+  anchor = rng.below(places.size)
+  saved = draw_saved(anchor, edit rng)
+  expect sights(lengths, places[anchor], saved, seed) == sights(lengths, places[anchor], 0, seed)
 }
