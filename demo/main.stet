@@ -1,6 +1,6 @@
 // A program that uses the package. It opens a book of 100,000 paragraphs in the middle, changes the
 // screen's size, and turns back to the start of the chapter. Then it lists a few chapters, and goes
-// to a page by its number.
+// to a page by its number. Last, it reads on, closes the book and opens it again where it left off.
 
 import midpage { Book, Line, Pager, Place, Request, Screen }
 import unicode
@@ -83,9 +83,17 @@ fn footer_text(pager: Pager) -> Text {
   "Page {number} of {if pager.estimate().is_exact { "" } else { "~" }}{footer.page_count}"
 }
 
+// What an app saves when it closes a book. The number is only good for this screen and type size.
+data Bookmark { anchor: Place, page_number: Int, screen: Screen }
+
 fn main() {
   chapters = List.filled_by(1000, write_chapter)
   book = Book.new(chapters.map(blocks => blocks.map(text => Size(text.size))))
+  bookmark = browse(book, chapters)
+  reopen(book, chapters, bookmark, bookmark.screen)
+}
+
+fn browse(book: Book, chapters: [List<Text>]) -> Bookmark {
   saved = Place { chapter: 499, block: 10 }
 
   wide = Screen { width: 64, height: 4 }
@@ -113,7 +121,32 @@ fn main() {
 
   pager.go_to(place, request => measure(chapters, request))
   Console.print("Came back: {footer_text(pager)}")
+
+  for _ in 0..20 { pager.next(request => measure(chapters, request)) }
+  Console.print("Read on: {footer_text(pager)}")
+  close(pager)
+}
+
+fn close(pager: Pager) -> Bookmark {
+  anchor = pager.anchor()
   Console.print(
-    "Next time, open chapter {place.chapter}, block {place.block}, offset {place.offset}."
+    "Next time, open chapter {anchor.chapter}, block {anchor.block}, offset {anchor.offset}.\n"
   )
+
+  Bookmark { anchor, page_number: pager.footer().page_number, screen: pager.screen }
+}
+
+fn reopen(book: Book, chapters: [List<Text>], bookmark: Bookmark, screen: Screen) {
+  // This program has one type size. An app with more would save that too, and compare it here.
+  saved_number = if screen == bookmark.screen { bookmark.page_number } else { 0 }
+  pager = Pager.open(
+    book,
+    bookmark.anchor,
+    screen,
+    request => measure(chapters, request),
+    guess_for(screen),
+    saved_number,
+  )
+
+  draw("Opened again", pager, chapters)
 }

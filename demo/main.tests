@@ -6,7 +6,7 @@ test "the saved paragraph tops both sizes, and turning back reaches its chapter'
   output = stdout.out.utf8_lossy()
   expect code == 0
   expect output.count("-+\n| (10) ") == 2 and output.count("-+\n| CHAPTER 500 ") == 1
-  expect output.ends_with("Next time, open chapter 499, block 0, offset 0.\n")
+  expect output.contains("Next time, open chapter 499, block 53, offset 59.\n")
 }
 
 test "the footer counts down to the chapter's listed number, and has it again after a jump" {
@@ -14,9 +14,29 @@ test "the footer counts down to the chapter's listed number, and has it again af
   _ = with Console = edit stdout, Log = FakeLog.new() { main() }
   output = stdout.out.utf8_lossy()
   numbers = output.lines().filter_map(line => (try line.strip_prefix("Page ~")).cut(' ').0.to_int())
-  expect numbers == [14974, 19965, 19964, 19963, 19962, 19961, 20000]
+  expect numbers == [14974, 19965, 19964, 19963, 19962, 19961, 20000, 19981]
   expect output.contains("  CHAPTER 500 ... 19961\n  CHAPTER 501 ... 20001\n")
   expect output.contains("Came back: Page ~19961 of ")
+}
+
+test "the book opens again at the number that it was closed at" {
+  var stdout = FakeStdout.new()
+  _ = with Console = edit stdout, Log = FakeLog.new() { main() }
+  output = stdout.out.utf8_lossy()
+  expect output.contains("Read on: Page ~19981 of ")
+  expect output.ends_with("-+\nPage ~19981 of ~39999\n\n")
+}
+
+test "the saved number is only passed for the screen that it was saved at" {
+  chapters = List.filled_by(3, write_chapter)
+  book = Book.new(chapters.map(blocks => blocks.map(text => Size(text.size))))
+  saved_at = Screen { width: 32, height: 6 }
+  bookmark = Bookmark { anchor: Place { chapter: 2 }, page_number: 777, screen: saved_at }
+
+  screen = each(saved_at, Screen { width: 64, height: 4 })
+  var stdout = FakeStdout.new()
+  with Console = edit stdout { reopen(book, chapters, bookmark, screen) }
+  expect stdout.out.utf8_lossy().contains("Page ~777 of ") == (screen == saved_at)
 }
 
 test "wrapping breaks at spaces, and counts columns and not bytes" {
