@@ -41,6 +41,23 @@ fn read_through(title: Str, lengths: [List<Size>], anchor: Place) {
 
   ask(pager)
   read_all(edit pager, lengths)
+  reopen(book, lengths, anchor, pager.number_of(anchor))
+}
+
+// Opens the book again at the anchor's true number.
+fn reopen(book: Book, lengths: [List<Size>], anchor: Place, saved_number: Int) {
+  var pager = timed("open at page {saved_number}", () => {
+    Pager.open(
+      book,
+      anchor,
+      screen,
+      request => measure(lengths, request),
+      saved_number: saved_number,
+    )
+  })
+
+  ensure(pager.footer().page_number == saved_number, "the footer has the saved number")
+  read_all(edit pager, lengths)
 }
 
 fn read_all(edit pager: Pager, lengths: [List<Size>]) {
@@ -89,11 +106,13 @@ fn jump_around(
   lengths: [List<Size>],
   anchor: Place = Place { chapter: 0 },
   guess: Size = 0,
+  saved_number: Int = 0,
 ) {
   Console.print(title)
   var rng = random.new(1)
+  book = Book.new(lengths)
   var pager =
-    Pager.open(Book.new(lengths), anchor, screen, request => measure(lengths, request), guess)
+    Pager.open(book, anchor, screen, request => measure(lengths, request), guess, saved_number)
   timed("20,000 jumps", () => {
     for _ in 0..20_000 {
       chapter = rng.below(lengths.size)
@@ -129,6 +148,10 @@ fn main() {
   last = Place { chapter: 0, block: 1_999_999 }
   jump_around("The same, with numbers that are too low", [paragraphs(2_000_000)], last, 1 << 40)
   jump_around("The same, with numbers that are too high", [paragraphs(2_000_000)], last, 1)
+
+  // Any higher number would count as none.
+  highest = paragraphs(1_999_999).sum(length => length + 1) + 1
+  jump_around("The same, from a saved {highest}", [paragraphs(2_000_000)], last, 0, highest)
 
   jump_around("100,000 chapters, at random", List.filled(100_000, paragraphs(20)))
 
