@@ -92,6 +92,11 @@ pub fn Pager.open<E>(
   claim if succeeds { result.shows(anchor) and result.anchor() == anchor }
   claim (fails NoSuchPlace) == not (old outline).has_place(anchor)
 
+  // The page has the saved number, unless that's damaged or the order needs another.
+  claim if succeeds and result.can_save(anchor, saved_number) and not result.has_seen_all_before() {
+    result.number_shown() == max(saved_number, result.lowest_number())
+  }
+
   position = outline.position_of(anchor) else fail NoSuchPlace { place: anchor }
   var layout = Layout.new(outline.chapters[anchor.chapter], screen), layouts = Map<Size, Layout>()
 
@@ -488,6 +493,21 @@ spec fn Pager.numbers_before(self, chapter: Size, position: Int) -> Int {
 internal spec fn Pager.number_shown(self) -> Int {
   opaque
   @numbers_before(@chapter, @cut().start) + 1
+}
+
+// The number that the page on screen would have, if each stretch before it had only one.
+spec fn Pager.lowest_number(self) -> Int {
+  numbering.lowest_number(@outline, @layouts, @chapter, @cut().start)
+}
+
+spec fn Pager.has_seen_all_before(self) -> Bool {
+  numbering.is_seen_before(@outline, @layouts, @chapter, @cut().start)
+}
+
+// Whether a number is from 1 up to one more than the length of the text before the anchor.
+spec fn Pager.can_save(self, anchor: Place, number: Int) -> Bool {
+  @outline.position_of(anchor) is some(position)
+    and 1 <= number <= @outline.starts[anchor.chapter] + position + 1
 }
 
 // How many pages were made, from the start of the book through the one on screen.

@@ -231,18 +231,22 @@ pub fn first_holes(
 ) -> Holes {
   proved require estimate.are_layouts_of(layouts, outline, screen)
     and has_only(layouts, chapter, added)
+  proved require if saved is some(page) {
+    added is some(pages)
+      and pages.start <= page.position < pages.end
+      and page.number <= outline.starts[chapter] + page.position + 1
+  }
+
   claim never panics
   claim terminates
   claim are_holes_of(result, outline, layouts)
+  claim if saved is some(page) { has_saved_number(outline, layouts, result, chapter, page) }
 
   pages = added else panic("a new layout had no pages")
   (start, end) = (outline.starts[chapter] + pages.start, outline.starts[chapter] + pages.end)
   proof estimate.visited_text_fits(outline, layouts, screen, chapter)
   spare = if saved is some(page) {
-    // The order needs a number for each earlier chapter that has text, and for each earlier part of
-    // this one.
-    stretches = outline.chapters[..chapter].count(earlier => earlier.end() > 0)
-    page.number - 1 - stretches - part_at(outline, layouts, chapter, page.position).index
+    page.number - lowest_at_first(outline, layouts, chapter, page.position)
   } else {
     estimated_spare(outline, Density.of(layouts, screen, guess), 0, start)
   }
@@ -251,7 +255,33 @@ pub fn first_holes(
   spec empty = holes
   holes.fill(start, end, 0, :near(spare))
   proof first_pages_are_tracked(outline, layouts, chapter, pages, empty, holes)
+  if saved is some(page) {
+    proof first_hole_makes_up_the_rest(outline, layouts, holes, chapter, pages, page, spare)
+  }
+
   holes
+}
+
+// The lowest number that the order allows for the page that has this position, while no other
+// chapter has pages.
+fn lowest_at_first(
+  outline: Book,
+  layouts: Map<Size, Layout>,
+  chapter: Size,
+  position: Size,
+) -> Int {
+  require chapter < outline.chapters.size and position < outline.chapters[chapter].end()
+  proved require fit(layouts, outline) and every number, _ in layouts { number == chapter }
+  claim never panics
+  claim result >= 1 and every cut in pages_in(layouts, chapter) {
+    if cut.start <= position < cut.end {
+      result == lowest_number(outline, layouts, chapter, cut.start)
+    }
+  }
+
+  proof unseen_chapters_count_one(outline, layouts, chapter, chapter)
+  stretches = outline.chapters[..chapter].count(earlier => earlier.end() > 0)
+  stretches + part_at(outline, layouts, chapter, position).index + 1
 }
 
 // The aim of a jump that would give its page the number that this position has now. It only looks
@@ -381,6 +411,34 @@ pub spec fn numbers_before(
   least_before(outline, layouts, chapter)
     + parts_before(outline, layouts, chapter, position)
     + spare_up_to(holes, (outline.starts.get(chapter) else 0) + position)
+}
+
+// The lowest number that the order allows for a page that starts at this position.
+pub spec fn lowest_number(
+  outline: Book,
+  layouts: Map<Size, Layout>,
+  chapter: Size,
+  position: Int,
+) -> Int {
+  least_before(outline, layouts, chapter) + parts_before(outline, layouts, chapter, position) + 1
+}
+
+// Whether the saved page has its number, or else the lowest that the order allows. That doesn't go
+// for a page whose number is certain.
+pub spec fn has_saved_number(
+  outline: Book,
+  layouts: Map<Size, Layout>,
+  holes: Holes,
+  chapter: Size,
+  saved: SavedPage,
+) -> Bool {
+  every cut in pages_in(layouts, chapter) {
+    if cut.start <= saved.position < cut.end
+        and not is_seen_before(outline, layouts, chapter, cut.start) {
+      numbers_before(outline, layouts, holes.list, chapter, cut.start) + 1
+        == max(saved.number, lowest_number(outline, layouts, chapter, cut.start))
+    }
+  }
 }
 
 pub spec fn Numbering.numbers_before(self, chapter: Size, position: Int) -> Int {

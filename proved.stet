@@ -144,11 +144,12 @@ pub fn open_then_resize(
   first: Screen,
   screens: [Screen],
   guess: Size,
+  saved_number: Int,
 ) -> Pager {
   claim if succeeds { result.shows(anchor) and result.anchor() == anchor }
   claim before Typesetter.lines(request) { request.chapter == anchor.chapter }
 
-  var pager = Pager.open(book, anchor, first, measure, guess)
+  var pager = Pager.open(book, anchor, first, measure, guess, saved_number)
   for screen in screens {
     invariant pager.anchor() == anchor
 
@@ -190,6 +191,7 @@ pub fn move_or_open(
   anchor: Place,
   screen: Screen,
   guess: Size,
+  saved_number: Int,
 ) {
   // Lines are only used for the block and the screen that they were measured for.
   claim before Gap.add_first(state, lines) {
@@ -205,7 +207,11 @@ pub fn move_or_open(
     (fails NoSuchPlace) or measure failed _ or gap.checked_strips failed _
   }
 
-  if how is some(step) { move(edit pager, step) } else { pager = open(book, anchor, screen, guess) }
+  if how is some(step) {
+    move(edit pager, step)
+  } else {
+    pager = open(book, anchor, screen, guess, saved_number)
+  }
 }
 
 // No call panics or runs forever, as long as the caller's function doesn't.
@@ -217,11 +223,17 @@ pub fn outline(block_lengths: [List<Size>]) -> Book {
   Book.new(block_lengths)
 }
 
-pub fn open(take book: Book, anchor: Place, screen: Screen, guess: Size) -> Pager {
+pub fn open(
+  take book: Book,
+  anchor: Place,
+  screen: Screen,
+  guess: Size,
+  saved_number: Int,
+) -> Pager {
   claim never panics
   claim terminates
 
-  Pager.open(book, anchor, screen, measure, guess)
+  Pager.open(book, anchor, screen, measure, guess, saved_number)
 }
 
 pub type Move = next | previous | go_to(Place) | resize(Screen, Size)

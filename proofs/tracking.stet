@@ -91,6 +91,58 @@ proof fn first_pages_are_tracked(
   claim are_holes_of(holes, outline, layouts)
 }
 
+// Before the only chapter that has pages, each one with any text is one stretch.
+proof fn unseen_chapters_count_one(
+  outline: Book,
+  layouts: Map<Size, Layout>,
+  chapter: Size,
+  end: Size,
+) {
+  require end <= chapter < outline.chapters.size
+  require every number, _ in layouts { number == chapter }
+  claim least_before(outline, layouts, end)
+    == outline.chapters[..end].count(earlier => earlier.end() > 0)
+
+  if end > 0 {
+    unseen_chapters_count_one(outline, layouts, chapter, end - 1)
+  }
+}
+
+// The hole before a book's first pages has the numbers that a saved one is above the lowest.
+proof fn first_hole_makes_up_the_rest(
+  outline: Book,
+  layouts: Map<Size, Layout>,
+  holes: Holes,
+  chapter: Size,
+  added: Added,
+  saved: SavedPage,
+  spare: Int,
+) {
+  require are_holes_of(holes, outline, layouts) and has_only(layouts, chapter, added)
+
+  spec start = outline.starts[chapter] + added.start
+
+  require holes.list.size == Int(start > 0)
+  require every hole in holes.list { hole.end == start and hole.spare == max(spare, 0) }
+  require every cut in pages_in(layouts, chapter) {
+    if cut.start <= saved.position < cut.end {
+      spare == saved.number - lowest_number(outline, layouts, chapter, cut.start)
+    }
+  }
+
+  claim has_saved_number(outline, layouts, holes, chapter, saved)
+
+  prove every index, cut in pages_in(layouts, chapter) {
+    if not is_seen_before(outline, layouts, chapter, cut.start) {
+      spare_up_to(holes.list, outline.starts[chapter] + cut.start) == max(spare, 0)
+    }
+  } by {
+    certain_number_is_true(outline, layouts, holes, chapter, index)
+    page_is_a_part(layouts[chapter], index)
+    prove added.start <= cut.start
+  }
+}
+
 pub proof fn pages_were_unseen(
   outline: Book,
   layouts: Map<Size, Layout>,
