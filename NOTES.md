@@ -42,9 +42,7 @@ None.
 - A jump that fails makes no pages, not even those that it had cut on the way.
 - The pages that a jump passes on its way from a nearby edge are remembered, and count as visited.
 - Those pages take the numbers next to that of the page on screen.
-- Rules 11 and 13 outrank a saved number. One that's too low for the order becomes the lowest that
-  it allows, and doesn't count as none. Where opening puts all the earlier text on pages, the footer
-  has the true number, whatever was saved.
+- Rules 11 and 13 outrank a saved number. One that's too low for the order doesn't count as none.
 - The limit on a saved number goes by the anchor itself, with its offset, and not by the top of its
   page.
 - A stretch may have more numbers than places. The place for one of them may then have a higher

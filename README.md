@@ -45,7 +45,7 @@ draws real text.
 | Call | What it does |
 |-|-|
 | `Book.new(block_lengths)` | Makes the outline, from a list of block lengths for each chapter. |
-| `Pager.open(book, anchor, screen, measure, guess)` | Opens the book at a page that shows the anchor. `guess` is optional. |
+| `Pager.open(book, anchor, screen, measure, guess, saved_number)` | Opens the book at a page that shows the anchor. `guess` and `saved_number` are optional. |
 | `page()` | Returns the page on screen: its chapter, its height and a range of each block on it. |
 | `next(measure)`, `previous(measure)` | Turns the page. Returns false at that end of the book. |
 | `resize(screen, measure, guess)` | Makes new pages around the reader's place. **Call it when the type size or font changes too.** |
@@ -76,7 +76,7 @@ page and its size then stay as they were, so after a failed `resize`, keep drawi
 back finds it again, unless new pages had to move it. Use `number_of` for a table of contents, and
 `place_for` and then `go_to` for a slider or "go to page". None of the three questions measures or
 changes anything. Each takes about as long as `estimate()`, or less, though `place_for` adds a few
-microseconds of searching. Save `anchor()` and never a number.
+microseconds of searching.
 
 `estimate()` works its number out afresh, so it jumps about as the reader turns. It's the better
 guess at how much is behind the reader, as for a percentage. Don't mix the two on one screen.
@@ -84,12 +84,13 @@ guess at how much is behind the reader, as for a percentage. Don't mix the two o
 **The steady numbers keep the error that the estimate had on opening, until the earlier text is seen
 or the size changes.** Open at page 26 of 50 with a guess that's half of what it should be, and the
 footer says 49. Its total improves with reading, but only for the text after the last remembered
-page. So give a good guess.
+page. So give a good guess. A saved number keeps its own error in the same way.
 
 - A *stretch* is unbroken text in one chapter that has no pages yet. Each remembered page has one
   number, and each stretch has one or more. They run from 1 through the book, with none skipped or
   shared. A number is certain when all the text before its page is on remembered pages.
-- Opening or resizing starts afresh, from the estimate's number.
+- Opening starts from the saved number, or else from the estimate's. Resizing always starts afresh
+  from the estimate's.
 - A turn back shows the number before, or else the nearest that keeps that order. So on the way to
   the book's start, numbers that were too low stall, and those that were too high drop at the end.
 - A jump to a remembered page changes no number. Any other jump gives its page the number nearest to
@@ -100,6 +101,23 @@ page. So give a good guess.
 - A stretch after the last remembered page has as many numbers as the estimate gives it pages. Other
   stretches get one each, and share by length any more that are free between their pages. Within a
   stretch, the numbers are spread by length too, so a place's may change as pages are made.
+
+## Reopen at the same number
+
+When you close a book, save `footer().page_number` beside `anchor()`. Pass it to `Pager.open` as
+`saved_number`, and the footer picks up where it left off. The anchor is still what finds the place:
+a saved number changes no page, no anchor, no estimate and nothing that's measured.
+
+**Pass the number only when neither the screen nor the type size has changed since it was saved.**
+Nothing can tell which screen or type size a number was saved at, so one from another is taken as it
+is. Save those too, and compare them, as demo/main.stet does for its screen.
+
+- It's used once, on opening. Any `resize` that succeeds drops it, even one to the same screen.
+- It doesn't make the footer's number certain, even if it was certain when it was saved.
+- A damaged number counts as none, and the book still opens. That's one below 1, or more than one
+  above the length of all the text before the anchor, counting one more for each block.
+- The numbers still keep their order. One that's too low for the earlier pages and stretches becomes
+  the lowest that they allow. Within two pages of the book's start, the footer has the true number.
 
 ## Give a guess
 
@@ -138,7 +156,8 @@ aren't counted as pages, and it changes no page and nothing that's measured. It 
 
 ## What's proved
 
-These hold for every book and screen, whatever lines `measure` returns and whenever it fails.
+These hold for every book, screen and saved number, whatever lines `measure` returns and whenever it
+fails.
 
 - No call panics or runs forever, unless `measure` does or memory runs out. `stet add` still counts
   some guards and two loops, since it doesn't run these proofs. They're at the end of proved.stet.
@@ -179,6 +198,8 @@ These hold for every book and screen, whatever lines `measure` returns and whene
   shared. A place's number is one of its page's or its stretch's, and every place on screen has the
   footer's.
 - A turn forward raises the footer's number by exactly one.
+- Opening with a saved number that isn't damaged shows that number, or the lowest that the order
+  allows if that's higher, unless the page's number is certain. No saved number makes opening fail.
 - A number is called certain just when all the text before its page is on remembered pages, and is
   then one more than the count of those. Once all the text is on pages, the total is their count.
 - `number_of` refuses just the places that aren't in the book. `place_for` refuses just the numbers
@@ -189,12 +210,15 @@ These hold for every book and screen, whatever lines `measure` returns and whene
 - What a `BadLines` says.
 - How close an inexact estimate is, that it improves, and that it learns from each page just once.
 - How much a guess weighs, and that it changes no page and nothing that's measured.
+- That a saved number changes no page, no anchor, no estimate and nothing that's measured, that a
+  damaged one counts as none, and that resizing drops it.
 - That up to three pages share the leftover space evenly.
 - Which edge a jump goes on from, where the anchor falls on its page, and that a chapter's last page
   isn't blank.
 - That no block is measured twice at one size, unless a call failed.
-- Which number opening, a turn back or a jump shows, that other pages move by the least that they
-  must, and that a failed call, or a turn at either end of the book, changes no number.
+- Which number a turn back, a jump, resizing or opening without a saved number shows, that other
+  pages move by the least that they must, and that a failed call, or a turn at either end of the
+  book, changes no number.
 - How many numbers each stretch gets, which of them a place has, and the place for a number.
 
 tests/sessions.tests checks generated reading sessions against a plain layout of the whole book, and
@@ -202,5 +226,5 @@ tests/model.tests checks where their pages break against a slow model. tests/lon
 long chapters on screens 300 to 3,000 pixels tall, and checks what's measured at each turn and how
 full each page is. tests/estimates.tests checks what the estimate learns from generated turns and
 jumps. midpage.tests checks every steady number of generated sessions against number_model.tests, a
-slow model. test/large.stet reads books of 440,000 pages, also after 20,000 jumps, and times the
-questions.
+slow model, and runs the same sessions with and without a saved number. test/large.stet reads books
+of 440,000 pages, also after 20,000 jumps or from a saved number, and times the questions.
