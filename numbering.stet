@@ -279,7 +279,7 @@ fn lowest_at_first(
     }
   }
 
-  proof unseen_chapters_count_one(outline, layouts, chapter, chapter)
+  // Each earlier chapter that has any text is one stretch.
   stretches = outline.chapters[..chapter].count(earlier => earlier.end() > 0)
   stretches + part_at(outline, layouts, chapter, position).index + 1
 }

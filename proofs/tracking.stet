@@ -91,23 +91,6 @@ proof fn first_pages_are_tracked(
   claim are_holes_of(holes, outline, layouts)
 }
 
-// Before the only chapter that has pages, each one with any text is one stretch.
-proof fn unseen_chapters_count_one(
-  outline: Book,
-  layouts: Map<Size, Layout>,
-  chapter: Size,
-  end: Size,
-) {
-  require end <= chapter < outline.chapters.size
-  require every number, _ in layouts { number == chapter }
-  claim least_before(outline, layouts, end)
-    == outline.chapters[..end].count(earlier => earlier.end() > 0)
-
-  if end > 0 {
-    unseen_chapters_count_one(outline, layouts, chapter, end - 1)
-  }
-}
-
 // The hole before a book's first pages has the numbers that a saved one is above the lowest.
 proof fn first_hole_makes_up_the_rest(
   outline: Book,
@@ -138,8 +121,6 @@ proof fn first_hole_makes_up_the_rest(
     }
   } by {
     certain_number_is_true(outline, layouts, holes, chapter, index)
-    page_is_a_part(layouts[chapter], index)
-    prove added.start <= cut.start
   }
 }
 
