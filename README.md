@@ -117,7 +117,8 @@ is. Save those too, and compare them, as demo/main.stet does for its screen.
 - A damaged number counts as none, and the book still opens. That's one below 1, or more than one
   above the length of all the text before the anchor, counting one more for each block.
 - The numbers still keep their order. One that's too low for the earlier pages and stretches becomes
-  the lowest that they allow. Within two pages of the book's start, the footer has the true number.
+  the lowest that they allow. If opening puts all the earlier text on pages, as it does near the start
+  of the first chapter, the footer has the true number, whatever was saved.
 
 ## Give a guess
 
