@@ -157,58 +157,81 @@ aren't counted as pages, and it changes no page and nothing that's measured. It 
 
 ## What's proved
 
-These hold for every book, screen and saved number, whatever lines `measure` returns and whenever it
-fails.
+These hold for every book, screen, guess and saved number, whatever lines `measure` returns and
+whenever it fails.
 
-- No call panics or runs forever, unless `measure` does or memory runs out. `stet add` still counts
-  some guards and two loops, since it doesn't run these proofs. They're at the end of proved.stet.
-- Any turns that cancel out, such as five forward and five back, end on the same page. A turn back to
-  a page that was passed on the way can't fail, and measures nothing.
-- No turn or jump forgets a page, even if it fails. So until the size changes, a place is always on
-  the same page.
+**Turns and jumps**
+
 - A turn shows the page that begins exactly where the old one ends, or ends where it begins. It
   passes over only chapters that have no blocks, and returns false only at that end of the book.
+- Any turns that cancel out, such as five forward and five back, end on the same page. A turn to a
+  page that was passed on the way can't fail, and measures nothing.
+- No turn or jump forgets a page, even if it fails. So until the next `resize`, a place is always on
+  the same page.
+- A jump shows its anchor. If a remembered page has it, that page is shown, and the jump can't fail.
+
+**The reader's place**
+
+- Opening shows the anchor, and it stays on screen through any number of size changes, until the
+  reader turns or jumps.
+- `anchor()` is the last place that was opened at, jumped to or kept by a size change, if that's on
+  screen. Otherwise it's the page's first place.
+
+**What's on a page**
+
 - A page's spans have exactly that page's characters, in order and once each. A block has a span just
   when it's on the page, even if it's empty. `starts_chapter` and `ends_chapter` are true just when
   that end of the chapter is on screen.
-- Every page is made of whole measured lines, and its height is theirs. They fit the screen, unless
-  just one of them has any height. Lines are only used for the block and the screen that `measure`
-  was asked about.
+- A page is made of whole lines that `measure` gave for those blocks and this screen, and its height
+  is theirs. They fit the screen, unless just one of them has any height.
+- A `resize` that succeeds drops every page of the other chapters, and every page made for another
+  screen. That it remakes this chapter's pages when only the type size or font changed is only tested.
+- A page is filled until the next visible line doesn't fit. The exceptions are a chapter's last page,
+  and a page within three screens of the chapter's start or of remembered pages.
 - Every page but a chapter's last ends with a visible line. So an invisible place is on the same page
   as the next visible line of its chapter.
-- After opening a book and any number of size changes, the original anchor is on screen. A size
-  change keeps no pages of other chapters. An anchor is refused just when it isn't in the book.
-- `anchor()` is the last place that was opened at, jumped to or kept by a size change, if that's on
-  screen, and otherwise the page's first place.
-- A jump shows its anchor. If a remembered page has it, that page is shown, and the jump can't fail.
+
+**What's measured**
+
 - Opening, resizing and jumping measure only the anchor's chapter. A turn measures only the chapter
   of the page that it's turning to.
-- The step that cuts a page takes in another block only while the lines in hand fill at most three
-  screens, or one going forward with no pages later in the chapter. It leaves room for another visible
-  line only on a chapter's last page, or within three screens of the chapter's start or of the pages
-  that it's heading for. That a call cuts no more pages than it needs, and uses each block that it
-  measures, is only tested.
-- A call fails only if its anchor isn't in the book, or `measure` fails or gives bad lines. It then
-  leaves the page and the anchor as they were. `Book.new` refuses only a book that's too long.
-- The count is called exact just when all the text is on remembered pages, in whatever order they
-  were made, and is then the number of those, with any guess or none. Turning to the book's first page
-  and then on to its last makes it exact, and equal to the pages that were passed. Until then, it has
-  each remembered page, and at least one for each stretch of text that has none.
-- The steady numbers keep their order, whatever calls were made or failed. Each remembered page has
-  one, each stretch has one or more, and they run from 1 to the footer's total with none skipped or
-  shared. A place's number is one of its page's or its stretch's, and every place on screen has the
-  footer's.
+- Making one page looks at most three screens and one block ahead, in the direction that it's going.
+  Going forward with no pages later in the chapter, it's one screen and one block. That a call makes
+  no more pages than it needs, and measures nothing else, is only tested.
+
+**Failures**
+
+- No call panics or runs forever, unless `measure` does or memory runs out. `stet add` still warns of
+  possible panics and two loops, since it doesn't run the proofs at the end of proved.stet.
+- Opening, turning, jumping and resizing fail only if the anchor isn't in the book, or `measure` fails
+  or gives bad lines. So a saved number can't make opening fail.
+- A call that fails leaves the page and the anchor as they were.
+- An anchor, or a place given to `number_of`, is refused just when it isn't in the book. `Book.new`
+  refuses only a book that's too long.
+
+**The estimate**
+
+- It's called exact just when all the text is on remembered pages, in whatever order they were made.
+  Its count is then the number of those pages. Until then, it counts each remembered page, and at
+  least one for each stretch.
+- Turning to the book's first page and then on to its last makes the count exact, and equal to the
+  pages that were passed.
+
+**The steady numbers**
+
+- They keep their order, whatever calls were made or failed. Each remembered page has one, each
+  stretch has one or more, and they run from 1 to the footer's total with none skipped or shared.
+- A place has its page's number, or one of its stretch's. Every place on screen has the footer's.
 - A turn forward raises the footer's number by exactly one.
-- Opening with a saved number that isn't damaged shows that number, or the lowest that the order
-  allows if that's higher, unless the page's number is certain. No saved number makes opening fail.
 - A number is called certain just when all the text before its page is on remembered pages, and is
   then one more than the count of those. Once all the text is on pages, the total is their count.
-- `number_of` refuses just the places that aren't in the book. `place_for` refuses just the numbers
-  below 1 or above the total, and gives a place in the book. That it's the right one is only tested.
+- Opening with an undamaged saved number shows that number, with two exceptions. One that's too low
+  for the order becomes the lowest allowed, and a page whose number is certain shows its true one.
+- `place_for` refuses just the numbers below 1 or above the total, and gives a place in the book.
 
 ## What's only tested
 
-- What a `BadLines` says.
+- That a failure of `measure`, or bad lines, always reaches the caller, and what a `BadLines` says.
 - How close an inexact estimate is, that it improves, and that it learns from each page just once.
 - How much a guess weighs, and that it changes no page and nothing that's measured.
 - That a saved number changes no page, no anchor, no estimate and nothing that's measured, that a
@@ -217,10 +240,11 @@ fails.
 - Which edge a jump goes on from, where the anchor falls on its page, and that a chapter's last page
   isn't blank.
 - That no block is measured twice at one size, unless a call failed.
-- Which number a turn back, a jump, resizing or opening without a saved number shows, that other
-  pages move by the least that they must, and that a failed call, or a turn at either end of the
-  book, changes no number.
-- How many numbers each stretch gets, which of them a place has, and the place for a number.
+- Which number is shown after a turn back, a jump, resizing, or opening without a saved number.
+- That a page keeps its number when you leave it and come back, or moves by the least that it must.
+  That a failed call, or a turn at either end of the book, changes no number.
+- How many numbers each stretch gets, which of them a place has, and that `place_for` gives the right
+  place.
 
 tests/sessions.tests checks generated reading sessions against a plain layout of the whole book, and
 tests/model.tests checks where their pages break against a slow model. tests/long_chapters.tests reads
