@@ -205,7 +205,7 @@ fn follow(edit model: Model, pager: Pager, rule: Rule) -> List<Range> {
     origin += chapter.end()
   }
 
-  model.show(ranges, shown, rule)
+  model.show(ranges, shown, rule, Density.of(pager.layouts, pager.screen, pager.guess))
   ranges
 }
 
@@ -280,7 +280,10 @@ fn check_session(
     number = pager.footer().page_number
     bad: Int? = if rng.below(4) == 0 { rng.below(10) } else { none }
     rule = match call {
-      :next => Rule.exactly(number + Int(pager.next(request => uneven(lengths, request, bad))))
+      :next => {
+        has_turned = pager.next(request => uneven(lengths, request, bad))
+        if has_turned { Rule.forward(number + 1) } else { Rule.exactly(number) }
+      }
       :previous => {
         Rule.nearest(number - Int(pager.previous(request => uneven(lengths, request, bad))))
       }
@@ -330,6 +333,41 @@ test "so is every number after opening with a saved one, which may be damaged" (
   lengths = draw_lengths(edit rng)
   size = Screen { width: 3, height: 1 + rng.below(6) }
   check_session(lengths, size, [0, 1, 6, 20, 200][rng.below(5)], edit rng, has_saved: true)
+}
+
+test "so is every number in a book of many short chapters, where turns often count afresh" (
+  seed: u64,
+) {
+  var rng = random.new(seed)
+  lengths = List.filled_by(30, _ => List.filled(1 + rng.below(6), Size(rng.below(3))))
+  size = Screen { width: 3, height: 1 + rng.below(2) }
+  check_session(lengths, size, [0, 1, 6, 200][rng.below(4)], edit rng, has_saved: true)
+}
+
+test "whichever page was looked at, reading into a new chapter leaves the estimate's total" (
+  seed: u64,
+) {
+  var rng = random.new(seed)
+  lengths = draw_lengths(edit rng)
+  places = places_in(lengths)
+  var pager = Pager.open(
+    Book.new(lengths),
+    places[0],
+    Screen { width: 3, height: 1 + rng.below(6) },
+    request => uneven(lengths, request, none),
+    [0, 1, 6, 20, 200][rng.below(5)],
+  )
+
+  later = places[rng.below(places.size)]
+  for place in [later, places[0]] {
+    pager.go_to(place, request => uneven(lengths, request, none))
+  }
+
+  while pager.next(request => uneven(lengths, request, none)) {
+    if pager.page().starts_chapter {
+      expect pager.footer().page_count == pager.estimate().page_count
+    }
+  }
 }
 
 // All that one call measured, and all but the steady numbers of what it left on screen.

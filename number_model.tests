@@ -10,7 +10,8 @@ pub data Range { first: Int, end: Int }
 // A new page has no number yet.
 data Page { range: Range, number: Int? }
 
-pub type Model { places: List<Place>, pages: List<Page> = [] }
+// `opened` is the first page that was on screen.
+pub type Model { places: List<Place>, pages: List<Page> = [], opened: Range? = none }
 
 pub fn Model.new(take places: List<Place>) -> Model { Model { places } }
 
@@ -52,20 +53,46 @@ fn Model.keeps(self, numbers: [Int], count: Int) -> Bool {
   List.filled_by(count, at => @pages[at].number else numbers[at]) == numbers[..count]
 }
 
+// Whether a turn forward to this page has the text after it counted afresh.
+fn Model.counts_afresh(self, shown: Int) -> Bool {
+  first = @pages[shown].range.first
+  @places[first].chapter != @places[first - 1].chapter
+    and @pages[shown].number is none
+    and shown + 1 < @pages.size
+    and not @stretches_before(shown + 1).is_empty()
+    and @opened is some(opened)
+    and first > opened.first
+}
+
+// Numbers a new page, and moves all the later ones to leave the estimate's numbers after it.
+fn Model.count_afresh(edit self, shown: Int, number: Int, density: Density) {
+  between =
+    @stretches_before(shown + 1).sum(stretch => density.pages_for(stretch.end - stretch.first))
+  change = number + between + 1 - (@pages[shown + 1].number else panic("a turn makes one page"))
+  @pages[shown].number = number
+  for at in shown + 1..@pages.size {
+    @pages[at].number = @pages[at].number.map(before => before + change)
+  }
+}
+
 // How the page on screen gets its number.
-pub type Rule = exactly(Int) | nearest(Int) | jump(Int)
+pub type Rule = exactly(Int) | forward(Int) | nearest(Int) | jump(Int)
 
 // Takes all the remembered pages, and the index of the one on screen.
-pub fn Model.show(edit self, ranges: [Range], shown: Int, rule: Rule) {
+pub fn Model.show(edit self, ranges: [Range], shown: Int, rule: Rule, density: Density) {
   @pages = ranges.map(range => {
     Page { range, number: @pages.first_where(page => page.range == range)?.number }
   })
 
+  if @opened is none { @opened = ranges[shown] }
   if rule is :jump(_) and @pages[shown].number is not none { return }
+  if rule is :forward(number) and @counts_afresh(shown) {
+    return @count_afresh(shown, number, density)
+  }
 
   stretches = List.filled_by(@pages.size, at => @stretches_before(at).size)
   wanted = match rule {
-    :exactly(number) | :nearest(number) | :jump(number) => number
+    :exactly(number) | :forward(number) | :nearest(number) | :jump(number) => number
   }
 
   highest = max(wanted, @pages.filter_map(page => page.number).max() else 0) + @pages.size + 9
@@ -74,7 +101,7 @@ pub fn Model.show(edit self, ranges: [Range], shown: Int, rule: Rule) {
     .filter_map(number => { @numbers_with(shown, number, stretches) })
 
   chosen = match rule {
-    :exactly(_) => allowed.first_where(numbers => numbers[shown] == wanted)
+    :exactly(_) | :forward(_) => allowed.first_where(numbers => numbers[shown] == wanted)
     :nearest(_) => allowed.min_by(numbers => (numbers[shown] - wanted).abs())
     :jump(_) => {
       allowed.min_by(numbers => {
