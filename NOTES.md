@@ -26,6 +26,8 @@ None.
 13. A number that's called certain is the true one. Once I've seen all the text, so is the total.
 14. A saved number changes no page, no anchor, no estimate and nothing that's measured.
 15. A damaged saved number never stops the book from opening.
+16. Counting afresh moves no number before the page on screen, and changes no page, no estimate and
+    nothing that's measured.
 
 ## Other rules
 - After a turn, a size change keeps the top of the page, unless that page shows the anchor.

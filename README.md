@@ -73,7 +73,7 @@ page and its size then stay as they were, so after a failed `resize`, keep drawi
 ## Which number to show
 
 **Show `footer()` to the reader.** Its number rises by one with each turn forward, and a jump away and
-back finds it again, unless new pages had to move it. Use `number_of` for a table of contents, and
+back finds it again, unless new pages have moved it. Use `number_of` for a table of contents, and
 `place_for` and then `go_to` for a slider or "go to page". None of the three questions measures or
 changes anything. Each takes about as long as `estimate()`, or less, though `place_for` adds a few
 microseconds of searching.
@@ -83,8 +83,13 @@ guess at how much is behind the reader, as for a percentage. Don't mix the two o
 
 **The steady numbers keep the error that the estimate had on opening, until the earlier text is seen
 or the size changes.** Open at page 26 of 50 with a guess that's half of what it should be, and the
-footer says 49. Its total improves with reading, but only for the text after the last remembered
-page. So give a good guess. A saved number keeps its own error in the same way.
+footer says 49. So give a good guess. A saved number keeps its own error in the same way.
+
+**After a look at a later page, such as an endnote, the total catches up only as the reader turns
+forward into a new chapter, and only as far as the next remembered page.** The endnote's own number
+may move then, so ask again for any that are on show. Turns within a chapter leave that number alone,
+until they reach its page or run out of numbers. The text after the last remembered page always
+follows the estimate.
 
 - A *stretch* is unbroken text in one chapter that has no pages yet. Each remembered page has one
   number, and each stretch has one or more. They run from 1 through the book, with none skipped or
@@ -93,11 +98,16 @@ page. So give a good guess. A saved number keeps its own error in the same way.
   from the estimate's.
 - A turn back shows the number before, or else the nearest that keeps that order. So on the way to
   the book's start, numbers that were too low stall, and those that were too high drop at the end.
+- When a turn forward goes into another chapter and makes a new page there, any text between that
+  page and the next remembered one is *counted afresh*. It gets as many numbers, in all, as the
+  estimate now gives its stretches, and all later remembered pages move up or down by one amount to
+  fit. That isn't done before the page where the book was opened or last resized, so looking back
+  keeps a saved number. Such a turn takes about as long as `estimate()`.
 - A jump to a remembered page changes no number. Any other jump gives its page the number nearest to
   its anchor's, of those that renumber no page, or else the lowest that the earlier pages allow. So
   a jump to the place for a number may show a different one.
-- Other pages keep their numbers if the order allows, and else move by the least that they must. A
-  call that fails changes none.
+- Apart from counting afresh, other pages keep their numbers if the order allows, and else move by
+  the least that they must. A call that fails changes none.
 - A stretch after the last remembered page has as many numbers as the estimate gives it pages. Other
   stretches get one each, and share by length any more that are free between their pages. Within a
   stretch, the numbers are spread by length too, so a place's may change as pages are made.
@@ -243,6 +253,9 @@ whenever it fails.
 - Which number is shown after a turn back, a jump, resizing, or opening without a saved number.
 - That a page keeps its number when you leave it and come back, or moves by the least that it must.
   That a failed call, or a turn at either end of the book, changes no number.
+- Which turns count afresh, how many numbers the text then gets, and that later pages all move
+  alike. That it moves no earlier number, and changes no page, no estimate and nothing that's
+  measured.
 - How many numbers each stretch gets, which of them a place has, and that `place_for` gives the right
   place.
 

@@ -162,6 +162,15 @@ pub fn Holes.fill(edit self, start: Size, end: Size, parts: Size, aim: Aim) {
   }
 }
 
+// Notes a new page at the start of the hole at `at`, up to but not including `end`. The rest of the
+// hole gets this many spare numbers, whatever it had, so all later pages move by the same amount.
+pub fn Holes.fill_afresh(edit self, at: Size, end: Size, spare: Size) {
+  require at < @list.size and @list[at].start < end < @list[at].end
+
+  _ = @cut_out(at, @list[at].start, end)
+  @give(at, spare)
+}
+
 // Takes these points out of the hole at `at`, and leaves no spare numbers in the rest of it.
 // Returns the index of the first hole after them.
 fn Holes.cut_out(edit self, at: Size, start: Size, end: Size) -> Size {

@@ -76,6 +76,13 @@ test "a jump that joins later pages takes no numbers from earlier holes either" 
   expect spares_of(holes) == [4, 0, 1]
 }
 
+test "counting a hole afresh leaves the other holes' numbers, even if it had none to spare" {
+  (had, spare) = (each(0, 9), each(0, 4))
+  var holes = holes_with([5, had, 3])
+  holes.fill_afresh(1, 120, spare)
+  expect spares_of(holes) == [5, spare, 3] and holes.list[1].start == 120
+}
+
 type Spare = Int where 0 <= it <= 3
 
 data Step { hole: u8, before: Spare, after: Spare, parts: Spare, is_turn: Bool }

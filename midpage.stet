@@ -61,6 +61,7 @@ pub type Pager {
   guess: Size,  // At how much text fills a page at this size, or 0 if there's none.
   layouts: Map<Size, Layout>,  // The pages of each chapter that's been visited at this size.
   holes: Holes,  // Between those pages, which is what keeps their numbers steady.
+  opened_chapter: Size,  // Where the book was opened or last resized.
   chapter: Size,  // The one on screen.
   current: Size,  // The index of the page on screen, among that chapter's.
   bookmark: Place,  // The last anchor that a page was built around. Turning a page leaves it alone.
@@ -114,6 +115,7 @@ pub fn Pager.open<E>(
     guess,
     layouts,
     holes,
+    opened_chapter: anchor.chapter,
     chapter: anchor.chapter,
     current,
     bookmark: anchor,
@@ -278,6 +280,9 @@ pub fn Pager.place_for(self, page_number: Int) -> Place fails NoSuchPage {
 }
 
 // Turns to the next page. On the book's last page, it returns false and stays there.
+//
+// A turn that makes a chapter's first page may count the text up to the next remembered page
+// afresh, and then takes about as long as the estimate.
 pub fn Pager.next<E>(edit self, measure: fn(Request) -> List<Line> fails E) -> ignorable Bool
     fails E | BadLines {
   claim if succeeds { result == not (old self).is_on_last_page() }
@@ -389,6 +394,7 @@ pub fn Pager.resize<E>(
   @layouts.clear()
   @layouts[@chapter] = layout
   @holes = numbering.first_holes(@outline, @layouts, @chapter, found.added, screen, guess)
+  @opened_chapter = @chapter
   @screen = screen
   @guess = guess
   @bookmark = anchor
@@ -456,7 +462,14 @@ fn Pager.turn_to<E>(
   if found.added is some(added) {
     spec after = @layouts[chapter]
     proof pages_were_unseen(text, known, kept, chapter, before, after, position, added, aim)
-    numbering.number_pages(edit @holes, @outline.starts[chapter], added, aim)
+
+    // Counting afresh before the page that was opened at would move a saved number.
+    if aim is :forward and chapter != @chapter and chapter > @opened_chapter {
+      numbering.number_afresh(edit @holes, @outline, @layouts, chapter, added, @screen, @guess)
+    } else {
+      numbering.number_pages(edit @holes, @outline.starts[chapter], added, aim)
+    }
+
     proof pages_are_tracked(text, known, @layouts, kept, @holes, chapter, before, position, added)
   }
 

@@ -315,6 +315,10 @@ fn draw_lengths(edit rng: random.Rng) -> List<List<Size>> {
   lengths
 }
 
+fn draw_short_chapters(edit rng: random.Rng) -> List<List<Size>> {
+  List.filled_by(30, _ => List.filled(1 + rng.below(6), Size(rng.below(3))))
+}
+
 test "every number of a session is the model's" (seed: u64) {
   var rng = random.new(seed)
   lengths = draw_lengths(edit rng)
@@ -339,7 +343,7 @@ test "so is every number in a book of many short chapters, where turns often cou
   seed: u64,
 ) {
   var rng = random.new(seed)
-  lengths = List.filled_by(30, _ => List.filled(1 + rng.below(6), Size(rng.below(3))))
+  lengths = draw_short_chapters(edit rng)
   size = Screen { width: 3, height: 1 + rng.below(2) }
   check_session(lengths, size, [0, 1, 6, 200][rng.below(4)], edit rng, has_saved: true)
 }
@@ -437,4 +441,36 @@ test "a saved number changes no page, anchor or estimate, and nothing that's mea
   anchor = rng.below(places.size)
   saved = draw_saved(anchor, edit rng)
   expect sights(lengths, places[anchor], saved, seed) == sights(lengths, places[anchor], 0, seed)
+}
+
+test "counting afresh moves no earlier number, and changes no page, estimate or request" (
+  seed: u64,
+) {
+  var rng = random.new(seed)
+  lengths = draw_short_chapters(edit rng)
+  places = places_in(lengths)
+  var pager = Pager.open(
+    Book.new(lengths),
+    places[0],
+    Screen { width: 3, height: 1 + rng.below(2) },
+    request => uneven(lengths, request, none),
+    rng.below(30),
+  )
+
+  for _ in 0..40 {
+    if rng.below(4) == 0 {
+      pager.go_to(places[rng.below(places.size)], request => uneven(lengths, request, none))
+    }
+
+    // This copy makes the same turn, but never counts afresh.
+    var plain = Pager { ..pager, opened_chapter: lengths.size }
+    var asked = List<Request>(), asked_plainly = List<Request>()
+    pager.next(request => noted(edit asked, lengths, request, none))
+    plain.next(request => noted(edit asked_plainly, lengths, request, none))
+    expect pager.page() == plain.page() and pager.estimate() == plain.estimate()
+    expect asked == asked_plainly
+
+    top = places.find_where(place => pager.shows(place)) else panic("a page has a place")
+    expect places[..=top].all(place => pager.number_of(place) == plain.number_of(place))
+  }
 }

@@ -95,7 +95,8 @@ pub fn Model.show(edit self, ranges: [Range], shown: Int, rule: Rule, density: D
     :exactly(number) | :forward(number) | :nearest(number) | :jump(number) => number
   }
 
-  highest = max(wanted, @pages.filter_map(page => page.number).max() else 0) + @pages.size + 9
+  highest =
+    max(wanted, @pages.filter_map(page => page.number).max() else 0) + @pages.size + stretches.sum()
   allowed = List
     .filled_by(highest, at => at + 1)
     .filter_map(number => { @numbers_with(shown, number, stretches) })

@@ -335,6 +335,29 @@ pub fn number_pages(edit holes: Holes, origin: Size, added: Added, aim: Aim) {
   holes.fill(origin + added.start, origin + added.end, added.parts, rest)
 }
 
+// Numbers the page that a turn forward added to this chapter, and gives any text between it and the
+// next remembered page as many numbers as the estimate now does.
+pub fn number_afresh(
+  edit holes: Holes,
+  outline: Book,
+  layouts: Map<Size, Layout>,
+  chapter: Size,
+  added: Added,
+  screen: Screen,
+  guess: Size,
+) {
+  require chapter < outline.chapters.size
+
+  origin = outline.starts[chapter]
+  (at, end) = (holes.index_for(origin + added.start), origin + added.end)
+  if holes.list.get(at)?.end is some(next_page) and end < next_page {
+    spare = estimated_spare(outline, Density.of(layouts, screen, guess), end, next_page)
+    holes.fill_afresh(at, end, spare)
+  } else {
+    number_pages(edit holes, origin, added, :forward)
+  }
+}
+
 // The claims above are written in terms of these definitions, which are never compiled.
 
 pub spec fn pages_in(layouts: Map<Size, Layout>, chapter: Size) -> [Cut] {

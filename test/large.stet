@@ -127,6 +127,26 @@ fn jump_around(
   read_all(edit pager, lengths)
 }
 
+// Looks at the book's last page, and then reads from its start. Each new chapter is counted afresh.
+fn read_after_endnote(title: Str, lengths: [List<Size>]) {
+  Console.print(title)
+  (start, chapter) = (Place { chapter: 0 }, lengths.size - 1)
+  var pager = Pager.open(Book.new(lengths), start, screen, request => measure(lengths, request), 1)
+  for place in [Place { chapter, block: lengths[chapter].size - 1 }, start] {
+    pager.go_to(place, request => measure(lengths, request))
+  }
+
+  timed("on to the middle", () => {
+    while not pager.shows(Place { chapter: chapter / 2 }) {
+      pager.next(request => measure(lengths, request))
+    }
+  })
+
+  ensure(pager.footer().page_count == pager.estimate().page_count, "the total has caught up")
+  ask(pager)
+  read_all(edit pager, lengths)
+}
+
 fn paragraphs(count: Size) -> List<Size> {
   List.filled_by(count, block => Size(block * 7919 % 1000))
 }
@@ -154,6 +174,7 @@ fn main() {
   jump_around("The same, from a saved {highest}", [paragraphs(2_000_000)], last, 0, highest)
 
   jump_around("100,000 chapters, at random", List.filled(100_000, paragraphs(20)))
+  read_after_endnote("2,000 chapters, after an endnote", List.filled(2000, paragraphs(1000)))
 
   read_through("One block of 1,000,000 lines", [[60_000_000]], Place {
     chapter: 0,

@@ -102,3 +102,20 @@ test "nothing before the page that was opened at is counted afresh, so a saved n
   expect forward(edit pager, 4) == (30, 66)
   expect forward(edit pager, 1) == (31, 58)
 }
+
+test "after a size change, it's the page there that nothing is counted afresh before" {
+  var pager = open_at(start, guess: 55)
+  jump(edit pager, Place { chapter: 2, block: 50 })
+  pager.resize(screen, one_line, guess: 55)
+  jump(edit pager, Place { chapter: each(0, 1), block: 90 })
+  forward(edit pager, 1)
+  expect jump(edit pager, Place { chapter: 2, block: 50 }).0 == 49
+}
+
+test "a size change that fails doesn't stop the total from catching up" {
+  var pager = after_two_looks()
+  jump(edit pager, note)
+  expect pager.resize(screen, refuse) fails Unavailable {}
+  jump(edit pager, Place { chapter: 0, block: 90 })
+  expect forward(edit pager, 1) == (11, 70)
+}
