@@ -481,6 +481,13 @@ fn Pager.turn_to<E>(
 
 spec fn Pager.lines_shown(self) -> [lines.Strip] { @cut().lines }
 
+// Whether this is the first place on screen.
+internal spec fn Pager.starts_at(self, first: Place) -> Bool {
+  @shows(first) and every place: Place {
+    if @shows(place) { (first.block, first.offset) <= (place.block, place.offset) }
+  }
+}
+
 internal spec fn Pager.has_book_of(self, other: Pager) -> Bool {
   identical(@outline, other.outline)
 }

@@ -86,6 +86,30 @@ pub fn wander(edit pager: Pager, turns: [Turn]) -> Int {
   at
 }
 
+// Turns the page, closes the book and opens it again, at any size. Returns none if there was no
+// page to turn to.
+pub fn turn_then_reopen(
+  edit pager: Pager,
+  turn: Turn,
+  take book: Book,
+  screen: Screen,
+  guess: Size,
+  saved_number: Int,
+) -> Pager? {
+  // The start of the page that was turned to is on screen, so no unread line is skipped.
+  claim if succeeds and result is some(again) {
+    pager.starts_at(again.anchor()) and again.shows(again.anchor())
+  }
+
+  has_turned = match turn {
+    :forward => pager.next(measure)
+    :back => pager.previous(measure)
+  }
+
+  if not has_turned { return none }
+  Pager.open(book, pager.anchor(), screen, measure, guess, saved_number)
+}
+
 // Makes any turns and jumps, any of which may fail.
 pub fn roam(edit pager: Pager, moves: [Move], place: Place) {
   require moves.all(how => how is not :resize(_, _))

@@ -61,6 +61,10 @@ fn row_at(rows: [Row], place: Place) -> Int {
   }) else panic("the place is in the book")
 }
 
+fn start_of(row: Row) -> Place {
+  Place { chapter: row.chapter, block: row.span.block, offset: row.span.start }
+}
+
 fn place_in(chapters: Chapters, pick: u16) -> Place {
   rows = rows_of(chapters, 1)
   row = rows[Int(pick) % rows.size]
@@ -193,25 +197,18 @@ test "every rule holds after each step of a session" (seed: u64, pick: u16, step
     Screen { width: 5, height: 6 },
     request => measure(chapters, request),
   )
-  var shown = rows_shown(pager, rows)
+  var shown = rows_shown(pager, rows), to_save = anchor
   var seen: List<(Int, Int)> = [shown]  // Since the last size change.
-  expect shown.0 <= row_at(rows, anchor) < shown.1
+  expect shown.0 <= row_at(rows, anchor) < shown.1 and pager.anchor() == anchor
 
   for step in steps {
     for _ in 0..=step.repeats {
       (first, end) = shown
-      top = Place {
-        chapter: rows[first].chapter,
-        block: rows[first].span.block,
-        offset: rows[first].span.start,
-      }
-
-      place = if first <= row_at(rows, anchor) < end { anchor } else { top }
-      expect pager.anchor() == place
+      kept = if first <= row_at(rows, anchor) < end { anchor } else { start_of(rows[first]) }
 
       var asked = List<Request>()
       has_turned = act(edit pager, chapters, step, edit asked) catch Unavailable(_) {
-        expect rows_shown(pager, rows) == shown and pager.anchor() == place
+        expect rows_shown(pager, rows) == shown and pager.anchor() == to_save
         continue
       }
 
@@ -224,7 +221,7 @@ test "every rule holds after each step of a session" (seed: u64, pick: u16, step
         :next => expect if has_turned { shown.0 == end } else { shown == (first, rows.size) }
         :previous => expect if has_turned { shown.1 == first } else { shown == (0, end) }
         :resize(_, _) => {
-          anchor = place
+          anchor = kept
           seen.clear()
         }
         :go_to(target) => anchor = place_in(chapters, target)
@@ -232,8 +229,12 @@ test "every rule holds after each step of a session" (seed: u64, pick: u16, step
 
       if step.action is :resize(_, _) | :go_to(_) {
         expect shown.0 <= row_at(rows, anchor) < shown.1
+        to_save = anchor
+      } else if has_turned {
+        to_save = start_of(rows[shown.0])
       }
 
+      expect pager.anchor() == to_save
       expect seen.all(other => other == shown or other.1 <= shown.0 or shown.1 <= other.0)
       expect asked.is_empty() or not seen.has(shown)
       seen.push_unique(shown)
