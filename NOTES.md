@@ -28,9 +28,9 @@ None.
 15. A damaged saved number never stops the book from opening.
 16. Counting afresh moves no number before the page on screen, and changes no page, no estimate and
     nothing that's measured.
+17. If I turn to a page, close the book and reopen it, that page's first line is on screen.
 
 ## Other rules
-- After a turn, a size change keeps the top of the page, unless that page shows the anchor.
 - An offset may equal its block's length. That place is on the block's last line.
 - An empty block may be measured as no lines, and then takes no room. A block with text needs a line,
   which may have a height of 0.

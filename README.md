@@ -50,7 +50,7 @@ draws real text.
 | `next(measure)`, `previous(measure)` | Turns the page. Returns false at that end of the book. |
 | `resize(screen, measure, guess)` | Makes new pages around the reader's place. **Call it when the type size or font changes too.** |
 | `go_to(anchor, measure)` | Jumps, as for a link or a search result. |
-| `anchor()` | Returns the place to save, and to open the book at next time. |
+| `anchor()` | Returns the place to save, and to open the book at next time. After a turn, it's the page's first place. |
 | `shows(place)` | Says whether a place is on screen. |
 | `footer()` | Returns the page's steady number, the book's last number and whether the page's is certain. |
 | `number_of(place)` | Returns any place's steady number. Fails with `NoSuchPlace` if it isn't in the book. |
@@ -184,8 +184,11 @@ whenever it fails.
 
 - Opening shows the anchor, and it stays on screen through any number of size changes, until the
   reader turns or jumps.
-- `anchor()` is the last place that was opened at, jumped to or kept by a size change, if that's on
-  screen. Otherwise it's the page's first place.
+- After a turn that changes the page, `anchor()` is that page's first place, so reopening there shows
+  its first line. A turn that stays at either end of the book leaves `anchor()` alone.
+- A size change keeps the last place that was opened at, jumped to or kept, if that's on screen, and
+  otherwise the page's first place. After opening, a jump or a size change, `anchor()` is the place
+  that was opened at, jumped to or kept.
 
 **What's on a page**
 

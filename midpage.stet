@@ -65,6 +65,7 @@ pub type Pager {
   chapter: Size,  // The one on screen.
   current: Size,  // The index of the page on screen, among that chapter's.
   bookmark: Place,  // The last anchor that a page was built around. Turning a page leaves it alone.
+  has_turned: Bool = false,  // Whether a turn has changed the page since then.
 } where chapter < outline.chapters.size
   claim @layouts.has(@chapter) and @current < @layouts[@chapter].pages.items().size
   claim estimate.are_layouts_of(@layouts, @outline, @screen)
@@ -90,7 +91,10 @@ pub fn Pager.open<E>(
     identical(result.outline, old outline) and result.screen == screen and result.guess == guess
   }
 
-  claim if succeeds { result.shows(anchor) and result.anchor() == anchor }
+  claim if succeeds {
+    result.shows(anchor) and result.anchor() == anchor and result.place_to_keep() == anchor
+  }
+
   claim (fails NoSuchPlace) == not (old outline).has_place(anchor)
 
   // The page has the saved number, unless that's damaged or the order needs another.
@@ -177,19 +181,14 @@ pub fn Pager.shows(self, place: Place) -> Bool {
     and @cut().start <= position < @cut().end
 }
 
-// The reader's place, which is the one to save and open the book at again. It's the original anchor
-// whenever that's on screen, and otherwise the start of the page.
+// The place to save, and to open the book at again. After a turn it's the start of the page, so
+// that reopening skips nothing. Otherwise it's the place that was opened at, jumped to or kept by a
+// size change.
 pub fn Pager.anchor(self) -> Place {
   claim @shows(result)
-  claim if @shows(@bookmark) {
-    result == @bookmark
-  } else {
-    every place: Place {
-      if @shows(place) { (result.block, result.offset) <= (place.block, place.offset) }
-    }
-  }
+  claim if @has_turned { @starts_at(result) } else { result == @place_to_keep() }
 
-  if @shows(@bookmark) { @bookmark } else { @outline.place_at(@chapter, @cut().start) }
+  if @has_turned { @first_place() } else { @place_to_keep() }
 }
 
 // Which page is on screen, and how many the book has. It measures nothing, and takes time in
@@ -287,6 +286,7 @@ pub fn Pager.next<E>(edit self, measure: fn(Request) -> List<Line> fails E) -> i
     fails E | BadLines {
   claim if succeeds { result == not (old self).is_on_last_page() }
   claim if succeeds and result { @follows(old self) } else { @has_page_of(old self) }
+  claim if succeeds and result { @starts_at(@anchor()) } else { @anchor() == (old self).anchor() }
   claim if succeeds and result { @number_shown() == (old self).number_shown() + 1 }
 
   // If the next page was made before, it's shown again, whatever `measure` would do.
@@ -311,6 +311,7 @@ pub fn Pager.next<E>(edit self, measure: fn(Request) -> List<Line> fails E) -> i
     @turn_to(chapter, 0, :jump, :forward, measure)
   }
 
+  @has_turned = true
   proof next_page_has_next_number(old self, self)
   true
 }
@@ -320,6 +321,7 @@ pub fn Pager.previous<E>(edit self, measure: fn(Request) -> List<Line> fails E) 
     fails E | BadLines {
   claim if succeeds { result == not (old self).is_on_first_page() }
   claim if succeeds and result { (old self).follows(self) } else { @has_page_of(old self) }
+  claim if succeeds and result { @starts_at(@anchor()) } else { @anchor() == (old self).anchor() }
 
   // If the previous page was made before, it's shown again, whatever `measure` would do.
   claim @keeps_pages_of(old self)
@@ -339,13 +341,18 @@ pub fn Pager.previous<E>(edit self, measure: fn(Request) -> List<Line> fails E) 
     @turn_to(chapter, @outline.chapters[chapter].end() - 1, :jump, :back, measure)
   }
 
+  @has_turned = true
   true
 }
 
 // Jumps to a page that shows the anchor, as for a link or a search result.
 pub fn Pager.go_to<E>(edit self, anchor: Place, measure: fn(Request) -> List<Line> fails E)
     fails E | NoSuchPlace | BadLines {
-  claim if succeeds { @shows(anchor) and @anchor() == anchor } else { @has_page_of(old self) }
+  claim if succeeds {
+    @shows(anchor) and @anchor() == anchor and @place_to_keep() == anchor
+  }
+
+  claim if fails { @has_page_of(old self) and @anchor() == (old self).anchor() }
   claim (fails NoSuchPlace) == not @outline.has_place(anchor)
   claim identical(@outline, old @outline) and @screen == old @screen and @guess == old @guess
 
@@ -365,6 +372,7 @@ pub fn Pager.go_to<E>(edit self, anchor: Place, measure: fn(Request) -> List<Lin
   aim = numbering.aim_at(@outline, @layouts, @holes, anchor.chapter, position, @screen, @guess)
   @turn_to(anchor.chapter, position, :jump, aim, measure)
   @bookmark = anchor
+  @has_turned = false
 }
 
 // Forgets every page, and makes a new one around the reader's place. Call it when the screen
@@ -376,14 +384,15 @@ pub fn Pager.resize<E>(
   measure: fn(Request) -> List<Line> fails E,
   guess: Size = 0,
 ) fails E | BadLines {
-  claim @anchor() == (old self).anchor() and identical(@outline, old @outline)
+  claim @place_to_keep() == (old self).place_to_keep() and identical(@outline, old @outline)
+  claim if succeeds { @anchor() == @place_to_keep() }
   claim if succeeds { @screen == screen and @guess == guess } else { identical(self, old self) }
   claim if succeeds {
     every number, _ in @layouts { number == @chapter }
   }
 
   // The anchor isn't moved to the top of its new page, or it would drift with each change.
-  anchor = @anchor()
+  anchor = @place_to_keep()
   position = @outline.position_of(anchor) else panic("the anchor is in the book")
   var layout = Layout.new(@outline.chapters[@chapter], screen)
   prove layout.chapter.number == anchor.chapter  // As in `open`.
@@ -398,7 +407,19 @@ pub fn Pager.resize<E>(
   @screen = screen
   @guess = guess
   @bookmark = anchor
+  @has_turned = false
 }
+
+// The place that a size change keeps on screen. It's the last anchor whenever that's on screen,
+// even after turning away and back, and otherwise the start of the page.
+internal fn Pager.place_to_keep(self) -> Place {
+  claim @shows(result)
+  claim if @shows(@bookmark) { result == @bookmark } else { @starts_at(result) }
+
+  if @shows(@bookmark) { @bookmark } else { @first_place() }
+}
+
+fn Pager.first_place(self) -> Place { @outline.place_at(@chapter, @cut().start) }
 
 fn Pager.cut(self) -> gap.Cut { @layouts[@chapter].pages.at(@current) }
 
@@ -499,7 +520,7 @@ internal spec fn Pager.has_settings_of(self, other: Pager) -> Bool {
     and @bookmark == other.bookmark
 }
 
-// Whether the two show the same page, and have the same anchor.
+// Whether the two show the same page, and a size change would keep the same place.
 internal spec fn Pager.has_page_of(self, other: Pager) -> Bool {
   @has_settings_of(other) and @chapter == other.chapter and @cut() == other.cut()
 }

@@ -141,11 +141,13 @@ test "after a turn, a size change keeps the top of the new page" {
   expect pager.page().spans == [Span { block: 0, start: 2436, end: 2443 }]
 }
 
-test "turning away and back restores the original anchor" {
+test "after turning away and back, a size change keeps the original anchor" {
   anchor = Place { chapter: 0, offset: 155 }
   var pager = open_long_blocks(anchor)
   pager.next(long_blocks)
   pager.previous(long_blocks)
+  expect pager.anchor() == Place { chapter: 0, offset: 100 }
+  pager.resize(screen, long_blocks)
   expect pager.anchor() == anchor
 }
 

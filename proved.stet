@@ -175,7 +175,7 @@ pub fn open_then_resize(
 
   var pager = Pager.open(book, anchor, first, measure, guess, saved_number)
   for screen in screens {
-    invariant pager.anchor() == anchor
+    invariant pager.anchor() == anchor and pager.place_to_keep() == anchor
 
     pager.resize(screen, measure, guess) catch _ {}
   }
