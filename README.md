@@ -70,6 +70,21 @@ an empty line at its end is on this page or the next.
 if the lines don't cover their block, and with `NoSuchPlace` if an anchor isn't in the book. The
 page and its size then stay as they were, so after a failed `resize`, keep drawing with the old type.
 
+**A block that `measure` always fails on shuts off about four pages around it.** Making a page
+measures the blocks near it too, so the book won't open there, and the reader can't turn past. For a
+failure that trying again won't mend, such as a missing picture, return a stand-in line, and draw a
+placeholder in it:
+
+```stet
+// `lay_out` is the app's own function, which asks its text engine.
+fn measure(request: Request) -> List<Line> {
+  lay_out(request) catch MissingPicture(_) { [Line { start: 0, height: 1 }] }
+}
+```
+
+One line that starts at 0 covers a block of any length. Give it the placeholder's height. It's
+remembered like any other, so call `resize` if the picture turns up.
+
 ## Which number to show
 
 **Show `footer()` to the reader.** Its number rises by one with each turn forward, and a jump away and
