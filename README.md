@@ -160,6 +160,11 @@ The estimate treats it as ten full pages of visited text, so real pages soon out
 aren't counted as pages, and it changes no page and nothing that's measured. It lasts until the next
 `resize` that succeeds, so give each of those its own. A guess of 0 is none.
 
+**Give a hidden block a length of 0.** Text with no height still counts toward how dense the book is,
+since nothing can tell whether the rest is like it. So a long hidden block makes the count far too
+low, even with the right guess. One of length 100,000 makes a book of 51 pages say 1 of 6, and 26 of
+29 halfway through. With a length of 0, it says 51 both times.
+
 ## How pages are made
 
 - Each chapter starts on a new page.

@@ -35,3 +35,18 @@ test "with a stand-in line for that block, the book opens there and can be read 
   while pager.next(measure) { pages += 1 }
   expect pages == 10
 }
+
+// The first chapter has no height.
+fn hide_first(request: Request) -> List<Line> {
+  [Line { start: 0, height: if request.chapter == 0 { 0 } else { 1 } }]
+}
+
+test "a long hidden block spoils the count, unless it's given a length of 0" {
+  (length, at_first, later) = each<(Size, Int, Int)>((100_000, 6, 29), (0, 51, 51))
+  var lengths = List.filled(5, List.filled(100, Size(10)))
+  lengths.insert(0, [length])
+  var pager = Pager.open(Book.new(lengths), Place { chapter: 0 }, screen, hide_first, guess: 110)
+  expect pager.footer().page_number == 1 and pager.footer().page_count == at_first
+  for _ in 0..25 { pager.next(hide_first) }
+  expect pager.footer().page_number == 26 and pager.footer().page_count == later
+}
