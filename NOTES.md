@@ -40,7 +40,9 @@ None.
 - Turning back into a long chapter that has no pages near its end yet gives a full last page. So
   does an anchor at the very end of one, or among invisible lines there.
 - "Within two pages" of an edge means that the lines between that edge and the top of the anchor's
-  line fit on two pages. For a turn back into a chapter, it's the lines up to the chapter's end.
+  line fit on two pages. For a turn back into a chapter, it's the lines up to the chapter's end. So it
+  is for an anchor at the very end of a chapter, whose offset is its last block's length, or among
+  invisible lines there.
 - A jump that fails makes no pages, not even those that it had cut on the way.
 - The pages that a jump passes on its way from a nearby edge are remembered, and count as visited.
 - Those pages take the numbers next to that of the page on screen.

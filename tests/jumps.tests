@@ -98,6 +98,13 @@ test "a jump goes on from an edge just when the text between them fits on two pa
   expect jump(edit pager, block) == page
 }
 
+test "at a chapter's very end, the anchor's own line counts toward those two pages" {
+  (offset, page, is_certain) = each((9, (20, 20), true), (10, (14, 20), false))
+  book = Book.new([List.filled(21, Size(10))])
+  pager = Pager.open(book, Place { chapter: 0, block: 20, offset }, screen, one_line)
+  expect shown(pager) == page and pager.footer().is_certain == is_certain
+}
+
 test "between two near edges, a jump goes on from the earlier, and a turn from its own page" {
   var pager = open_at(73)
   expect jump(edit pager, 50) == (50, 57)
