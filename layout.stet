@@ -201,6 +201,7 @@ pub data Found { index: Size, added: Added? = none }
 // pages and gaps, the chapter has gained `parts`, and `parts_before` are before the page that was
 // wanted.
 pub data Added { start: Size, end: Size, parts: Size, parts_before: Size }
+  where parts_before <= parts
 
 // Finds the page that has this position, and cuts it if it's new. A call that fails makes no pages.
 pub fn Layout.page_for<E>(

@@ -301,6 +301,7 @@ pub fn Pager.next<E>(edit self, measure: fn(Request) -> List<Line> fails E) -> i
     if result { @is_one_step_from(old self) } else { identical(self, old self) }
   }
 
+  proof numbering.page_is_seen(@outline, @layouts, @holes, @chapter, @current)
   end = @cut().end
   if end < @outline.chapters[@chapter].end() {
     prove @has_next_page_in(@chapter)  // For the law about what a turn measures.
@@ -308,6 +309,13 @@ pub fn Pager.next<E>(edit self, measure: fn(Request) -> List<Line> fails E) -> i
   } else {
     chapter = @outline.chapter_after(@chapter) else return false
     prove @has_next_page_in(chapter)  // Likewise.
+    proof numbering.empty_chapters_have_no_numbers(
+      @outline, @layouts, @holes.list, @chapter, chapter,
+    )
+    prove every page: PageId {
+      if @remembers(page) and @are_neighbors(@page_id(), page) { page.chapter == chapter }
+    }
+
     @turn_to(chapter, 0, :jump, :forward, measure)
   }
 
@@ -331,6 +339,7 @@ pub fn Pager.previous<E>(edit self, measure: fn(Request) -> List<Line> fails E) 
     }
   }
 
+  proof numbering.page_is_seen(@outline, @layouts, @holes, @chapter, @current)
   start = @cut().start
   if start > 0 {
     prove @has_previous_page_in(@chapter)  // For the law about what a turn measures.
@@ -338,6 +347,9 @@ pub fn Pager.previous<E>(edit self, measure: fn(Request) -> List<Line> fails E) 
   } else {
     chapter = @outline.chapter_before(@chapter) else return false
     prove @has_previous_page_in(chapter)  // Likewise.
+    proof numbering.empty_chapters_have_no_numbers(
+      @outline, @layouts, @holes.list, chapter, @chapter,
+    )
     @turn_to(chapter, @outline.chapters[chapter].end() - 1, :jump, :back, measure)
   }
 
@@ -486,6 +498,7 @@ fn Pager.turn_to<E>(
 
     // Counting afresh before the page that was opened at would move a saved number.
     if aim is :forward and chapter != @chapter and chapter > @opened_chapter {
+      proof estimate.visited_text_fits(@outline, @layouts, @screen, chapter)
       numbering.number_afresh(edit @holes, @outline, @layouts, chapter, added, @screen, @guess)
     } else {
       numbering.number_pages(edit @holes, @outline.starts[chapter], added, aim)

@@ -7,7 +7,8 @@ import ./book { Book, chapters_are_in_order }
 import ./estimate { Density, has_density, least_before, made_before, made_in }
 import ./gap { Cut, Screen }
 import ./holes {
-  Aim, Hole, Holes, one_hole_has, share, spare_in, spare_of_whole_holes, spare_up_to,
+  Aim, Hole, Holes, one_hole_has, share, shares_keep_pace, spare_in, spares_keep_pace,
+  spare_of_whole_holes, spare_up_to,
 }
 import ./layout {
   Added, Layout, Part, gaps_are_unseen, is_on, nothing_is_on_no_pages, page_is_a_part,
@@ -204,6 +205,15 @@ fn numbers_into(part: Part, position: Size, spare: Int) -> Int {
   claim 0 <= result <= spare
   claim if spare < part.end - part.start { result <= position - part.start }
 
+  // If the part has at most a spare number for each place, or at least one, then so does each side
+  // of the position, give or take one.
+  spec before = position - part.start
+  spec after = part.end - position
+  claim if spare <= before + after { result <= before + 1 and spare - result <= after }
+  claim if spare >= before + after { result >= before and spare - result >= after - 1 }
+
+  proof shares_keep_pace(spare + 1, 0, before, before + after)
+  proof shares_keep_pace(spare + 1, before, before + after, before + after)
   share(spare + 1, position - part.start, part.end - part.start)
 }
 
@@ -310,6 +320,9 @@ pub fn aim_at(
     :near(before + numbers_into(part, position, density.pages_for(end - start) - 1))
   } else if holes.list.get(holes.index_for(start)) is some(hole) and hole.start <= start {
     proof one_hole_has(holes, start, end, holes.index_for(start))
+    proof spares_keep_pace(hole, hole.start, start)
+    proof spares_keep_pace(hole, start, end)
+    proof spares_keep_pace(hole, end, hole.end)
     before = hole.spare_before(start)
     :near(before + numbers_into(part, position, hole.spare_before(end) - before))
   } else {
@@ -347,10 +360,19 @@ pub fn number_afresh(
   guess: Size,
 ) {
   require chapter < outline.chapters.size
+  spec start = outline.starts[chapter] + added.start
+
+  proved require can_number(holes, start, outline.starts[chapter] + added.end, :forward)
+  proved require has_density(layouts, screen) and holes.tail_start <= outline.end()
+  claim never panics
+  claim terminates
+  claim holes.is_rest_of(old holes, start, outline.starts[chapter] + added.end)
+  claim spare_up_to(holes.list, start) == spare_up_to(old holes.list, start)
 
   origin = outline.starts[chapter]
   (at, end) = (holes.index_for(origin + added.start), origin + added.end)
   if holes.list.get(at)?.end is some(next_page) and end < next_page {
+    proof one_hole_has(holes, start, end, at)
     spare = estimated_spare(outline, Density.of(layouts, screen, guess), end, next_page)
     holes.fill_afresh(at, end, spare)
   } else {
@@ -395,11 +417,13 @@ pub spec fn has_only(layouts: Map<Size, Layout>, chapter: Size, added: Added?) -
     and layout.has_only(pages)
 }
 
-// Whether a jump to this point would leave no more spare numbers than it passes points of the tail.
+// Whether the aim suits this point. A jump there would leave no more spare numbers than it passes
+// points of the tail.
 pub spec fn is_in_reach(aim: Aim, holes: Holes, point: Int) -> Bool {
-  if aim is :near(spare) {
-    spare >= 0 and if point >= holes.tail_start { spare <= point - holes.tail_start }
-  }
+  holes.allows(aim, point, point + 1, 0)
+    and if aim is :near(spare) {
+      spare >= 0 and if point >= holes.tail_start { spare <= point - holes.tail_start }
+    }
 }
 
 // Whether this text had no pages, and the aim is for a point in it.
@@ -407,6 +431,7 @@ pub spec fn can_number(holes: Holes, start: Int, end: Int, aim: Aim) -> Bool {
   opaque
   start < end <= 1 << 56
     and holes.are_unseen(start, end)
+    and holes.allows(aim, start, end, 0)
     and if aim is :near(spare) {
       spare >= 0 and if start >= holes.tail_start { spare <= end - holes.tail_start }
     }

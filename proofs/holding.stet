@@ -9,6 +9,30 @@ pub proof fn one_hole_has(holes: Holes, start: Size, end: Size, at: Size) {
   require every index, hole in holes.list { (hole.end <= start) == (index < at) }
   claim at < holes.list.size and holes.list[at].start <= start and end <= holes.list[at].end
   claim if start == 0 or not holes.is_unseen(start - 1) { holes.list[at].start == start }
+  claim if not holes.is_unseen(end) { holes.list[at].end == end }
+}
+
+// If a count is at most the whole that it's shared over, no piece gets more than its length. If
+// it's at least the whole, none gets less.
+pub proof fn shares_keep_pace(count: Int, start: Int, end: Int, whole: Int) {
+  require count >= 0 and 0 <= start <= end <= whole and whole >= 1
+
+  spec piece = count * end / whole - count * start / whole
+
+  claim if count <= whole { piece <= end - start }
+  claim if count >= whole { piece >= end - start }
+}
+
+// The same, of a hole's spare numbers.
+pub proof fn spares_keep_pace(hole: Hole, start: Int, end: Int) {
+  require hole.start <= start <= end <= hole.end
+
+  spec piece = hole.spare_up_to(end) - hole.spare_up_to(start)
+
+  claim if hole.spare <= hole.end - hole.start { piece <= end - start }
+  claim if hole.spare >= hole.end - hole.start { piece >= end - start }
+
+  shares_keep_pace(hole.spare, start - hole.start, end - hole.start, hole.end - hole.start)
 }
 
 proof fn same_text_is_unseen(one: Holes, other: Holes) {

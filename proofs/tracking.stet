@@ -2,7 +2,7 @@
 
 part of numbering
 
-proof fn page_is_seen(
+pub proof fn page_is_seen(
   outline: Book,
   layouts: Map<Size, Layout>,
   holes: Holes,
@@ -18,7 +18,7 @@ proof fn page_is_seen(
 
   claim end <= holes.tail_start
     and every hole in holes.list { hole.end <= start or end <= hole.start }
-  claim not holes.is_unseen(end - 1)
+  claim not holes.is_unseen(start) and not holes.is_unseen(end - 1)
 
   page_is_a_part(layouts[chapter], index)
   point_matches(outline, layouts, holes, chapter, page.end - 1)

@@ -119,3 +119,11 @@ test "a size change that fails doesn't stop the total from catching up" {
   jump(edit pager, Place { chapter: 0, block: 90 })
   expect forward(edit pager, 1) == (11, 70)
 }
+
+test "the longest book is counted afresh at a page for each place" {
+  book = Book.new([[0], [0], [(1 << 56) - 5], [0, 0]])
+  var pager = Pager.open(book, start, Screen { width: 10, height: 1 }, one_line, guess: 1)
+  jump(edit pager, Place { chapter: 3, block: 1 })
+  jump(edit pager, start)
+  expect forward(edit pager, 1) == (2, 1 << 56)
+}
