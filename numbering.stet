@@ -7,8 +7,8 @@ import ./book { Book, chapters_are_in_order }
 import ./estimate { Density, has_density, least_before, made_before, made_in }
 import ./gap { Cut, Screen }
 import ./holes {
-  Aim, Hole, Holes, one_hole_has, share, shares_keep_pace, spare_in, spares_keep_pace,
-  spare_of_whole_holes, spare_up_to,
+  Aim, Hole, Holes, one_hole_has, share, spare_in, spares_keep_pace, spare_of_whole_holes,
+  spare_up_to,
 }
 import ./layout {
   Added, Layout, Part, gaps_are_unseen, is_on, nothing_is_on_no_pages, page_is_a_part,
@@ -212,8 +212,6 @@ fn numbers_into(part: Part, position: Size, spare: Int) -> Int {
   claim if spare <= before + after { result <= before + 1 and spare - result <= after }
   claim if spare >= before + after { result >= before and spare - result >= after - 1 }
 
-  proof shares_keep_pace(spare + 1, 0, before, before + after)
-  proof shares_keep_pace(spare + 1, before, before + after, before + after)
   share(spare + 1, position - part.start, part.end - part.start)
 }
 
@@ -254,7 +252,6 @@ pub fn first_holes(
 
   pages = added else panic("a new layout had no pages")
   (start, end) = (outline.starts[chapter] + pages.start, outline.starts[chapter] + pages.end)
-  proof estimate.visited_text_fits(outline, layouts, screen, chapter)
   spare = if saved is some(page) {
     page.number - lowest_at_first(outline, layouts, chapter, page.position)
   } else {
@@ -320,6 +317,8 @@ pub fn aim_at(
     :near(before + numbers_into(part, position, density.pages_for(end - start) - 1))
   } else if holes.list.get(holes.index_for(start)) is some(hole) and hole.start <= start {
     proof one_hole_has(holes, start, end, holes.index_for(start))
+
+    // The hole's numbers are shared by length before the part, within it and after it.
     proof spares_keep_pace(hole, hole.start, start)
     proof spares_keep_pace(hole, start, end)
     proof spares_keep_pace(hole, end, hole.end)

@@ -184,8 +184,6 @@ proof fn new_pages_are_found(
   claim later.has_every_page_of(earlier) and later.finds(position, found, earlier)
 
   only_page_with(later, position, found)
-
-  prove later.finds(position, found, later)
 }
 
 pub proof fn pages_fit_their_room(layout: Layout) {

@@ -14,7 +14,7 @@ pub proof fn one_hole_has(holes: Holes, start: Size, end: Size, at: Size) {
 
 // If a count is at most the whole that it's shared over, no piece gets more than its length. If
 // it's at least the whole, none gets less.
-pub proof fn shares_keep_pace(count: Int, start: Int, end: Int, whole: Int) {
+proof fn shares_keep_pace(count: Int, start: Int, end: Int, whole: Int) {
   require count >= 0 and 0 <= start <= end <= whole and whole >= 1
 
   spec piece = count * end / whole - count * start / whole
