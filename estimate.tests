@@ -1,15 +1,9 @@
 import random
-import ./helpers { FontMissing, fixed_pitch, one_line, short_blocks }
+import ./helpers { Unavailable, at, fixed_pitch, one_line, open_at, refuse, screen, short_blocks }
 import ./midpage { Line, Pager, Place, Request }
 
-const screen = Screen { width: 10, height: 10 }
-
-fn open_at(block_counts: [Size], chapter: Size, block: Size) -> Pager {
-  Pager.open(Book.new(block_counts.map(short_blocks)), Place { chapter, block }, screen, one_line)
-}
-
 test "even text is estimated rightly from one page" {
-  expect open_at([95, 0, 200, 1], 2, 50).estimate()
+  expect open_at([95, 0, 200, 1], at(2, 50)).estimate()
     == Estimate { page_number: 16, page_count: 31, is_exact: false }
 }
 
@@ -25,14 +19,14 @@ test "the gap at the foot of a full page counts, whichever way the page was made
 }
 
 test "short pages at either end of a chapter don't inflate the estimate" {
-  expect open_at([1, 1000], 0, 0).estimate().page_count == 101
-  var pager = open_at([31, 1000], 0, 21)
+  expect open_at([1, 1000], at(0)).estimate().page_count == 101
+  var pager = open_at([31, 1000], at(0, 21))
   while pager.previous(one_line) {}
   expect pager.estimate() == Estimate { page_number: 1, page_count: 104, is_exact: false }
 }
 
 test "the count isn't exact while pages are missing from either end of a chapter" {
-  var pager = open_at([100], 0, 50)
+  var pager = open_at([100], at(0, 50))
   is_forward_first = each(false, true)
   while if is_forward_first { pager.next(one_line) } else { pager.previous(one_line) } {}
   expect not pager.estimate().is_exact
@@ -41,7 +35,7 @@ test "the count isn't exact while pages are missing from either end of a chapter
 }
 
 test "the unmade pages of a chapter that was left still count" {
-  var pager = open_at([100, 100, 100], 0, 50)
+  var pager = open_at([100, 100, 100], at(0, 50))
   pager.go_to(Place { chapter: 2, block: 70 }, one_line)
   pager.go_to(Place { chapter: 1, block: 30 }, one_line)
   expect pager.estimate() == Estimate { page_number: 14, page_count: 30, is_exact: false }
@@ -51,7 +45,7 @@ test "the unmade pages of a chapter that was left still count" {
 data Visit { block_count: u8, block: u8? }
 
 test "even text is counted rightly wherever its chapters were entered" (visits: List<Visit>) {
-  var pager = open_at([Size(1)] + visits.map(visit => Size(visit.block_count)), 0, 0)
+  var pager = open_at([Size(1)] + visits.map(visit => Size(visit.block_count)), at(0))
   var page_count = 1, page_number = 1
   for index, visit in visits {
     var break_at = 0
@@ -158,8 +152,6 @@ fn with_cover(request: Request) -> List<Line> {
   List.filled_by(5, row => Line { start: row * 60, height: 1 })
 }
 
-fn no_font(_request: Request) -> List<Line> { fail FontMissing {} }
-
 test "a guess gives a sane count on a cover" {
   expect open_on_cover(1200).estimate()
     == Estimate { page_number: 1, page_count: 1111, is_exact: false }
@@ -175,7 +167,7 @@ test "with any guess or none, the count ends exact" {
 test "a guess lasts until the next size change that succeeds" {
   var pager = open_on_cover(1200)
   estimate = pager.estimate()
-  expect pager.resize(cover_screen, no_font, guess: 600) fails FontMissing {}
+  expect pager.resize(cover_screen, refuse, guess: 600) fails Unavailable {}
   expect pager.estimate() == estimate
   pager.resize(cover_screen, with_cover, guess: 600)
   expect pager.estimate().page_count == 2211

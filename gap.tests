@@ -1,6 +1,4 @@
-import ./helpers { FontMissing, extent, fixed_pitch, one_line, short_blocks }
-
-const screen = Screen { width: 10, height: 10 }
+import ./helpers { Unavailable, extent, fixed_pitch, one_line, screen, short_blocks }
 
 fn gap_of(lengths: [Size]) -> Gap { Gap.whole(Frozen.of(Chapter.new(0, lengths)), screen) }
 
@@ -39,9 +37,9 @@ test "a cut that fails can be tried again" {
   var (_, after) = gap_of(short_blocks(1000)).split_for(5000, one_line)
   _ = after.cut_first(one_line)
   expect after.cut_first(request => {
-    if request.block == 515 { fail FontMissing {} }
+    if request.block == 515 { fail Unavailable {} }
     one_line(request)
-  }) fails FontMissing {}
+  }) fails Unavailable {}
 
   expect extent(after.cut_first(one_line)) == (5100, 5200, 10)
 }

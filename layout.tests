@@ -1,8 +1,8 @@
-import ./helpers { FontMissing, extent, one_line, short_blocks }
+import ./helpers { Unavailable, extent, one_line, screen, short_blocks, unused }
 
 fn layout_around(position: Size) -> Layout {
   chapter = Frozen.of(Chapter.new(0, short_blocks(100)))
-  var layout = Layout.new(chapter, Screen { width: 10, height: 10 })
+  var layout = Layout.new(chapter, screen)
   _ = layout.page_for(position, :jump, one_line)
   layout
 }
@@ -10,8 +10,6 @@ fn layout_around(position: Size) -> Layout {
 fn gaps_of(layout: Layout) -> List<(Int, Int)> {
   layout.gaps.map(gap => (Int(gap.start), Int(gap.end)))
 }
-
-fn unused(_request: Request) -> List<Line> { panic("nothing should be measured") }
 
 test "pages are remembered, and aren't measured again" {
   var layout = layout_around(555)
@@ -37,9 +35,9 @@ test "a jump that fails on its second page doesn't keep its first" {
 
   // The first page looks ahead as far as block 40.
   expect layout.page_for(250, :jump, request => {
-    if request.block == 41 { fail FontMissing {} }
+    if request.block == 41 { fail Unavailable {} }
     one_line(request)
-  }) fails FontMissing {}
+  }) fails Unavailable {}
 
   expect layout.pages.count() == 2 and gaps_of(layout) == [(100, 800), (900, 1000)]
 }

@@ -1,21 +1,8 @@
 import random
-import ./helpers { FontMissing, fixed_pitch, one_line, short_blocks }
+import ./helpers {
+  Unavailable, at, fixed_pitch, one_line, open_at, refuse, screen, short_blocks, shown,
+}
 import ./number_model { Model, Range, Rule }
-
-const screen = Screen { width: 10, height: 10 }
-
-// Every block of this book is one line.
-fn open_at(block_counts: [Size], chapter: Size, block: Size) -> Pager {
-  Pager.open(Book.new(block_counts.map(short_blocks)), Place { chapter, block }, screen, one_line)
-}
-
-// The chapter on screen, with its first and last blocks there.
-fn blocks_shown(pager: Pager) -> (Int, Int, Int) {
-  page = pager.page()
-  (page.chapter, page.spans[0].block, page.spans[page.spans.size - 1].block)
-}
-
-fn no_font(_request: Request) -> List<Line> { fail FontMissing {} }
 
 test "a page lists the part of each block that it shows" {
   lengths: List<List<Size>> = [[500, 15, 0, 500]]
@@ -37,26 +24,28 @@ test "a page lists the part of each block that it shows" {
 }
 
 test "an anchor that isn't in the book is refused" {
-  expect open_at([3], 0, 3) fails NoSuchPlace { .. }
-  expect open_at([], 0, 0) fails NoSuchPlace { .. }
+  expect open_at([3], at(0, 3)) fails NoSuchPlace { .. }
+  expect open_at([], at(0)) fails NoSuchPlace { .. }
   expect "{NoSuchPlace { place: Place { chapter: 1, block: 2, offset: 3 } }}"
     == "the book has no offset 3 in block 2 of chapter 1"
 }
 
 test "turning passes over empty chapters, and stops at each end of the book" {
-  var pager = open_at([0, 4, 0, 0, 12, 0], 1, 2)
-  expect not pager.previous(one_line) and blocks_shown(pager) == (1, 0, 3)
-  expect pager.next(one_line) and blocks_shown(pager) == (4, 0, 9)
-  expect pager.next(one_line) and blocks_shown(pager) == (4, 10, 11)
-  expect not pager.next(one_line) and blocks_shown(pager) == (4, 10, 11)
+  var pager = open_at([0, 4, 0, 0, 12, 0], at(1, 2))
+  expect not pager.previous(one_line)
+    and shown(pager).chapter == 1
+    and shown(pager).blocks == (0, 3)
+  expect pager.next(one_line) and shown(pager).chapter == 4 and shown(pager).blocks == (0, 9)
+  expect pager.next(one_line) and shown(pager).chapter == 4 and shown(pager).blocks == (10, 11)
+  expect not pager.next(one_line) and shown(pager).chapter == 4 and shown(pager).blocks == (10, 11)
 }
 
 test "turning forward and then back shows the same page, across a chapter's end too" {
-  var pager = open_at([100, 100], 0, 83)
+  var pager = open_at([100, 100], at(0, 83))
   first = pager.page()
   for _ in 0..4 { pager.next(one_line) }
-  expect blocks_shown(pager) == (1, 20, 29)
-  for _ in 0..4 { pager.previous(no_font) }
+  expect shown(pager).chapter == 1 and shown(pager).blocks == (20, 29)
+  for _ in 0..4 { pager.previous(refuse) }
   expect pager.page() == first
 }
 
@@ -76,32 +65,32 @@ test "opening measures a few screens, and turning back measures only the end of 
     one_line(request)
   })
 
-  expect blocks_shown(pager) == (4, 990, 999)
+  expect shown(pager).chapter == 4 and shown(pager).blocks == (990, 999)
   expect asked.size == 31 and asked.all(request => request.chapter == 4)
 }
 
 test "if measuring fails, the page stays, and the turn can be tried again" {
-  var pager = open_at([100, 100], 1, each(0, 50))
+  var pager = open_at([100, 100], at(1, each(0, 50)))
   page = pager.page()
-  expect pager.next(no_font) fails FontMissing {}
-  expect pager.previous(no_font) fails FontMissing {}
+  expect pager.next(refuse) fails Unavailable {}
+  expect pager.previous(refuse) fails Unavailable {}
   expect pager.page() == page
-  expect pager.previous(one_line) and pager.next(no_font) and pager.page() == page
+  expect pager.previous(one_line) and pager.next(refuse) and pager.page() == page
 }
 
 test "bad lines are reported with their chapter and block, and the page stays" {
-  var pager = open_at([5, 0, 100], 0, 0)
+  var pager = open_at([5, 0, 100], at(0))
   page = pager.page()
   problem = BadLines { chapter: 2, block: 7, flaw: :past_the_end(1) }
   expect pager.next(request => {
     one_line(request)
-      + if request.block == 7 { [Line { start: 10, height: 1 }] } else { List<Line>() }
+      + if request.block == 7 { [Line { start: 11, height: 1 }] } else { List<Line>() }
   }) fails problem
 
   expect "{problem}"
     == "block 7 of chapter 2 was measured wrongly: line 1 starts past the end of the block"
   expect pager.page() == page
-  expect pager.next(one_line) and blocks_shown(pager) == (2, 0, 9)
+  expect pager.next(one_line) and shown(pager).chapter == 2 and shown(pager).blocks == (0, 9)
 }
 
 fn long_blocks(request: Request) -> List<Line> { fixed_pitch([[5000, 5000]], request) }
@@ -126,11 +115,13 @@ test "the anchor stays on screen through many size changes, and its page comes b
 fn large_type(_request: Request) -> List<Line> { [Line { start: 0, height: 2 }] }
 
 test "a new type size on the same screen makes new pages, in every chapter" {
-  var pager = open_at([10, 10], 0, 0)
+  var pager = open_at([10, 10], at(0))
   pager.next(one_line)
   pager.resize(screen, large_type)
-  expect blocks_shown(pager) == (1, 0, 4) and not pager.estimate().is_exact
-  expect pager.previous(large_type) and blocks_shown(pager) == (0, 5, 9)
+  expect shown(pager).chapter == 1
+    and shown(pager).blocks == (0, 4)
+    and not pager.estimate().is_exact
+  expect pager.previous(large_type) and shown(pager).chapter == 0 and shown(pager).blocks == (5, 9)
 }
 
 test "after a turn, a size change keeps the top of the new page" {
@@ -152,30 +143,30 @@ test "after turning away and back, a size change keeps the original anchor" {
 }
 
 test "a jump to another chapter and back shows the same page, without measuring it again" {
-  var pager = open_at([100, 100, 100], 0, 55)
+  var pager = open_at([100, 100, 100], at(0, 55))
   pager.previous(one_line)
   (page, place) = (pager.page(), pager.anchor())
   pager.go_to(Place { chapter: 2, block: 42 }, one_line)
-  expect blocks_shown(pager) == (2, 42, 51)
-  pager.go_to(place, no_font)
+  expect shown(pager).chapter == 2 and shown(pager).blocks == (42, 51)
+  pager.go_to(place, refuse)
   expect pager.page() == page
 }
 
 test "a far jump within a chapter doesn't measure what it passes over" {
-  var pager = open_at([1000], 0, 0)
+  var pager = open_at([1000], at(0))
   pager.go_to(Place { chapter: 0, block: 900 }, request => {
     expect request.block >= 879
     one_line(request)
   })
 
-  expect blocks_shown(pager) == (0, 900, 909)
+  expect shown(pager).chapter == 0 and shown(pager).blocks == (900, 909)
 }
 
 test "a size change or a jump that fails changes nothing" {
-  var pager = open_at([100, 100], 0, 55)
+  var pager = open_at([100, 100], at(0, 55))
   (page, place) = (pager.page(), pager.anchor())
-  expect pager.resize(Screen { width: 20, height: 3 }, no_font) fails FontMissing {}
-  expect pager.go_to(Place { chapter: each(0, 1) }, no_font) fails FontMissing {}
+  expect pager.resize(Screen { width: 20, height: 3 }, refuse) fails Unavailable {}
+  expect pager.go_to(Place { chapter: each(0, 1) }, refuse) fails Unavailable {}
   expect pager.go_to(Place { chapter: 2 }, one_line) fails NoSuchPlace { .. }
   expect pager.page() == page and pager.anchor() == place and pager.screen == screen
 }
@@ -194,9 +185,9 @@ fn places_in(lengths: [List<Size>]) -> List<Place> {
 
 // Tells the model which pages there are now, and returns their ranges.
 fn follow(edit model: Model, pager: Pager, rule: Rule) -> List<Range> {
-  var ranges = List<Range>(), origin = 0, shown = 0
+  var ranges = List<Range>(), origin = 0, on_screen = 0
   for number, chapter in pager.outline.chapters {
-    if number == pager.chapter { shown = ranges.size + pager.current }
+    if number == pager.chapter { on_screen = ranges.size + pager.current }
     if pager.layouts.get(number) is some(layout) {
       for index in 0..layout.pages.count() {
         page = layout.pages.at(index)
@@ -207,7 +198,7 @@ fn follow(edit model: Model, pager: Pager, rule: Rule) -> List<Range> {
     origin += chapter.end()
   }
 
-  model.show(ranges, shown, rule, Density.of(pager.layouts, pager.screen, pager.guess))
+  model.show(ranges, on_screen, rule, Density.of(pager.layouts, pager.screen, pager.guess))
   ranges
 }
 
@@ -231,7 +222,7 @@ fn check_numbers(pager: Pager, model: Model, places: [Place], pages: [Range]) ->
 
 // Its lines' heights vary widely, so that the estimate is often far off. Measuring may fail.
 fn uneven(lengths: [List<Size>], request: Request, bad_block: Int?) -> List<Line> {
-  if request.block == bad_block { fail FontMissing {} }
+  if request.block == bad_block { fail Unavailable {} }
 
   height = [1, 1, 2, 0, 5][(request.chapter + request.block / 8) % 5]
   fixed_pitch(lengths, request).map(line => Line { ..line, height })
@@ -290,9 +281,9 @@ fn check_session(
         Rule.nearest(number - Int(pager.previous(request => uneven(lengths, request, bad))))
       }
       :go_to => {
-        at = rng.below(places.size)
-        pager.go_to(places[at], request => uneven(lengths, request, bad))
-        Rule.jump(numbers[at])
+        pick = rng.below(places.size)
+        pager.go_to(places[pick], request => uneven(lengths, request, bad))
+        Rule.jump(numbers[pick])
       }
       :resize => {
         size = Screen { width: 1 + rng.below(4), height: rng.below(7) }
@@ -300,7 +291,7 @@ fn check_session(
         model = Model.new(places)
         Rule.exactly(pager.estimate().page_number)
       }
-    } catch FontMissing(_) {
+    } catch Unavailable(_) {
       expect places.map(place => pager.number_of(place)) == numbers
       Rule.exactly(number)
     }
@@ -418,7 +409,7 @@ fn sights(lengths: [List<Size>], anchor: Place, saved: Int, seed: u64) -> List<S
         pager.resize(size, request => noted(edit asked, lengths, request, bad))
         true
       }
-    } catch FontMissing(_) {
+    } catch Unavailable(_) {
       none
     }
   }

@@ -1,11 +1,10 @@
 import ./book { Chapter }
-import ./gap { Screen }
-import ./helpers { extent, one_line, short_blocks }
+import ./helpers { extent, one_line, screen, short_blocks }
 
 // The pages that a jump makes in a chapter that has none.
 fn pages_around(position: Size) -> List<(Int, Int, Int)> {
   chapter = Frozen.of(Chapter.new(0, short_blocks(100)))
-  gap = Gap.whole(chapter, Screen { width: 10, height: 10 })
+  gap = Gap.whole(chapter, screen)
   Run.around(gap, position, one_line).pages.map(extent)
 }
 

@@ -1,38 +1,12 @@
 // Checks that the total catches up after a look at a later page, such as an endnote.
 
 import midpage { Book, Line, Pager, Place, Request, Screen }
+import ../helpers {
+  Unavailable, back, five_chapters, forward, jump, one_line, open_at, refuse, screen, shown,
+}
 
-const screen = Screen { width: 10, height: 10 }
 const start = Place { chapter: 0 }
 const note = Place { chapter: 4, block: 90 }
-
-data Unavailable {}
-
-fn one_line(_request: Request) -> List<Line> { [Line { start: 0, height: 1 }] }
-
-fn refuse(_request: Request) -> List<Line> { fail Unavailable {} }
-
-// Five chapters of ten pages. A guess of 110 would be right.
-fn open_at(anchor: Place, guess: Size, saved_number: Int = 0) -> Pager {
-  book = Book.new(List.filled(5, List.filled(100, Size(10))))
-  Pager.open(book, anchor, screen, one_line, guess, saved_number)
-}
-
-// The footer's number and its total.
-fn footer_of(pager: Pager) -> (Int, Int) {
-  footer = pager.footer()
-  (footer.page_number, footer.page_count)
-}
-
-fn jump(edit pager: Pager, anchor: Place) -> ignorable (Int, Int) {
-  pager.go_to(anchor, one_line)
-  footer_of(pager)
-}
-
-fn forward(edit pager: Pager, turns: Size) -> ignorable (Int, Int) {
-  for _ in 0..turns { expect pager.next(one_line) }
-  footer_of(pager)
-}
 
 // The first chapter is a cover that fills the screen.
 fn novel_lines(request: Request) -> List<Line> {
@@ -48,29 +22,29 @@ test "after a look at a novel's last page, the total still improves with reading
   pager.go_to(Place { chapter: 10, block: 199 }, novel_lines)
   pager.go_to(start, novel_lines)
   for _ in 0..900 { pager.next(novel_lines) }
-  expect footer_of(pager) == (901, 1003)
+  expect shown(pager).numbers() == (901, 1003)
 }
 
 test "each turn into a new chapter brings the total nearer, from above or below" {
   (guess, first, totals) =
     each<(Size, Int, List<Int>)>((55, 93, [62, 56, 54, 51]), (330, 21, [34, 41, 46, 48]))
-  var pager = open_at(start, guess)
-  expect jump(edit pager, note) == (first, first)
+  var pager = open_at(five_chapters, start, guess)
+  expect jump(edit pager, note).numbers() == (first, first)
   jump(edit pager, start)
-  expect forward(edit pager, 9) == (10, first)
-  expect forward(edit pager, 1) == (11, totals[0]) and pager.number_of(note) == totals[0]
+  expect forward(edit pager, 9).numbers() == (10, first)
+  expect forward(edit pager).numbers() == (11, totals[0]) and pager.number_of(note) == totals[0]
   for chapter in 2..5 {
-    expect forward(edit pager, 10) == (chapter * 10 + 1, totals[chapter - 1])
+    expect forward(edit pager, 10).numbers() == (chapter * 10 + 1, totals[chapter - 1])
   }
 
-  expect forward(edit pager, 9) == (50, 50)
+  expect forward(edit pager, 9).numbers() == (50, 50)
 }
 
 // The reader is on the first chapter's last page, and has looked at two later ones.
 fn after_two_looks() -> Pager {
-  var pager = open_at(start, guess: 55)
-  expect jump(edit pager, Place { chapter: 3 }) == (57, 91)
-  expect jump(edit pager, note) == (90, 90)
+  var pager = open_at(five_chapters, start, guess: 55)
+  expect jump(edit pager, Place { chapter: 3 }).numbers() == (57, 91)
+  expect jump(edit pager, note).numbers() == (90, 90)
   jump(edit pager, start)
   forward(edit pager, 9)
   pager
@@ -78,38 +52,38 @@ fn after_two_looks() -> Pager {
 
 test "only the text up to the next remembered page is counted afresh, and later pages move alike" {
   var pager = after_two_looks()
-  expect forward(edit pager, 1) == (11, 70)
+  expect forward(edit pager).numbers() == (11, 70)
   places = [Place { chapter: 2 }, Place { chapter: 3 }, note]
   expect places.map(place => pager.number_of(place)) == [23, 37, 70]
-  expect pager.previous(one_line) and footer_of(pager) == (10, 70)
-  expect forward(edit pager, 1) == (11, 70)
+  expect back(edit pager).numbers() == (10, 70)
+  expect forward(edit pager).numbers() == (11, 70)
 }
 
 test "a turn into a chapter that fails counts nothing afresh" {
   var pager = after_two_looks()
   expect pager.next(refuse) fails Unavailable {}
-  expect footer_of(pager) == (10, 90) and pager.number_of(Place { chapter: 3 }) == 57
+  expect shown(pager).numbers() == (10, 90) and pager.number_of(Place { chapter: 3 }) == 57
 }
 
 test "nothing before the page that was opened at is counted afresh, so a saved number lasts" {
   opened = Place { chapter: 2, block: 50 }
-  var pager = open_at(opened, guess: 55, saved_number: 26)
-  expect jump(edit pager, Place { chapter: 0, block: 90 }) == (9, 69)
-  expect forward(edit pager, 1) == (10, 67)
-  expect jump(edit pager, opened) == (26, 67)
-  expect jump(edit pager, note) == (66, 66)
+  var pager = open_at(five_chapters, opened, guess: 55, saved_number: 26)
+  expect jump(edit pager, Place { chapter: 0, block: 90 }).numbers() == (9, 69)
+  expect forward(edit pager).numbers() == (10, 67)
+  expect jump(edit pager, opened).numbers() == (26, 67)
+  expect jump(edit pager, note).numbers() == (66, 66)
   jump(edit pager, opened)
-  expect forward(edit pager, 4) == (30, 66)
-  expect forward(edit pager, 1) == (31, 58)
+  expect forward(edit pager, 4).numbers() == (30, 66)
+  expect forward(edit pager).numbers() == (31, 58)
 }
 
 test "after a size change, it's the page there that nothing is counted afresh before" {
-  var pager = open_at(start, guess: 55)
+  var pager = open_at(five_chapters, start, guess: 55)
   jump(edit pager, Place { chapter: 2, block: 50 })
   pager.resize(screen, one_line, guess: 55)
   jump(edit pager, Place { chapter: each(0, 1), block: 90 })
-  forward(edit pager, 1)
-  expect jump(edit pager, Place { chapter: 2, block: 50 }).0 == 49
+  forward(edit pager)
+  expect jump(edit pager, Place { chapter: 2, block: 50 }).footer.page_number == 49
 }
 
 test "a size change that fails doesn't stop the total from catching up" {
@@ -117,7 +91,7 @@ test "a size change that fails doesn't stop the total from catching up" {
   jump(edit pager, note)
   expect pager.resize(screen, refuse) fails Unavailable {}
   jump(edit pager, Place { chapter: 0, block: 90 })
-  expect forward(edit pager, 1) == (11, 70)
+  expect forward(edit pager).numbers() == (11, 70)
 }
 
 test "the longest book is counted afresh at a page for each place" {
@@ -125,5 +99,5 @@ test "the longest book is counted afresh at a page for each place" {
   var pager = Pager.open(book, start, Screen { width: 10, height: 1 }, one_line, guess: 1)
   jump(edit pager, Place { chapter: 3, block: 1 })
   jump(edit pager, start)
-  expect forward(edit pager, 1) == (2, 1 << 56)
+  expect forward(edit pager).numbers() == (2, 1 << 56)
 }

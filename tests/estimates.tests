@@ -1,9 +1,8 @@
 // Checks what the estimate learns, whichever way a reader moves through the book.
 
-import midpage { Book, Line, Pager, Place, Request, Screen }
+import midpage { Book, Line, Pager, Place, Request }
 import random
-
-const screen = Screen { width: 10, height: 10 }
+import ../helpers { screen }
 
 // The reader never enters the last chapter. It's so long that nearly all of the estimate is for it.
 const unread_length = 1 << 50

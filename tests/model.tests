@@ -3,6 +3,7 @@
 
 import midpage { Book, Line, Pager, Place, Request, Screen }
 import random
+import ../helpers { shown }
 
 // The lines from `first` up to but not including `end`.
 data Range { first: Int, end: Int }
@@ -94,11 +95,6 @@ fn measure(heights: [Size], request: Request) -> List<Line> {
   [Line { start: 0, height: Int(heights[request.block]) }]
 }
 
-fn shown(pager: Pager) -> Range {
-  spans = pager.page().spans
-  Range { first: spans[0].block, end: spans[spans.size - 1].block + 1 }
-}
-
 type Extent = Int where 0 <= it <= 12
 
 test "every page breaks where the model's does" (seed: u64, screen_height: Extent) {
@@ -115,7 +111,7 @@ test "every page breaks where the model's does" (seed: u64, screen_height: Exten
 
   var page = model.jump_to(opened, is_chapter_end: false)
   for _ in 0..60 {
-    expect shown(pager) == page
+    expect shown(pager).blocks == (page.first, page.end - 1)
     expect pager.estimate().is_exact
       == (model.pages.sum(made => made.end - made.first) == heights.size)
 

@@ -1,24 +1,10 @@
 // Checks the steady page numbers, on books whose blocks are one line each. A guess of 110 would be
 // right, so 55 makes the numbers too high, and 330 too low.
 
-import midpage {
-  Book, Estimate, Footer, Line, NoSuchPage, NoSuchPlace, Pager, Place, Request, Screen,
-}
-
-const screen = Screen { width: 10, height: 10 }
-const five_chapters: List<Size> = [100, 100, 100, 100, 100]
-
-data Unavailable {}
-
-fn one_line(_request: Request) -> List<Line> { [Line { start: 0, height: 1 }] }
-
-fn refuse(_request: Request) -> List<Line> { fail Unavailable {} }
-
-fn at(chapter: Size, block: Size = 0) -> Place { Place { chapter, block } }
-
-fn open_at(block_counts: [Size], anchor: Place, guess: Size = 0, saved: Int = 0) -> Pager {
-  book = Book.new(block_counts.map(count => List.filled(count, Size(10))))
-  Pager.open(book, anchor, screen, one_line, guess, saved_number: saved)
+import midpage { Book, Estimate, Footer, NoSuchPage, NoSuchPlace, Pager, Place }
+import ../helpers {
+  Unavailable, View, at, back, five_chapters, forward, jump, one_line, open_at, refuse, screen,
+  shown,
 }
 
 fn about(page_number: Int, page_count: Int) -> Footer {
@@ -29,44 +15,18 @@ fn certain(page_number: Int, page_count: Int) -> Footer {
   Footer { page_number, page_count, is_certain: true }
 }
 
-// The first and last blocks on screen.
-fn shown(pager: Pager) -> (Int, Int) {
-  spans = pager.page().spans
-  (spans[0].block, spans[spans.size - 1].block)
-}
-
-fn jump(edit pager: Pager, anchor: Place) -> Footer {
-  pager.go_to(anchor, one_line)
-  pager.footer()
-}
-
-// These two return the footer of each page that they turn to.
-fn forward(edit pager: Pager, turns: Size) -> List<Footer> {
-  List.filled_by(turns, _ => {
-    expect pager.next(one_line)
-    pager.footer()
-  })
-}
-
-fn back(edit pager: Pager, turns: Size) -> List<Footer> {
-  List.filled_by(turns, _ => {
-    expect pager.previous(one_line)
-    pager.footer()
-  })
-}
-
-fn numbers(footers: [Footer]) -> List<(Int, Bool)> {
-  footers.map(footer => (footer.page_number, footer.is_certain))
-}
+// The footer's number, and whether it's certain.
+fn certainty(view: View) -> (Int, Bool) { (view.footer.page_number, view.footer.is_certain) }
 
 test "turns change the number by one while the total improves, and a size change starts afresh" {
   var pager = open_at(five_chapters, at(2, 50), guess: 55)
   expect pager.footer() == about(49, 95)
   for (footer, estimated) in [(about(50, 92), 47), (about(51, 89), 46), (about(52, 86), 44)] {
-    expect forward(edit pager, 1) == [footer] and pager.estimate().page_number == estimated
+    expect forward(edit pager).footer == footer and pager.estimate().page_number == estimated
   }
 
-  expect back(edit pager, 4) == [about(51, 86), about(50, 86), about(49, 86), about(48, 84)]
+  expect List.filled_by(4, _ => back(edit pager).footer)
+    == [about(51, 86), about(50, 86), about(49, 86), about(48, 84)]
   pager.resize(screen, one_line)
   expect pager.footer() == about(25, 50)
 }
@@ -78,9 +38,9 @@ fn contents(pager: Pager) -> List<Int> {
 test "a jump lands on the number that was listed, and a jump back finds the old one" {
   var pager = open_at(five_chapters, at(2, 50), guess: 55)
   expect contents(pager) == [1, 20, 39, 58, 77]
-  expect jump(edit pager, at(4)) == about(77, 93)
-  expect jump(edit pager, at(2, 55)) == about(49, 93) and shown(pager) == (50, 59)
-  expect jump(edit pager, at(1)) == about(20, 92)
+  expect jump(edit pager, at(4)).footer == about(77, 93)
+  expect jump(edit pager, at(2, 55)).footer == about(49, 93) and shown(pager).blocks == (50, 59)
+  expect jump(edit pager, at(1)).footer == about(20, 92)
   expect contents(pager) == [1, 20, 38, 58, 77]
 }
 
@@ -95,7 +55,7 @@ test "a place in a stretch is numbered by its length, and one that isn't in the 
 test "a number leads to its first place, and one that isn't in the book is refused" {
   var pager = open_at(five_chapters, at(0))
   expect pager.place_for(27) == at(2, 60)
-  expect jump(edit pager, at(2, 60)) == about(27, 50)
+  expect jump(edit pager, at(2, 60)).footer == about(27, 50)
   expect pager.place_for(50) == at(4, 90)
 
   page_number = each(0, 51, Int.min_value(), Int.max_value())
@@ -109,7 +69,7 @@ test "a number that no place has leads to the next place, even in another chapte
   book = Book.new([[0], [], [0], [1000], [10]])
   var pager = Pager.open(book, at(4), screen, one_line, guess: 10)
   expect pager.footer() == about(95, 95)
-  expect back(edit pager, 1) == [about(94, 95)]
+  expect back(edit pager).footer == about(94, 95)
   expect [at(0), at(2), at(3)].map(place => pager.number_of(place)) == [1, 47, 94]
   expect pager.place_for(each(2, 47)) == at(2) and pager.place_for(each(48, 94)) == at(3)
 }
@@ -117,11 +77,12 @@ test "a number that no place has leads to the next place, even in another chapte
 test "numbers that were too high drop when the book's start is reached" {
   var pager = open_at([100], at(0, 50), guess: 55)
   expect pager.footer() == about(11, 19)
-  expect numbers(back(edit pager, 5))
+  expect List.filled_by(5, _ => certainty(back(edit pager)))
     == [(10, false), (9, false), (8, false), (7, false), (1, true)]
   expect pager.footer() == certain(1, 12)
   expect not pager.previous(one_line) and pager.footer() == certain(1, 12)
-  expect numbers(forward(edit pager, 9)) == List.filled_by(9, turn => (turn + 2, true))
+  expect List.filled_by(9, _ => certainty(forward(edit pager)))
+    == List.filled_by(9, turn => (turn + 2, true))
   expect pager.footer() == certain(10, 10)
   expect not pager.next(one_line) and pager.footer() == certain(10, 10)
 }
@@ -129,7 +90,7 @@ test "numbers that were too high drop when the book's start is reached" {
 test "numbers that were too low stop at the least that the order allows" {
   var pager = open_at([100], at(0, 60), guess: 330)
   expect pager.footer() == about(4, 6)
-  expect back(edit pager, 6).map(footer => footer.page_number) == [3, 2, 2, 2, 2, 1]
+  expect List.filled_by(6, _ => back(edit pager).footer.page_number) == [3, 2, 2, 2, 2, 1]
   expect pager.footer() == certain(1, 9) and pager.number_of(at(0, 60)) == 7
 }
 
@@ -153,7 +114,7 @@ test "a jump that fails changes no number, and one that joins later pages leaves
   expect pager.number_of(at(0, 45)) == 9
   expect pager.go_to(at(0, 45), refuse) fails Unavailable {}
   expect pager.footer() == about(12, 18) and pager.number_of(at(0, 45)) == 9
-  expect jump(edit pager, at(0, 45)) == about(10, 17) and shown(pager) == (40, 49)
+  expect jump(edit pager, at(0, 45)).footer == about(10, 17) and shown(pager).blocks == (40, 49)
   expect pager.number_of(at(0, 60)) == 12
 }
 
@@ -161,8 +122,8 @@ test "a tiny chapter has a number, and one with no blocks has none" {
   var pager = open_at([1, 0, 1, 100], at(3))
   expect pager.footer() == about(3, 12)
   expect [1, 2, 3].map(number => pager.place_for(number)) == [at(0), at(2), at(3)]
-  expect numbers(back(edit pager, 2)) == [(2, false), (1, true)]
-  expect numbers(forward(edit pager, 2)) == [(2, true), (3, true)]
+  expect List.filled_by(2, _ => certainty(back(edit pager))) == [(2, false), (1, true)]
+  expect List.filled_by(2, _ => certainty(forward(edit pager))) == [(2, true), (3, true)]
 }
 
 const middle = Place { chapter: 2, block: 50 }
@@ -173,43 +134,46 @@ fn inexact(page_number: Int, page_count: Int) -> Estimate {
 
 test "a book opens again at the number that was saved, which is no longer certain" {
   var pager = open_at(five_chapters, at(0), guess: 55)
-  _ = forward(edit pager, 25)
+  forward(edit pager, 25)
   expect pager.anchor() == middle and pager.footer() == certain(26, 55)
 
-  again = open_at(five_chapters, pager.anchor(), guess: 55, saved: pager.footer().page_number)
+  again =
+    open_at(five_chapters, pager.anchor(), guess: 55, saved_number: pager.footer().page_number)
   expect again.footer() == about(26, 72)
-  expect shown(again) == (50, 59) and again.estimate() == inexact(49, 95)
+  expect shown(again).blocks == (50, 59) and again.estimate() == inexact(49, 95)
 }
 
 test "turns go on from a saved number" {
-  var pager = open_at(five_chapters, middle, guess: 55, saved: 26)
-  expect forward(edit pager, 2) == [about(27, 69), about(28, 66)]
-  expect back(edit pager, 3) == [about(27, 66), about(26, 66), about(25, 64)]
+  var pager = open_at(five_chapters, middle, guess: 55, saved_number: 26)
+  expect List.filled_by(2, _ => forward(edit pager).footer) == [about(27, 69), about(28, 66)]
+  expect List.filled_by(3, _ => back(edit pager).footer)
+    == [about(27, 66), about(26, 66), about(25, 64)]
 }
 
 test "stretches and jumps go on from a saved number" {
-  var pager = open_at(five_chapters, middle, guess: 55, saved: 26)
+  var pager = open_at(five_chapters, middle, guess: 55, saved_number: 26)
   expect contents(pager) == [1, 10, 20, 35, 54]
   expect pager.place_for(11) == at(1, 10)
-  expect jump(edit pager, at(1)) == about(10, 69)
-  expect jump(edit pager, middle) == about(26, 69)
+  expect jump(edit pager, at(1)).footer == about(10, 69)
+  expect jump(edit pager, middle).footer == about(26, 69)
 }
 
 test "a saved number that's true counts down to the book's start" {
-  var pager = open_at(five_chapters, middle, guess: 55, saved: 26)
-  expect numbers(back(edit pager, 25)) == List.filled_by(25, turn => (25 - turn, turn == 24))
+  var pager = open_at(five_chapters, middle, guess: 55, saved_number: 26)
+  expect List.filled_by(25, _ => certainty(back(edit pager)))
+    == List.filled_by(25, turn => (25 - turn, turn == 24))
   expect pager.footer() == certain(1, 55)
-  expect forward(edit pager, 49).last() == certain(50, 50)
+  expect forward(edit pager, 49).footer == certain(50, 50)
 }
 
 test "a saved number goes to the page on screen, when opening makes an earlier one too" {
-  pager = open_at(five_chapters, at(2, 15), guess: 330, saved: 22)
-  expect shown(pager) == (10, 19) and pager.footer() == about(22, 33)
+  pager = open_at(five_chapters, at(2, 15), guess: 330, saved_number: 22)
+  expect shown(pager).blocks == (10, 19) and pager.footer() == about(22, 33)
   expect pager.number_of(at(2)) == 21
 }
 
 test "a saved number lasts until a size change succeeds" {
-  var pager = open_at(five_chapters, middle, saved: 40)
+  var pager = open_at(five_chapters, middle, saved_number: 40)
   expect pager.footer() == about(40, 64) and pager.estimate() == inexact(26, 50)
   expect pager.resize(screen, refuse) fails Unavailable {}
   expect pager.footer() == about(40, 64)
@@ -218,28 +182,28 @@ test "a saved number lasts until a size change succeeds" {
 }
 
 test "a saved number that's below 1, or too high for the text before the anchor, is none" {
-  expect open_at(five_chapters, middle, guess: 55, saved: 2751).footer() == about(2751, 2797)
+  expect open_at(five_chapters, middle, guess: 55, saved_number: 2751).footer() == about(2751, 2797)
 
   saved = each(2752, 0, -3, Int.min_value(), Int.max_value())
-  expect open_at(five_chapters, middle, guess: 55, saved).footer() == about(49, 95)
+  expect open_at(five_chapters, middle, guess: 55, saved_number: saved).footer() == about(49, 95)
 }
 
 test "the anchor's offset counts toward the highest saved number" {
   anchor = Place { ..middle, offset: 7 }
-  expect open_at(five_chapters, anchor, guess: 55, saved: 2758).footer() == about(2758, 2804)
-  expect open_at(five_chapters, anchor, guess: 55, saved: 2759).footer() == about(49, 95)
+  expect open_at(five_chapters, anchor, guess: 55, saved_number: 2758).footer() == about(2758, 2804)
+  expect open_at(five_chapters, anchor, guess: 55, saved_number: 2759).footer() == about(49, 95)
 }
 
 test "a saved number that's too low becomes the lowest that the order allows" {
   // Two chapters with text come first, and then a stretch or a page of this one.
   (saved, number) = each((1, 4), (3, 4), (4, 4), (5, 5))
-  pager = open_at([100, 0, 100, 100], at(3, each(15, 50)), saved: saved)
-  expect numbers([pager.footer()]) == [(number, false)]
+  pager = open_at([100, 0, 100, 100], at(3, each(15, 50)), saved_number: saved)
+  expect certainty(shown(pager)) == (number, false)
 }
 
 test "a number that's certain on opening is the true one, whatever was saved" {
-  expect open_at([0, 100], at(1, 5), saved: each(1, 2, 56)).footer() == certain(1, 10)
-  expect open_at([0, 100], at(1, 15), saved: each(1, 2, 7)).footer() == certain(2, 10)
+  expect open_at([0, 100], at(1, 5), saved_number: each(1, 2, 56)).footer() == certain(1, 10)
+  expect open_at([0, 100], at(1, 15), saved_number: each(1, 2, 7)).footer() == certain(2, 10)
 }
 
 test "the longest book opens at the highest saved number" {
@@ -248,5 +212,5 @@ test "the longest book opens at the highest saved number" {
   var pager = Pager.open(book, anchor, screen, one_line, saved_number: 1 << 56)
   expect pager.footer() == about(1 << 56, 1 << 56)
   expect pager.place_for(1 << 56) == at(1)
-  expect back(edit pager, 1) == [certain(1, 2)]
+  expect back(edit pager).footer == certain(1, 2)
 }

@@ -1,8 +1,7 @@
 // Checks what README.md says of blocks that can't be measured, and of hidden ones.
 
-import midpage { Book, Line, Pager, Place, Request, Screen }
-
-const screen = Screen { width: 10, height: 10 }
+import midpage { Book, Line, Pager, Place, Request }
+import ../helpers { five_chapters, lengths_of, screen }
 
 data MissingPicture {}
 
@@ -16,7 +15,7 @@ fn measure(request: Request) -> List<Line> {
   lay_out(request) catch MissingPicture(_) { [Line { start: 0, height: 1 }] }
 }
 
-fn one_chapter() -> Book { Book.new([List.filled(100, Size(10))]) }
+fn one_chapter() -> Book { Book.new(lengths_of([100])) }
 
 test "a block that always fails stops the book from opening near it" {
   anchor = Place { chapter: 0, block: each(0..100) }
@@ -43,7 +42,7 @@ fn hide_first(request: Request) -> List<Line> {
 
 test "a long hidden block spoils the count, unless it's given a length of 0" {
   (length, at_first, later) = each<(Size, Int, Int)>((100_000, 6, 29), (0, 51, 51))
-  var lengths = List.filled(5, List.filled(100, Size(10)))
+  var lengths = lengths_of(five_chapters)
   lengths.insert(0, [length])
   var pager = Pager.open(Book.new(lengths), Place { chapter: 0 }, screen, hide_first, guess: 110)
   expect pager.footer().page_number == 1 and pager.footer().page_count == at_first

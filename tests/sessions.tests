@@ -3,14 +3,13 @@
 
 import midpage { Book, Line, Page, Pager, Place, Request, Screen, Span }
 import random
+import ../helpers { Unavailable, refuse }
 
 data Block { length: Size, line_height: Size }
 type Chapters = List<List<Block>>
 
 // A line of the plain layout, with the text that it covers.
 data Row { chapter: Size, span: Span, height: Int }
-
-data Unavailable {}
 
 // It has empty and tiny chapters, and blocks that are empty, invisible or taller than the screen.
 fn book_for(seed: u64) -> Chapters {
@@ -129,8 +128,6 @@ fn rows_shown(pager: Pager, rows: [Row]) -> (Int, Int) {
 
   (first, end)
 }
-
-fn refuse(_request: Request) -> List<Line> { fail Unavailable {} }
 
 // A count that's called exact has to be what a reader would get by turning every page.
 fn check_estimate(pager: Pager) {
