@@ -2,7 +2,7 @@
 
 import midpage { Book, Line, Pager, Place, Request, Screen }
 import ../helpers {
-  Unavailable, back, five_chapters, forward, jump, one_line, open_at, refuse, screen, shown,
+  Unavailable, at, back, five_chapters, forward, jump, one_line, open_at, refuse, screen, shown,
 }
 
 const start = Place { chapter: 0 }
@@ -57,6 +57,33 @@ test "only the text up to the next remembered page is counted afresh, and later 
   expect places.map(place => pager.number_of(place)) == [23, 37, 70]
   expect back(edit pager).numbers() == (10, 70)
   expect forward(edit pager).numbers() == (11, 70)
+}
+
+test "a turn over a chapter that has no blocks counts afresh too" {
+  var pager = open_at([100, 0, 100, 100], start, guess: 55)
+  expect jump(edit pager, at(3, 90)).numbers() == (55, 55)
+  jump(edit pager, start)
+  expect forward(edit pager, 9).numbers() == (10, 55)
+
+  view = forward(edit pager)
+  expect view.chapter == 2 and view.blocks == (0, 9) and view.numbers() == (11, 36)
+}
+
+test "a turn into a chapter whose first page is remembered counts nothing afresh" {
+  var pager = open_at(five_chapters, start, guess: 55)
+  expect jump(edit pager, at(1)).numbers() == (19, 89)
+  expect jump(edit pager, note).numbers() == (88, 88)
+  jump(edit pager, start)
+  expect forward(edit pager, 10).numbers() == (11, 88)
+  expect forward(edit pager, 10).numbers() == (21, 56)
+}
+
+test "the next remembered page may be in the chapter that's turned into" {
+  var pager = open_at(five_chapters, start, guess: 55)
+  expect jump(edit pager, at(1, 90)).numbers() == (36, 90)
+  jump(edit pager, start)
+  expect forward(edit pager, 9).numbers() == (10, 78)
+  expect forward(edit pager).numbers() == (11, 62) and pager.number_of(at(1, 90)) == 23
 }
 
 test "a turn into a chapter that fails counts nothing afresh" {

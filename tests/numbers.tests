@@ -1,10 +1,10 @@
 // Checks the steady page numbers, on books whose blocks are one line each. A guess of 110 would be
 // right, so 55 makes the numbers too high, and 330 too low.
 
-import midpage { Book, Estimate, Footer, NoSuchPage, NoSuchPlace, Pager, Place }
+import midpage { Book, Estimate, Footer, NoSuchPage, NoSuchPlace, Pager, Place, Screen }
 import ../helpers {
-  Unavailable, View, at, back, five_chapters, forward, jump, one_line, open_at, refuse, screen,
-  shown,
+  Unavailable, View, at, back, five_chapters, forward, jump, lengths_of, one_line, open_at, refuse,
+  screen, shown,
 }
 
 fn about(page_number: Int, page_count: Int) -> Footer {
@@ -124,6 +124,14 @@ test "a tiny chapter has a number, and one with no blocks has none" {
   expect [1, 2, 3].map(number => pager.place_for(number)) == [at(0), at(2), at(3)]
   expect List.filled_by(2, _ => certainty(back(edit pager))) == [(2, false), (1, true)]
   expect List.filled_by(2, _ => certainty(forward(edit pager))) == [(2, true), (3, true)]
+}
+
+test "a screen with no height has a page and a number for each line" {
+  flat = Screen { ..screen, height: 0 }
+  var pager = Pager.open(Book.new(lengths_of([100])), at(0, 50), flat, one_line)
+  views = [shown(pager), forward(edit pager), back(edit pager, 2)]
+  expect views.map(view => view.blocks) == [(50, 50), (51, 51), (49, 49)]
+  expect views.map(view => view.numbers()) == [(51, 100), (52, 100), (50, 100)]
 }
 
 const middle = Place { chapter: 2, block: 50 }

@@ -1,7 +1,9 @@
-// Checks the place to save, in one chapter of 100 blocks that are one line each.
+// Checks the place to save, and the place that a size change keeps, in a book of one chapter.
 
-import midpage { Pager, Screen }
-import ../helpers { Unavailable, at, one_line, open_at, refuse, screen, shown }
+import midpage { Book, Line, Pager, Request, Screen, Span }
+import ../helpers {
+  Unavailable, at, fixed_pitch, forward, jump, lengths_of, one_line, open_at, refuse, screen, shown,
+}
 
 // Jumps to the foot of a remembered page, turns back for the context, and reads on to that page.
 fn back_at_search_result() -> Pager {
@@ -47,4 +49,46 @@ test "only a turn that changes the page, or a call that succeeds, moves the plac
 test "a turn forward that stays at the book's end leaves the place to save" {
   var pager = open_at([100], at(0, 95, 3))
   expect not pager.next(one_line) and pager.anchor() == at(0, 95, 3)
+}
+
+test "a size change keeps the place that was jumped to, until a turn leaves it behind" {
+  var pager = open_at([100], at(0, 5))
+  forward(edit pager)
+  expect jump(edit pager, at(0, 17, 4)).blocks == (10, 19) and pager.anchor() == at(0, 17, 4)
+  pager.resize(Screen { ..screen, height: 2 }, one_line)
+  expect shown(pager).blocks == (17, 18) and pager.anchor() == at(0, 17, 4)
+
+  expect forward(edit pager).blocks == (19, 20)
+  pager.resize(screen, one_line)
+  expect shown(pager).blocks == (10, 19) and pager.anchor() == at(0, 19)
+}
+
+fn without_block_ten(request: Request) -> List<Line> {
+  if request.block == 10 { [] } else { one_line(request) }
+}
+
+test "an empty block at the top of a page is the place to save, and to keep" {
+  var lengths = lengths_of([100])
+  lengths[0][10] = 0
+  var pager = Pager.open(Book.new(lengths), at(0), screen, without_block_ten)
+  pager.next(without_block_ten)
+  expect shown(pager).blocks == (10, 20) and pager.anchor() == at(0, 10)
+  pager.resize(Screen { ..screen, height: 3 }, without_block_ten)
+  expect shown(pager).blocks == (10, 13) and pager.anchor() == at(0, 10)
+}
+
+fn long_block(request: Request) -> List<Line> { fixed_pitch([[250]], request) }
+
+test "within a block, the place to save and to keep is the offset at the top of the page" {
+  var pager = Pager.open(Book.new([[250]]), at(0, offset: 95), screen, long_block)
+  expect pager.next(long_block) and pager.next(long_block)
+  last = Span { block: 0, start: 200, end: 250 }
+  expect pager.page().spans == [last] and pager.anchor() == at(0, offset: 200)
+  expect not pager.next(long_block)
+  expect pager.page().spans == [last] and pager.anchor() == at(0, offset: 200)
+
+  pager.previous(long_block)
+  pager.resize(Screen { width: 7, height: 3 }, long_block)
+  expect pager.page().spans == [Span { block: 0, start: 98, end: 119 }]
+  expect pager.anchor() == at(0, offset: 100)
 }
