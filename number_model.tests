@@ -1,5 +1,5 @@
 // A slow model of the page numbers. It stores each page's number, and finds a new one by trying
-// them all against the order. midpage.tests tells it which pages were made.
+// them all against the order. numbering.tests tells it which pages were made.
 
 import ./book { Place }
 import ./estimate { Density }
