@@ -283,9 +283,9 @@ whenever it fails.
   place.
 
 tests/sessions.tests checks generated reading sessions against a plain layout of the whole book, and
-tests/model.tests checks where their pages break against a slow model. tests/long_chapters.tests reads
+tests/page_breaks.tests checks where their pages break against a slow model. tests/long_chapters.tests reads
 long chapters on screens 300 to 3,000 pixels tall, and checks what's measured at each turn and how
-full each page is. tests/estimates.tests checks what the estimate learns from generated turns and
+full each page is. tests/estimate_learning.tests checks what the estimate learns from generated turns and
 jumps. numbering.tests checks every steady number of generated sessions against number_model.tests, a
 slow model, and runs the same sessions with and without a saved number, and with and without counting
 afresh. test/large.stet reads books of 440,000 pages, also after 20,000 jumps, after an endnote or

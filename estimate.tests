@@ -1,3 +1,6 @@
+// Checks the estimate in cases that were worked out by hand. tests/estimate_learning.tests checks
+// it in drawn sessions.
+
 import random
 import ./helpers { Unavailable, at, fixed_pitch, one_line, open_at, refuse, screen, short_blocks }
 import ./midpage { Line, Pager, Place, Request }
