@@ -2,7 +2,7 @@
 // taken to be as dense as all that's been visited at this size, along with any guess.
 
 import ./book { Book, Chapter }
-import ./gap { Screen }
+import ./stretch { Screen }
 import ./layout { Layout, pages_fit_their_room }
 import ./lines { Height }
 
@@ -62,19 +62,21 @@ pub fn Density.pages_for(self, length: Size) -> Int {
   max(Int(divide_up(needed, i128(@length))), 1)
 }
 
-// The pages for a chapter's gaps that are before a position, and for those after it.
-fn Density.pages_in_gaps(self, layout: Layout, position: Size) -> (Int, Int) {
+// The pages for a chapter's stretches that are before a position, and for those after it.
+fn Density.pages_in_stretches(self, layout: Layout, position: Size) -> (Int, Int) {
   claim never panics
-  claim 0 <= result.0 and 0 <= result.1 and if layout.gaps.is_empty() { result == (0, 0) }
-  claim layout.gaps.size <= result.0 + result.1 <= layout.chapter.end() - layout.pages.length
+  claim 0 <= result.0 and 0 <= result.1 and if layout.stretches.is_empty() { result == (0, 0) }
+  claim layout.stretches.size <= result.0 + result.1 <= layout.chapter.end() - layout.pages.length
 
   var before = 0, after = 0
-  for index, gap in layout.gaps {
+  for index, stretch in layout.stretches {
     invariant 0 <= before and 0 <= after
-    invariant index <= before + after <= layout.gaps[..index].sum(each => each.end - each.start)
+    invariant index
+      <= before + after
+      <= layout.stretches[..index].sum(each => each.end - each.start)
 
-    pages = @pages_for(gap.length())
-    if gap.start < position { before += pages } else { after += pages }
+    pages = @pages_for(stretch.length())
+    if stretch.start < position { before += pages } else { after += pages }
   }
 
   (before, after)
@@ -115,10 +117,10 @@ pub fn of(
 
     if layouts.get(number) is some(layout) {
       top = if number == on_screen { layout.pages.at(current).start } else { 0 }
-      (before, after) = density.pages_in_gaps(layout, top)
+      (before, after) = density.pages_in_stretches(layout, top)
       if number == on_screen { page_number = page_count + before + current + 1 }
       page_count += before + layout.pages.count() + after
-      if not layout.gaps.is_empty() { is_exact = false }
+      if not layout.stretches.is_empty() { is_exact = false }
     } else if chapter.end() > 0 {
       page_count += density.pages_for(chapter.end())
       is_exact = false
@@ -133,14 +135,18 @@ pub spec fn made_in(layouts: Map<Size, Layout>, chapter: Size) -> Int {
 }
 
 // How many stretches of a chapter have no pages yet.
-pub spec fn gaps_in(layouts: Map<Size, Layout>, chapter: Chapter) -> Int {
-  if layouts.get(chapter.number) is some(layout) { layout.gaps.size } else { min(chapter.end(), 1) }
+pub spec fn stretches_in(layouts: Map<Size, Layout>, chapter: Chapter) -> Int {
+  if layouts.get(chapter.number) is some(layout) {
+    layout.stretches.size
+  } else {
+    min(chapter.end(), 1)
+  }
 }
 
 // These three are about the chapters before `end`.
 pub spec fn is_made_before(outline: Book, layouts: Map<Size, Layout>, end: Int) -> Bool {
   every chapter in outline.chapters {
-    chapter.number >= end or gaps_in(layouts, chapter.value) == 0
+    chapter.number >= end or stretches_in(layouts, chapter.value) == 0
   }
 }
 
@@ -152,7 +158,7 @@ pub spec fn least_before(outline: Book, layouts: Map<Size, Layout>, end: Size) -
   if end == 0 or end > outline.chapters.size { return 0 }
   least_before(outline, layouts, end - 1)
     + made_in(layouts, end - 1)
-    + gaps_in(layouts, outline.chapters[end - 1].value)
+    + stretches_in(layouts, outline.chapters[end - 1].value)
 }
 
 // Whether each layout is of the chapter that has its number, and was cut for this screen.

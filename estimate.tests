@@ -10,10 +10,10 @@ test "even text is estimated rightly from one page" {
     == Estimate { page_number: 16, page_count: 31, is_exact: false }
 }
 
-// Three of these fit on the screen, with a gap below them.
+// Three of these fit on the screen, with blank space below them.
 fn tall_line(_request: Request) -> List<Line> { [Line { start: 0, height: 3 }] }
 
-test "the gap at the foot of a full page counts, whichever way the page was made" {
+test "the blank space at the foot of a full page counts, whichever way the page was made" {
   outline = Book.new([short_blocks(300)])
   var pager = Pager.open(outline, Place { chapter: 0, block: 150 }, screen, tall_line)
   expect pager.estimate() == Estimate { page_number: 51, page_count: 100, is_exact: false }

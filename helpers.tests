@@ -1,7 +1,7 @@
 // What the test files share. Unless a test says otherwise, each block of its book has a length of
 // 10 and is one line, so ten blocks fill the screen.
 
-import ./gap { Cut }
+import ./stretch { Cut }
 import ./midpage { Book, Footer, Line, Pager, Place, Request, Screen }
 
 pub const screen = Screen { width: 10, height: 10 }

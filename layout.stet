@@ -1,10 +1,10 @@
-// All the pages that have been made in one chapter, and the gaps between them. New pages are only
-// ever cut from a gap, so none changes or overlaps another.
+// All the pages that have been made in one chapter, and the stretches between them. New pages are
+// only ever cut from a stretch, so none changes or overlaps another.
 
 part proofs/filling, proofs/parts
 
 import ./book { Chapter }
-import ./gap { Cut, Gap, Request, Screen }
+import ./stretch { Cut, Stretch, Request, Screen }
 import ./lines { Line }
 import ./pages { Pages, length_of, room_of }
 import ./run { Run, tile }
@@ -13,26 +13,32 @@ pub type Layout {
   pub readonly chapter: Frozen<Chapter>,
   pub readonly screen: Screen,
   pub readonly pages: Pages = Pages.new(),
-  pub readonly gaps: List<Gap>,  // In reading order. None is empty.
+  pub readonly stretches: List<Stretch>,  // In reading order. None is empty.
 }
-  claim are_parts_of(@pages.items(), @gaps, @chapter, @screen)
+  claim are_parts_of(@pages.items(), @stretches, @chapter, @screen)
   claim all_belong_in(@pages.items(), @chapter.end(), @screen)
-  claim @pages.length + @gaps.sum(gap => gap.end - gap.start) == @chapter.end() > 0
+  claim @pages.length + @stretches.sum(stretch => stretch.end - stretch.start) == @chapter.end() > 0
 
-// Whether the pages and the gaps are each in order, and have each position just once between them.
-spec fn are_parts_of(pages: [Cut], gaps: [Gap], chapter: Frozen<Chapter>, screen: Screen) -> Bool {
+// Whether the pages and the stretches are each in order, and have each position just once between
+// them.
+spec fn are_parts_of(
+  pages: [Cut],
+  stretches: [Stretch],
+  chapter: Frozen<Chapter>,
+  screen: Screen,
+) -> Bool {
   opaque
   all_belong_in(pages, chapter.end(), screen)
-    and (every gap in gaps {
-      gap.start < gap.end
-        and identical(gap.chapter, chapter)
-        and gap.screen == screen
-        and gap.ends_well()
+    and (every stretch in stretches {
+      stretch.start < stretch.end
+        and identical(stretch.chapter, chapter)
+        and stretch.screen == screen
+        and stretch.ends_well()
     })
     and pages_are_in_order(pages)
-    and gaps_are_in_order(gaps)
+    and stretches_are_in_order(stretches)
     and every position in 0..chapter.end() {
-      pages_with(pages, position) + gaps_with(gaps, position) == 1
+      pages_with(pages, position) + stretches_with(stretches, position) == 1
     }
 }
 
@@ -48,9 +54,9 @@ spec fn pages_are_in_order(pages: [Cut]) -> Bool {
   }
 }
 
-spec fn gaps_are_in_order(gaps: [Gap]) -> Bool {
-  every later in 0..gaps.size {
-    every earlier in 0..later { gaps[earlier].end <= gaps[later].start }
+spec fn stretches_are_in_order(stretches: [Stretch]) -> Bool {
+  every later in 0..stretches.size {
+    every earlier in 0..later { stretches[earlier].end <= stretches[later].start }
   }
 }
 
@@ -58,8 +64,8 @@ spec fn pages_with(pages: [Cut], position: Int) -> Int {
   pages.count(page => page.start <= position < page.end)
 }
 
-spec fn gaps_with(gaps: [Gap], position: Int) -> Int {
-  gaps.count(gap => gap.start <= position < gap.end)
+spec fn stretches_with(stretches: [Stretch], position: Int) -> Int {
+  stretches.count(stretch => stretch.start <= position < stretch.end)
 }
 
 pub spec fn is_on(pages: [Cut], position: Int) -> Bool {
@@ -67,10 +73,11 @@ pub spec fn is_on(pages: [Cut], position: Int) -> Bool {
   pages_with(pages, position) > 0
 }
 
-// How many pages and gaps are wholly before a position.
+// How many pages and stretches are wholly before a position.
 pub spec fn Layout.parts_before(self, position: Int) -> Int {
   opaque
-  @pages.items().count(page => page.end <= position) + @gaps.count(gap => gap.end <= position)
+  @pages.items().count(page => page.end <= position)
+    + @stretches.count(stretch => stretch.end <= position)
 }
 
 // Whether it has just this text on pages that `earlier` didn't. If that goes on from a page or the
@@ -105,7 +112,7 @@ pub spec fn Layout.has_every_page_of(self, earlier: Layout) -> Bool {
 pub spec fn Layout.has_all_text(self) -> Bool {
   opaque
 
-  claim result == @gaps.is_empty() by { gaps_have_no_pages(self) }
+  claim result == @stretches.is_empty() by { stretches_have_no_pages(self) }
 
   every position in 0..@chapter.end() { pages_with(@pages.items(), position) > 0 }
 }
@@ -113,11 +120,11 @@ pub spec fn Layout.has_all_text(self) -> Bool {
 // Whether all the text before this position is on pages.
 pub spec fn Layout.is_made_before(self, position: Int) -> Bool {
   opaque
-  every gap in @gaps { gap.start >= position }
+  every stretch in @stretches { stretch.start >= position }
 }
 
 // Whether the page at this index has the position, and meets any page that was next to that
-// `earlier`. A step forward counts one page, and leaves no new gap behind it.
+// `earlier`. A step forward counts one page, and leaves no new stretch behind it.
 pub spec fn Layout.finds(self, position: Int, index: Size, earlier: Layout) -> Bool {
   @pages.items().get(index) is some(found)
     and found.start <= position < found.end
@@ -135,29 +142,29 @@ pub fn Layout.new(take chapter: Frozen<Chapter>, screen: Screen) -> Layout {
   claim identical(result.chapter, old chapter) and result.screen == screen
   claim result.pages.items().is_empty()
 
-  Layout { gaps: [Gap.whole(chapter, screen)], chapter, screen }
+  Layout { stretches: [Stretch.whole(chapter, screen)], chapter, screen }
 }
 
-// A page or a gap. `index` counts both kinds, from the start of the chapter.
+// A page or a stretch. `index` counts both kinds, from the start of the chapter.
 pub data Part { start: Size, end: Size, index: Size } where start < end
 
 pub fn Layout.part_count(self) -> Size {
   claim never panics
-  claim result == @pages.items().size + @gaps.size and result <= @chapter.end()
+  claim result == @pages.items().size + @stretches.size and result <= @chapter.end()
 
-  @pages.count() + @gaps.size
+  @pages.count() + @stretches.size
 }
 
-// Whether the part is one of the pages or the gaps, and has its index among them.
+// Whether the part is one of the pages or the stretches, and has its index among them.
 pub spec fn Layout.has_part(self, part: Part) -> Bool {
   part.end <= @chapter.end()
-    and part.index < @pages.items().size + @gaps.size
+    and part.index < @pages.items().size + @stretches.size
     and @parts_before(part.start) == part.index
     and @parts_before(part.end) == part.index + 1
     and if is_on(@pages.items(), part.start) {
       any page in @pages.items() { page.start == part.start and page.end == part.end }
     } else {
-      (any gap in @gaps { gap.start == part.start and gap.end == part.end })
+      (any stretch in @stretches { stretch.start == part.start and stretch.end == part.end })
         and every at in part.start..part.end { not is_on(@pages.items(), at) }
     }
 }
@@ -172,20 +179,20 @@ pub fn Layout.part_at(self, position: Size) -> Part {
 
   index = @pages.index_for(position)
   proof only_page_with(self, position, index)
-  proof gaps_can_be_searched(self)
+  proof stretches_can_be_searched(self)
   proof parts_at_the_ends(self)
-  at = @gaps.partition_point(gap => gap.end <= position)
+  at = @stretches.partition_point(stretch => stretch.end <= position)
   if index < @pages.count() and @pages.at(index).start <= position {
     proof page_is_a_part(self, index)
-    prove @gaps.count(gap => gap.end <= @pages.at(index).start) == at by {
-      pages_are_apart_from_gaps(self)
+    prove @stretches.count(stretch => stretch.end <= @pages.at(index).start) == at by {
+      pages_are_apart_from_stretches(self)
     }
 
     Part { start: @pages.at(index).start, end: @pages.at(index).end, index: index + at }
   } else {
-    proof only_gap_with(self, position, index, at)
-    proof gap_is_a_part(self, index, at)
-    Part { start: @gaps[at].start, end: @gaps[at].end, index: index + at }
+    proof only_stretch_with(self, position, index, at)
+    proof stretch_is_a_part(self, index, at)
+    Part { start: @stretches[at].start, end: @stretches[at].end, index: index + at }
   }
 }
 
@@ -198,8 +205,8 @@ pub type Approach = jump | turn_back
 pub data Found { index: Size, added: Added? = none }
 
 // New pages, which have the positions from `start` up to but not including `end`. Counting both
-// pages and gaps, the chapter has gained `parts`, and `parts_before` are before the page that was
-// wanted.
+// pages and stretches, the chapter has gained `parts`, and `parts_before` are before the page that
+// was wanted.
 pub data Added { start: Size, end: Size, parts: Size, parts_before: Size }
   where parts_before <= parts
 
@@ -242,22 +249,27 @@ pub fn Layout.page_for<E>(
   proof only_page_with(self, position, index)
   if index < @pages.count() and @pages.at(index).start <= position { return Found { index } }
 
-  proof gaps_can_be_searched(self)
-  at = @gaps.partition_point(gap => gap.end <= position)
-  proof only_gap_with(self, position, index, at)
-  is_at_start = position == @gaps[at].start
+  proof stretches_can_be_searched(self)
+  at = @stretches.partition_point(stretch => stretch.end <= position)
+  proof only_stretch_with(self, position, index, at)
+  is_at_start = position == @stretches[at].start
   if not is_at_start and approach is :jump {
-    // The run is cut from a copy of the gap, in case measuring fails partway.
-    return @add_run(Run.around(@gaps[at], position, measure), position, index, at)
+    // The run is cut from a copy of the stretch, in case measuring fails partway.
+    return @add_run(Run.around(@stretches[at], position, measure), position, index, at)
   }
 
   spec earlier = self
-  page = if is_at_start { @gaps[at].cut_first(measure) } else { @gaps[at].cut_last(measure) }
-  proof turn_fills_gap(earlier, index, at, page, @gaps[at])
-  spec rest = @gaps[at]
-  parts = min(@gaps[at].length(), 1)
+  page = if is_at_start {
+    @stretches[at].cut_first(measure)
+  } else {
+    @stretches[at].cut_last(measure)
+  }
+
+  proof turn_fills_stretch(earlier, index, at, page, @stretches[at])
+  spec rest = @stretches[at]
+  parts = min(@stretches[at].length(), 1)
   @pages.insert(index, [page])
-  drop_if_empty(edit @gaps, at)
+  drop_if_empty(edit @stretches, at)
   proof new_pages_are_found(earlier, self, position, index, [page], index)
   parts_before = if is_at_start { 0 } else { parts }
   added = Added { start: page.start, end: page.end, parts, parts_before }
@@ -265,59 +277,67 @@ pub fn Layout.page_for<E>(
   Found { index, added }
 }
 
-// Puts a run in place of the gap at `at`, with its pages at `index`. Finds the one that has the
+// Puts a run in place of the stretch at `at`, with its pages at `index`. Finds the one that has the
 // position.
 fn Layout.add_run(edit self, take run: Run, position: Size, index: Size, at: Size) -> Found {
-  proved require @has_gap_at(index, at) and run.fills(@gaps[at])
-  proved require run.before.end <= position < run.after.start and @gaps[at].start < position
+  proved require @has_stretch_at(index, at) and run.fills(@stretches[at])
+  proved require run.before.end <= position < run.after.start and @stretches[at].start < position
   claim result.added is some(added) and @has_added(added, position, old self)
   claim never panics
   claim identical(@chapter, old @chapter) and @screen == old @screen
   claim @has_every_page_of(old self) and @finds(position, result.index, old self)
 
-  proof run_fills_gap(self, index, at, run)
+  proof run_fills_stretch(self, index, at, run)
   (start, end) = (run.before.end, run.after.start)
-  gaps_before = min(run.before.length(), 1)
-  parts = gaps_before + run.pages.size + min(run.after.length(), 1) - 1
+  stretches_before = min(run.before.length(), 1)
+  parts = stretches_before + run.pages.size + min(run.after.length(), 1) - 1
   @pages.insert(index, run.pages)
-  replace_gap(edit @gaps, at, run.before, run.after)
+  replace_stretch(edit @stretches, at, run.before, run.after)
   found = @pages.index_for(position)
   proof new_pages_are_found(old self, self, position, index, (old run).pages, found)
-  parts_before = gaps_before + found - index
+  parts_before = stretches_before + found - index
   added = Added { start, end, parts, parts_before }
   proof run_adds_its_pages(old self, self, position, index, at, old run, added)
   Found { index: found, added }
 }
 
-fn drop_if_empty(edit gaps: List<Gap>, at: Size) {
-  require at < gaps.size
+fn drop_if_empty(edit stretches: List<Stretch>, at: Size) {
+  require at < stretches.size
   claim never panics
-  claim identical(gaps, spliced(old gaps, at, unless_empty((old gaps)[at])))
+  claim identical(stretches, spliced(old stretches, at, unless_empty((old stretches)[at])))
 
-  if gaps[at].length() == 0 { gaps.remove(at) }
+  if stretches[at].length() == 0 { stretches.remove(at) }
 }
 
-fn replace_gap(edit gaps: List<Gap>, at: Size, take before: Gap, take after: Gap) {
-  require at < gaps.size
+fn replace_stretch(
+  edit stretches: List<Stretch>,
+  at: Size,
+  take before: Stretch,
+  take after: Stretch,
+) {
+  require at < stretches.size
   claim never panics
-  claim identical(gaps, spliced(old gaps, at, unless_empty(old before) + unless_empty(old after)))
+  claim identical(
+    stretches,
+    spliced(old stretches, at, unless_empty(old before) + unless_empty(old after)),
+  )
 
   if before.length() == 0 {
-    gaps[at] = after
-    drop_if_empty(edit gaps, at)
+    stretches[at] = after
+    drop_if_empty(edit stretches, at)
   } else {
-    gaps[at] = before
-    if after.length() > 0 { gaps.insert(at + 1, after) }
+    stretches[at] = before
+    if after.length() > 0 { stretches.insert(at + 1, after) }
   }
 }
 
-spec fn unless_empty(gap: Gap) -> [Gap] {
-  if gap.start == gap.end { [] } else { [gap] }
+spec fn unless_empty(stretch: Stretch) -> [Stretch] {
+  if stretch.start == stretch.end { [] } else { [stretch] }
 }
 
-// The gaps, with `parts` in place of the one at this index.
-spec fn spliced(gaps: [Gap], at: Size, parts: [Gap]) -> [Gap] {
-  require at < gaps.size
+// The stretches, with `parts` in place of the one at this index.
+spec fn spliced(stretches: [Stretch], at: Size, parts: [Stretch]) -> [Stretch] {
+  require at < stretches.size
 
-  gaps[..at] + parts + gaps[at + 1..]
+  stretches[..at] + parts + stretches[at + 1..]
 }

@@ -7,8 +7,8 @@ fn layout_around(position: Size) -> Layout {
   layout
 }
 
-fn gaps_of(layout: Layout) -> List<(Int, Int)> {
-  layout.gaps.map(gap => (Int(gap.start), Int(gap.end)))
+fn stretches_of(layout: Layout) -> List<(Int, Int)> {
+  layout.stretches.map(stretch => (Int(stretch.start), Int(stretch.end)))
 }
 
 test "pages are remembered, and aren't measured again" {
@@ -21,12 +21,12 @@ test "pages are remembered, and aren't measured again" {
     and extent(layout.pages.at(2)) == (650, 750, 10)
 }
 
-test "a far jump splits a gap, and a gap that's filled is dropped" {
+test "a far jump splits a stretch, and a stretch that's filled is dropped" {
   var layout = layout_around(0)
   _ = layout.page_for(500, :jump, one_line)
-  expect gaps_of(layout) == [(100, 500), (600, 1000)]
+  expect stretches_of(layout) == [(100, 500), (600, 1000)]
   for position in 100..500 by 100 { _ = layout.page_for(position, :jump, one_line) }
-  expect gaps_of(layout) == [(600, 1000)]
+  expect stretches_of(layout) == [(600, 1000)]
 }
 
 test "a jump that fails on its second page doesn't keep its first" {
@@ -39,10 +39,10 @@ test "a jump that fails on its second page doesn't keep its first" {
     one_line(request)
   }) fails Unavailable {}
 
-  expect layout.pages.count() == 2 and gaps_of(layout) == [(100, 800), (900, 1000)]
+  expect layout.pages.count() == 2 and stretches_of(layout) == [(100, 800), (900, 1000)]
 }
 
-test "pages and gaps are counted together, in reading order" {
+test "pages and stretches are counted together, in reading order" {
   layout = layout_around(555)
   expect layout.part_count() == 3
   expect layout.part_at(each(0, 549)) == Part { start: 0, end: 550, index: 0 }
@@ -58,10 +58,10 @@ test "a search says which text it put on pages, and how many parts that added" (
   var layout = layout_around(555)
   for position in positions {
     earlier = layout
-    is_before_page = position < 999 and layout.gaps.any(gap => gap.end == position + 1)
+    is_before_page = position < 999 and layout.stretches.any(stretch => stretch.end == position + 1)
     found = layout.page_for(position, if is_before_page { :turn_back } else { :jump }, one_line)
     added = found.added else {
-      expect gaps_of(layout) == gaps_of(earlier)
+      expect stretches_of(layout) == stretches_of(earlier)
       continue
     }
 

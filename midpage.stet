@@ -9,7 +9,7 @@ pub module
 part proofs/counting, proofs/keeping
 
 import ./book
-import ./gap
+import ./stretch
 import ./estimate { Density }
 import ./holes { Aim, Holes }
 import ./layout { Approach, Found, Layout, first_pages_are_all, only_page_with, pages_at_the_ends }
@@ -20,9 +20,9 @@ pub type Book = book.Book
 pub type BookTooLong = book.BookTooLong
 pub type Place = book.Place
 pub type Span = book.Span
-pub type BadLines = gap.BadLines
-pub type Request = gap.Request
-pub type Screen = gap.Screen
+pub type BadLines = stretch.BadLines
+pub type Request = stretch.Request
+pub type Screen = stretch.Screen
 pub type Estimate = estimate.Estimate
 pub type Flaw = lines.Flaw
 pub type Height = lines.Height
@@ -192,7 +192,7 @@ pub fn Pager.anchor(self) -> Place {
 }
 
 // Which page is on screen, and how many the book has. It measures nothing, and takes time in
-// proportion to the number of chapters, and of gaps between their pages.
+// proportion to the number of chapters, and of stretches between their pages.
 pub fn Pager.estimate(self) -> Estimate {
   claim never panics
   claim terminates
@@ -201,7 +201,7 @@ pub fn Pager.estimate(self) -> Estimate {
   // It's exact just when all the text is on pages, and then counts those. Until then, it also
   // counts at least a page for each stretch of text that has none.
   claim result.is_exact == estimate.is_made_before(@outline, @layouts, chapter_count)
-  claim result.is_exact == @remembers_all_text() by { no_gaps_means_all_text(self) }
+  claim result.is_exact == @remembers_all_text() by { no_stretches_means_all_text(self) }
   claim if result.is_exact {
     result.page_count == estimate.made_before(@layouts, chapter_count)
       and result.page_number == @pages_so_far()
@@ -237,7 +237,7 @@ pub fn Pager.footer(self) -> Footer {
   prove if @remembers_all_text() {
     numbers.numbers_before(chapter_count, 0) == estimate.made_before(@layouts, chapter_count)
   } by {
-    no_gaps_means_all_text(self)
+    no_stretches_means_all_text(self)
     numbering.exact_total_is_true(numbers)
   }
 
@@ -433,7 +433,7 @@ internal fn Pager.place_to_keep(self) -> Place {
 
 fn Pager.first_place(self) -> Place { @outline.place_at(@chapter, @cut().start) }
 
-fn Pager.cut(self) -> gap.Cut { @layouts[@chapter].pages.at(@current) }
+fn Pager.cut(self) -> stretch.Cut { @layouts[@chapter].pages.at(@current) }
 
 fn Pager.numbers(self) -> Numbering {
   claim never panics
@@ -570,7 +570,7 @@ internal spec fn Pager.pages_so_far(self) -> Int {
 }
 
 // Whether no other chapter's pages changed, and a turn within this one counted one page and left
-// no new gap behind it.
+// no new stretch behind it.
 internal spec fn Pager.is_one_step_from(self, earlier: Pager) -> Bool {
   (every other: Size {
     other == @chapter or identical(@layouts.get(other), earlier.layouts.get(other))
@@ -585,7 +585,7 @@ internal spec fn Pager.is_one_step_from(self, earlier: Pager) -> Bool {
     }
 }
 
-internal spec data PageId { chapter: Size, cut: gap.Cut }
+internal spec data PageId { chapter: Size, cut: stretch.Cut }
 
 internal spec fn Pager.page_id(self) -> PageId { PageId { chapter: @chapter, cut: @cut() } }
 

@@ -5,13 +5,13 @@ part proofs/certainty, proofs/ordering, proofs/tracking
 
 import ./book { Book, chapters_are_in_order }
 import ./estimate { Density, has_density, least_before, made_before, made_in }
-import ./gap { Cut, Screen }
+import ./stretch { Cut, Screen }
 import ./holes {
   Aim, Hole, Holes, one_hole_has, share, spare_in, spares_keep_pace, spare_of_whole_holes,
   spare_up_to,
 }
 import ./layout {
-  Added, Layout, Part, gaps_are_unseen, is_on, nothing_is_on_no_pages, page_is_a_part,
+  Added, Layout, Part, stretches_are_unseen, is_on, nothing_is_on_no_pages, page_is_a_part,
   parts_at_the_ends,
 }
 

@@ -3,7 +3,7 @@
 // A reader makes page after page at one place, which may be in the middle of many others. So the
 // list is kept in two parts that meet there, and adding the next page moves none of the rest.
 
-import ./gap { Cut }
+import ./stretch { Cut }
 
 pub type Pages {
   front: List<Cut> = [],

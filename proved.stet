@@ -1,7 +1,7 @@
 // Laws about several calls, and about what's measured. This file is only here for its proofs, and
 // the package's users can't import it.
 
-import ./gap { Gap }
+import ./stretch { Stretch }
 import ./midpage {
   Book, Estimate, Footer, Line, NoSuchPlace, PageId, Pager, Place, Request, Screen,
 }
@@ -218,17 +218,17 @@ pub fn move_or_open(
   saved_number: Int,
 ) {
   // Lines are only used for the block and the screen that they were measured for.
-  claim before Gap.add_first(state, lines) {
+  claim before Stretch.add_first(state, lines) {
     last measure(request) returned answer and answer == lines and state.wants_first(request)
   }
 
-  claim before Gap.add_last(state, lines) {
+  claim before Stretch.add_last(state, lines) {
     last measure(request) returned answer and answer == lines and state.wants_last(request)
   }
 
   // It succeeds if the anchor is in the book and every block gets good lines.
   claim if fails {
-    (fails NoSuchPlace) or measure failed _ or gap.checked_strips failed _
+    (fails NoSuchPlace) or measure failed _ or stretch.checked_strips failed _
   }
 
   if how is some(step) {

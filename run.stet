@@ -1,19 +1,19 @@
-// The pages that one jump makes in a gap, and what's left of the gap on each side of them.
+// The pages that one jump makes in a stretch, and what's left of the stretch on each side of them.
 
-import ./gap { Cut, Gap, Request }
+import ./stretch { Cut, Stretch, Request }
 import ./lines { Line }
 
-pub data Run { before: Gap, pages: List<Cut>, after: Gap }
+pub data Run { before: Stretch, pages: List<Cut>, after: Stretch }
 
-// Whether the run's three parts have just the text of this gap.
-pub spec fn Run.fills(self, gap: Gap) -> Bool {
-  gap.has_ends_of(@before, @after)
+// Whether the run's three parts have just the text of this stretch.
+pub spec fn Run.fills(self, stretch: Stretch) -> Bool {
+  stretch.has_ends_of(@before, @after)
     and tile(@pages, @before.end, @after.start)
-    and every page in @pages { page.is_for(gap.screen) }
-    and if gap.ends_well() {
+    and every page in @pages { page.is_for(stretch.screen) }
+    and if stretch.ends_well() {
       @before.ends_well()
         and @after.ends_well()
-        and every page in @pages { page.ends_well(gap.chapter.end()) }
+        and every page in @pages { page.ends_well(stretch.chapter.end()) }
     }
 }
 
@@ -33,20 +33,20 @@ pub spec fn tile(pages: [Cut], start: Int, end: Int) -> Bool {
 
 // Cuts pages until one has this position.
 pub fn Run.around<E>(
-  take gap: Gap,
+  take stretch: Stretch,
   position: Size,
   measure: fn(Request) -> List<Line> fails E,
 ) -> Run {
-  require gap.start <= position < gap.end
+  require stretch.start <= position < stretch.end
   claim if succeeds {
-    result.fills(old gap) and result.before.end <= position < result.after.start
+    result.fills(old stretch) and result.before.end <= position < result.after.start
   }
 
-  var (before, after) = gap.split_for(position, measure)
+  var (before, after) = stretch.split_for(position, measure)
   var pages = List<Cut>()
   while position < before.end {
-    // The pages stay unbroken, and meet both gaps.
-    invariant Run { before, pages, after }.fills(old gap)
+    // The pages stay unbroken, and meet both stretches.
+    invariant Run { before, pages, after }.fills(old stretch)
     decreases before.end
 
     pages.insert(0, before.cut_last(measure))
@@ -54,13 +54,13 @@ pub fn Run.around<E>(
 
   while position >= after.start {
     // The same holds going forward.
-    invariant Run { before, pages, after }.fills(old gap)
+    invariant Run { before, pages, after }.fills(old stretch)
     decreases after.length()
 
     pages.push(after.cut_first(measure))
   }
 
-  // A huge block's lines may have passed through any of the queues, and these gaps may last.
+  // A huge block's lines may have passed through any of the queues, and these stretches may last.
   before.shrink_to_fit()
   after.shrink_to_fit()
   Run { before, pages, after }

@@ -4,8 +4,8 @@ import ./helpers { extent, one_line, screen, short_blocks }
 // The pages that a jump makes in a chapter that has none.
 fn pages_around(position: Size) -> List<(Int, Int, Int)> {
   chapter = Frozen.of(Chapter.new(0, short_blocks(100)))
-  gap = Gap.whole(chapter, screen)
-  Run.around(gap, position, one_line).pages.map(extent)
+  stretch = Stretch.whole(chapter, screen)
+  Run.around(stretch, position, one_line).pages.map(extent)
 }
 
 test "a run starts with the position's line at the top of its page" {

@@ -58,7 +58,7 @@ proof fn seen_chapters_are_counted(
   if chapter > 0 {
     seen_chapters_are_counted(outline, layouts, chapter - 1, 0)
     if layouts.get(chapter - 1) is some(layout) {
-      gaps_are_unseen(layout, layout.chapter.end())
+      stretches_are_unseen(layout, layout.chapter.end())
     } else {
       nothing_is_on_no_pages(pages_in(layouts, chapter - 1))
     }
@@ -103,7 +103,7 @@ pub proof fn certain_number_is_true(
 
     seen_chapters_are_counted(outline, layouts, chapter, top)
     page_is_a_part(layouts[chapter], index)
-    gaps_are_unseen(layouts[chapter], top)
+    stretches_are_unseen(layouts[chapter], top)
   } else if is_seen_before(outline, layouts, chapter, top) {
     seen_text_has_no_holes(outline, layouts, holes, chapter, top, holes.list[0].start)
   }

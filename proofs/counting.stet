@@ -56,13 +56,13 @@ proof fn empty_chapters_add_nothing(pager: Pager, start: Size, end: Size) {
     and pager.outline.is_empty_between(start - 1, end)
   claim estimate.made_before(pager.layouts, end) == estimate.made_before(pager.layouts, start)
   claim every number in start..end {
-    estimate.gaps_in(pager.layouts, pager.outline.chapters[number].value) == 0
+    estimate.stretches_in(pager.layouts, pager.outline.chapters[number].value) == 0
   }
 
   if end > start { empty_chapters_add_nothing(pager, start, end - 1) }
 }
 
-proof fn no_gaps_means_all_text(pager: Pager) {
+proof fn no_stretches_means_all_text(pager: Pager) {
   claim pager.remembers_all_text()
     == estimate.is_made_before(pager.outline, pager.layouts, pager.outline.chapters.size)
 }

@@ -1,5 +1,5 @@
-// Why cutting pages from a gap leaves each position on just one page or in just one gap. These are
-// lemmas so that they're proved just once, and not for each function that measures.
+// Why cutting pages from a stretch leaves each position on just one page or in just one stretch.
+// These are lemmas so that they're proved just once, and not for each function that measures.
 
 part of layout
 
@@ -10,26 +10,27 @@ spec fn is_index_for(pages: [Cut], position: Int, index: Size) -> Bool {
     and (index == pages.size or position < pages[index].end)
 }
 
-// Whether the gap at `at` lies between the page at `index` and the one before it.
-spec fn Layout.has_gap_at(self, index: Size, at: Size) -> Bool {
-  (pages, gaps) = (@pages.items(), @gaps)
-  at < gaps.size and index <= pages.size and every number, page in pages {
-    if number < index { page.end <= gaps[at].start } else { gaps[at].end <= page.start }
+// Whether the stretch at `at` lies between the page at `index` and the one before it.
+spec fn Layout.has_stretch_at(self, index: Size, at: Size) -> Bool {
+  (pages, stretches) = (@pages.items(), @stretches)
+  at < stretches.size and index <= pages.size and every number, page in pages {
+    if number < index { page.end <= stretches[at].start } else { stretches[at].end <= page.start }
   }
 }
 
-proof fn pages_are_apart_from_gaps(layout: Layout) {
+proof fn pages_are_apart_from_stretches(layout: Layout) {
   claim every page in layout.pages.items() {
-    every gap in layout.gaps { page.end <= gap.start or gap.end <= page.start }
+    every stretch in layout.stretches { page.end <= stretch.start or stretch.end <= page.start }
   } by {
-    position = max(page.start, gap.start)
-    prove pages_with(layout.pages.items(), position) >= 1 and gaps_with(layout.gaps, position) >= 1
+    position = max(page.start, stretch.start)
+    prove pages_with(layout.pages.items(), position) >= 1
+      and stretches_with(layout.stretches, position) >= 1
   }
 }
 
-proof fn gaps_have_no_pages(layout: Layout) {
-  claim if layout.gaps.first() is some(gap) {
-    gap.start < layout.chapter.end() and pages_with(layout.pages.items(), gap.start) == 0
+proof fn stretches_have_no_pages(layout: Layout) {
+  claim if layout.stretches.first() is some(stretch) {
+    stretch.start < layout.chapter.end() and pages_with(layout.pages.items(), stretch.start) == 0
   } else {
     every position in 0..layout.chapter.end() { pages_with(layout.pages.items(), position) > 0 }
   }
@@ -48,45 +49,46 @@ pub proof fn only_page_with(layout: Layout, position: Size, index: Size) {
     layout.finds(position, index, layout)
   }
 
-  pages_are_apart_from_gaps(layout)
+  pages_are_apart_from_stretches(layout)
 }
 
-proof fn gaps_can_be_searched(layout: Layout) {
-  claim every later in 0..layout.gaps.size {
-    every earlier in 0..later { layout.gaps[earlier].end <= layout.gaps[later].end }
+proof fn stretches_can_be_searched(layout: Layout) {
+  claim every later in 0..layout.stretches.size {
+    every earlier in 0..later { layout.stretches[earlier].end <= layout.stretches[later].end }
   }
 }
 
-proof fn only_gap_with(layout: Layout, position: Size, index: Size, at: Size) {
+proof fn only_stretch_with(layout: Layout, position: Size, index: Size, at: Size) {
   require position < layout.chapter.end() and is_index_for(layout.pages.items(), position, index)
   require index == layout.pages.items().size or position < layout.pages.items()[index].start
-  require at <= layout.gaps.size
-  require every number, gap in layout.gaps { (gap.end <= position) == (number < at) }
-  claim layout.has_gap_at(index, at) and layout.gaps[at].start <= position < layout.gaps[at].end
+  require at <= layout.stretches.size
+  require every number, stretch in layout.stretches { (stretch.end <= position) == (number < at) }
+  claim layout.has_stretch_at(index, at)
+    and layout.stretches[at].start <= position < layout.stretches[at].end
 
-  // It stays so while more of that gap is measured.
-  claim every gap: Gap {
-    if gap.has_text_of(layout.gaps[at]) {
+  // It stays so while more of that stretch is measured.
+  claim every stretch: Stretch {
+    if stretch.has_text_of(layout.stretches[at]) {
       are_parts_of(
         layout.pages.items(),
-        layout.gaps.with_item_at(at, gap),
+        layout.stretches.with_item_at(at, stretch),
         layout.chapter,
         layout.screen,
       )
     }
   }
 
-  pages_are_apart_from_gaps(layout)
+  pages_are_apart_from_stretches(layout)
   prove pages_with(layout.pages.items(), position) == 0
 }
 
-// Whether these are still a chapter's parts, with new pages and gaps in place of one gap.
-spec fn Layout.can_splice(self, index: Size, at: Size, pages: [Cut], gaps: [Gap]) -> Bool {
-  at < @gaps.size
+// Whether these are still a chapter's parts, with new pages and stretches in place of one stretch.
+spec fn Layout.can_splice(self, index: Size, at: Size, pages: [Cut], stretches: [Stretch]) -> Bool {
+  at < @stretches.size
     and index <= @pages.items().size
     and are_parts_of(
       @pages.items()[..index] + pages + @pages.items()[index..],
-      spliced(@gaps, at, gaps),
+      spliced(@stretches, at, stretches),
       @chapter,
       @screen,
     )
@@ -95,64 +97,81 @@ spec fn Layout.can_splice(self, index: Size, at: Size, pages: [Cut], gaps: [Gap]
       @chapter.end(),
       @screen,
     )
-    and spliced(@gaps, at, gaps).sum(gap => gap.end - gap.start) + length_of(pages)
-      == @gaps.sum(gap => gap.end - gap.start)
-    and every gap in spliced(@gaps, at, gaps) { gap.start >= @gaps[0].start }
+    and spliced(@stretches, at, stretches).sum(stretch => stretch.end - stretch.start)
+        + length_of(pages)
+      == @stretches.sum(stretch => stretch.end - stretch.start)
+    and every stretch in spliced(@stretches, at, stretches) { stretch.start >= @stretches[0].start }
 }
 
-proof fn parts_fill_gap(layout: Layout, index: Size, at: Size, pages: [Cut], gaps: [Gap]) {
-  require layout.has_gap_at(index, at)
+proof fn parts_fill_stretch(
+  layout: Layout,
+  index: Size,
+  at: Size,
+  pages: [Cut],
+  stretches: [Stretch],
+) {
+  require layout.has_stretch_at(index, at)
 
-  spec whole = layout.gaps[at]
+  spec whole = layout.stretches[at]
 
   require all_belong_in(pages, layout.chapter.end(), layout.screen) and pages_are_in_order(pages)
   require every page in pages { whole.start <= page.start and page.end <= whole.end }
-  require gaps_are_in_order(gaps)
-  require every gap in gaps {
-    whole.start <= gap.start < gap.end <= whole.end and gap.has_job_of(whole) and gap.ends_well()
+  require stretches_are_in_order(stretches)
+  require every stretch in stretches {
+    whole.start <= stretch.start < stretch.end <= whole.end
+      and stretch.has_job_of(whole)
+      and stretch.ends_well()
   }
 
   require every position: Int {
-    pages_with(pages, position) + gaps_with(gaps, position)
+    pages_with(pages, position) + stretches_with(stretches, position)
       == Int(whole.start <= position < whole.end)
   }
 
-  require length_of(pages) + gaps.sum(gap => gap.end - gap.start) == whole.end - whole.start
+  require length_of(pages) + stretches.sum(stretch => stretch.end - stretch.start)
+    == whole.end - whole.start
 
-  claim layout.can_splice(index, at, pages, gaps)
+  claim layout.can_splice(index, at, pages, stretches)
 
   known = layout.pages.items()
   all_pages = known[..index] + pages + known[index..]
-  all_gaps = spliced(layout.gaps, at, gaps)
+  all_stretches = spliced(layout.stretches, at, stretches)
   prove pages_are_in_order(all_pages)
-  prove gaps_are_in_order(all_gaps)
+  prove stretches_are_in_order(all_stretches)
   prove every position in 0..layout.chapter.end() {
-    pages_with(all_pages, position) + gaps_with(all_gaps, position) == 1
+    pages_with(all_pages, position) + stretches_with(all_stretches, position) == 1
   } by {
     prove pages_with(all_pages, position)
       == pages_with(known, position) + pages_with(pages, position)
-    prove gaps_with(all_gaps, position)
-      == gaps_with(layout.gaps, position)
-        + gaps_with(gaps, position)
+    prove stretches_with(all_stretches, position)
+      == stretches_with(layout.stretches, position)
+        + stretches_with(stretches, position)
         - Int(whole.start <= position < whole.end)
   }
 }
 
-proof fn turn_fills_gap(layout: Layout, index: Size, at: Size, page: Cut, rest: Gap) {
-  require layout.has_gap_at(index, at)
-  require rest.is_rest_after(page, layout.gaps[at]) or rest.is_rest_before(page, layout.gaps[at])
+proof fn turn_fills_stretch(layout: Layout, index: Size, at: Size, page: Cut, rest: Stretch) {
+  require layout.has_stretch_at(index, at)
+  require rest.is_rest_after(page, layout.stretches[at])
+    or rest.is_rest_before(page, layout.stretches[at])
   claim layout.can_splice(index, at, [page], unless_empty(rest))
 
-  parts_fill_gap(layout, index, at, [page], unless_empty(rest))
+  parts_fill_stretch(layout, index, at, [page], unless_empty(rest))
 }
 
-proof fn run_fills_gap(layout: Layout, index: Size, at: Size, run: Run) {
-  require layout.has_gap_at(index, at) and run.fills(layout.gaps[at])
+proof fn run_fills_stretch(layout: Layout, index: Size, at: Size, run: Run) {
+  require layout.has_stretch_at(index, at) and run.fills(layout.stretches[at])
   claim layout.can_splice(index, at, run.pages, unless_empty(run.before) + unless_empty(run.after))
   claim every position in run.before.end..run.after.start { pages_with(run.pages, position) == 1 }
 
   tiles_have_each_position(run.pages, run.before.end, run.after.start)
-  parts_fill_gap(layout, index, at, run.pages, unless_empty(run.before) + unless_empty(run.after))
+  parts_fill_stretch(
+    layout,
+    index,
+    at,
+    run.pages,
+    unless_empty(run.before) + unless_empty(run.after),
+  )
 }
 
 proof fn tiles_have_each_position(pages: [Cut], start: Int, end: Int) {
@@ -179,7 +198,8 @@ proof fn new_pages_are_found(
     and is_index_for(later.pages.items(), position, found)
   require identical(later.pages.items(), known[..index] + pages + known[index..])
   require pages_with(pages, position) == 1
-  require earlier.gaps.size > 0 and every gap in later.gaps { gap.start >= earlier.gaps[0].start }
+  require earlier.stretches.size > 0
+    and every stretch in later.stretches { stretch.start >= earlier.stretches[0].start }
 
   claim later.has_every_page_of(earlier) and later.finds(position, found, earlier)
 
@@ -203,8 +223,8 @@ pub proof fn pages_at_the_ends(layout: Layout, index: Size) {
   claim if pages[index].start == 0 { index == 0 and layout.is_made_before(pages[index].end) }
   claim if pages[index].end == layout.chapter.end() {
     index == pages.size - 1
-      and if layout.is_made_before(pages[index].end) { layout.gaps.is_empty() }
+      and if layout.is_made_before(pages[index].end) { layout.stretches.is_empty() }
   }
 
-  pages_are_apart_from_gaps(layout)
+  pages_are_apart_from_stretches(layout)
 }

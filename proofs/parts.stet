@@ -1,4 +1,4 @@
-// How a chapter's pages and gaps are counted together, and what new pages change of that.
+// How a chapter's pages and stretches are counted together, and what new pages change of that.
 
 part of layout
 
@@ -11,17 +11,18 @@ proof fn pages_ending_by(pages: [Cut], position: Int, count: Size) {
   }
 }
 
-proof fn gaps_ending_by(gaps: [Gap], position: Int, count: Size) {
-  require count <= gaps.size and every at, gap in gaps { (gap.end <= position) == (at < count) }
-  claim gaps.count(gap => gap.end <= position) == count
+proof fn stretches_ending_by(stretches: [Stretch], position: Int, count: Size) {
+  require count <= stretches.size
+    and every at, stretch in stretches { (stretch.end <= position) == (at < count) }
+  claim stretches.count(stretch => stretch.end <= position) == count
 
-  if gaps.size > 0 {
-    gaps_ending_by(gaps[..gaps.size - 1], position, min(count, gaps.size - 1))
+  if stretches.size > 0 {
+    stretches_ending_by(stretches[..stretches.size - 1], position, min(count, stretches.size - 1))
   }
 }
 
 pub proof fn parts_at_the_ends(layout: Layout) {
-  spec count = layout.pages.items().size + layout.gaps.size
+  spec count = layout.pages.items().size + layout.stretches.size
 
   claim layout.parts_before(0) == 0 and layout.parts_before(layout.chapter.end()) == count
   claim count <= layout.chapter.end()
@@ -35,37 +36,40 @@ pub proof fn page_is_a_part(layout: Layout, index: Size) {
   spec page = layout.pages.items()[index]
 
   claim every at in page.start..page.end { is_on(layout.pages.items(), at) }
-  claim layout.parts_before(page.start) == index + layout.gaps.count(gap => gap.end <= page.start)
+  claim layout.parts_before(page.start)
+    == index + layout.stretches.count(stretch => stretch.end <= page.start)
   claim layout.parts_before(page.end) == layout.parts_before(page.start) + 1
 
-  pages_are_apart_from_gaps(layout)
+  pages_are_apart_from_stretches(layout)
   pages_ending_by(layout.pages.items(), page.start, index)
   pages_ending_by(layout.pages.items(), page.end, index + 1)
-  prove every gap in layout.gaps { (gap.end <= page.start) == (gap.end <= page.end) }
+  prove every stretch in layout.stretches {
+    (stretch.end <= page.start) == (stretch.end <= page.end)
+  }
 }
 
-proof fn gap_is_a_part(layout: Layout, index: Size, at: Size) {
-  require layout.has_gap_at(index, at)
+proof fn stretch_is_a_part(layout: Layout, index: Size, at: Size) {
+  require layout.has_stretch_at(index, at)
 
-  spec gap = layout.gaps[at]
+  spec stretch = layout.stretches[at]
 
-  claim every position in gap.start..gap.end { not is_on(layout.pages.items(), position) }
-  claim layout.parts_before(gap.start) == index + at
-  claim layout.parts_before(gap.end) == index + at + 1
+  claim every position in stretch.start..stretch.end { not is_on(layout.pages.items(), position) }
+  claim layout.parts_before(stretch.start) == index + at
+  claim layout.parts_before(stretch.end) == index + at + 1
 
-  pages_ending_by(layout.pages.items(), gap.start, index)
-  gaps_ending_by(layout.gaps, gap.start, at)
-  gaps_ending_by(layout.gaps, gap.end, at + 1)
+  pages_ending_by(layout.pages.items(), stretch.start, index)
+  stretches_ending_by(layout.stretches, stretch.start, at)
+  stretches_ending_by(layout.stretches, stretch.end, at + 1)
 }
 
-// If a chapter's text is on pages up to a position, it has no gaps before that.
-pub proof fn gaps_are_unseen(layout: Layout, end: Size) {
+// If a chapter's text is on pages up to a position, it has no stretches before that.
+pub proof fn stretches_are_unseen(layout: Layout, end: Size) {
   require end <= layout.chapter.end()
   require every position in 0..end { is_on(layout.pages.items(), position) }
-  claim layout.gaps.count(gap => gap.end <= end) == 0
-  claim if end == layout.chapter.end() { layout.gaps.is_empty() }
+  claim layout.stretches.count(stretch => stretch.end <= end) == 0
+  claim if end == layout.chapter.end() { layout.stretches.is_empty() }
 
-  gaps_have_no_pages(layout)
+  stretches_have_no_pages(layout)
 }
 
 pub proof fn nothing_is_on_no_pages(pages: [Cut]) {
@@ -95,25 +99,29 @@ proof fn turn_adds_its_page(
   index: Size,
   at: Size,
   page: Cut,
-  rest: Gap,
+  rest: Stretch,
   added: Added,
 ) {
   spec known = earlier.pages.items()
 
-  require earlier.has_gap_at(index, at) and identical(later.chapter, earlier.chapter)
-  require earlier.gaps[at].start <= page.start <= position < page.end <= earlier.gaps[at].end
-  require rest.start >= earlier.gaps[at].start
+  require earlier.has_stretch_at(index, at) and identical(later.chapter, earlier.chapter)
+  require earlier.stretches[at].start
+    <= page.start
+    <= position
+    < page.end
+    <= earlier.stretches[at].end
+  require rest.start >= earlier.stretches[at].start
   require identical(later.pages.items(), known[..index] + [page] + known[index..])
-  require identical(later.gaps, spliced(earlier.gaps, at, unless_empty(rest)))
+  require identical(later.stretches, spliced(earlier.stretches, at, unless_empty(rest)))
   require added.start == page.start and added.end == page.end
 
   claim later.has_added(added, position, earlier)
 
-  gap_is_a_part(earlier, index, at)
+  stretch_is_a_part(earlier, index, at)
   pages_are_added(earlier, later, index, [page], added)
-  if position == earlier.gaps[at].start {
+  if position == earlier.stretches[at].start {
     pages_ending_by(later.pages.items(), position, index)
-    gaps_ending_by(later.gaps, position, at)
+    stretches_ending_by(later.stretches, position, at)
   }
 }
 
@@ -128,12 +136,12 @@ proof fn run_adds_its_pages(
 ) {
   spec known = earlier.pages.items()
 
-  require earlier.has_gap_at(index, at) and run.fills(earlier.gaps[at])
+  require earlier.has_stretch_at(index, at) and run.fills(earlier.stretches[at])
   require identical(later.chapter, earlier.chapter)
   require identical(later.pages.items(), known[..index] + run.pages + known[index..])
   require added.start == run.before.end and added.end == run.after.start
   require added.start <= position < added.end
-  require earlier.gaps[at].start < position
+  require earlier.stretches[at].start < position
 
   claim later.has_added(added, position, earlier)
 

@@ -17,7 +17,7 @@ fn Model.page_with(self, line: Int) -> Range? {
 }
 
 // The lines around this one that have no page.
-fn Model.gap_with(self, line: Int) -> Range {
+fn Model.stretch_with(self, line: Int) -> Range {
   Range {
     first: @pages.map(page => page.end).filter(end => end <= line).max() else 0,
     end: @pages.map(page => page.first).filter(first => first > line).min() else @heights.size,
@@ -64,30 +64,30 @@ fn Model.cut(edit self, range: Range, direction: Direction) -> ignorable Range {
 }
 
 fn Model.turn_to(edit self, line: Int, direction: Direction) -> Range {
-  @page_with(line) else @cut(@gap_with(line), direction)
+  @page_with(line) else @cut(@stretch_with(line), direction)
 }
 
 fn Model.jump_to(edit self, line: Int, is_chapter_end: Bool) -> Range {
   if @page_with(line) is some(page) { return page }
 
-  gap = @gap_with(line)
+  stretch = @stretch_with(line)
   var top = line
   while top > 0 and @heights[top - 1] == 0 { top -= 1 }
   if is_chapter_end or @heights[line..].sum() == 0 { top = @heights.size }
-  if @pages_for(Range { ..gap, end: top }) <= 2 { return @go_on(:forward, line) }
+  if @pages_for(Range { ..stretch, end: top }) <= 2 { return @go_on(:forward, line) }
   if top == @heights.size
-      or (gap.end < @heights.size and @pages_for(Range { ..gap, first: top }) <= 2) {
+      or (stretch.end < @heights.size and @pages_for(Range { ..stretch, first: top }) <= 2) {
     return @go_on(:back, line)
   }
 
-  @cut(Range { ..gap, first: top }, :forward)
+  @cut(Range { ..stretch, first: top }, :forward)
 }
 
-// Turns from one edge of a line's gap until it's on a page.
+// Turns from one edge of a line's stretch until it's on a page.
 fn Model.go_on(edit self, direction: Direction, line: Int) -> Range {
   loop {
     if @page_with(line) is some(page) { return page }
-    @cut(@gap_with(line), direction)
+    @cut(@stretch_with(line), direction)
   }
 }
 
