@@ -1,5 +1,5 @@
-// Estimates a book's page count. Pages that were made are counted, and the rest of the text is
-// taken to be as dense as all that's been visited at this size, along with any guess.
+// Estimates a book's page count. The remembered pages are counted, and the rest of the text is
+// taken to be as dense as they are, along with any guess.
 
 import ./book { Book, Chapter }
 import ./stretch { Screen }
@@ -9,13 +9,13 @@ import ./lines { Height }
 pub data Estimate {
   page_number: Int,  // Of the page on screen, counting from 1.
   page_count: Int,
-  is_exact: Bool,  // Whether every page of the book has been made, so that nothing was guessed.
+  is_exact: Bool,  // Whether all the text is on remembered pages, so that nothing was guessed.
 }
 
-// The caller's guess at how much text fills a page weighs as much as this many visited pages.
+// The caller's guess at how much text fills a page weighs as much as this many remembered pages.
 const guessed_pages = 10
 
-// The text that's been visited or guessed has `length` positions, and takes `room` of height.
+// The text that's remembered or guessed has `length` positions, and takes `room` of height.
 pub type Density { length: Int, room: i128, page_room: Height }
   where length >= 1 and page_room >= 1 and 0 <= room <= i128(length) * i128(page_room)
 
@@ -99,20 +99,21 @@ pub fn of(
   screen: Screen,
   guess: Size,
 ) -> Estimate {
-  proved require are_layouts_of(layouts, outline, screen) and current < made_in(layouts, on_screen)
+  proved require are_layouts_of(layouts, outline, screen)
+    and current < remembered_in(layouts, on_screen)
   claim 1 <= result.page_number <= result.page_count
 
-  proof visited_text_fits(outline, layouts, screen, on_screen)
+  proof remembered_text_fits(outline, layouts, screen, on_screen)
   density = Density.of(layouts, screen, guess)
   var page_number = 0, page_count = 0, is_exact = true
   for number, chapter in outline.chapters {
     invariant 0 <= page_count <= outline.chapters[..number].sum(each => each.end())
     invariant page_count >= least_before(outline, layouts, number)
-    invariant is_exact == is_made_before(outline, layouts, number)
-    invariant if is_exact { page_count == made_before(layouts, number) }
+    invariant is_exact == remembers_chapters_before(outline, layouts, number)
+    invariant if is_exact { page_count == remembered_before(layouts, number) }
     invariant if on_screen < number { 1 <= page_number <= page_count }
     invariant if on_screen < number and is_exact {
-      page_number == made_before(layouts, on_screen) + current + 1
+      page_number == remembered_before(layouts, on_screen) + current + 1
     }
 
     if layouts.get(number) is some(layout) {
@@ -130,7 +131,7 @@ pub fn of(
   Estimate { page_number, page_count, is_exact }
 }
 
-pub spec fn made_in(layouts: Map<Size, Layout>, chapter: Size) -> Int {
+pub spec fn remembered_in(layouts: Map<Size, Layout>, chapter: Size) -> Int {
   if layouts.get(chapter) is some(layout) { layout.pages.items().size } else { 0 }
 }
 
@@ -144,20 +145,24 @@ pub spec fn stretches_in(layouts: Map<Size, Layout>, chapter: Chapter) -> Int {
 }
 
 // These three are about the chapters before `end`.
-pub spec fn is_made_before(outline: Book, layouts: Map<Size, Layout>, end: Int) -> Bool {
+pub spec fn remembers_chapters_before(outline: Book, layouts: Map<Size, Layout>, end: Int) -> Bool {
   every chapter in outline.chapters {
     chapter.number >= end or stretches_in(layouts, chapter.value) == 0
   }
 }
 
-pub spec fn made_before(layouts: Map<Size, Layout>, end: Size) -> Int {
-  if end == 0 { 0 } else { made_before(layouts, end - 1) + made_in(layouts, end - 1) }
+pub spec fn remembered_before(layouts: Map<Size, Layout>, end: Size) -> Int {
+  if end == 0 {
+    0
+  } else {
+    remembered_before(layouts, end - 1) + remembered_in(layouts, end - 1)
+  }
 }
 
 pub spec fn least_before(outline: Book, layouts: Map<Size, Layout>, end: Size) -> Int {
   if end == 0 or end > outline.chapters.size { return 0 }
   least_before(outline, layouts, end - 1)
-    + made_in(layouts, end - 1)
+    + remembered_in(layouts, end - 1)
     + stretches_in(layouts, outline.chapters[end - 1].value)
 }
 
@@ -176,13 +181,13 @@ pub spec fn has_density(layouts: Map<Size, Layout>, screen: Screen) -> Bool {
     and every _, layout in layouts { layout.screen == screen }
 }
 
-pub proof fn visited_text_fits(
+pub proof fn remembered_text_fits(
   outline: Book,
   layouts: Map<Size, Layout>,
   screen: Screen,
-  visited: Size,
+  with_pages: Size,
 ) {
-  require are_layouts_of(layouts, outline, screen) and made_in(layouts, visited) > 0
+  require are_layouts_of(layouts, outline, screen) and remembered_in(layouts, with_pages) > 0
   claim has_density(layouts, screen)
 
   pages_are_no_longer(layouts.entry_list(), outline.chapters.map(chapter => Int(chapter.end())))

@@ -37,7 +37,7 @@ test "the count isn't exact while pages are missing from either end of a chapter
   expect pager.estimate().is_exact and pager.estimate().page_count == 10
 }
 
-test "the unmade pages of a chapter that was left still count" {
+test "the stretches of a chapter that was left still count" {
   var pager = open_at([100, 100, 100], at(0, 50))
   pager.go_to(Place { chapter: 2, block: 70 }, one_line)
   pager.go_to(Place { chapter: 1, block: 30 }, one_line)
@@ -138,7 +138,7 @@ test "a jump to a picture doesn't undo what was learned from the pages before it
   expect pager.estimate().page_count == 100
   pager.go_to(Place { chapter: 0, block: 990 }, request => illustrated(lengths, request))
 
-  // The 92 pages that were seen have 9,101 positions, and 800 before the picture are unread.
+  // The 92 remembered pages have 9,101 positions, and 800 before the picture are unread.
   expect pager.estimate().page_count == 92 + (800 * 92).ceil_div(9101)
 }
 

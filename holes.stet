@@ -1,14 +1,14 @@
-// All that has to be remembered to keep page numbers steady.
+// All that has to be stored to keep page numbers steady.
 //
-// A *hole* is the text between two remembered pages, or before the first. It may cross chapters,
-// and has a stretch in each. The order needs one number for each page and each stretch, and any
-// more that a hole has are its *spare* ones. So a page's number is one more than the pages,
-// stretches and spare numbers before it. No page stores its number, and renumbering thousands of
-// them just moves spare numbers from one hole to another.
+// The order needs one number for each page and each stretch, and any more are spare ones, which
+// belong to holes. So a page's number is one more than the pages, stretches and spare numbers
+// before it. No page stores its number, and renumbering thousands of them just moves spare numbers
+// from one hole to another.
 
 part proofs/holding
 
-// The points from `start` up to but not including `end`.
+// Pageless text whose spare numbers are shared by length. It has the points from `start` up to but
+// not including `end`.
 pub data Hole { start: Size, end: Size, spare: Size = 0 } where start < end
 
 // How many of the spare numbers fall before a point, when they're shared by length.
@@ -66,9 +66,12 @@ pub type Aim =
   // them. If there are none, the lowest.
   | near(Int)
 
+// The holes that are stored, which are those before the last remembered page. Each runs from one
+// remembered page, or the book's start, to the next, and may cross chapters. The tail's holes
+// follow the estimate, so numbering.stet works those out for each question.
 pub type Holes {
   pub readonly list: List<Hole> = [],  // In reading order.
-  // Where the last remembered page ends. The text from there on is the *tail*, and isn't a hole.
+  // Where the last remembered page ends, and the tail begins.
   pub readonly tail_start: Size = 0,
   // The holes from `tight_start` up to but not including `tight_end` are known to have no spare
   // numbers. Without these, each turn could search thousands of them again.
@@ -89,20 +92,20 @@ spec fn are_apart(holes: [Hole], end: Int) -> Bool {
   }
 }
 
-pub spec fn Holes.is_unseen(self, point: Int) -> Bool {
+pub spec fn Holes.is_pageless(self, point: Int) -> Bool {
   opaque
   point >= @tail_start or any hole in @list { hole.start <= point < hole.end }
 }
 
-pub spec fn Holes.are_unseen(self, start: Int, end: Int) -> Bool {
-  every point in start..end { @is_unseen(point) }
+pub spec fn Holes.are_pageless(self, start: Int, end: Int) -> Bool {
+  every point in start..end { @is_pageless(point) }
 }
 
-// Whether just these points are no longer unseen.
+// Whether just these points are no longer pageless.
 pub spec fn Holes.is_rest_of(self, earlier: Holes, start: Int, end: Int) -> Bool {
   opaque
   @tail_start == max(earlier.tail_start, end) and every point: Size {
-    @is_unseen(point) == (earlier.is_unseen(point) and not (start <= point < end))
+    @is_pageless(point) == (earlier.is_pageless(point) and not (start <= point < end))
   }
 }
 
@@ -117,8 +120,8 @@ spec fn Holes.has_text_of(self, other: Holes) -> Bool {
 // splits a hole's spare numbers so nearly by length that its `most_spare` is enough for both sides.
 pub spec fn Holes.allows(self, aim: Aim, start: Int, end: Int, parts: Int) -> Bool {
   match aim {
-    :forward => not @is_unseen(start - 1)
-    :back => not @is_unseen(end)
+    :forward => not @is_pageless(start - 1)
+    :back => not @is_pageless(end)
     :near(before) => every hole in @list {
       if hole.start <= start and end <= hole.end {
         before + (hole.end - end) <= hole.most_spare()
@@ -148,14 +151,14 @@ pub fn Holes.index_for(self, point: Size) -> Size {
 // because of them. Other pages keep their numbers, or move by the least that they must.
 pub fn Holes.fill(edit self, start: Size, end: Size, parts: Size, aim: Aim) {
   require start < end
-  proved require @are_unseen(start, end) and @allows(aim, start, end, parts)
+  proved require @are_pageless(start, end) and @allows(aim, start, end, parts)
   proved require if aim is :near(wanted) and start >= @tail_start { wanted <= end - @tail_start }
   claim never panics
   claim terminates
   claim @is_rest_of(old self, start, end)
 
   // Going on from a page, or from the book's start, changes no number before it.
-  claim if aim is :forward and (start == 0 or not (old self).is_unseen(start - 1)) {
+  claim if aim is :forward and (start == 0 or not (old self).is_pageless(start - 1)) {
     spare_up_to(@list, start) == spare_up_to(old @list, start)
   }
 
@@ -184,7 +187,7 @@ pub fn Holes.fill(edit self, start: Size, end: Size, parts: Size, aim: Aim) {
   spec cut = self
   settled = @settle_before(next, before)
   @settle_after(next, spare - settled)
-  proof same_text_is_unseen(self, cut)
+  proof same_text_is_pageless(self, cut)
   prove if aim is :forward and start == hole.start {
     spare_up_to(@list, start) == spare_up_to(old @list, start)
   } by {
@@ -208,7 +211,7 @@ pub fn Holes.fill_afresh(edit self, at: Size, end: Size, spare: Size) {
   _ = @cut_out(at, @list[at].start, end)
   spec cut = self
   @give(at, spare)
-  proof same_text_is_unseen(self, cut)
+  proof same_text_is_pageless(self, cut)
   proof spare_of_whole_holes(@list, start, at)
   proof spare_of_whole_holes(old @list, start, at)
 }

@@ -10,7 +10,7 @@ fn holes_with(spares: [Int]) -> Holes {
 
 fn spares_of(holes: Holes) -> List<Int> { holes.list.map(hole => Int(hole.spare)) }
 
-test "a jump into the tail leaves a hole, and a turn into it doesn't" {
+test "a jump into the tail stores a hole, and a turn into it doesn't" {
   var holes = holes_with([7, -1])
   holes.fill(220, 230, 1, :forward)
   expect holes.list == [Hole { start: 0, end: 100, spare: 7 }, Hole { start: 110, end: 210 }]

@@ -1,4 +1,4 @@
-// All the pages that have been made in one chapter, and the stretches between them. New pages are
+// The remembered pages of one chapter, and the stretches between them. New pages are
 // only ever cut from a stretch, so none changes or overlaps another.
 
 part proofs/filling, proofs/parts
@@ -109,7 +109,7 @@ pub spec fn Layout.has_every_page_of(self, earlier: Layout) -> Bool {
   every page in earlier.pages.items() { @has(page) }
 }
 
-pub spec fn Layout.has_all_text(self) -> Bool {
+pub spec fn Layout.remembers_all_text(self) -> Bool {
   opaque
 
   claim result == @stretches.is_empty() by { stretches_have_no_pages(self) }
@@ -118,7 +118,7 @@ pub spec fn Layout.has_all_text(self) -> Bool {
 }
 
 // Whether all the text before this position is on pages.
-pub spec fn Layout.is_made_before(self, position: Int) -> Bool {
+pub spec fn Layout.remembers_text_before(self, position: Int) -> Bool {
   opaque
   every stretch in @stretches { stretch.start >= position }
 }
@@ -128,8 +128,8 @@ pub spec fn Layout.is_made_before(self, position: Int) -> Bool {
 pub spec fn Layout.finds(self, position: Int, index: Size, earlier: Layout) -> Bool {
   @pages.items().get(index) is some(found)
     and found.start <= position < found.end
-    and (if position == 0 { index == 0 and @is_made_before(found.end) })
-    and (if earlier.is_made_before(position) { @is_made_before(found.end) })
+    and (if position == 0 { index == 0 and @remembers_text_before(found.end) })
+    and (if earlier.remembers_text_before(position) { @remembers_text_before(found.end) })
     and every at, page in earlier.pages.items() {
       (if page.end == position { found.start == position and index == at + 1 })
         and if page.start == position + 1 { found.end == position + 1 }

@@ -14,7 +14,7 @@ import ./estimate { Density }
 import ./holes { Aim, Holes }
 import ./layout { Approach, Found, Layout, first_pages_are_all, only_page_with, pages_at_the_ends }
 import ./lines
-import ./numbering { Numbering, pages_are_tracked, pages_were_unseen }
+import ./numbering { Numbering, pages_are_tracked, added_text_was_pageless }
 
 pub type Book = book.Book
 pub type BookTooLong = book.BookTooLong
@@ -59,7 +59,7 @@ pub type Pager {
   outline: Book,
   pub readonly screen: Screen,
   guess: Size,  // At how much text fills a page at this size, or 0 if there's none.
-  layouts: Map<Size, Layout>,  // The pages of each chapter that's been visited at this size.
+  layouts: Map<Size, Layout>,  // The remembered pages, by chapter.
   holes: Holes,  // Between those pages, which is what keeps their numbers steady.
   opened_chapter: Size,  // Where the book was opened or last resized.
   chapter: Size,  // The one on screen.
@@ -98,7 +98,9 @@ pub fn Pager.open<E>(
   claim (fails NoSuchPlace) == not (old outline).has_place(anchor)
 
   // The page has the saved number, unless that's damaged or the order needs another.
-  claim if succeeds and result.can_save(anchor, saved_number) and not result.has_seen_all_before() {
+  claim if succeeds
+      and result.can_save(anchor, saved_number)
+      and not result.remembers_earlier_text() {
     result.number_shown() == max(saved_number, result.lowest_number())
   }
 
@@ -200,10 +202,10 @@ pub fn Pager.estimate(self) -> Estimate {
 
   // It's exact just when all the text is on pages, and then counts those. Until then, it also
   // counts at least a page for each stretch of text that has none.
-  claim result.is_exact == estimate.is_made_before(@outline, @layouts, chapter_count)
+  claim result.is_exact == estimate.remembers_chapters_before(@outline, @layouts, chapter_count)
   claim result.is_exact == @remembers_all_text() by { no_stretches_means_all_text(self) }
   claim if result.is_exact {
-    result.page_count == estimate.made_before(@layouts, chapter_count)
+    result.page_count == estimate.remembered_before(@layouts, chapter_count)
       and result.page_number == @pages_so_far()
   }
 
@@ -224,18 +226,19 @@ pub fn Pager.footer(self) -> Footer {
   claim result.page_number == @number_shown()
   claim result.page_count == @numbers().numbers_before(chapter_count, 0)
 
-  // A certain number counts the pages up to this one, and with all the text seen, the total counts
-  // them all.
-  claim result.is_certain == numbering.is_seen_before(@outline, @layouts, @chapter, @cut().start)
+  // A certain number counts the pages up to this one, and with all the text remembered, the total
+  // counts them all.
+  claim result.is_certain
+    == numbering.remembers_text_before(@outline, @layouts, @chapter, @cut().start)
   claim if result.is_certain { result.page_number == @pages_so_far() }
   claim if @remembers_all_text() {
-    result.page_count == estimate.made_before(@layouts, chapter_count)
+    result.page_count == estimate.remembered_before(@layouts, chapter_count)
   }
 
   numbers = @numbers()
   proof numbering.certain_number_is_true(@outline, @layouts, @holes, @chapter, @current)
   prove if @remembers_all_text() {
-    numbers.numbers_before(chapter_count, 0) == estimate.made_before(@layouts, chapter_count)
+    numbers.numbers_before(chapter_count, 0) == estimate.remembered_before(@layouts, chapter_count)
   } by {
     no_stretches_means_all_text(self)
     numbering.exact_total_is_true(numbers)
@@ -289,7 +292,7 @@ pub fn Pager.next<E>(edit self, measure: fn(Request) -> List<Line> fails E) -> i
   claim if succeeds and result { @starts_at(@anchor()) } else { @anchor() == (old self).anchor() }
   claim if succeeds and result { @number_shown() == (old self).number_shown() + 1 }
 
-  // If the next page was made before, it's shown again, whatever `measure` would do.
+  // If the next page is remembered, it's shown again, whatever `measure` would do.
   claim @keeps_pages_of(old self)
   claim every page: PageId {
     if (old self).remembers(page) and (old self).are_neighbors((old self).page_id(), page) {
@@ -301,7 +304,7 @@ pub fn Pager.next<E>(edit self, measure: fn(Request) -> List<Line> fails E) -> i
     if result { @is_one_step_from(old self) } else { identical(self, old self) }
   }
 
-  proof numbering.page_is_seen(@outline, @layouts, @holes, @chapter, @current)
+  proof numbering.page_is_in_no_hole(@outline, @layouts, @holes, @chapter, @current)
   end = @cut().end
   if end < @outline.chapters[@chapter].end() {
     prove @has_next_page_in(@chapter)  // For the law about what a turn measures.
@@ -331,7 +334,7 @@ pub fn Pager.previous<E>(edit self, measure: fn(Request) -> List<Line> fails E) 
   claim if succeeds and result { (old self).follows(self) } else { @has_page_of(old self) }
   claim if succeeds and result { @starts_at(@anchor()) } else { @anchor() == (old self).anchor() }
 
-  // If the previous page was made before, it's shown again, whatever `measure` would do.
+  // If the previous page is remembered, it's shown again, whatever `measure` would do.
   claim @keeps_pages_of(old self)
   claim every page: PageId {
     if (old self).remembers(page) and (old self).are_neighbors(page, (old self).page_id()) {
@@ -339,7 +342,7 @@ pub fn Pager.previous<E>(edit self, measure: fn(Request) -> List<Line> fails E) 
     }
   }
 
-  proof numbering.page_is_seen(@outline, @layouts, @holes, @chapter, @current)
+  proof numbering.page_is_in_no_hole(@outline, @layouts, @holes, @chapter, @current)
   start = @cut().start
   if start > 0 {
     prove @has_previous_page_in(@chapter)  // For the law about what a turn measures.
@@ -380,7 +383,7 @@ pub fn Pager.go_to<E>(edit self, anchor: Place, measure: fn(Request) -> List<Lin
   }
 
   position = @outline.position_of(anchor) else fail NoSuchPlace { place: anchor }
-  proof estimate.visited_text_fits(@outline, @layouts, @screen, @chapter)
+  proof estimate.remembered_text_fits(@outline, @layouts, @screen, @chapter)
   aim = numbering.aim_at(@outline, @layouts, @holes, anchor.chapter, position, @screen, @guess)
   @turn_to(anchor.chapter, position, :jump, aim, measure)
   @bookmark = anchor
@@ -440,7 +443,7 @@ fn Pager.numbers(self) -> Numbering {
   claim terminates
   claim result.is_of(@outline, @layouts, @holes)
 
-  proof estimate.visited_text_fits(@outline, @layouts, @screen, @chapter)
+  proof estimate.remembered_text_fits(@outline, @layouts, @screen, @chapter)
   Numbering.of(@outline, @layouts, @holes, Density.of(@layouts, @screen, @guess))
 }
 
@@ -490,21 +493,21 @@ fn Pager.turn_to<E>(
   edit layout =
     @layouts.get_or_insert_by(chapter, () => Layout.new(@outline.chapters[chapter], @screen))
   prove layout.chapter.number == chapter  // This spares each law about what's measured a search.
-  spec (text, known, kept, before) = (@outline, old @layouts, @holes, layout)
+  spec (text, known, stored, before) = (@outline, old @layouts, @holes, layout)
   found = layout.page_for(position, approach, measure)
   if found.added is some(added) {
     spec after = @layouts[chapter]
-    proof pages_were_unseen(text, known, kept, chapter, before, after, position, added, aim)
+    proof added_text_was_pageless(text, known, stored, chapter, before, after, position, added, aim)
 
     // Counting afresh before the page that was opened at would move a saved number.
     if aim is :forward and chapter != @chapter and chapter > @opened_chapter {
-      proof estimate.visited_text_fits(@outline, @layouts, @screen, chapter)
+      proof estimate.remembered_text_fits(@outline, @layouts, @screen, chapter)
       numbering.number_afresh(edit @holes, @outline, @layouts, chapter, added, @screen, @guess)
     } else {
       numbering.number_pages(edit @holes, @outline.starts[chapter], added, aim)
     }
 
-    proof pages_are_tracked(text, known, @layouts, kept, @holes, chapter, before, position, added)
+    proof pages_are_tracked(text, known, @layouts, stored, @holes, chapter, before, position, added)
   }
 
   @current = found.index
@@ -554,8 +557,8 @@ spec fn Pager.lowest_number(self) -> Int {
   numbering.lowest_number(@outline, @layouts, @chapter, @cut().start)
 }
 
-spec fn Pager.has_seen_all_before(self) -> Bool {
-  numbering.is_seen_before(@outline, @layouts, @chapter, @cut().start)
+spec fn Pager.remembers_earlier_text(self) -> Bool {
+  numbering.remembers_text_before(@outline, @layouts, @chapter, @cut().start)
 }
 
 // Whether a number is from 1 up to one more than the length of the text before the anchor.
@@ -564,9 +567,9 @@ spec fn Pager.can_save(self, anchor: Place, number: Int) -> Bool {
     and 1 <= number <= @outline.starts[anchor.chapter] + position + 1
 }
 
-// How many pages were made, from the start of the book through the one on screen.
+// How many pages are remembered, from the start of the book through the one on screen.
 internal spec fn Pager.pages_so_far(self) -> Int {
-  estimate.made_before(@layouts, @chapter) + @current + 1
+  estimate.remembered_before(@layouts, @chapter) + @current + 1
 }
 
 // Whether no other chapter's pages changed, and a turn within this one counted one page and left
@@ -576,11 +579,11 @@ internal spec fn Pager.is_one_step_from(self, earlier: Pager) -> Bool {
     other == @chapter or identical(@layouts.get(other), earlier.layouts.get(other))
   })
     and if @chapter != earlier.chapter {
-      @current == 0 and @layouts[@chapter].is_made_before(@cut().end)
+      @current == 0 and @layouts[@chapter].remembers_text_before(@cut().end)
     } else {
       @current == earlier.current + 1
-        and if earlier.layouts[@chapter].is_made_before(earlier.cut().end) {
-          @layouts[@chapter].is_made_before(@cut().end)
+        and if earlier.layouts[@chapter].remembers_text_before(earlier.cut().end) {
+          @layouts[@chapter].remembers_text_before(@cut().end)
         }
     }
 }
@@ -602,7 +605,7 @@ internal spec fn Pager.remembers(self, page: PageId) -> Bool {
 spec fn Pager.remembers_all_text(self) -> Bool {
   opaque
   every number, chapter in @outline.chapters {
-    chapter.end() == 0 or (@layouts.get(number) is some(layout) and layout.has_all_text())
+    chapter.end() == 0 or (@layouts.get(number) is some(layout) and layout.remembers_all_text())
   }
 }
 

@@ -4,15 +4,15 @@
 part proofs/certainty, proofs/ordering, proofs/tracking
 
 import ./book { Book, chapters_are_in_order }
-import ./estimate { Density, has_density, least_before, made_before, made_in }
+import ./estimate { Density, has_density, least_before, remembered_before, remembered_in }
 import ./stretch { Cut, Screen }
 import ./holes {
   Aim, Hole, Holes, one_hole_has, share, spare_in, spares_keep_pace, spare_of_whole_holes,
   spare_up_to,
 }
 import ./layout {
-  Added, Layout, Part, stretches_are_unseen, is_on, nothing_is_on_no_pages, page_is_a_part,
-  parts_at_the_ends,
+  Added, Layout, Part, remembered_text_has_no_stretches, is_on, nothing_is_on_no_pages,
+  page_is_a_part, parts_at_the_ends,
 }
 
 pub data Footer {
@@ -27,32 +27,32 @@ pub type Numbering {
   outline: read Book,
   layouts: read Map<Size, Layout>,
   parts: List<Int>,   // The pages and stretches before each chapter, and then in the whole book.
-  holes: List<Hole>,  // These include one for each stretch of the tail.
+  holes: List<Hole>,  // The stored ones, and then the tail's.
   spares: List<Int>,  // The spare numbers before each hole, and then in the whole book.
-  kept: ProofOnly<Holes>,
+  stored: ProofOnly<Holes>,
 }
-  claim are_holes_of(@kept, @outline, @layouts) and add_tail_to(@holes, @kept, @outline)
+  claim are_holes_of(@stored, @outline, @layouts) and add_tail_to(@holes, @stored, @outline)
   claim are_part_totals(@parts, @outline, @layouts) and are_spare_totals(@spares, @holes)
 
 pub fn Numbering.of(
   outline: Book,
   layouts: Map<Size, Layout>,
-  kept: Holes,
+  stored: Holes,
   density: Density,
 ) -> Numbering {
-  proved require are_holes_of(kept, outline, layouts)
+  proved require are_holes_of(stored, outline, layouts)
   claim never panics
   claim terminates
-  claim result.is_of(outline, layouts, kept)
+  claim result.is_of(outline, layouts, stored)
 
-  holes = kept.list + estimated(outline, density, kept.tail_start, outline.end())
+  holes = stored.list + estimated_holes(outline, density, stored.tail_start, outline.end())
   Numbering {
     outline,
     layouts,
     parts: count_parts(outline, layouts),
     spares: count_spares(holes),
     holes,
-    kept: proof_only(kept),
+    stored: proof_only(stored),
   }
 }
 
@@ -96,30 +96,30 @@ fn count_spares(holes: [Hole]) -> List<Int> {
   totals
 }
 
-// Splits text that has no pages into its stretches, each with as many numbers as the estimate gives
-// it pages.
-fn estimated(outline: Book, density: Density, start: Size, end: Size) -> List<Hole> {
+// Makes a hole of each stretch of this pageless text, with as many numbers as the estimate gives it
+// pages.
+fn estimated_holes(outline: Book, density: Density, start: Size, end: Size) -> List<Hole> {
   require start <= end <= outline.end()
   claim never panics
   claim terminates
   claim are_between(result, start, end) and 0 <= spare_in(result) <= end - start
 
-  var stretches = List<Hole>()
-  if start == end { return stretches }
+  var holes = List<Hole>()
+  if start == end { return holes }
 
   var done = start
   for chapter in outline.locate(start).0..=outline.locate(end - 1).0 {
-    invariant start <= done <= end and are_between(stretches, start, done)
-    invariant 0 <= spare_in(stretches) <= done - start
+    invariant start <= done <= end and are_between(holes, start, done)
+    invariant 0 <= spare_in(holes) <= done - start
 
     next = min(outline.starts[chapter + 1], end)
     if done < next {
-      stretches.push(Hole { start: done, end: next, spare: density.pages_for(next - done) - 1 })
+      holes.push(Hole { start: done, end: next, spare: density.pages_for(next - done) - 1 })
       done = next
     }
   }
 
-  stretches
+  holes
 }
 
 fn estimated_spare(outline: Book, density: Density, start: Size, end: Size) -> Size {
@@ -128,8 +128,8 @@ fn estimated_spare(outline: Book, density: Density, start: Size, end: Size) -> S
   claim terminates
   claim result <= end - start
 
-  stretches = estimated(outline, density, start, end)
-  count_spares(stretches)[stretches.size]
+  holes = estimated_holes(outline, density, start, end)
+  count_spares(holes)[holes.size]
 }
 
 // The book's last number.
@@ -177,7 +177,7 @@ fn Numbering.spare_before(self, point: Size) -> Int {
   claim never panics
   claim result == spare_up_to(@holes, point) and 0 <= result <= 1 << 57
 
-  proof holes_can_be_searched(@holes, @kept, @outline)
+  proof holes_can_be_searched(@holes, @stored, @outline)
   at = @holes.partition_point(hole => hole.end <= point)
   if @holes.get(at) is some(hole) and hole.start <= point {
     @spares[at] + hole.spare_before(point)
@@ -338,7 +338,7 @@ pub fn number_pages(edit holes: Holes, origin: Size, added: Added, aim: Aim) {
   claim never panics
   claim terminates
   claim holes.is_rest_of(old holes, start, end)
-  claim if aim is :forward and (start == 0 or not (old holes).is_unseen(start - 1)) {
+  claim if aim is :forward and (start == 0 or not (old holes).is_pageless(start - 1)) {
     spare_up_to(holes.list, start) == spare_up_to(old holes.list, start)
   }
 
@@ -392,7 +392,7 @@ pub spec fn fit(layouts: Map<Size, Layout>, outline: Book) -> Bool {
   }
 }
 
-// Whether the holes and the tail have just the text that's on no page.
+// Whether the stored holes and the tail have just the text that's on no page.
 pub spec fn are_holes_of(holes: Holes, outline: Book, layouts: Map<Size, Layout>) -> Bool {
   fit(layouts, outline)
     and holes.tail_start <= outline.end()
@@ -404,7 +404,7 @@ pub spec fn are_holes_of(holes: Holes, outline: Book, layouts: Map<Size, Layout>
 pub spec fn match_pages(holes: Holes, outline: Book, chapter: Size, pages: [Cut]) -> Bool {
   opaque
   chapter < outline.chapters.size and every position in 0..outline.chapters[chapter].end() {
-    holes.is_unseen(outline.starts[chapter] + position) != is_on(pages, position)
+    holes.is_pageless(outline.starts[chapter] + position) != is_on(pages, position)
   }
 }
 
@@ -429,7 +429,7 @@ pub spec fn is_in_reach(aim: Aim, holes: Holes, point: Int) -> Bool {
 pub spec fn can_number(holes: Holes, start: Int, end: Int, aim: Aim) -> Bool {
   opaque
   start < end <= 1 << 56
-    and holes.are_unseen(start, end)
+    and holes.are_pageless(start, end)
     and holes.allows(aim, start, end, 0)
     and if aim is :near(spare) {
       spare >= 0 and if start >= holes.tail_start { spare <= end - holes.tail_start }
@@ -481,7 +481,7 @@ pub spec fn has_saved_number(
 ) -> Bool {
   every cut in pages_in(layouts, chapter) {
     if cut.start <= saved.position < cut.end
-        and not is_seen_before(outline, layouts, chapter, cut.start) {
+        and not remembers_text_before(outline, layouts, chapter, cut.start) {
       numbers_before(outline, layouts, holes.list, chapter, cut.start) + 1
         == max(saved.number, lowest_number(outline, layouts, chapter, cut.start))
     }
@@ -492,8 +492,13 @@ pub spec fn Numbering.numbers_before(self, chapter: Size, position: Int) -> Int 
   numbers_before(@outline, @layouts, @holes, chapter, position)
 }
 
-pub spec fn Numbering.is_of(self, outline: Book, layouts: Map<Size, Layout>, kept: Holes) -> Bool {
-  identical(@outline, outline) and identical(@layouts, layouts) and identical(@kept, kept)
+pub spec fn Numbering.is_of(
+  self,
+  outline: Book,
+  layouts: Map<Size, Layout>,
+  stored: Holes,
+) -> Bool {
+  identical(@outline, outline) and identical(@layouts, layouts) and identical(@stored, stored)
 }
 
 // Whether a number is one of those of the page or the stretch that has the position. A page has
@@ -505,7 +510,7 @@ pub spec fn Numbering.is_number_at(self, chapter: Size, position: Size, number: 
   })
     and every page in pages_in(@layouts, chapter) {
       if page.start <= position < page.end {
-        number == numbers_before(@outline, @layouts, @kept.list, chapter, page.start) + 1
+        number == numbers_before(@outline, @layouts, @stored.list, chapter, page.start) + 1
       }
     }
 }
@@ -537,11 +542,11 @@ spec fn are_between(holes: [Hole], start: Int, end: Int) -> Bool {
     }
 }
 
-spec fn add_tail_to(holes: [Hole], kept: Holes, outline: Book) -> Bool {
+spec fn add_tail_to(holes: [Hole], stored: Holes, outline: Book) -> Bool {
   opaque
-  kept.list.size <= holes.size
-    and holes[..kept.list.size] == kept.list
-    and are_between(holes[kept.list.size..], kept.tail_start, outline.end())
+  stored.list.size <= holes.size
+    and holes[..stored.list.size] == stored.list
+    and are_between(holes[stored.list.size..], stored.tail_start, outline.end())
 }
 
 spec fn are_part_totals(totals: [Int], outline: Book, layouts: Map<Size, Layout>) -> Bool {

@@ -34,51 +34,52 @@ pub fn back_then_forward(edit pager: Pager) {
 
 pub type Turn = forward | back
 
-// A turn to a page that was seen before returned false.
+// A turn to a page that was passed on the way returned false.
 pub data Stuck {}
 
 // Makes any turns in any order, and returns how many more of those that were made went forward than
-// back. A turn to a new page may fail, but one to a page that was seen can't, and measures nothing.
+// back. A turn to a new page may fail, but one to a page that was passed can't, and measures
+// nothing.
 pub fn wander(edit pager: Pager, turns: [Turn]) -> Int {
   claim succeeds and if result == 0 { pager.has_page_of(old pager) }
 
-  // The pages from `first` to `last` have been seen, counting from the one that was on screen.
+  // The pages from `first` to `last` have been passed, counting from the one that was on screen.
   var at = 0, first = 0, last = 0
-  spec var seen: List<PageId> = [pager.page_id()]
+  spec var passed: List<PageId> = [pager.page_id()]
   for turn in turns {
-    invariant first <= 0 <= last and first <= at <= last and seen.size == last - first + 1
-    invariant seen[at - first] == pager.page_id() and seen[-first] == (old pager).page_id()
-    invariant every page in seen { pager.remembers(page) }
-    invariant every page in seen {
-      seen[0].chapter <= page.chapter <= seen[seen.size - 1].chapter
+    invariant first <= 0 <= last and first <= at <= last and passed.size == last - first + 1
+    invariant passed[at - first] == pager.page_id() and passed[-first] == (old pager).page_id()
+    invariant every page in passed { pager.remembers(page) }
+    invariant every page in passed {
+      passed[0].chapter <= page.chapter <= passed[passed.size - 1].chapter
     }
 
-    invariant every index in 1..seen.size {
-      (old pager).are_neighbors(seen[index - 1], seen[index])
+    invariant every index in 1..passed.size {
+      (old pager).are_neighbors(passed[index - 1], passed[index])
     }
 
     match turn {
       :forward if at < last => {
-        prove pager.remembers(seen[at - first + 1])
-          and pager.are_neighbors(pager.page_id(), seen[at - first + 1])
+        prove pager.remembers(passed[at - first + 1])
+          and pager.are_neighbors(pager.page_id(), passed[at - first + 1])
         if not pager.next(refuse) { fail Stuck {} }
         at += 1
       }
       :back if at > first => {
-        prove pager.remembers(seen[at - first - 1])
-          and pager.are_neighbors(seen[at - first - 1], pager.page_id())
+        prove pager.remembers(passed[at - first - 1])
+          and pager.are_neighbors(passed[at - first - 1], pager.page_id())
         if not pager.previous(refuse) { fail Stuck {} }
         at -= 1
       }
       :forward => if pager.next(measure) catch _ { false } {
         at += 1
         last = at
-        spec seen = seen + [pager.page_id()]
+        spec passed = passed + [pager.page_id()]
       }
       :back => if pager.previous(measure) catch _ { false } {
         at -= 1
         first = at
-        spec seen = [pager.page_id()] + seen
+        spec passed = [pager.page_id()] + passed
       }
     }
   }
@@ -148,8 +149,8 @@ pub fn count_pages(edit pager: Pager) -> (Int, Estimate) {
 
   var count = 1
   loop {
-    // Every page up to this one has been made, and counted once.
-    invariant pager.has_all_pages_so_far() and pager.pages_so_far() == count
+    // Every page up to this one is remembered, and counted once.
+    invariant pager.remembers_text_so_far() and pager.pages_so_far() == count
 
     spec earlier = pager
     if not pager.next(measure) { break }

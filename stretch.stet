@@ -12,7 +12,7 @@ import ./lines {
   length_of, stand_for, strips_of,
 }
 
-// New pages seldom land exactly on a chapter's start, or on pages that were made before. This many
+// New pages seldom land exactly on a chapter's start, or on remembered pages. This many
 // share what's left over, which keeps each about two thirds full or more. A larger number would
 // measure further ahead.
 const sharing_pages = 3

@@ -3,7 +3,7 @@
 part of numbering
 
 // Whether all the book's text before this position of this chapter is on pages.
-pub spec fn is_seen_before(
+pub spec fn remembers_text_before(
   outline: Book,
   layouts: Map<Size, Layout>,
   chapter: Size,
@@ -18,8 +18,8 @@ pub spec fn is_seen_before(
   }
 }
 
-// Where all the text is on pages, none is in a hole or in the tail.
-proof fn seen_text_has_no_holes(
+// Where all the text is on pages, none is in a stored hole or in the tail.
+proof fn remembered_text_has_no_holes(
   outline: Book,
   layouts: Map<Size, Layout>,
   holes: Holes,
@@ -27,14 +27,15 @@ proof fn seen_text_has_no_holes(
   end: Size,
   point: Size,
 ) {
-  require are_holes_of(holes, outline, layouts) and is_seen_before(outline, layouts, chapter, end)
+  require are_holes_of(holes, outline, layouts)
+    and remembers_text_before(outline, layouts, chapter, end)
   require chapter < outline.chapters.size and end <= outline.chapters[chapter].end()
   require point < outline.starts[chapter] + end
-  claim not holes.is_unseen(point)
+  claim not holes.is_pageless(point)
   decreases chapter
 
   if point < outline.starts[chapter] {
-    seen_text_has_no_holes(
+    remembered_text_has_no_holes(
       outline,
       layouts,
       holes,
@@ -45,20 +46,20 @@ proof fn seen_text_has_no_holes(
   }
 }
 
-proof fn seen_chapters_are_counted(
+proof fn remembered_chapters_are_counted(
   outline: Book,
   layouts: Map<Size, Layout>,
   chapter: Size,
   end: Size,
 ) {
   require fit(layouts, outline) and chapter <= outline.chapters.size
-  require is_seen_before(outline, layouts, chapter, end)
-  claim least_before(outline, layouts, chapter) == made_before(layouts, chapter)
+  require remembers_text_before(outline, layouts, chapter, end)
+  claim least_before(outline, layouts, chapter) == remembered_before(layouts, chapter)
 
   if chapter > 0 {
-    seen_chapters_are_counted(outline, layouts, chapter - 1, 0)
+    remembered_chapters_are_counted(outline, layouts, chapter - 1, 0)
     if layouts.get(chapter - 1) is some(layout) {
-      stretches_are_unseen(layout, layout.chapter.end())
+      remembered_text_has_no_stretches(layout, layout.chapter.end())
     } else {
       nothing_is_on_no_pages(pages_in(layouts, chapter - 1))
     }
@@ -78,14 +79,15 @@ pub proof fn certain_number_is_true(
   spec point = outline.starts[chapter] + top
   spec is_certain = holes.list.is_empty() or holes.list[0].end > point
 
-  claim point < outline.end() and is_certain == is_seen_before(outline, layouts, chapter, top)
+  claim point < outline.end()
+    and is_certain == remembers_text_before(outline, layouts, chapter, top)
   claim if is_certain {
     numbers_before(outline, layouts, holes.list, chapter, top)
-      == made_before(layouts, chapter) + index
+      == remembered_before(layouts, chapter) + index
   }
 
   chapters_are_in_order(outline, chapter)
-  page_is_seen(outline, layouts, holes, chapter, index)
+  page_is_in_no_hole(outline, layouts, holes, chapter, index)
   if is_certain {
     prove every hole in holes.list { point <= hole.start }
     prove every number, text in outline.chapters {
@@ -97,15 +99,15 @@ pub proof fn certain_number_is_true(
     } by {
       point_matches(outline, layouts, holes, number, position)
       prove if number < chapter or (number == chapter and position < top) {
-        not holes.is_unseen(outline.starts[number] + position)
+        not holes.is_pageless(outline.starts[number] + position)
       }
     }
 
-    seen_chapters_are_counted(outline, layouts, chapter, top)
+    remembered_chapters_are_counted(outline, layouts, chapter, top)
     page_is_a_part(layouts[chapter], index)
-    stretches_are_unseen(layouts[chapter], top)
-  } else if is_seen_before(outline, layouts, chapter, top) {
-    seen_text_has_no_holes(outline, layouts, holes, chapter, top, holes.list[0].start)
+    remembered_text_has_no_stretches(layouts[chapter], top)
+  } else if remembers_text_before(outline, layouts, chapter, top) {
+    remembered_text_has_no_holes(outline, layouts, holes, chapter, top, holes.list[0].start)
   }
 }
 
@@ -113,15 +115,15 @@ pub proof fn exact_total_is_true(numbers: Numbering) {
   spec outline = numbers.outline
   spec count = outline.chapters.size
 
-  require count > 0 and estimate.is_made_before(outline, numbers.layouts, count)
+  require count > 0 and estimate.remembers_chapters_before(outline, numbers.layouts, count)
 
-  claim numbers.numbers_before(count, 0) == made_before(numbers.layouts, count)
+  claim numbers.numbers_before(count, 0) == remembered_before(numbers.layouts, count)
 
   if numbers.holes.first() is some(hole) {
-    seen_text_has_no_holes(
+    remembered_text_has_no_holes(
       outline,
       numbers.layouts,
-      numbers.kept,
+      numbers.stored,
       count - 1,
       outline.chapters[count - 1].end(),
       hole.start,

@@ -3,33 +3,36 @@
 part of midpage
 
 // Whether all the text before the page on screen is on pages.
-internal spec fn Pager.has_all_pages_so_far(self) -> Bool {
-  estimate.is_made_before(@outline, @layouts, @chapter)
-    and @layouts[@chapter].is_made_before(@cut().end)
+internal spec fn Pager.remembers_text_so_far(self) -> Bool {
+  estimate.remembers_chapters_before(@outline, @layouts, @chapter)
+    and @layouts[@chapter].remembers_text_before(@cut().end)
 }
 
 internal proof fn first_page_is_one(pager: Pager) {
   require pager.is_on_first_page()
-  claim pager.has_all_pages_so_far() and pager.pages_so_far() == 1
+  claim pager.remembers_text_so_far() and pager.pages_so_far() == 1
 
   pages_at_the_ends(pager.layouts[pager.chapter], pager.current)
   empty_chapters_add_nothing(pager, 0, pager.chapter)
 }
 
 internal proof fn last_page_ends_the_count(pager: Pager) {
-  require pager.is_on_last_page() and pager.has_all_pages_so_far()
-  claim estimate.is_made_before(pager.outline, pager.layouts, pager.outline.chapters.size)
-  claim estimate.made_before(pager.layouts, pager.outline.chapters.size) == pager.pages_so_far()
+  require pager.is_on_last_page() and pager.remembers_text_so_far()
+  claim estimate.remembers_chapters_before(
+    pager.outline, pager.layouts, pager.outline.chapters.size,
+  )
+  claim estimate.remembered_before(pager.layouts, pager.outline.chapters.size)
+    == pager.pages_so_far()
 
   pages_at_the_ends(pager.layouts[pager.chapter], pager.current)
   empty_chapters_add_nothing(pager, pager.chapter + 1, pager.outline.chapters.size)
 }
 
 internal proof fn turn_counts_one(earlier: Pager, later: Pager) {
-  require earlier.has_all_pages_so_far()
+  require earlier.remembers_text_so_far()
     and later.follows(earlier)
     and later.is_one_step_from(earlier)
-  claim later.has_all_pages_so_far() and later.pages_so_far() == earlier.pages_so_far() + 1
+  claim later.remembers_text_so_far() and later.pages_so_far() == earlier.pages_so_far() + 1
 
   same_layouts_count_the_same(earlier, later, later.chapter)
   if later.chapter != earlier.chapter {
@@ -44,9 +47,10 @@ proof fn same_layouts_count_the_same(one: Pager, other: Pager, end: Size) {
     identical(one.layouts.get(number), other.layouts.get(number))
   }
 
-  claim estimate.made_before(one.layouts, end) == estimate.made_before(other.layouts, end)
-  claim estimate.is_made_before(one.outline, one.layouts, end)
-    == estimate.is_made_before(other.outline, other.layouts, end)
+  claim estimate.remembered_before(one.layouts, end)
+    == estimate.remembered_before(other.layouts, end)
+  claim estimate.remembers_chapters_before(one.outline, one.layouts, end)
+    == estimate.remembers_chapters_before(other.outline, other.layouts, end)
 
   if end > 0 { same_layouts_count_the_same(one, other, end - 1) }
 }
@@ -54,7 +58,8 @@ proof fn same_layouts_count_the_same(one: Pager, other: Pager, end: Size) {
 proof fn empty_chapters_add_nothing(pager: Pager, start: Size, end: Size) {
   require start <= end <= pager.outline.chapters.size
     and pager.outline.is_empty_between(start - 1, end)
-  claim estimate.made_before(pager.layouts, end) == estimate.made_before(pager.layouts, start)
+  claim estimate.remembered_before(pager.layouts, end)
+    == estimate.remembered_before(pager.layouts, start)
   claim every number in start..end {
     estimate.stretches_in(pager.layouts, pager.outline.chapters[number].value) == 0
   }
@@ -64,7 +69,7 @@ proof fn empty_chapters_add_nothing(pager: Pager, start: Size, end: Size) {
 
 proof fn no_stretches_means_all_text(pager: Pager) {
   claim pager.remembers_all_text()
-    == estimate.is_made_before(pager.outline, pager.layouts, pager.outline.chapters.size)
+    == estimate.remembers_chapters_before(pager.outline, pager.layouts, pager.outline.chapters.size)
 }
 
 // Whether as many numbers come before this position as did `earlier`.

@@ -220,10 +220,13 @@ pub proof fn pages_at_the_ends(layout: Layout, index: Size) {
 
   require index < pages.size
 
-  claim if pages[index].start == 0 { index == 0 and layout.is_made_before(pages[index].end) }
+  claim if pages[index].start == 0 {
+    index == 0 and layout.remembers_text_before(pages[index].end)
+  }
+
   claim if pages[index].end == layout.chapter.end() {
     index == pages.size - 1
-      and if layout.is_made_before(pages[index].end) { layout.stretches.is_empty() }
+      and if layout.remembers_text_before(pages[index].end) { layout.stretches.is_empty() }
   }
 
   pages_are_apart_from_stretches(layout)

@@ -2,14 +2,14 @@
 
 part of holes
 
-// Unbroken text that has no pages, and isn't in the tail, is all in one hole.
+// Unbroken text that's pageless, and isn't in the tail, is all in one stored hole.
 pub proof fn one_hole_has(holes: Holes, start: Size, end: Size, at: Size) {
-  require start < end and start < holes.tail_start and holes.are_unseen(start, end)
+  require start < end and start < holes.tail_start and holes.are_pageless(start, end)
   require at <= holes.list.size
   require every index, hole in holes.list { (hole.end <= start) == (index < at) }
   claim at < holes.list.size and holes.list[at].start <= start and end <= holes.list[at].end
-  claim if start == 0 or not holes.is_unseen(start - 1) { holes.list[at].start == start }
-  claim if not holes.is_unseen(end) { holes.list[at].end == end }
+  claim if start == 0 or not holes.is_pageless(start - 1) { holes.list[at].start == start }
+  claim if not holes.is_pageless(end) { holes.list[at].end == end }
 }
 
 // If a count is at most the whole that it's shared over, no piece gets more than its length. If
@@ -35,9 +35,9 @@ pub proof fn spares_keep_pace(hole: Hole, start: Int, end: Int) {
   shares_keep_pace(hole.spare, start - hole.start, end - hole.start, hole.end - hole.start)
 }
 
-proof fn same_text_is_unseen(one: Holes, other: Holes) {
+proof fn same_text_is_pageless(one: Holes, other: Holes) {
   require one.has_text_of(other)
-  claim every point: Size { one.is_unseen(point) == other.is_unseen(point) }
+  claim every point: Size { one.is_pageless(point) == other.is_pageless(point) }
 }
 
 // At a point that's inside no hole, the spare numbers are just those of the holes before it.

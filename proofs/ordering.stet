@@ -9,11 +9,11 @@ proof fn spares_only_grow(holes: [Hole], start: Int, end: Int) {
   if holes.last() is some(last) { spares_only_grow(holes[..holes.size - 1], start, end) }
 }
 
-proof fn holes_can_be_searched(holes: [Hole], kept: Holes, outline: Book) {
-  require add_tail_to(holes, kept, outline) and kept.tail_start <= outline.end()
+proof fn holes_can_be_searched(holes: [Hole], stored: Holes, outline: Book) {
+  require add_tail_to(holes, stored, outline) and stored.tail_start <= outline.end()
   claim are_between(holes, 0, outline.end())
-  claim kept.list.size <= holes.size and every at, hole in holes {
-    if at < kept.list.size { hole == kept.list[at] } else { hole.start >= kept.tail_start }
+  claim stored.list.size <= holes.size and every at, hole in holes {
+    if at < stored.list.size { hole == stored.list[at] } else { hole.start >= stored.tail_start }
   }
 }
 
@@ -21,25 +21,25 @@ proof fn holes_can_be_searched(holes: [Hole], kept: Holes, outline: Book) {
 proof fn page_has_no_spares(
   outline: Book,
   layouts: Map<Size, Layout>,
-  kept: Holes,
+  stored: Holes,
   holes: [Hole],
   chapter: Size,
   index: Size,
 ) {
-  require are_holes_of(kept, outline, layouts) and add_tail_to(holes, kept, outline)
+  require are_holes_of(stored, outline, layouts) and add_tail_to(holes, stored, outline)
   require chapter < outline.chapters.size and index < pages_in(layouts, chapter).size
 
   spec page = pages_in(layouts, chapter)[index]
   spec start = outline.starts[chapter] + page.start
   spec end = outline.starts[chapter] + page.end
 
-  claim spare_up_to(holes, start) == spare_up_to(kept.list, start)
-  claim spare_up_to(holes, end) == spare_up_to(kept.list, start)
+  claim spare_up_to(holes, start) == spare_up_to(stored.list, start)
+  claim spare_up_to(holes, end) == spare_up_to(stored.list, start)
 
-  page_is_seen(outline, layouts, kept, chapter, index)
-  holes_can_be_searched(holes, kept, outline)
-  count = kept.list.find_where(hole => hole.end > start) else kept.list.size
-  spare_of_whole_holes(kept.list, start, count)
+  page_is_in_no_hole(outline, layouts, stored, chapter, index)
+  holes_can_be_searched(holes, stored, outline)
+  count = stored.list.find_where(hole => hole.end > start) else stored.list.size
+  spare_of_whole_holes(stored.list, start, count)
   spare_of_whole_holes(holes, start, count)
 }
 
@@ -60,12 +60,13 @@ proof fn part_has_number(
   prove every index, page in pages {
     if page.start <= position < page.end {
       number
-        == numbers_before(numbers.outline, numbers.layouts, numbers.kept.list, chapter, page.start)
-          + 1
+        == numbers_before(
+          numbers.outline, numbers.layouts, numbers.stored.list, chapter, page.start,
+        ) + 1
     }
   } by {
     page_has_no_spares(
-      numbers.outline, numbers.layouts, numbers.kept, numbers.holes, chapter, index,
+      numbers.outline, numbers.layouts, numbers.stored, numbers.holes, chapter, index,
     )
   }
 }
@@ -85,7 +86,7 @@ pub proof fn numbers_keep_the_order(numbers: Numbering, chapter: Size, position:
   pages = pages_in(numbers.layouts, chapter)
   if pages.find_where(page => page.start == part.start and page.end == part.end) is some(index) {
     page_has_no_spares(
-      numbers.outline, numbers.layouts, numbers.kept, numbers.holes, chapter, index,
+      numbers.outline, numbers.layouts, numbers.stored, numbers.holes, chapter, index,
     )
   }
 }
@@ -126,7 +127,7 @@ pub proof fn page_has_one_number(
   claim numbers_before(outline, layouts, holes.list, chapter, page.end)
     == numbers_before(outline, layouts, holes.list, chapter, page.start) + 1
 
-  page_is_seen(outline, layouts, holes, chapter, index)
+  page_is_in_no_hole(outline, layouts, holes, chapter, index)
   page_is_a_part(layouts[chapter], index)
 }
 

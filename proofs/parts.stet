@@ -63,7 +63,7 @@ proof fn stretch_is_a_part(layout: Layout, index: Size, at: Size) {
 }
 
 // If a chapter's text is on pages up to a position, it has no stretches before that.
-pub proof fn stretches_are_unseen(layout: Layout, end: Size) {
+pub proof fn remembered_text_has_no_stretches(layout: Layout, end: Size) {
   require end <= layout.chapter.end()
   require every position in 0..end { is_on(layout.pages.items(), position) }
   claim layout.stretches.count(stretch => stretch.end <= end) == 0

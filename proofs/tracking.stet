@@ -1,8 +1,8 @@
-// Why the holes and the tail always have just the text that's on no page.
+// Why the stored holes and the tail always have just the text that's on no page.
 
 part of numbering
 
-pub proof fn page_is_seen(
+pub proof fn page_is_in_no_hole(
   outline: Book,
   layouts: Map<Size, Layout>,
   holes: Holes,
@@ -18,7 +18,7 @@ pub proof fn page_is_seen(
 
   claim end <= holes.tail_start
     and every hole in holes.list { hole.end <= start or end <= hole.start }
-  claim not holes.is_unseen(start) and not holes.is_unseen(end - 1)
+  claim not holes.is_pageless(start) and not holes.is_pageless(end - 1)
 
   page_is_a_part(layouts[chapter], index)
   point_matches(outline, layouts, holes, chapter, page.end - 1)
@@ -39,11 +39,11 @@ proof fn point_matches(
 ) {
   require are_holes_of(holes, outline, layouts)
   require chapter < outline.chapters.size and position < outline.chapters[chapter].end()
-  claim holes.is_unseen(outline.starts[chapter] + position)
+  claim holes.is_pageless(outline.starts[chapter] + position)
     != is_on(pages_in(layouts, chapter), position)
 }
 
-// A page is in no hole, and a stretch is all in one hole or all in the tail.
+// A page is in no hole, and a stretch is all in one stored hole or all in the tail.
 proof fn part_is_all_alike(
   outline: Book,
   layouts: Map<Size, Layout>,
@@ -58,14 +58,14 @@ proof fn part_is_all_alike(
   spec start = outline.starts[chapter] + part.start
   spec end = outline.starts[chapter] + part.end
 
-  claim holes.are_unseen(start, end)
+  claim holes.are_pageless(start, end)
     or every hole in holes.list { hole.end <= start or end <= hole.start }
   claim if start < holes.tail_start { end <= holes.tail_start }
 
   pages = pages_in(layouts, chapter)
   if pages.is_empty() { nothing_is_on_no_pages(pages) }
   if pages.find_where(page => page.start == part.start and page.end == part.end) is some(index) {
-    page_is_seen(outline, layouts, holes, chapter, index)
+    page_is_in_no_hole(outline, layouts, holes, chapter, index)
   } else {
     if start < holes.tail_start {
       at = holes.list.find_where(hole => hole.end > start) else holes.list.size
@@ -116,7 +116,7 @@ proof fn first_hole_makes_up_the_rest(
   claim has_saved_number(outline, layouts, holes, chapter, saved)
 
   prove every index, cut in pages_in(layouts, chapter) {
-    if not is_seen_before(outline, layouts, chapter, cut.start) {
+    if not remembers_text_before(outline, layouts, chapter, cut.start) {
       spare_up_to(holes.list, outline.starts[chapter] + cut.start) == max(spare, 0)
     }
   } by {
@@ -124,7 +124,7 @@ proof fn first_hole_makes_up_the_rest(
   }
 }
 
-pub proof fn pages_were_unseen(
+pub proof fn added_text_was_pageless(
   outline: Book,
   layouts: Map<Size, Layout>,
   holes: Holes,
@@ -148,21 +148,21 @@ pub proof fn pages_were_unseen(
 
 // Whether a position is just after a page, which may be in an earlier chapter.
 pub spec fn follows_page(outline: Book, holes: Holes, chapter: Size, position: Size) -> Bool {
-  outline.starts.get(chapter) is some(origin) and not holes.is_unseen(origin + position - 1)
+  outline.starts.get(chapter) is some(origin) and not holes.is_pageless(origin + position - 1)
 }
 
 pub proof fn pages_are_tracked(
   outline: Book,
   earlier: Map<Size, Layout>,
   layouts: Map<Size, Layout>,
-  kept: Holes,
+  stored: Holes,
   holes: Holes,
   chapter: Size,
   before: Layout,
   position: Size,
   added: Added,
 ) {
-  require are_holes_of(kept, outline, earlier) and fit(layouts, outline) and layouts.has(chapter)
+  require are_holes_of(stored, outline, earlier) and fit(layouts, outline) and layouts.has(chapter)
   require every other: Size {
     other == chapter or identical(layouts.get(other), earlier.get(other))
   }
@@ -177,12 +177,12 @@ pub proof fn pages_are_tracked(
 
   spec origin = outline.starts[chapter]
 
-  require holes.is_rest_of(kept, origin + added.start, origin + added.end)
+  require holes.is_rest_of(stored, origin + added.start, origin + added.end)
 
   claim are_holes_of(holes, outline, layouts)
 
   // Going on from a page makes no pages or stretches before it.
-  claim if follows_page(outline, kept, chapter, position) {
+  claim if follows_page(outline, stored, chapter, position) {
     added.start == position
       and least_before(outline, layouts, chapter) == least_before(outline, earlier, chapter)
       and parts_before(outline, layouts, chapter, position)

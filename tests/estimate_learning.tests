@@ -16,13 +16,13 @@ fn whole_page(_request: Request) -> List<Line> { [Line { start: 0, height: scree
 
 // Adds the page that a jump, or a turn back into a chapter, lands on. It also adds any that are
 // passed on the way to it from a nearby edge.
-fn land_on(edit visited: Set<(Int, Int)>, chapter: Int, block: Int, is_at_end: Bool) {
-  if visited.has((chapter, block)) { return }
+fn land_on(edit remembered: Set<(Int, Int)>, chapter: Int, block: Int, is_at_end: Bool) {
+  if remembered.has((chapter, block)) { return }
 
   var first = block
-  while first > 0 and not visited.has((chapter, first - 1)) { first -= 1 }
+  while first > 0 and not remembered.has((chapter, first - 1)) { first -= 1 }
   var end = block + 1
-  while end < 12 and not visited.has((chapter, end)) { end += 1 }
+  while end < 12 and not remembered.has((chapter, end)) { end += 1 }
   if block + Int(is_at_end) - first <= 2 {
     end = block + 1
   } else {
@@ -30,10 +30,10 @@ fn land_on(edit visited: Set<(Int, Int)>, chapter: Int, block: Int, is_at_end: B
     if end == 12 or end - block > 2 { end = block + 1 }
   }
 
-  for passed in first..end { visited.add((chapter, passed)) }
+  for passed in first..end { remembered.add((chapter, passed)) }
 }
 
-test "unread text is taken to be as dense as all the pages that were visited, each counted once" (
+test "unread text is taken to be as dense as all the remembered pages, each counted once" (
   seed: u64,
   guess: u16,
   moves: List<Move>,
@@ -45,7 +45,7 @@ test "unread text is taken to be as dense as all the pages that were visited, ea
 
   // A guess weighs as much as ten of them.
   guessed = if guess == 0 { 0 } else { 10 }
-  var visited = Set.of([(0, 0)])
+  var remembered = Set.of([(0, 0)])
   for move in moves {
     match move {
       :next => if not pager.shows(Place { chapter: 2, block: 11 }) { pager.next(whole_page) }
@@ -55,16 +55,16 @@ test "unread text is taken to be as dense as all the pages that were visited, ea
 
     (chapter, block) = (pager.page().chapter, pager.page().spans[0].block)
     if move is :go_to(_, _) {
-      land_on(edit visited, chapter, block, is_at_end: block == 11 and lengths[chapter][11] == 0)
+      land_on(edit remembered, chapter, block, is_at_end: block == 11 and lengths[chapter][11] == 0)
     } else if move is :previous and block == 11 {
-      land_on(edit visited, chapter, block, is_at_end: true)
+      land_on(edit remembered, chapter, block, is_at_end: true)
     } else {
-      visited.add((chapter, block))
+      remembered.add((chapter, block))
     }
 
-    visited_length = visited.keys().sum(page => lengths[page.0][page.1] + 1)
+    remembered_length = remembered.keys().sum(page => lengths[page.0][page.1] + 1)
     unread_pages =
-      (unread_length * (visited.size + guessed)).ceil_div(visited_length + guessed * guess)
+      (unread_length * (remembered.size + guessed)).ceil_div(remembered_length + guessed * guess)
 
     // The other chapters have at least a page each, and at most one for each position.
     expect 3 <= pager.estimate().page_count - unread_pages <= 3 * 12 * 1000

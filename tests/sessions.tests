@@ -195,7 +195,7 @@ test "every rule holds after each step of a session" (seed: u64, pick: u16, step
     request => measure(chapters, request),
   )
   var shown = rows_shown(pager, rows), to_save = anchor
-  var seen: List<(Int, Int)> = [shown]  // Since the last size change.
+  var remembered: List<(Int, Int)> = [shown]  // Since the last size change.
   expect shown.0 <= row_at(rows, anchor) < shown.1 and pager.anchor() == anchor
 
   for step in steps {
@@ -219,7 +219,7 @@ test "every rule holds after each step of a session" (seed: u64, pick: u16, step
         :previous => expect if has_turned { shown.1 == first } else { shown == (0, end) }
         :resize(_, _) => {
           anchor = kept
-          seen.clear()
+          remembered.clear()
         }
         :go_to(target) => anchor = place_in(chapters, target)
       }
@@ -232,11 +232,11 @@ test "every rule holds after each step of a session" (seed: u64, pick: u16, step
       }
 
       expect pager.anchor() == to_save
-      expect seen.all(other => other == shown or other.1 <= shown.0 or shown.1 <= other.0)
-      expect asked.is_empty() or not seen.has(shown)
-      seen.push_unique(shown)
-      if seen.sum(page => page.1 - page.0) == rows.size {
-        expect pager.estimate().is_exact and pager.estimate().page_count == seen.size
+      expect remembered.all(other => other == shown or other.1 <= shown.0 or shown.1 <= other.0)
+      expect asked.is_empty() or not remembered.has(shown)
+      remembered.push_unique(shown)
+      if remembered.sum(page => page.1 - page.0) == rows.size {
+        expect pager.estimate().is_exact and pager.estimate().page_count == remembered.size
       }
 
       check_estimate(pager)
