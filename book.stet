@@ -4,6 +4,10 @@
 // for each of its offsets and one more for its end, so that even an empty block is on exactly one
 // page. A *point* is the same, but counted from the start of the book.
 
+// The most points that a book can have. It's the largest Size, so any point or position fits in
+// one.
+pub const max_points = 1 << 56
+
 // A place in the text. Chapters, and each chapter's blocks, are numbered from 0. The offset is in
 // the same units as the block's length, and may equal it.
 pub data Place { chapter: Size, block: Size = 0, offset: Size = 0 }
@@ -12,7 +16,7 @@ pub data Place { chapter: Size, block: Size = 0, offset: Size = 0 }
 // It doesn't say whether an empty line at the block's end is on the page, but `Pager.shows` does.
 pub data Span { block: Size, start: Size, end: Size }
 
-// The lengths add up to more than 2^56.
+// The lengths, with one more for each block, add up to more than 2^56.
 pub data BookTooLong {}
 
 BookTooLong is Shown {
@@ -32,7 +36,7 @@ pub fn Chapter.new(number: Size, lengths: [Size]) -> Chapter fails BookTooLong {
   claim if succeeds {
     result.end() == positions_in(lengths)
   } else {
-    positions_in(lengths) > 1 << 56
+    positions_in(lengths) > max_points
   }
 
   var starts: List<Size> = [0]
@@ -115,7 +119,7 @@ pub type Book {
   internal readonly starts: List<Size>,
 } where starts.size == chapters.size + 1
   claim every number, chapter in @chapters { chapter.number == number }
-  claim @chapters.sum(chapter => chapter.end()) <= 1 << 56
+  claim @chapters.sum(chapter => chapter.end()) <= max_points
   claim are_starts_of(@starts, @chapters)
 
 spec fn are_starts_of(starts: [Size], chapters: [Frozen<Chapter>]) -> Bool {
@@ -144,7 +148,7 @@ internal proof fn chapters_are_in_order(book: Book, chapter: Size) {
 // Takes the length of each block of each chapter. A chapter may have no blocks, and then has no
 // pages.
 pub fn Book.new(block_lengths: [List<Size>]) -> Book fails BookTooLong {
-  claim succeeds == (block_lengths.sum(lengths => positions_in(lengths)) <= 1 << 56)
+  claim succeeds == (block_lengths.sum(lengths => positions_in(lengths)) <= max_points)
   claim if succeeds {
     result.chapters.size == block_lengths.size
       and every number, lengths in block_lengths { result.chapters[number].has_lengths(lengths) }

@@ -1,3 +1,5 @@
+import ./helpers { longest_book }
+
 test "each block has a position for every offset, and one for its end" {
   book = Book.new([[3, 0, 2], [], [1]])
   expect book.position_of(Place { chapter: 0, block: 0, offset: 3 }) == 3
@@ -38,7 +40,7 @@ test "spans cover parts of the outer blocks, and all of those between" {
 }
 
 test "lengths that are too large to count are refused" {
-  expect Book.new([[(1 << 56) - 1]]) succeeds
-  expect Book.new([[1 << 56]]) fails BookTooLong {}
+  expect Book.new([[longest_book - 1]]) succeeds
+  expect Book.new([[longest_book]]) fails BookTooLong {}
   expect Book.new([[1 << 55], [1 << 55]]) fails BookTooLong {}
 }

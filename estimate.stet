@@ -1,7 +1,7 @@
 // Estimates a book's page count. The remembered pages are counted, and the rest of the text is
 // taken to be as dense as they are, along with any guess.
 
-import ./book { Book, Chapter }
+import ./book { Book, Chapter, max_points }
 import ./stretch { Screen }
 import ./layout { Layout, pages_fit_their_room }
 import ./lines { Height }
@@ -177,7 +177,7 @@ pub spec fn are_layouts_of(layouts: Map<Size, Layout>, outline: Book, screen: Sc
 
 // Whether the layouts have some pages for this screen, and no more text than a book can.
 pub spec fn has_density(layouts: Map<Size, Layout>, screen: Screen) -> Bool {
-  1 <= layouts.entry_list().sum(entry => entry.value.pages.length) <= 1 << 56
+  1 <= layouts.entry_list().sum(entry => entry.value.pages.length) <= max_points
     and every _, layout in layouts { layout.screen == screen }
 }
 

@@ -2,7 +2,9 @@
 // it in drawn sessions.
 
 import random
-import ./helpers { Unavailable, at, fixed_pitch, one_line, open_at, refuse, screen, short_blocks }
+import ./helpers {
+  Unavailable, at, fixed_pitch, longest_book, one_line, open_at, refuse, screen, short_blocks,
+}
 import ./midpage { Line, Pager, Place, Request }
 
 test "even text is estimated rightly from one page" {
@@ -71,11 +73,11 @@ test "a page with nothing visible on it still gives an estimate" {
 
 test "the longest book can be estimated on the tallest screen" {
   tallest = Screen { width: 1, height: 0xffff_ffff }
-  outline = Book.new([[0], [(1 << 56) - 2]])
+  outline = Book.new([[0], [longest_book - 2]])
   pager = Pager.open(outline, Place { chapter: 0 }, tallest, _ => [
     Line { start: 0, height: tallest.height },
   ])
-  expect pager.estimate().page_count == 1 << 56
+  expect pager.estimate().page_count == longest_book
 }
 
 // No test could make this many pages, so it starts from their totals.
@@ -162,7 +164,7 @@ test "a guess gives a sane count on a cover" {
 }
 
 test "with any guess or none, the count ends exact" {
-  var pager = open_on_cover(each(0, 1, 1200, 1 << 56))
+  var pager = open_on_cover(each(0, 1, 1200, longest_book))
   while pager.next(with_cover) {}
   expect pager.estimate() == Estimate { page_number: 1001, page_count: 1001, is_exact: true }
 }
@@ -180,7 +182,7 @@ test "a guess lasts until the next size change that succeeds" {
 
 test "the largest guess doesn't overflow the estimate of the longest book" {
   tallest = Screen { width: 1, height: 0xffff_ffff }
-  outline = Book.new([[0], [(1 << 56) - 2]])
-  pager = Pager.open(outline, Place { chapter: 0 }, tallest, _ => [], guess: 1 << 56)
+  outline = Book.new([[0], [longest_book - 2]])
+  pager = Pager.open(outline, Place { chapter: 0 }, tallest, _ => [], guess: longest_book)
   expect pager.estimate().page_count == 2
 }

@@ -34,6 +34,9 @@ pub fn lengths_of(block_counts: [Size]) -> List<List<Size>> {
   block_counts.map(count => List.filled(count, Size(10)))
 }
 
+// The README's limit on a book. It's spelled out again, so that a slip in the code's would show.
+pub const longest_book = 1 << 56
+
 pub const five_chapters: List<Size> = [100, 100, 100, 100, 100]
 
 // A guess of 110 would be right.

@@ -5,7 +5,9 @@
 // before it. No page stores its number, and renumbering thousands of them just moves spare numbers
 // from one hole to another.
 
-part proofs/holding
+part proofs/holding, proofs/overflow
+
+import ./book { max_points }
 
 // Pageless text whose spare numbers are shared by length. It has the points from `start` up to but
 // not including `end`.
@@ -34,15 +36,6 @@ pub spec fn spare_up_to(holes: [Hole], point: Int) -> Int {
 }
 
 pub spec fn spare_in(holes: [Hole]) -> Int { holes.sum(hole => hole.spare) }
-
-// The spare numbers that it has, or the most that counting it afresh could give it.
-pub spec fn Hole.most_spare(self) -> Int { max(@spare, @end - @start) }
-
-spec fn most_spare_in(holes: [Hole]) -> Int {
-  claim spare_in(holes) <= result
-
-  holes.sum(hole => hole.most_spare())
-}
 
 // The fraction `length / whole` of a count, rounded down.
 pub fn share(count: Int, length: Size, whole: Size) -> Int {
@@ -79,9 +72,7 @@ pub type Holes {
   tight_end: Size = 0,
 } where tight_start <= tight_end <= list.size
   claim are_apart(@list, @tail_start)
-  claim spare_in(@list) <= @tail_start
-  // The bound above keeps numbers from overflowing. This keeps it true as holes are counted afresh.
-  claim most_spare_in(@list) <= @tail_start
+  claim ceilings_of(@list) <= @tail_start  // proofs/overflow.stet explains this bound.
   claim every at in @tight_start..@tight_end { @list[at].spare == 0 }
 
 // Whether the holes are in order, with some text after each one and before `end`.
@@ -116,26 +107,6 @@ spec fn Holes.has_text_of(self, other: Holes) -> Bool {
   }
 }
 
-// Whether an aim suits new pages from `start` up to `end`. A turn goes on from a page. A jump
-// splits a hole's spare numbers so nearly by length that its `most_spare` is enough for both sides.
-pub spec fn Holes.allows(self, aim: Aim, start: Int, end: Int, parts: Int) -> Bool {
-  match aim {
-    :forward => not @is_pageless(start - 1)
-    :back => not @is_pageless(end)
-    :near(before) => every hole in @list {
-      if hole.start <= start and end <= hole.end {
-        before + (hole.end - end) <= hole.most_spare()
-          and (start - hole.start) + (hole.spare - parts - before) <= hole.most_spare()
-      }
-    }
-  }
-}
-
-// How much `most_spare` would grow if the hole at this index were given more numbers.
-spec fn Holes.growth(self, at: Int, count: Int) -> Int {
-  if @list.get(at) is some(hole) { max(hole.spare + count - hole.most_spare(), 0) } else { 0 }
-}
-
 // A book that has no pages yet.
 pub fn Holes.new() -> Holes { Holes {} }
 
@@ -151,7 +122,7 @@ pub fn Holes.index_for(self, point: Size) -> Size {
 // because of them. Other pages keep their numbers, or move by the least that they must.
 pub fn Holes.fill(edit self, start: Size, end: Size, parts: Size, aim: Aim) {
   require start < end
-  proved require @are_pageless(start, end) and @allows(aim, start, end, parts)
+  proved require @are_pageless(start, end) and @keeps_bound(aim, start, end, parts)
   proved require if aim is :near(wanted) and start >= @tail_start { wanted <= end - @tail_start }
   claim never panics
   claim terminates
@@ -226,8 +197,8 @@ fn Holes.cut_out(edit self, at: Size, start: Size, end: Size) -> Size {
   spec whole = (old @list)[at]
 
   claim spare_in(@list) == spare_in(old @list) - whole.spare
-  claim most_spare_in(@list)
-    == most_spare_in(old @list) - whole.most_spare() + (start - whole.start) + (whole.end - end)
+  claim ceilings_of(@list)
+    == ceilings_of(old @list) - whole.ceiling() + (start - whole.start) + (whole.end - end)
   claim if whole.start < start { @list.get(at) == Hole { start: whole.start, end: start } }
   claim if end < whole.end { @list.get(result) == Hole { start: end, end: whole.end } }
   claim result == at + Int((old @list)[at].start < start) and result <= @list.size
@@ -257,12 +228,12 @@ fn Holes.cut_out(edit self, at: Size, start: Size, end: Size) -> Size {
 // the nearest holes on that side that have any. Returns as much of the change as could be made.
 fn Holes.settle_before(edit self, next: Size, change: Int) -> Int {
   require next <= @list.size
-  proved require -(1 << 56) <= change
-  proved require most_spare_in(@list) + @growth(next - 1, change) <= @tail_start
+  proved require -max_points <= change
+  proved require ceilings_of(@list) + @ceiling_rise(next - 1, change) <= @tail_start
   claim never panics
   claim terminates
   claim @has_text_of(old self) and spare_in(@list) == spare_in(old @list) + result
-  claim most_spare_in(@list) <= most_spare_in(old @list) + (old self).growth(next - 1, change)
+  claim ceilings_of(@list) <= ceilings_of(old @list) + (old self).ceiling_rise(next - 1, change)
   claim @list[next..] == (old @list)[next..]
   claim min(change, 0) <= result <= max(change, 0) and if change == 0 { @list == old @list }
 
@@ -276,7 +247,7 @@ fn Holes.settle_before(edit self, next: Size, change: Int) -> Int {
   var owed = -change
   while owed > 0 and @tight_start > 0 {
     invariant spare_in(@list) == spare_in(old @list) + change + owed
-    invariant most_spare_in(@list) <= most_spare_in(old @list)
+    invariant ceilings_of(@list) <= ceilings_of(old @list)
     decreases @tight_start + Int(owed > 0)
 
     owed -= take_spare(edit @list[@tight_start - 1], owed)
@@ -289,8 +260,8 @@ fn Holes.settle_before(edit self, next: Size, change: Int) -> Int {
 // The same, of the holes from `next` on. The book's total makes up for any change that they can't.
 fn Holes.settle_after(edit self, next: Size, change: Int) {
   require next <= @list.size
-  proved require -(1 << 58) <= change
-    and most_spare_in(@list) + @growth(next, change) <= @tail_start
+  proved require -max_points <= change
+    and ceilings_of(@list) + @ceiling_rise(next, change) <= @tail_start
   claim never panics
   claim terminates
   claim @has_text_of(old self) and @list[..next] == (old @list)[..next]
@@ -310,7 +281,7 @@ fn Holes.settle_after(edit self, next: Size, change: Int) {
 
 fn Holes.give(edit self, at: Size, count: Size) {
   require at < @list.size
-  proved require most_spare_in(@list) + @growth(at, count) <= @tail_start
+  proved require ceilings_of(@list) + @ceiling_rise(at, count) <= @tail_start
 
   @reset_tight(at)
   @list[at].spare += count

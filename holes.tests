@@ -1,3 +1,5 @@
+import ./helpers { longest_book }
+
 // Holes of 100 points with these spare numbers, and a page of 10 points after each.
 fn holes_with(spares: [Int]) -> Holes {
   var holes = Holes.new()
@@ -21,7 +23,7 @@ test "a hole's spare numbers are shared by length, and rounded down" {
   hole = Hole { start: 10, end: 20, spare: 3 }
   expect List.filled_by(11, at => Int(hole.spare_before(10 + at)))
     == [0, 0, 0, 0, 1, 1, 1, 2, 2, 2, 3]
-  expect Hole { start: 0, end: 1 << 56, spare: 1 << 56 }.spare_before(1 << 55) == 1 << 55
+  expect Hole { start: 0, end: longest_book, spare: longest_book }.spare_before(1 << 55) == 1 << 55
 }
 
 test "turns forward take the nearest spare numbers after them, and none from before" {

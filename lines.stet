@@ -1,5 +1,7 @@
 // Measured lines, and the rule for how many of them go on a page.
 
+import ./book { max_points }
+
 // In any unit that the caller likes, such as rows, pixels or 64ths of a point.
 pub type Height = Int where 0 <= it <= 0xffff_ffff
 
@@ -63,7 +65,7 @@ pub spec fn cover(lines: [Line], block_length: Int) -> Bool {
 
 // Returns a strip for each line of a block. An empty block with no lines takes no room.
 pub fn strips_of(lines: [Line], block_length: Size) -> List<Strip> fails Flaw {
-  require block_length < 1 << 56
+  require block_length < max_points
   claim never panics
   claim succeeds == cover(lines, block_length)
   claim if succeeds { result.sum(strip => strip.length) == block_length + 1 }
@@ -167,7 +169,7 @@ pub fn Queue.shrink_to_fit(edit self) {
 // Takes the farthest line of a queue whose far end meets this one's. It's inline for the same
 // reason as its callers.
 pub inline fn Queue.pull_from(edit self, edit other: Queue) {
-  require other.length > 0 and @length + other.length <= 1 << 56
+  require other.length > 0 and @length + other.length <= max_points
   claim never panics
   claim @extends(old self) and @length + other.length == old @length + old other.length
   claim (old other).waiting().last() is some(line)
@@ -184,7 +186,7 @@ pub inline fn Queue.pull_from(edit self, edit other: Queue) {
 // Hands the nearest lines to the queue on the other side, as long as they add up to at most
 // `length`. Returns what they add up to.
 pub fn Queue.pass_to(edit self, edit other: Queue, length: Size) -> Size {
-  require @length + other.length <= 1 << 56
+  require @length + other.length <= max_points
   claim never panics
   claim @length == old @length - result and other.length == old other.length + result
   claim result <= length and if length >= old @length { @length == 0 }

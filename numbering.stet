@@ -3,7 +3,7 @@
 
 part proofs/certainty, proofs/ordering, proofs/tracking
 
-import ./book { Book, chapters_are_in_order }
+import ./book { Book, chapters_are_in_order, max_points }
 import ./estimate { Density, has_density, least_before, remembered_before, remembered_in }
 import ./stretch { Cut, Screen }
 import ./holes {
@@ -80,14 +80,14 @@ fn count_parts(outline: Book, layouts: Map<Size, Layout>) -> List<Int> {
 }
 
 fn count_spares(holes: [Hole]) -> List<Int> {
-  proved require spare_in(holes) <= 1 << 56
+  proved require spare_in(holes) <= max_points
   claim never panics
   claim are_spare_totals(result, holes)
 
   var totals = List.filled(holes.size + 1, 0)
   for index, hole in holes {
     invariant every at in 0..=index {
-      totals[at] == spare_in(holes[..at]) and 0 <= totals[at] <= 1 << 56
+      totals[at] == spare_in(holes[..at]) and 0 <= totals[at] <= max_points
     }
 
     totals[index + 1] = totals[index] + hole.spare
@@ -175,7 +175,7 @@ pub fn Numbering.first_point_with(self, number: Int) -> Size {
 
 fn Numbering.spare_before(self, point: Size) -> Int {
   claim never panics
-  claim result == spare_up_to(@holes, point) and 0 <= result <= 1 << 57
+  claim result == spare_up_to(@holes, point) and 0 <= result <= max_points
 
   proof holes_can_be_searched(@holes, @stored, @outline)
   at = @holes.partition_point(hole => hole.end <= point)
@@ -200,7 +200,7 @@ fn part_at(outline: Book, layouts: Map<Size, Layout>, chapter: Size, position: S
 
 // How far a position's number is past the first one of its part, which has this many spare ones.
 fn numbers_into(part: Part, position: Size, spare: Int) -> Int {
-  require part.start <= position < part.end and 0 <= spare <= 1 << 57
+  require part.start <= position < part.end and 0 <= spare <= max_points
   claim never panics
   claim 0 <= result <= spare
   claim if spare < part.end - part.start { result <= position - part.start }
@@ -419,7 +419,7 @@ pub spec fn has_only(layouts: Map<Size, Layout>, chapter: Size, added: Added?) -
 // Whether the aim suits this point. A jump there would leave no more spare numbers than it passes
 // points of the tail.
 pub spec fn is_in_reach(aim: Aim, holes: Holes, point: Int) -> Bool {
-  holes.allows(aim, point, point + 1, 0)
+  holes.keeps_bound(aim, point, point + 1, 0)
     and if aim is :near(spare) {
       spare >= 0 and if point >= holes.tail_start { spare <= point - holes.tail_start }
     }
@@ -428,9 +428,9 @@ pub spec fn is_in_reach(aim: Aim, holes: Holes, point: Int) -> Bool {
 // Whether this text had no pages, and the aim is for a point in it.
 pub spec fn can_number(holes: Holes, start: Int, end: Int, aim: Aim) -> Bool {
   opaque
-  start < end <= 1 << 56
+  start < end <= max_points
     and holes.are_pageless(start, end)
-    and holes.allows(aim, start, end, 0)
+    and holes.keeps_bound(aim, start, end, 0)
     and if aim is :near(spare) {
       spare >= 0 and if start >= holes.tail_start { spare <= end - holes.tail_start }
     }
@@ -557,5 +557,5 @@ spec fn are_part_totals(totals: [Int], outline: Book, layouts: Map<Size, Layout>
 
 spec fn are_spare_totals(totals: [Int], holes: [Hole]) -> Bool {
   totals.size == holes.size + 1
-    and every at, total in totals { total == spare_in(holes[..at]) and 0 <= total <= 1 << 56 }
+    and every at, total in totals { total == spare_in(holes[..at]) and 0 <= total <= max_points }
 }

@@ -3,6 +3,7 @@
 // A reader makes page after page at one place, which may be in the middle of many others. So the
 // list is kept in two parts that meet there, and adding the next page moves none of the rest.
 
+import ./book { max_points }
 import ./stretch { Cut }
 
 pub type Pages {
@@ -64,7 +65,7 @@ pub fn Pages.index_for(self, position: Size) -> Size {
 
 pub fn Pages.insert(edit self, index: Size, pages: [Cut]) {
   require index <= @count()
-  proved require @length + length_of(pages) <= 1 << 56
+  proved require @length + length_of(pages) <= max_points
   claim never panics
   claim identical(@items(), (old self).items()[..index] + pages + (old self).items()[index..])
   claim @length == old @length + length_of(pages) and @room == old @room + room_of(pages)

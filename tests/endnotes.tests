@@ -2,7 +2,8 @@
 
 import midpage { Book, Line, Pager, Place, Request, Screen }
 import ../helpers {
-  Unavailable, at, back, five_chapters, forward, jump, one_line, open_at, refuse, screen, shown,
+  Unavailable, at, back, five_chapters, forward, jump, longest_book, one_line, open_at, refuse,
+  screen, shown,
 }
 
 const start = Place { chapter: 0 }
@@ -122,9 +123,9 @@ test "a size change that fails doesn't stop the total from catching up" {
 }
 
 test "the longest book is counted afresh at a page for each place" {
-  book = Book.new([[0], [0], [(1 << 56) - 5], [0, 0]])
+  book = Book.new([[0], [0], [longest_book - 5], [0, 0]])
   var pager = Pager.open(book, start, Screen { width: 10, height: 1 }, one_line, guess: 1)
   jump(edit pager, Place { chapter: 3, block: 1 })
   jump(edit pager, start)
-  expect forward(edit pager).numbers() == (2, 1 << 56)
+  expect forward(edit pager).numbers() == (2, longest_book)
 }

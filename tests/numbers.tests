@@ -3,8 +3,8 @@
 
 import midpage { Book, Estimate, Footer, NoSuchPage, NoSuchPlace, Pager, Place, Screen }
 import ../helpers {
-  Unavailable, View, at, back, five_chapters, forward, jump, lengths_of, one_line, open_at, refuse,
-  screen, shown,
+  Unavailable, View, at, back, five_chapters, forward, jump, lengths_of, longest_book, one_line,
+  open_at, refuse, screen, shown,
 }
 
 fn about(page_number: Int, page_count: Int) -> Footer {
@@ -216,9 +216,9 @@ test "a number that's certain on opening is the true one, whatever was saved" {
 
 test "the longest book opens at the highest saved number" {
   anchor = Place { chapter: 1, block: 1 }
-  book = Book.new([[(1 << 56) - 3], [0, 0]])
-  var pager = Pager.open(book, anchor, screen, one_line, saved_number: 1 << 56)
-  expect pager.footer() == about(1 << 56, 1 << 56)
-  expect pager.place_for(1 << 56) == at(1)
+  book = Book.new([[longest_book - 3], [0, 0]])
+  var pager = Pager.open(book, anchor, screen, one_line, saved_number: longest_book)
+  expect pager.footer() == about(longest_book, longest_book)
+  expect pager.place_for(longest_book) == at(1)
   expect back(edit pager).footer == certain(1, 2)
 }
