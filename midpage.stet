@@ -9,12 +9,12 @@ pub module
 part proofs/counting, proofs/keeping
 
 import ./book
-import ./stretch
-import ./estimate { Density }
+import ./estimate
 import ./holes { Aim, Holes }
 import ./layout { Approach, Found, Layout, first_pages_are_all, only_page_with, pages_at_the_ends }
 import ./lines
-import ./numbering { Numbering, pages_are_tracked, added_text_was_pageless }
+import ./numbering { Numbering, Survey, added_text_was_pageless, pages_are_tracked }
+import ./stretch
 
 pub type Book = book.Book
 pub type BookTooLong = book.BookTooLong
@@ -114,7 +114,9 @@ pub fn Pager.open<E>(
   proof first_pages_are_all(empty, layout, position, added)
   layouts[anchor.chapter] = layout
   saved = numbering.saved_page(outline, anchor.chapter, position, saved_number)
-  holes = numbering.first_holes(outline, layouts, anchor.chapter, added, screen, guess, saved)
+  proof estimate.remembered_text_fits(outline, layouts, screen, anchor.chapter)
+  holes =
+    numbering.first_holes(Survey.of(outline, layouts, screen, guess), anchor.chapter, added, saved)
   Pager {
     outline,
     screen,
@@ -383,8 +385,7 @@ pub fn Pager.go_to<E>(edit self, anchor: Place, measure: fn(Request) -> List<Lin
   }
 
   position = @outline.position_of(anchor) else fail NoSuchPlace { place: anchor }
-  proof estimate.remembered_text_fits(@outline, @layouts, @screen, @chapter)
-  aim = numbering.aim_at(@outline, @layouts, @holes, anchor.chapter, position, @screen, @guess)
+  aim = numbering.aim_at(@survey(), @holes, anchor.chapter, position)
   @turn_to(anchor.chapter, position, :jump, aim, measure)
   @bookmark = anchor
   @has_turned = false
@@ -417,7 +418,9 @@ pub fn Pager.resize<E>(
   @current = found.index
   @layouts.clear()
   @layouts[@chapter] = layout
-  @holes = numbering.first_holes(@outline, @layouts, @chapter, found.added, screen, guess)
+  proof estimate.remembered_text_fits(@outline, @layouts, screen, @chapter)
+  @holes =
+    numbering.first_holes(Survey.of(@outline, @layouts, screen, guess), @chapter, found.added, none)
   @opened_chapter = @chapter
   @screen = screen
   @guess = guess
@@ -443,8 +446,15 @@ fn Pager.numbers(self) -> Numbering {
   claim terminates
   claim result.is_of(@outline, @layouts, @holes)
 
+  Numbering.of(@survey(), @holes)
+}
+
+fn Pager.survey(self) -> Survey {
+  claim never panics
+  claim identical(result.outline, @outline) and identical(result.layouts, @layouts)
+
   proof estimate.remembered_text_fits(@outline, @layouts, @screen, @chapter)
-  Numbering.of(@outline, @layouts, @holes, Density.of(@layouts, @screen, @guess))
+  Survey.of(@outline, @layouts, @screen, @guess)
 }
 
 fn Pager.turn_to<E>(
@@ -502,7 +512,8 @@ fn Pager.turn_to<E>(
     // Counting afresh before the page that was opened at would move a saved number.
     if aim is :forward and chapter != @chapter and chapter > @opened_chapter {
       proof estimate.remembered_text_fits(@outline, @layouts, @screen, chapter)
-      numbering.number_afresh(edit @holes, @outline, @layouts, chapter, added, @screen, @guess)
+      survey = Survey.of(@outline, @layouts, @screen, @guess)
+      numbering.number_afresh(edit @holes, survey, chapter, added)
     } else {
       numbering.number_pages(edit @holes, @outline.starts[chapter], added, aim)
     }

@@ -1,5 +1,6 @@
 // Checks opening, turning, jumping and resizing, with one plain case for each rule.
 
+import ./estimate { Density }
 import ./helpers {
   Unavailable, at, fixed_pitch, one_line, open_at, refuse, screen, short_blocks, shown,
 }

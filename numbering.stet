@@ -6,7 +6,9 @@ part numbering/changes, numbering/first, numbering/questions
 part proofs/certainty, proofs/ordering, proofs/tracking
 
 import ./book { Book, chapters_are_in_order, max_points }
-import ./estimate { Density, has_density, least_before, remembered_before, remembered_in }
+import ./estimate {
+  Density, are_layouts_of, has_density, least_before, remembered_before, remembered_in,
+}
 import ./holes {
   Aim, Hole, Holes, one_hole_has, share, spare_in, spares_keep_pace, spare_of_whole_holes,
   spare_up_to,
@@ -16,6 +18,32 @@ import ./layout {
   remembered_text_has_no_stretches,
 }
 import ./stretch { Cut, Screen }
+
+// What's known of the book at this size. With the stored holes, it decides every number. It borrows
+// the pager's outline and layouts, so it costs nothing to make one for each call.
+pub type Survey {
+  pub readonly outline: read Book,
+  pub readonly layouts: read Map<Size, Layout>,
+  screen: Screen,
+  guess: Size,
+}
+  claim fit(@layouts, @outline) and has_density(@layouts, @screen)
+
+pub fn Survey.of(outline: Book, layouts: Map<Size, Layout>, screen: Screen, guess: Size) -> Survey {
+  proved require are_layouts_of(layouts, outline, screen) and has_density(layouts, screen)
+  claim never panics
+  claim identical(result.outline, outline) and identical(result.layouts, layouts)
+
+  Survey { outline, layouts, screen, guess }
+}
+
+// It takes time in proportion to the chapters that have pages, so it's only worked out if needed.
+fn Survey.density(self) -> Density {
+  claim never panics
+  claim terminates
+
+  Density.of(@layouts, @screen, @guess)
+}
 
 // The page or the stretch that has a position.
 fn part_at(outline: Book, layouts: Map<Size, Layout>, chapter: Size, position: Size) -> Part {

@@ -4,26 +4,20 @@ part of numbering
 
 // The aim of a jump that would give its page the number that this position has now. It only looks
 // at the position's own hole, so that a jump doesn't cost as much as a question.
-pub fn aim_at(
-  outline: Book,
-  layouts: Map<Size, Layout>,
-  holes: Holes,
-  chapter: Size,
-  position: Size,
-  screen: Screen,
-  guess: Size,
-) -> Aim {
-  require chapter < outline.chapters.size and position < outline.chapters[chapter].end()
-  proved require are_holes_of(holes, outline, layouts) and has_density(layouts, screen)
+pub fn aim_at(survey: Survey, holes: Holes, chapter: Size, position: Size) -> Aim {
+  require chapter < survey.outline.chapters.size
+    and position < survey.outline.chapters[chapter].end()
+  proved require are_holes_of(holes, survey.outline, survey.layouts)
   claim never panics
   claim terminates
-  claim result is :near(_) and is_in_reach(result, holes, outline.starts[chapter] + position)
+  claim result is :near(_) and is_in_reach(result, holes, survey.outline.starts[chapter] + position)
 
+  (outline, layouts) = (survey.outline, survey.layouts)
   part = part_at(outline, layouts, chapter, position)
   proof part_is_all_alike(outline, layouts, holes, chapter, position, part)
   (start, end) = (outline.starts[chapter] + part.start, outline.starts[chapter] + part.end)
   if start >= holes.tail_start {
-    density = Density.of(layouts, screen, guess)
+    density = survey.density()
     before = estimated_spare(outline, density, holes.tail_start, start)
     :near(before + numbers_into(part, position, density.pages_for(end - start) - 1))
   } else if holes.list.get(holes.index_for(start)) is some(hole) and hole.start <= start {
@@ -60,30 +54,22 @@ pub fn number_pages(edit holes: Holes, origin: Size, added: Added, aim: Aim) {
 
 // Numbers the page that a turn forward added to this chapter, and gives any text between it and the
 // next remembered page as many numbers as the estimate now does.
-pub fn number_afresh(
-  edit holes: Holes,
-  outline: Book,
-  layouts: Map<Size, Layout>,
-  chapter: Size,
-  added: Added,
-  screen: Screen,
-  guess: Size,
-) {
-  require chapter < outline.chapters.size
-  spec start = outline.starts[chapter] + added.start
+pub fn number_afresh(edit holes: Holes, survey: Survey, chapter: Size, added: Added) {
+  require chapter < survey.outline.chapters.size
+  spec start = survey.outline.starts[chapter] + added.start
 
-  proved require can_number(holes, start, outline.starts[chapter] + added.end, :forward)
-  proved require has_density(layouts, screen) and holes.tail_start <= outline.end()
+  proved require can_number(holes, start, survey.outline.starts[chapter] + added.end, :forward)
+  proved require holes.tail_start <= survey.outline.end()
   claim never panics
   claim terminates
-  claim holes.is_rest_of(old holes, start, outline.starts[chapter] + added.end)
+  claim holes.is_rest_of(old holes, start, survey.outline.starts[chapter] + added.end)
   claim spare_up_to(holes.list, start) == spare_up_to(old holes.list, start)
 
-  origin = outline.starts[chapter]
+  origin = survey.outline.starts[chapter]
   (at, end) = (holes.index_for(origin + added.start), origin + added.end)
   if holes.list.get(at)?.end is some(next_page) and end < next_page {
     proof one_hole_has(holes, start, end, at)
-    spare = estimated_spare(outline, Density.of(layouts, screen, guess), end, next_page)
+    spare = estimated_spare(survey.outline, survey.density(), end, next_page)
     holes.fill_afresh(at, end, spare)
   } else {
     number_pages(edit holes, origin, added, :forward)

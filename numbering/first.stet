@@ -15,34 +15,28 @@ pub fn saved_page(outline: Book, chapter: Size, position: Size, number: Int) -> 
 
 // The holes of a book whose only pages are the ones added to this chapter. Those take their numbers
 // from the saved one, as nearly as the order allows, or else from the estimate.
-pub fn first_holes(
-  outline: Book,
-  layouts: Map<Size, Layout>,
-  chapter: Size,
-  added: Added?,
-  screen: Screen,
-  guess: Size,
-  saved: SavedPage? = none,
-) -> Holes {
-  proved require estimate.are_layouts_of(layouts, outline, screen)
-    and has_only(layouts, chapter, added)
+pub fn first_holes(survey: Survey, chapter: Size, added: Added?, saved: SavedPage?) -> Holes {
+  proved require has_only(survey.layouts, chapter, added)
   proved require if saved is some(page) {
     added is some(pages)
       and pages.start <= page.position < pages.end
-      and page.number <= outline.starts[chapter] + page.position + 1
+      and page.number <= survey.outline.starts[chapter] + page.position + 1
   }
 
   claim never panics
   claim terminates
-  claim are_holes_of(result, outline, layouts)
-  claim if saved is some(page) { has_saved_number(outline, layouts, result, chapter, page) }
+  claim are_holes_of(result, survey.outline, survey.layouts)
+  claim if saved is some(page) {
+    has_saved_number(survey.outline, survey.layouts, result, chapter, page)
+  }
 
+  (outline, layouts) = (survey.outline, survey.layouts)
   pages = added else panic("a new layout had no pages")
   (start, end) = (outline.starts[chapter] + pages.start, outline.starts[chapter] + pages.end)
   spare = if saved is some(page) {
-    page.number - lowest_at_first(outline, layouts, chapter, page.position)
+    page.number - lowest_at_first(survey, chapter, page.position)
   } else {
-    estimated_spare(outline, Density.of(layouts, screen, guess), 0, start)
+    estimated_spare(outline, survey.density(), 0, start)
   }
 
   var holes = Holes.new()
@@ -58,24 +52,20 @@ pub fn first_holes(
 
 // The lowest number that the order allows for the page that has this position, while no other
 // chapter has pages.
-fn lowest_at_first(
-  outline: Book,
-  layouts: Map<Size, Layout>,
-  chapter: Size,
-  position: Size,
-) -> Int {
-  require chapter < outline.chapters.size and position < outline.chapters[chapter].end()
-  proved require fit(layouts, outline) and every number, _ in layouts { number == chapter }
+fn lowest_at_first(survey: Survey, chapter: Size, position: Size) -> Int {
+  require chapter < survey.outline.chapters.size
+    and position < survey.outline.chapters[chapter].end()
+  proved require every number, _ in survey.layouts { number == chapter }
   claim never panics
-  claim result >= 1 and every cut in pages_in(layouts, chapter) {
+  claim result >= 1 and every cut in pages_in(survey.layouts, chapter) {
     if cut.start <= position < cut.end {
-      result == lowest_number(outline, layouts, chapter, cut.start)
+      result == lowest_number(survey.outline, survey.layouts, chapter, cut.start)
     }
   }
 
   // Each earlier chapter that has any text is one stretch.
-  stretches = outline.chapters[..chapter].count(earlier => earlier.end() > 0)
-  stretches + part_at(outline, layouts, chapter, position).index + 1
+  stretches = survey.outline.chapters[..chapter].count(earlier => earlier.end() > 0)
+  stretches + part_at(survey.outline, survey.layouts, chapter, position).index + 1
 }
 
 // The claims above are written in terms of these definitions, which are never compiled.

@@ -21,18 +21,14 @@ pub type Numbering {
   claim are_holes_of(@stored, @outline, @layouts) and add_tail_to(@holes, @stored, @outline)
   claim are_part_totals(@parts, @outline, @layouts) and are_spare_totals(@spares, @holes)
 
-pub fn Numbering.of(
-  outline: Book,
-  layouts: Map<Size, Layout>,
-  stored: Holes,
-  density: Density,
-) -> Numbering {
-  proved require are_holes_of(stored, outline, layouts)
+pub fn Numbering.of(survey: Survey, stored: Holes) -> Numbering {
+  proved require are_holes_of(stored, survey.outline, survey.layouts)
   claim never panics
   claim terminates
-  claim result.is_of(outline, layouts, stored)
+  claim result.is_of(survey.outline, survey.layouts, stored)
 
-  holes = stored.list + estimated_holes(outline, density, stored.tail_start, outline.end())
+  (outline, layouts) = (survey.outline, survey.layouts)
+  holes = stored.list + estimated_holes(outline, survey.density(), stored.tail_start, outline.end())
   Numbering {
     outline,
     layouts,
