@@ -104,19 +104,10 @@ pub fn Pager.open<E>(
     result.number_shown() == max(saved_number, result.lowest_number())
   }
 
-  position = outline.position_of(anchor) else fail NoSuchPlace { place: anchor }
-  var layout = Layout.new(outline.chapters[anchor.chapter], screen), layouts = Map<Size, Layout>()
+  if outline.position_of(anchor) is none { fail NoSuchPlace { place: anchor } }
 
-  // This spares each law about what's measured a search.
-  prove layout.chapter.number == anchor.chapter
-  spec empty = layout
-  Found { index: current, added } = layout.page_for(position, :jump, measure)
-  proof first_pages_are_all(empty, layout, position, added)
-  layouts[anchor.chapter] = layout
-  saved = numbering.saved_page(outline, anchor.chapter, position, saved_number)
-  proof estimate.remembered_text_fits(outline, layouts, screen, anchor.chapter)
-  holes =
-    numbering.first_holes(Survey.of(outline, layouts, screen, guess), anchor.chapter, added, saved)
+  FirstPages { layouts, holes, current } =
+    first_pages(outline, anchor, screen, measure, guess, saved_number)
   Pager {
     outline,
     screen,
@@ -409,23 +400,47 @@ pub fn Pager.resize<E>(
 
   // The anchor isn't moved to the top of its new page, or it would drift with each change.
   anchor = @place_to_keep()
-  position = @outline.position_of(anchor) else panic("the anchor is in the book")
-  var layout = Layout.new(@outline.chapters[@chapter], screen)
-  prove layout.chapter.number == anchor.chapter  // As in `open`.
-  spec empty = layout
-  found = layout.page_for(position, :jump, measure)
-  proof first_pages_are_all(empty, layout, position, found.added)
-  @current = found.index
-  @layouts.clear()
-  @layouts[@chapter] = layout
-  proof estimate.remembered_text_fits(@outline, @layouts, screen, @chapter)
-  @holes =
-    numbering.first_holes(Survey.of(@outline, @layouts, screen, guess), @chapter, found.added, none)
+  FirstPages { layouts, holes, current } = first_pages(@outline, anchor, screen, measure, guess)
+  @layouts = layouts
+  @holes = holes
+  @current = current
   @opened_chapter = @chapter
   @screen = screen
   @guess = guess
   @bookmark = anchor
   @has_turned = false
+}
+
+// All that a book has at a new size. `current` is the index of the anchor's page.
+data FirstPages { layouts: Map<Size, Layout>, holes: Holes, current: Size }
+
+// Makes the pages around an anchor that's in the book, and numbers them. The other parameters are
+// as for `open`.
+fn first_pages<E>(
+  outline: Book,
+  anchor: Place,
+  screen: Screen,
+  measure: fn(Request) -> List<Line> fails E,
+  guess: Size,
+  saved_number: Int = 0,
+) -> FirstPages {
+  proved require outline.has_place(anchor)
+
+  position = outline.position_of(anchor) else panic("the anchor is in the book")
+  var layout = Layout.new(outline.chapters[anchor.chapter], screen), layouts = Map<Size, Layout>()
+
+  // This spares each law about what's measured a search.
+  prove layout.chapter.number == anchor.chapter
+  spec empty = layout
+  Found { index: current, added } = layout.page_for(position, :jump, measure)
+  proof first_pages_are_all(empty, layout, position, added)
+  layouts[anchor.chapter] = layout
+
+  proof estimate.remembered_text_fits(outline, layouts, screen, anchor.chapter)
+  survey = Survey.of(outline, layouts, screen, guess)
+  saved = numbering.saved_page(outline, anchor.chapter, position, saved_number)
+  holes = numbering.first_holes(survey, anchor.chapter, added, saved)
+  FirstPages { layouts, holes, current }
 }
 
 // The place that a size change keeps on screen. It's the last anchor whenever that's on screen,
