@@ -196,10 +196,12 @@ pub fn Layout.part_at(self, position: Size) -> Part {
   }
 }
 
-// How the reader comes to a position. A jump may go on from an earlier page, even to just before a
-// later one, but a turn back within the chapter goes on from the page that it leaves. Any other
-// turn gives the same page as a jump.
-pub type Approach = jump | turn_back
+// Where a new page for a position is cut from.
+pub type Approach =
+  // Whichever edge of its stretch is near, with the earlier one first, or else the position itself.
+  | nearest
+  // The page that starts just after the position, even if an earlier edge is near too.
+  | from_next_page
 
 // A page's index among its chapter's, and the pages that had to be made to reach it.
 pub data Found { index: Size, added: Added? = none }
@@ -218,7 +220,7 @@ pub fn Layout.page_for<E>(
   measure: fn(Request) -> List<Line> fails E,
 ) -> Found {
   require position < @chapter.end()
-  proved require if approach is :turn_back {
+  proved require if approach is :from_next_page {
     any page in @pages.items() { page.start == position + 1 }
   }
 
@@ -253,7 +255,7 @@ pub fn Layout.page_for<E>(
   at = @stretches.partition_point(stretch => stretch.end <= position)
   proof only_stretch_with(self, position, index, at)
   is_at_start = position == @stretches[at].start
-  if not is_at_start and approach is :jump {
+  if not is_at_start and approach is :nearest {
     // The run is cut from a copy of the stretch, in case measuring fails partway.
     return @add_run(Run.around(@stretches[at], position, measure), position, index, at)
   }

@@ -301,7 +301,7 @@ pub fn Pager.next<E>(edit self, measure: fn(Request) -> List<Line> fails E) -> i
   end = @cut().end
   if end < @outline.chapters[@chapter].end() {
     prove @has_next_page_in(@chapter)  // For the law about what a turn measures.
-    @turn_to(@chapter, end, :jump, :forward, measure)
+    @move_to(@chapter, end, :turn_forward, measure)
   } else {
     chapter = @outline.chapter_after(@chapter) else return false
     prove @has_next_page_in(chapter)  // Likewise.
@@ -312,7 +312,7 @@ pub fn Pager.next<E>(edit self, measure: fn(Request) -> List<Line> fails E) -> i
       if @remembers(page) and @are_neighbors(@page_id(), page) { page.chapter == chapter }
     }
 
-    @turn_to(chapter, 0, :jump, :forward, measure)
+    @move_to(chapter, 0, :turn_forward, measure)
   }
 
   @has_turned = true
@@ -339,14 +339,14 @@ pub fn Pager.previous<E>(edit self, measure: fn(Request) -> List<Line> fails E) 
   start = @cut().start
   if start > 0 {
     prove @has_previous_page_in(@chapter)  // For the law about what a turn measures.
-    @turn_to(@chapter, start - 1, :turn_back, :back, measure)
+    @move_to(@chapter, start - 1, :turn_back, measure)
   } else {
     chapter = @outline.chapter_before(@chapter) else return false
     prove @has_previous_page_in(chapter)  // Likewise.
     proof numbering.empty_chapters_have_no_numbers(
       @outline, @layouts, @holes.list, chapter, @chapter,
     )
-    @turn_to(chapter, @outline.chapters[chapter].end() - 1, :jump, :back, measure)
+    @move_to(chapter, @outline.chapters[chapter].end() - 1, :turn_back, measure)
   }
 
   @has_turned = true
@@ -376,8 +376,7 @@ pub fn Pager.go_to<E>(edit self, anchor: Place, measure: fn(Request) -> List<Lin
   }
 
   position = @outline.position_of(anchor) else fail NoSuchPlace { place: anchor }
-  aim = numbering.aim_at(@survey(), @holes, anchor.chapter, position)
-  @turn_to(anchor.chapter, position, :jump, aim, measure)
+  @move_to(anchor.chapter, position, :jump, measure)
   @bookmark = anchor
   @has_turned = false
 }
@@ -432,7 +431,7 @@ fn first_pages<E>(
   // This spares each law about what's measured a search.
   prove layout.chapter.number == anchor.chapter
   spec empty = layout
-  Found { index: current, added } = layout.page_for(position, :jump, measure)
+  Found { index: current, added } = layout.page_for(position, :nearest, measure)
   proof first_pages_are_all(empty, layout, position, added)
   layouts[anchor.chapter] = layout
 
@@ -472,17 +471,19 @@ fn Pager.survey(self) -> Survey {
   Survey.of(@outline, @layouts, @screen, @guess)
 }
 
-fn Pager.turn_to<E>(
+// How the reader gets to another page.
+type Motion = turn_forward | turn_back | jump
+
+// Shows the page that has this position. If there's none yet, it makes and numbers one.
+fn Pager.move_to<E>(
   edit self,
   chapter: Size,
   position: Size,
-  approach: Approach,
-  aim: Aim,
+  motion: Motion,
   measure: fn(Request) -> List<Line> fails E,
 ) {
   require chapter < @outline.chapters.size and position < @outline.chapters[chapter].end()
-  proved require if approach is :turn_back { chapter == @chapter and position == @cut().start - 1 }
-  proved require numbering.is_in_reach(aim, @holes, @outline.starts[chapter] + position)
+  proved require @can_reach(motion, chapter, position)
   claim @has_settings_of(old self)
   claim if fails { @has_page_of(old self) }
   claim if succeeds {
@@ -510,10 +511,14 @@ fn Pager.turn_to<E>(
   }
 
   claim if succeeds
-      and aim is :forward
+      and motion is :turn_forward
       and numbering.follows_page(@outline, old @holes, chapter, position) {
     @counts_as_many_before(old self, chapter, position)
   }
+
+  approach = @approach_for(motion, chapter)
+  aim = @aim_for(motion, chapter, position)
+  is_afresh = @counts_afresh(motion, chapter)
 
   edit layout =
     @layouts.get_or_insert_by(chapter, () => Layout.new(@outline.chapters[chapter], @screen))
@@ -523,9 +528,7 @@ fn Pager.turn_to<E>(
   if found.added is some(added) {
     spec after = @layouts[chapter]
     proof added_text_was_pageless(text, known, stored, chapter, before, after, position, added, aim)
-
-    // Counting afresh before the page that was opened at would move a saved number.
-    if aim is :forward and chapter != @chapter and chapter > @opened_chapter {
+    if is_afresh {
       proof estimate.remembered_text_fits(@outline, @layouts, @screen, chapter)
       survey = Survey.of(@outline, @layouts, @screen, @guess)
       numbering.number_afresh(edit @holes, survey, chapter, added)
@@ -540,7 +543,50 @@ fn Pager.turn_to<E>(
   @chapter = chapter
 }
 
+// A turn back within a chapter goes on from the page that it leaves. Any other turn makes the page
+// that a jump would.
+fn Pager.approach_for(self, motion: Motion, chapter: Size) -> Approach {
+  if motion is :turn_back and chapter == @chapter { :from_next_page } else { :nearest }
+}
+
+// Which numbers the new pages should take.
+fn Pager.aim_for(self, motion: Motion, chapter: Size, position: Size) -> Aim {
+  require chapter < @outline.chapters.size and position < @outline.chapters[chapter].end()
+  proved require @can_reach(motion, chapter, position)
+  claim never panics
+  claim terminates
+  claim (result is :forward) == (motion is :turn_forward)
+  claim numbering.is_in_reach(result, @holes, @outline.starts[chapter] + position)
+
+  match motion {
+    :turn_forward => :forward
+    :turn_back => :back
+    :jump => numbering.aim_at(@survey(), @holes, chapter, position)
+  }
+}
+
+// Whether a new page has the text after it counted afresh, up to the next remembered page. That
+// lets the total catch up after a look at an endnote. It costs about as much as an estimate, so
+// it's only done on turning forward into another chapter. It isn't done before the page that the
+// book was opened or resized at, where it would move a saved number.
+fn Pager.counts_afresh(self, motion: Motion, chapter: Size) -> Bool {
+  motion is :turn_forward and chapter != @chapter and chapter > @opened_chapter
+}
+
 // The claims above are written in terms of these definitions, which are never compiled.
+
+// Whether a turn's position is next to a remembered page. Going back within a chapter, that's the
+// one on screen.
+spec fn Pager.can_reach(self, motion: Motion, chapter: Size, position: Size) -> Bool {
+  @outline.starts.get(chapter) is some(origin) and match motion {
+    :turn_forward => not @holes.is_pageless(origin + position - 1)
+    :turn_back => {
+      not @holes.is_pageless(origin + position + 1)
+        and if chapter == @chapter { position == @cut().start - 1 }
+    }
+    :jump => true
+  }
+}
 
 spec fn Pager.lines_shown(self) -> [lines.Strip] { @cut().lines }
 
