@@ -6,7 +6,7 @@
 
 pub module
 
-part proofs/counting, proofs/keeping
+part target, proofs/counting, proofs/keeping
 
 import ./book
 import ./estimate
@@ -58,14 +58,13 @@ NoSuchPage is Shown {
 pub type Pager {
   outline: Book,
   pub readonly screen: Screen,
-  guess: Size,  // At how much text fills a page at this size, or 0 if there's none.
+  guess: Size,                 // At how much text fills a page at this size, or 0 if there's none.
   layouts: Map<Size, Layout>,  // The remembered pages, by chapter.
-  holes: Holes,  // Between those pages, which is what keeps their numbers steady.
-  opened_chapter: Size,  // Where the book was opened or last resized.
-  chapter: Size,  // The one on screen.
-  current: Size,  // The index of the page on screen, among that chapter's.
-  bookmark: Place,  // The last anchor that a page was built around. Turning a page leaves it alone.
-  has_turned: Bool = false,  // Whether a turn has changed the page since then.
+  holes: Holes,                // Between those pages, which is what keeps their numbers steady.
+  opened_chapter: Size,        // Where the book was opened or last resized.
+  chapter: Size,               // The one on screen.
+  current: Size,               // The index of the page on screen, among that chapter's.
+  target: Target,              // Decides which place is saved, and which a size change keeps.
 } where chapter < outline.chapters.size
   claim @layouts.has(@chapter) and @current < @layouts[@chapter].pages.items().size
   claim estimate.are_layouts_of(@layouts, @outline, @screen)
@@ -117,7 +116,7 @@ pub fn Pager.open<E>(
     opened_chapter: anchor.chapter,
     chapter: anchor.chapter,
     current,
-    bookmark: anchor,
+    target: Target { place: anchor },
   }
 }
 
@@ -174,16 +173,6 @@ pub fn Pager.shows(self, place: Place) -> Bool {
   place.chapter == @chapter
     and @outline.position_of(place) is some(position)
     and @cut().start <= position < @cut().end
-}
-
-// The place to save, and to open the book at again. After a turn it's the start of the page, so
-// that reopening skips nothing. Otherwise it's the place that was opened at, jumped to or kept by a
-// size change.
-pub fn Pager.anchor(self) -> Place {
-  claim @shows(result)
-  claim if @has_turned { @starts_at(result) } else { result == @place_to_keep() }
-
-  if @has_turned { @first_place() } else { @place_to_keep() }
 }
 
 // Which page is on screen, and how many the book has. It measures nothing, and takes time in
@@ -315,7 +304,7 @@ pub fn Pager.next<E>(edit self, measure: fn(Request) -> List<Line> fails E) -> i
     @move_to(chapter, 0, :turn_forward, measure)
   }
 
-  @has_turned = true
+  @target.has_turned = true
   proof next_page_has_next_number(old self, self)
   true
 }
@@ -349,7 +338,7 @@ pub fn Pager.previous<E>(edit self, measure: fn(Request) -> List<Line> fails E) 
     @move_to(chapter, @outline.chapters[chapter].end() - 1, :turn_back, measure)
   }
 
-  @has_turned = true
+  @target.has_turned = true
   true
 }
 
@@ -377,13 +366,15 @@ pub fn Pager.go_to<E>(edit self, anchor: Place, measure: fn(Request) -> List<Lin
 
   position = @outline.position_of(anchor) else fail NoSuchPlace { place: anchor }
   @move_to(anchor.chapter, position, :jump, measure)
-  @bookmark = anchor
-  @has_turned = false
+  @target = Target { place: anchor }
 }
 
-// Forgets every page, and makes a new one around the reader's place. Call it when the screen
-// changes, and also when `measure` would give new answers, as it does for another type size or
-// font. `guess` is as for `open`, and takes the place of the last one even if it's left out.
+// Forgets every page, and makes a new one around the reader's place. That's the last place that was
+// opened at, jumped to or kept, if it's on screen, and otherwise the start of the page.
+//
+// Call it when the screen changes, and also when `measure` would give new answers, as it does for
+// another type size or font. `guess` is as for `open`, and takes the place of the last one even if
+// it's left out.
 pub fn Pager.resize<E>(
   edit self,
   screen: Screen,
@@ -397,61 +388,50 @@ pub fn Pager.resize<E>(
     every number, _ in @layouts { number == @chapter }
   }
 
-  // The anchor isn't moved to the top of its new page, or it would drift with each change.
-  anchor = @place_to_keep()
-  FirstPages { layouts, holes, current } = first_pages(@outline, anchor, screen, measure, guess)
+  kept = @place_to_keep()
+  FirstPages { layouts, holes, current } = first_pages(@outline, kept, screen, measure, guess)
   @layouts = layouts
   @holes = holes
   @current = current
   @opened_chapter = @chapter
   @screen = screen
   @guess = guess
-  @bookmark = anchor
-  @has_turned = false
+
+  // The target isn't moved to the top of its new page, or it would drift with each change.
+  @target = Target { place: kept }
 }
 
-// All that a book has at a new size. `current` is the index of the anchor's page.
+// All that a book has at a new size. `current` is the index of the page to show.
 data FirstPages { layouts: Map<Size, Layout>, holes: Holes, current: Size }
 
-// Makes the pages around an anchor that's in the book, and numbers them. The other parameters are
+// Makes the pages around a place that's in the book, and numbers them. The other parameters are
 // as for `open`.
 fn first_pages<E>(
   outline: Book,
-  anchor: Place,
+  place: Place,
   screen: Screen,
   measure: fn(Request) -> List<Line> fails E,
   guess: Size,
   saved_number: Int = 0,
 ) -> FirstPages {
-  proved require outline.has_place(anchor)
+  proved require outline.has_place(place)
 
-  position = outline.position_of(anchor) else panic("the anchor is in the book")
-  var layout = Layout.new(outline.chapters[anchor.chapter], screen), layouts = Map<Size, Layout>()
+  position = outline.position_of(place) else panic("the place is in the book")
+  var layout = Layout.new(outline.chapters[place.chapter], screen), layouts = Map<Size, Layout>()
 
   // This spares each law about what's measured a search.
-  prove layout.chapter.number == anchor.chapter
+  prove layout.chapter.number == place.chapter
   spec empty = layout
   Found { index: current, added } = layout.page_for(position, :nearest, measure)
   proof first_pages_are_all(empty, layout, position, added)
-  layouts[anchor.chapter] = layout
+  layouts[place.chapter] = layout
 
-  proof estimate.remembered_text_fits(outline, layouts, screen, anchor.chapter)
+  proof estimate.remembered_text_fits(outline, layouts, screen, place.chapter)
   survey = Survey.of(outline, layouts, screen, guess)
-  saved = numbering.saved_page(outline, anchor.chapter, position, saved_number)
-  holes = numbering.first_holes(survey, anchor.chapter, added, saved)
+  saved = numbering.saved_page(outline, place.chapter, position, saved_number)
+  holes = numbering.first_holes(survey, place.chapter, added, saved)
   FirstPages { layouts, holes, current }
 }
-
-// The place that a size change keeps on screen. It's the last anchor whenever that's on screen,
-// even after turning away and back, and otherwise the start of the page.
-internal fn Pager.place_to_keep(self) -> Place {
-  claim @shows(result)
-  claim if @shows(@bookmark) { result == @bookmark } else { @starts_at(result) }
-
-  if @shows(@bookmark) { @bookmark } else { @first_place() }
-}
-
-fn Pager.first_place(self) -> Place { @outline.place_at(@chapter, @cut().start) }
 
 fn Pager.cut(self) -> stretch.Cut { @layouts[@chapter].pages.at(@current) }
 
@@ -590,13 +570,6 @@ spec fn Pager.can_reach(self, motion: Motion, chapter: Size, position: Size) -> 
 
 spec fn Pager.lines_shown(self) -> [lines.Strip] { @cut().lines }
 
-// Whether this is the first place on screen.
-internal spec fn Pager.starts_at(self, first: Place) -> Bool {
-  @shows(first) and every place: Place {
-    if @shows(place) { (first.block, first.offset) <= (place.block, place.offset) }
-  }
-}
-
 internal spec fn Pager.has_book_of(self, other: Pager) -> Bool {
   identical(@outline, other.outline)
 }
@@ -605,7 +578,7 @@ internal spec fn Pager.has_settings_of(self, other: Pager) -> Bool {
   identical(@outline, other.outline)
     and @screen == other.screen
     and @guess == other.guess
-    and @bookmark == other.bookmark
+    and @target.place == other.target.place
 }
 
 // Whether the two show the same page, and a size change would keep the same place.

@@ -134,7 +134,7 @@ test "after a turn, a size change keeps the top of the new page" {
   expect pager.page().spans == [Span { block: 0, start: 2436, end: 2443 }]
 }
 
-test "after turning away and back, a size change keeps the original anchor" {
+test "after turning away and back, a size change keeps the place that was opened at" {
   anchor = Place { chapter: 0, offset: 155 }
   var pager = open_long_blocks(anchor)
   pager.next(long_blocks)
