@@ -358,8 +358,8 @@ pub fn Pager.go_to<E>(edit self, anchor: Place, measure: fn(Request) -> List<Lin
   claim every page: PageId {
     if (old self).remembers(page)
         and page.chapter == anchor.chapter
-        and @outline.position_of(anchor) is some(target)
-        and page.cut.start <= target < page.cut.end {
+        and @outline.position_of(anchor) is some(position)
+        and page.cut.start <= position < page.cut.end {
       succeeds and @page_id() == page
     }
   }
@@ -415,6 +415,9 @@ fn first_pages<E>(
   saved_number: Int = 0,
 ) -> FirstPages {
   proved require outline.has_place(place)
+  claim if succeeds {
+    every number, _ in result.layouts { number == place.chapter }
+  }
 
   position = outline.position_of(place) else panic("the place is in the book")
   var layout = Layout.new(outline.chapters[place.chapter], screen), layouts = Map<Size, Layout>()

@@ -184,59 +184,68 @@ pub fn open_then_resize(
   pager
 }
 
+// What each call measures. Lines are only used for the block and the screen that they were measured
+// for, and a call succeeds if its anchor is in the book and every block gets good lines. The five
+// calls have these laws separately, since one search for all of them is too long for the prover.
+
+spec fn were_measured_for_first(state: Stretch, lines: [Line]) -> Bool {
+  last measure(request) returned answer and answer == lines and state.wants_first(request)
+}
+
+spec fn were_measured_for_last(state: Stretch, lines: [Line]) -> Bool {
+  last measure(request) returned answer and answer == lines and state.wants_last(request)
+}
+
+spec fn had_no_good_lines() -> Bool { measure failed _ or stretch.checked_strips failed _ }
+
+pub fn open_book(
+  take book: Book,
+  anchor: Place,
+  screen: Screen,
+  guess: Size,
+  saved_number: Int,
+) -> Pager {
+  claim before Stretch.add_first(state, lines) { were_measured_for_first(state, lines) }
+  claim before Stretch.add_last(state, lines) { were_measured_for_last(state, lines) }
+  claim if fails { (fails NoSuchPlace) or had_no_good_lines() }
+
+  Pager.open(book, anchor, screen, measure, guess, saved_number)
+}
+
 pub fn resize(edit pager: Pager, screen: Screen, guess: Size) {
   claim before Typesetter.lines(request) { request.chapter == (old pager).anchor().chapter }
+  claim before Stretch.add_first(state, lines) { were_measured_for_first(state, lines) }
+  claim before Stretch.add_last(state, lines) { were_measured_for_last(state, lines) }
+  claim if fails { had_no_good_lines() }
 
   pager.resize(screen, measure, guess)
 }
 
 pub fn jump(edit pager: Pager, anchor: Place) {
   claim before Typesetter.lines(request) { request.chapter == anchor.chapter }
+  claim before Stretch.add_first(state, lines) { were_measured_for_first(state, lines) }
+  claim before Stretch.add_last(state, lines) { were_measured_for_last(state, lines) }
+  claim if fails { (fails NoSuchPlace) or had_no_good_lines() }
 
   pager.go_to(anchor, measure)
 }
 
 pub fn turn_forward(edit pager: Pager) {
   claim before Typesetter.lines(request) { (old pager).has_next_page_in(request.chapter) }
+  claim before Stretch.add_first(state, lines) { were_measured_for_first(state, lines) }
+  claim Stretch.add_last never called  // A turn forward only measures onward from its page.
+  claim if fails { had_no_good_lines() }
 
   pager.next(measure)
 }
 
 pub fn turn_back(edit pager: Pager) {
   claim before Typesetter.lines(request) { (old pager).has_previous_page_in(request.chapter) }
+  claim before Stretch.add_first(state, lines) { were_measured_for_first(state, lines) }
+  claim before Stretch.add_last(state, lines) { were_measured_for_last(state, lines) }
+  claim if fails { had_no_good_lines() }
 
   pager.previous(measure)
-}
-
-// Makes any call that measures.
-pub fn move_or_open(
-  edit pager: Pager,
-  how: Move?,
-  take book: Book,
-  anchor: Place,
-  screen: Screen,
-  guess: Size,
-  saved_number: Int,
-) {
-  // Lines are only used for the block and the screen that they were measured for.
-  claim before Stretch.add_first(state, lines) {
-    last measure(request) returned answer and answer == lines and state.wants_first(request)
-  }
-
-  claim before Stretch.add_last(state, lines) {
-    last measure(request) returned answer and answer == lines and state.wants_last(request)
-  }
-
-  // It succeeds if the anchor is in the book and every block gets good lines.
-  claim if fails {
-    (fails NoSuchPlace) or measure failed _ or stretch.checked_strips failed _
-  }
-
-  if how is some(step) {
-    move(edit pager, step)
-  } else {
-    pager = open(book, anchor, screen, guess, saved_number)
-  }
 }
 
 // No call panics or runs forever, as long as the caller's function doesn't.
