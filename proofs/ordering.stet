@@ -37,7 +37,6 @@ proof fn page_has_no_spares(
   claim spare_up_to(holes, end) == spare_up_to(stored.list, start)
 
   page_is_in_no_hole(outline, layouts, stored, chapter, index)
-  holes_can_be_searched(holes, stored, outline)
   count = stored.list.find_where(hole => hole.end > start) else stored.list.size
   spare_of_whole_holes(stored.list, start, count)
   spare_of_whole_holes(holes, start, count)
@@ -108,7 +107,6 @@ proof fn chapters_meet(outline: Book, layouts: Map<Size, Layout>, holes: [Hole],
 
   chapters_are_in_order(outline, chapter)
   if layouts.get(chapter) is some(layout) { parts_at_the_ends(layout) }
-  if layouts.get(chapter + 1) is some(layout) { parts_at_the_ends(layout) }
 }
 
 // The number after a page's is the first of whatever comes next in its chapter.
