@@ -414,7 +414,7 @@ fn first_pages<E>(
   guess: Size,
   saved_number: Int = 0,
 ) -> FirstPages {
-  proved require outline.has_place(place)
+  require outline.position_of(place) is not none
   claim if succeeds {
     every number, _ in result.layouts { number == place.chapter }
   }
