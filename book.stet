@@ -1,8 +1,5 @@
 // The outline of a book, which is all that's known about it before anything is measured.
-//
-// Inside the package, a place in a chapter is one number, its *position*. A block has a position
-// for each of its offsets and one more for its end, so that even an empty block is on exactly one
-// page. A *point* is the same, but counted from the start of the book.
+// CODE.md says how places, positions and points differ.
 
 // The most points that a book can have. It's the largest Size, so any point or position fits in
 // one.

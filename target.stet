@@ -1,6 +1,6 @@
 // The reader's place: which place is saved, and which a size change keeps on screen.
 //
-// Each is either the *target*, which is the last place that was opened at, jumped to or kept, or
+// Each is either the target, which is the last place that was opened at, jumped to or kept, or
 // else the first place on screen:
 //
 //     Since the target was set            | Saved           | Kept by a size change
