@@ -117,3 +117,4 @@ public calls.
 | tests/reopening.tests | Has cases of the place to save and the place to keep. |
 | tests/odd_blocks.tests | Has cases of blocks that are hidden or can't be measured. |
 | test/large.stet | Reads and times very large books. `stet test --scripts` runs it. |
+| test/readme.sh | Runs README.md's example, and checks what it prints. It's run the same way. |

@@ -46,4 +46,3 @@ None.
   to that of the page on screen. A jump that fails keeps none of them.
 - A stretch may have more numbers than places. The place for one of them may then have a higher
   number, and be past the stretch.
-- Heights go up to 2^32 - 1. A book's lengths, with one more for each block, may add up to 2^56.
